@@ -1,0 +1,3 @@
+# tripclaim
+
+A form for a travel expense claim, which fills the terminal.
