@@ -1,0 +1,104 @@
+// Turns the legs of a trip into the calendar days that the traveler was away.
+import time { Date }
+import unicode
+
+pub const minutes_per_day = 24 * 60
+
+// What the clock and the calendar showed where the traveler was.
+pub data LocalTime { date: Date, hour: time.Hour, minute: time.MinuteOrSecond }
+
+// Counts from the start of 1970.
+pub fn LocalTime.minutes(self) -> Int {
+  @date.day_number() * minutes_per_day + Int(@hour) * 60 + @minute
+}
+
+pub fn LocalTime.clock(self) -> Text { "{@hour.zero_pad(2)}:{@minute.zero_pad(2)}" }
+
+// In minutes. The world's clocks are at most 26 hours apart.
+pub type ClockChange = Int where -26 * 60 <= it <= 26 * 60
+
+pub data Leg {
+  from: Text,
+  departs: LocalTime,
+  to: Text,
+  arrives: LocalTime,
+  // How far the clocks at `to` are ahead of those at `from`.
+  clock_change: ClockChange = 0,
+}
+
+pub fn Leg.minutes_taken(self) -> Int { @arrives.minutes() - @departs.minutes() - @clock_change }
+
+// Two spellings of a city have the same key if they differ only in case, or in spaces at the ends.
+pub fn city_key(city: Str) -> Text { unicode.name_key(city) }
+
+// Home is where the first leg starts.
+pub fn ends_at_home(legs: [Leg], at: Size) -> Bool {
+  city_key(legs[at].to) == city_key(legs[0].from)
+}
+
+// A stretch between leaving home and coming back, in minutes on the clock at home.
+data Absence { start: Int, end: Int }
+
+// If the last leg doesn't lead home, the last absence ends when it arrives.
+fn absences(legs: [Leg]) -> List<Absence> {
+  var found = List<Absence>(), first = 0
+  for at, leg in legs {
+    if ends_at_home(legs, at) or at == legs.size - 1 {
+      found.push(Absence { start: legs[first].departs.minutes(), end: leg.arrives.minutes() })
+      first = at + 1
+    }
+  }
+
+  found
+}
+
+fn Absence.minutes_on(self, day_number: Int) -> Int {
+  midnight = day_number * minutes_per_day
+  max(min(@end, midnight + minutes_per_day) - max(@start, midnight), 0)
+}
+
+// Returns the positions of the legs that lead somewhere to work or to stay. That leaves out the way
+// home, but not a leg that both starts and ends there.
+fn outward_legs(legs: [Leg]) -> List<Size> {
+  var found = List<Size>()
+  for at in 0..legs.size {
+    if at == 0 or ends_at_home(legs, at - 1) or not ends_at_home(legs, at) { found.push(at) }
+  }
+
+  found
+}
+
+// `leg` is the position of the leg whose destination sets the day's rate.
+pub data TravelDay { date: Date, minutes_away: Int, leg: Size }
+
+// This walks the calendar and not the legs, so a date comes up once however many legs touch it, and
+// even if they overlap.
+pub fn travel_days(legs: [Leg]) -> List<TravelDay> {
+  claim every later in 0..result.size {
+    every earlier in 0..later {
+      result[earlier].date.day_number() < result[later].date.day_number()
+    }
+  }
+
+  claim every day in result { day.minutes_away > 0 }
+
+  away = absences(legs)
+  start = away.map(absence => absence.start).min() else return []
+  end = away.map(absence => absence.end).max() else return []
+  outward = outward_legs(legs)
+
+  var days = List<TravelDay>()
+  for day_number in start.floor_div(minutes_per_day)..end.ceil_div(minutes_per_day) {
+    invariant every day in days { day.date.day_number() < day_number }
+    minutes_away = away.sum(absence => absence.minutes_on(day_number))
+    if minutes_away <= 0 { continue }
+    date = Date.from_day_number(day_number)
+
+    // Some absence has begun by this date, and each begins with an outward leg.
+    leg = outward.last_where(at => legs[at].departs.date <= date)
+      else panic("a day away follows a departure")
+    days.push(TravelDay { date, minutes_away, leg })
+  }
+
+  days
+}

@@ -1,0 +1,83 @@
+import ./samples { Hop, legs_of, march, sample_leg }
+
+// Returns each day's number in the month, its minutes away and its city.
+fn summary(legs: [Leg]) -> List<(Int, Int, Text)> {
+  travel_days(legs).map(day => (Int(day.date.day), day.minutes_away, legs[day.leg].to))
+}
+
+expect travel_days([]).is_empty()
+
+test "the first and last days are partial, and the way home keeps the last city" {
+  legs = [
+    sample_leg("Chicago", (1, 1800), "London", (2, 800), 360),
+    sample_leg("London", (4, 1000), " CHICAGO", (4, 1300), -360),
+  ]
+  expect summary(legs)
+    == [(1, 360, "London"), (2, 1440, "London"), (3, 1440, "London"), (4, 780, "London")]
+}
+
+test "a day with three cities is one day" {
+  legs = [
+    sample_leg("Chicago", (1, 600), "Detroit", (1, 800)),
+    sample_leg("Detroit", (1, 1200), "Toledo", (1, 1300)),
+    sample_leg("Toledo", (1, 1800), "Chicago", (1, 2200)),
+  ]
+  expect summary(legs) == [(1, 960, "Toledo")]
+}
+
+test "time at home between legs doesn't count" {
+  legs = [
+    sample_leg("Chicago", (1, 800), "Gary", (1, 900)),
+    sample_leg("Gary", (1, 1100), "Chicago", (1, 1200)),
+    sample_leg("Chicago", (4, 2200), "Denver", (4, 2300)),
+  ]
+  expect summary(legs) == [(1, 240, "Gary"), (4, 60, "Denver")]
+}
+
+test "coming home at midnight doesn't start another day" {
+  expect summary([sample_leg("Chicago", (1, 0), "Chicago", (2, 0))]) == [(1, 1440, "Chicago")]
+}
+
+test "a date that's lived twice across the date line counts once" {
+  legs = [
+    sample_leg("Honolulu", (1, 2300), "Auckland", (3, 700), 23 * 60),
+    sample_leg("Auckland", (5, 30), "Honolulu", (4, 1030), -23 * 60),
+  ]
+  expect summary(legs)
+    == [(1, 60, "Auckland"), (2, 1440, "Auckland"), (3, 1440, "Auckland"), (4, 630, "Auckland")]
+}
+
+test "the days match a diary that's kept by the quarter hour" (hops: List<Hop>) {
+  // Each entry is the city that the traveler is away for, or none at home.
+  var diary = List<samples.City?>(), away_for: samples.City? = none
+  var last_set_out_for = Map<Int, samples.City>()
+  for hop in hops {
+    diary.grow_by(hop.wait, away_for)
+    if away_for is none or hop.to != :chicago {
+      away_for = hop.to
+      last_set_out_for[diary.size / 96] = hop.to
+    }
+
+    diary.grow_by(hop.length, away_for)
+    if hop.to == :chicago { away_for = none }
+  }
+
+  var expected = List<(Date, Int, Text)>(), city = samples.City.chicago
+  for offset, entries in diary.chunks(96).list() {
+    city = last_set_out_for.get(offset) else city
+    minutes = entries.count(entry => entry is not none) * 15
+    date = march(1).plus_days(offset) else panic("a generated trip is short")
+    if minutes > 0 { expected.push((date, minutes, city.name)) }
+  }
+
+  legs = legs_of(hops)
+  expect travel_days(legs).map(day => (day.date, day.minutes_away, legs[day.leg].to)) == expected
+}
+
+test "legs that overlap or are out of order still give each date once" (
+  first: List<Hop>,
+  second: List<Hop>,
+) {
+  dates = travel_days(legs_of(first).reversed() + legs_of(second)).map(day => day.date)
+  expect Set.of(dates).size == dates.size
+}

@@ -1,0 +1,53 @@
+// Short ways to write the values that several modules' tests need.
+import time { Date }
+import ./itinerary { ClockChange, Leg, LocalTime }
+
+pub fn march(day: Int) -> Date { Date.of(2027, 3, day) else panic("March has that day") }
+
+// `clock` is written as in 1430.
+pub fn march_at(day: Int, clock: Int) -> LocalTime {
+  LocalTime { date: march(day), hour: clock / 100, minute: clock % 100 }
+}
+
+// The times are a day in March and a clock, as for `march_at`.
+pub fn sample_leg(
+  from: Str,
+  departs: (Int, Int),
+  to: Str,
+  arrives: (Int, Int),
+  clock_change: ClockChange = 0,
+) -> Leg {
+  Leg {
+    from,
+    departs: march_at(departs.0, departs.1),
+    to,
+    arrives: march_at(arrives.0, arrives.1),
+    clock_change,
+  }
+}
+
+// With so few cities, a generated trip often passes through home, which is Chicago.
+pub type City = chicago | london | denver
+
+type QuarterHours = Int where 0 <= it <= 200
+
+// A wait and then a journey.
+pub data Hop { wait: QuarterHours, length: QuarterHours, to: City }
+
+fn after_quarter_hours(count: Int) -> LocalTime {
+  date = march(1).plus_days(count / 96) else panic("a generated trip is short")
+  LocalTime { date, hour: count % 96 / 4, minute: count % 4 * 15 }
+}
+
+// Returns legs that follow one another from the start of March.
+pub fn legs_of(hops: [Hop]) -> List<Leg> {
+  var legs = List<Leg>(), now = 0, city = City.chicago
+  for hop in hops {
+    departs = after_quarter_hours(now + hop.wait)
+    now += hop.wait + hop.length
+    legs.push(Leg { from: city.name, departs, to: hop.to.name, arrives: after_quarter_hours(now) })
+    city = hop.to
+  }
+
+  legs
+}
