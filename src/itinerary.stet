@@ -90,6 +90,7 @@ pub fn travel_days(legs: [Leg]) -> List<TravelDay> {
   var days = List<TravelDay>()
   for day_number in start.floor_div(minutes_per_day)..end.ceil_div(minutes_per_day) {
     invariant every day in days { day.date.day_number() < day_number }
+
     minutes_away = away.sum(absence => absence.minutes_on(day_number))
     if minutes_away <= 0 { continue }
     date = Date.from_day_number(day_number)

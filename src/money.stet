@@ -11,3 +11,17 @@ pub type Amount = Money where 0 <= it <= max_amount
 pub fn format(amount: Money) -> Text { amount.text().with_commas() }
 
 expect format(1234567.5) == "1,234,567.50"
+
+pub type Percent = Int where 0 <= it <= 100
+
+pub fn share(amount: Amount, percent: Percent) -> Amount {
+  // It's the nearest cent, and half a cent goes up.
+  claim -50 < result.units * 100 - amount.units * percent <= 50
+
+  amount.mul_div(percent, 100, :half_up) else never
+}
+
+expect share(0.10, 75) == 0.08
+
+// A code such as USD.
+pub type Currency = Text where it.size == 3 and it.bytes.all(byte => byte is 'A'..='Z')

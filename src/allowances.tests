@@ -1,0 +1,46 @@
+import ./samples { march, sample_leg }
+
+fn paid(legs: [Leg], meals: Map<Date, Provided> = Map()) -> Text {
+  for_trip(legs, meals, policies.example()).map(day => day.allowance.paid.text()).join(" ")
+}
+
+fn london_and_denver() -> List<Leg> {
+  [
+    sample_leg("Chicago", (1, 1800), "london", (2, 800), 360),
+    sample_leg("London", (3, 1000), "Denver", (3, 1300), -420),
+    sample_leg("Denver", (4, 100), "Chicago", (4, 430), 60),
+  ]
+}
+
+test "each day earns its city's rate, by how long it was" {
+  expect paid(london_and_denver()) == "75.00 100.00 60.00 15.00"
+}
+
+test "a day's length changes exactly at the policy's hours, and at 24" {
+  lengths = [359, 360, 1439, 1440].map(minutes => day_length(minutes, policies.example()))
+  expect lengths == [:short, :partial, :partial, :full]
+}
+
+test "a provided meal takes off a share of the full rate, even on a partial day" {
+  var meals = Map<Date, Provided>()
+  meals[march(1)] = PerMeal { ..no_meals, dinner: true }
+  meals[march(2)] = PerMeal { ..no_meals, breakfast: true, lunch: true }
+  meals[march(9)] = PerMeal { ..no_meals, lunch: true }  // This is outside the trip.
+  expect paid(london_and_denver(), meals) == "25.00 50.00 60.00 15.00"
+}
+
+test "meals take off no more than is left" {
+  all_meals = PerMeal { breakfast: true, lunch: true, dinner: true }
+  allowance = Allowance(100, :short, all_meals, policies.example())
+  expect allowance.paid == 0 and allowance.length_cut == 75
+  expect allowance.meal_cuts == PerMeal<Amount> { breakfast: 20, lunch: 5, dinner: 0 }
+}
+
+test "a day in several cities earns one allowance, at the last one's rate" {
+  legs = [
+    sample_leg("Boston", (1, 600), "New York", (1, 800)),
+    sample_leg("New York", (1, 1200), "Albany", (1, 1400)),
+    sample_leg("Albany", (1, 1800), "Boston", (1, 2200)),
+  ]
+  expect paid(legs) == "45.00"
+}
