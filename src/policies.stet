@@ -18,6 +18,18 @@ pub data CityRate { city: Text, rate: Amount }
 
 pub type Hours = Int where 0 <= it <= 24
 
+pub table Category | title: Str {
+  fare             | "Fare"
+  lodging          | "Lodging"
+  ground           | "Taxi or parking"
+  other            | "Other business"
+  meal             | "Own meal"
+  personal         | "Personal"
+}
+
+// The most that's allowed on one receipt, or for one night's lodging. None means no limit.
+pub data Limits { fare: Amount?, lodging: Amount?, ground: Amount?, other: Amount? }
+
 pub data Policy {
   currency: Currency,
   // A full day's allowance, in a city that has no rate of its own.
@@ -30,6 +42,7 @@ pub data Policy {
   short_day_percent: Percent,
   // The shares of the full rate that are taken off for meals that were provided.
   meal_percents: PerMeal<Percent>,
+  limits: Limits,
 }
 
 // A made-up policy, for a company that hasn't entered its own.
@@ -42,10 +55,22 @@ pub fn example() -> Policy {
     short_day_hours: 6,
     short_day_percent: 25,
     meal_percents: PerMeal { breakfast: 20, lunch: 30, dinner: 50 },
+    limits: Limits { fare: none, lodging: 200, ground: 80, other: none },
   }
 }
 
 pub fn Policy.find_city(self, city: Str) -> Size? {
   key = itinerary.city_key(city)
   @city_rates.find_where(entry => itinerary.city_key(entry.city) == key)
+}
+
+pub fn Policy.limit(self, category: Category) -> Amount? {
+  match category {
+    :fare => @limits.fare
+    :lodging => @limits.lodging
+    :ground => @limits.ground
+    :other => @limits.other
+    // The allowance already pays for the traveler's own meals.
+    :meal | :personal => 0
+  }
 }

@@ -1,6 +1,9 @@
 // Short ways to write the values that several modules' tests need.
 import time { Date }
 import ./itinerary { ClockChange, Leg, LocalTime }
+import ./money { Printed }
+import ./policies { Category }
+import ./receipts { Payer, Receipt }
 
 pub fn march(day: Int) -> Date { Date.of(2027, 3, day) else panic("March has that day") }
 
@@ -23,6 +26,19 @@ pub fn sample_leg(
     to,
     arrives: march_at(arrives.0, arrives.1),
     clock_change,
+  }
+}
+
+pub fn sample_receipt(category: Category, amount: Printed, payer: Payer = :traveler) -> Receipt {
+  Receipt {
+    date: march(2),
+    description: category.title,
+    category,
+    payer,
+    amount,
+    currency: "USD",
+    rate: 1,
+    rate_into: "USD",
   }
 }
 
