@@ -19,7 +19,7 @@ pub fn App.open(edit self, target: Target) {
 // Puts the open form's values in the sheet and closes it, or leaves it open with an error.
 pub fn App.accept_form(edit self) {
   edit editor = @editor else return
-  @sheet = editing.apply(@sheet, editor.subject, editor.form) catch invalid {
+  @sheet = editing.apply(copy @sheet, editor.subject, editor.form) catch invalid {
     editor.error = invalid
     return
   }

@@ -1,6 +1,6 @@
 // What the company pays for. All of a policy's amounts are in its own currency.
 import ./itinerary
-import ./money { Amount, Currency, Percent }
+import ./money { Amount, Currency, Percent, Thousandths }
 
 pub type Meal = breakfast | lunch | dinner
 
@@ -30,6 +30,11 @@ pub table Category | title: Str {
 // The most that's allowed on one receipt, or for one night's lodging. None means no limit.
 pub data Limits { fare: Amount?, lodging: Amount?, ground: Amount?, other: Amount? }
 
+pub type DistanceUnit = mi | km
+
+pub const max_mileage_rate: Thousandths = 99_999
+pub type MileageRate = Thousandths where 0 <= it <= max_mileage_rate
+
 pub data Policy {
   currency: Currency,
   // A full day's allowance, in a city that has no rate of its own.
@@ -43,6 +48,8 @@ pub data Policy {
   // The shares of the full rate that are taken off for meals that were provided.
   meal_percents: PerMeal<Percent>,
   limits: Limits,
+  distance_unit: DistanceUnit,
+  mileage_rate: MileageRate,
 }
 
 // A made-up policy, for a company that hasn't entered its own.
@@ -56,6 +63,8 @@ pub fn example() -> Policy {
     short_day_percent: 25,
     meal_percents: PerMeal { breakfast: 20, lunch: 30, dinner: 50 },
     limits: Limits { fare: none, lodging: 200, ground: 80, other: none },
+    distance_unit: :mi,
+    mileage_rate: 0.725,
   }
 }
 

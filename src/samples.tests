@@ -1,9 +1,11 @@
 // Short ways to write the values that several modules' tests need.
 import time { Date }
 import ./itinerary { ClockChange, Leg, LocalTime }
+import ./mileage { Drive }
 import ./money { Printed }
-import ./policies { Category }
+import ./policies { Category, PerMeal }
 import ./receipts { Payer, Receipt }
+import ./sheets { Sheet }
 
 pub fn march(day: Int) -> Date { Date.of(2027, 3, day) else panic("March has that day") }
 
@@ -39,6 +41,30 @@ pub fn sample_receipt(category: Category, amount: Printed, payer: Payer = :trave
     currency: "USD",
     rate: 1,
     rate_into: "USD",
+  }
+}
+
+// A trip that has one of everything.
+pub fn london_trip() -> Sheet {
+  hotel = Receipt {
+    ..sample_receipt(:lodging, 360, :company_card),
+    nights: 2,
+    personal: 20,
+    currency: "GBP",
+    rate: 1.27,
+  }
+
+  Sheet {
+    traveler: "Ada Quill",
+    purpose: "Trade fair",
+    advance: 200,
+    legs: [
+      sample_leg("Chicago", (1, 1800), "London", (2, 800), 360),
+      sample_leg("London", (4, 1000), "Chicago", (4, 1300), -360),
+    ],
+    meals: Map.of_pairs([(march(3), PerMeal { breakfast: true, lunch: true, dinner: false })]),
+    receipts: [hotel, sample_receipt(:ground, 95), sample_receipt(:fare, 840, :company_card)],
+    drives: [Drive { date: march(1), route: "To the airport and back", distance: 37 }],
   }
 }
 

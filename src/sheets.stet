@@ -1,4 +1,21 @@
 // A sheet is all that has been entered for one claim. Nothing that's worked out is kept in it.
+import time { Date }
+import ./allowances { Provided }
+import ./itinerary { Leg }
+import ./mileage { Drive }
 import ./money { Amount }
+import ./policies { Policy }
+import ./receipts { Receipt }
 
-pub data Sheet { traveler: Text = "", purpose: Text = "", advance: Amount = 0 }
+pub data Sheet {
+  traveler: Text = "",
+  purpose: Text = "",
+  advance: Amount = 0,
+  // These are in the order they were traveled. Their times are local, so they can't be sorted.
+  legs: List<Leg> = [],
+  // A date that's no longer in the trip keeps its meals, in case the legs were mistyped.
+  meals: Map<Date, Provided> = Map(),
+  receipts: List<Receipt> = [],
+  drives: List<Drive> = [],
+  policy: Policy = policies.example(),
+}

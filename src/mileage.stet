@@ -1,0 +1,20 @@
+// Driving in the traveler's own car.
+import time { Date }
+import ./money { Amount, Money }
+import ./policies { Policy }
+
+pub type Tenths = Decimal(1)
+
+// At the highest mileage rate, this far still earns an Amount.
+pub const max_distance: Tenths = 99_999
+pub type Distance = Tenths where 0 <= it <= max_distance
+
+// The distance is in the policy's unit.
+pub data Drive { date: Date, route: Text, distance: Distance }
+
+pub fn Drive.earns(self, policy: Policy) -> Amount {
+  // It's the nearest cent, and half a cent goes up.
+  claim -50 < result.units * 100 - @distance.units * policy.mileage_rate.units <= 50
+
+  Money.units((@distance.units * policy.mileage_rate.units + 50) / 100)
+}

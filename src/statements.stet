@@ -1,0 +1,85 @@
+// Works out what the employer repays, and what the traveler owes.
+import ./allowances { Day }
+import ./money { Money }
+import ./policies { Policy }
+import ./receipts { Receipt }
+import ./sheets { Sheet }
+
+pub data Totals {
+  // The employer repays these three.
+  allowances: Money,
+  mileage: Money,
+  own_receipts_allowed: Money,
+  // The traveler owes these two.
+  advance: Money,
+  card_receipts_disallowed: Money,
+}
+
+pub fn Totals.employer_repays(self) -> Money { @allowances + @mileage + @own_receipts_allowed }
+
+pub fn Totals.traveler_owes(self) -> Money { @advance + @card_receipts_disallowed }
+
+// This is negative if it's the traveler who has to pay.
+pub fn Totals.due_to_traveler(self) -> Money { @employer_repays() - @traveler_owes() }
+
+pub data Statement { days: List<Day>, totals: Totals }
+
+fn repaid_for(receipt: Receipt, policy: Policy) -> Money {
+  match receipt.payer {
+    :traveler => receipt.split(policy).allowed
+    :company_card => 0
+  }
+}
+
+fn owed_for(receipt: Receipt, policy: Policy) -> Money {
+  match receipt.payer {
+    :traveler => 0
+    :company_card => receipt.split(policy).disallowed()
+  }
+}
+
+pub fn work_out(sheet: Sheet) -> Statement {
+  claim allowances.has_each_date_once(result.days)
+  claim result.totals.allowances == result.days.sum(day => day.allowance.paid)
+
+  // What the traveler paid and was allowed is all repaid, and they owe no allowed spending.
+  claim result.totals.own_receipts_allowed
+    == sheet.receipts
+      .filter(receipt => receipt.payer == :traveler)
+      .sum(receipt => receipt.split(sheet.policy).allowed)
+  claim result.totals.traveler_owes()
+    == sheet.advance + sheet.receipts
+      .filter(receipt => receipt.payer == :company_card)
+      .sum(receipt => receipt.split(sheet.policy).disallowed())
+
+  days = allowances.for_trip(sheet.legs, sheet.meals, sheet.policy)
+  totals = Totals {
+    allowances: days.sum(day => day.allowance.paid),
+    mileage: sheet.drives.sum(drive => drive.earns(sheet.policy)),
+    own_receipts_allowed: sheet.receipts.sum(receipt => repaid_for(receipt, sheet.policy)),
+    advance: sheet.advance,
+    card_receipts_disallowed: sheet.receipts.sum(receipt => owed_for(receipt, sheet.policy)),
+  }
+
+  Statement { days, totals }
+}
+
+// Wherever a company card's receipt is put in a sheet, the employer repays the same, and the
+// traveler is no better off.
+pub proof fn card_spending_is_never_repaid(
+  without: Sheet,
+  with_card: Sheet,
+  receipt: Receipt,
+  at: Size,
+) {
+  require receipt.payer == :company_card and at <= without.receipts.size
+  require with_card.receipts == without.receipts[..at] + [receipt] + without.receipts[at..]
+  require identical(with_card, Sheet { ..without, receipts: with_card.receipts })
+
+  claim if work_out(without) returns before {
+    if work_out(with_card) returns after {
+      after.totals.employer_repays() == before.totals.employer_repays()
+        and after.totals.due_to_traveler() <= before.totals.due_to_traveler()
+    }
+  }
+}
