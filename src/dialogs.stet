@@ -1,6 +1,7 @@
 // The boxes that open over a page.
 import extra/term_ui as ui
 import ./app { App, Editor }
+import ./editing
 import ./forms { Input }
 import ./styles
 
@@ -54,4 +55,19 @@ fn form_body(edit editor: Editor) -> Bool {
   is_submitted
 }
 
-fn control(edit input: Input) -> Bool { ui.text_input(input.field.name, edit input.text) }
+fn control(edit input: Input) -> Bool {
+  ui.text_input(input.field.name, edit input.text, placeholder: input.field.placeholder)
+}
+
+pub fn question(edit app: App) {
+  asked = app.question else return
+  title = match asked {
+    :remove(subject) => "Remove {editing.form_for(app.sheet, subject).title.lower_ascii()}?"
+  }
+
+  ui.dialog("question", title, () => {
+    if ui.is_pressed(:char('y'), help: "yes") { app.answer_yes() }
+    if ui.is_pressed(:char('n'), help: "no") or ui.is_pressed(:escape) { app.question = none }
+    ui.column(padding: (1, 0), () => ui.key_help())
+  })
+}

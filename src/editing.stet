@@ -1,41 +1,35 @@
-// The form for each part of a sheet, and how a form that's filled in changes the sheet.
+// Finds the form for each part of a sheet, and changes the sheet when one is filled in.
 import ./fields { Subject }
-import ./forms { Form, Input }
-import ./money { Amount }
+import ./forms { Form }
 import ./sheets { Sheet }
+import ./trip_forms
 
 pub fn form_for(sheet: Sheet, subject: Subject) -> Form {
   match subject {
-    :trip => trip_form(sheet)
+    :trip => trip_forms.trip(sheet)
+    :leg(at) => trip_forms.leg(sheet.legs, at)
   }
 }
 
 // Returns the sheet with the form's values in it, or fails with the first field that's invalid.
 pub fn apply(take sheet: Sheet, subject: Subject, form: Form) -> Sheet {
   match subject {
-    :trip => read_trip(edit sheet, form)
+    :trip => trip_forms.read_trip(edit sheet, form)
+    :leg(at) => put(edit sheet.legs, at, trip_forms.read_leg(form))
   }
 
   sheet
 }
 
-fn trip_form(sheet: Sheet) -> Form {
-  Form {
-    title: "Trip",
-    inputs: [
-      Input(:traveler, sheet.traveler),
-      Input(:purpose, sheet.purpose),
-      Input(:advance, blank_if_zero(sheet.advance)),
-    ],
+pub fn remove(take sheet: Sheet, subject: Subject) -> Sheet {
+  match subject {
+    :leg(at) => _ = sheet.legs.remove(at)
+    :trip => panic("only an item of a list is offered for removal")
   }
+
+  sheet
 }
 
-fn read_trip(edit sheet: Sheet, form: Form) {
-  sheet.traveler = form.text(:traveler)
-  sheet.purpose = form.text(:purpose)
-  sheet.advance = form.optional_amount(:advance) else 0
-}
-
-fn blank_if_zero(amount: Amount) -> Text {
-  if amount == 0 { "" } else { amount.text() }
+fn put<T: Owned>(edit items: List<T>, at: Size, take item: T) {
+  if at == items.size { items.push(item) } else { items[at] = item }
 }

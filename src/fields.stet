@@ -1,12 +1,20 @@
 // Names for everything that can be edited, so that a page can point to a field.
 
-// A part of the sheet that has a form of its own.
-pub type Subject = trip
+// A part of the sheet that has a form of its own. The position after a list's last item stands for
+// a new one.
+pub type Subject = trip | leg(Size)
 
-pub table Field | label: Str     | hint: Str {
-  traveler      | "Traveler"     | "Who is making this claim."
-  purpose       | "Purpose"      | "What the trip was for."
-  advance       | "Cash advance" | "Cash that the employer paid out before the trip."
+pub table Field  | label: Str       | placeholder: Str | hint: Str {
+  traveler       | "Traveler"       | ""               | "Who is making this claim."
+  purpose        | "Purpose"        | ""               | "What the trip was for."
+  advance        | "Cash advance"   | "none"           | "What the employer paid out beforehand."
+  origin         | "From"           | "city"           | "Home is where the first leg starts."
+  departure_date | "Departure date" | "YYYY-MM-DD"     | "The local date."
+  departure_time | "Departure time" | "HH:MM"          | "The local time, on a 24-hour clock."
+  destination    | "To"             | "city"           | "The city decides the daily rate."
+  arrival_date   | "Arrival date"   | "the same day"   | "The local date, as YYYY-MM-DD."
+  arrival_time   | "Arrival time"   | "HH:MM"          | "The local time, on a 24-hour clock."
+  clock_change   | "Clock change"   | "none"           | "Hours ahead on arrival: +5:30, or -6."
 }
 
 pub data Target { subject: Subject, field: Field }

@@ -1,8 +1,10 @@
 // The pages on which a claim is entered.
-import extra/term_ui as ui
+import extra/term_ui as ui { TableColumn }
 import ./app { App }
-import ./fields { Target }
+import ./fields { Field, Subject, Target }
 import ./money
+import ./styles
+import ./words
 
 // A line of a page that lists single values.
 data Line { label: Text, value: Text, target: Target }
@@ -23,6 +25,38 @@ fn value_list(edit app: App, lines: [Line]) {
   if ui.is_pressed(:enter, help: "edit") { app.open(lines[app.row].target) }
 }
 
+fn text_column(title: Str, width: ui.Length = :fit) -> TableColumn { TableColumn { title, width } }
+
+fn number_column(title: Str) -> TableColumn { TableColumn { title, width: :fit, align: :right } }
+
+// Returns the selected row. `cells` is only called for the rows that are on the screen.
+fn text_table(
+  columns: [TableColumn],
+  count: Size,
+  selected: Size,
+  if_empty: Str,
+  cells: fn(Size) -> List<Text>,
+) -> Size {
+  if count == 0 {
+    ui.text(if_empty, style: styles.muted)
+    return 0
+  }
+
+  ui.table_list("table", columns, count, selected, (row, column) => {
+    ui.label(cells(row)[column], align: columns[column].align)
+  })
+}
+
+// The keys of a page that lists `count` items.
+fn list_keys(edit app: App, count: Size, first_field: Field, item: fn(Size) -> Subject) {
+  if ui.is_pressed(:char('a'), help: "add") { app.open(Target(item(count), first_field)) }
+  if count == 0 { return }
+  if ui.is_pressed(:enter, help: "edit") { app.open(Target(item(app.row), first_field)) }
+  if ui.is_pressed(:char('x'), help: "remove") or ui.is_pressed(:delete) {
+    app.question = :remove(item(app.row))
+  }
+}
+
 pub fn trip(edit app: App) {
   lines = [
     Line(Target(:trip, :traveler), app.sheet.traveler),
@@ -30,4 +64,31 @@ pub fn trip(edit app: App) {
     Line(Target(:trip, :advance), money.format(app.sheet.advance)),
   ]
   value_list(edit app, lines)
+}
+
+pub fn legs(edit app: App) {
+  columns = [
+    number_column("#"),
+    text_column("From", :fill),
+    text_column("Departs", :fixed(17)),
+    text_column("To", :fill),
+    text_column("Arrives", :fixed(17)),
+    number_column("Takes"),
+  ]
+  count = app.sheet.legs.size
+  if_empty = "No legs yet. Press a to add each one, from leaving home to coming back."
+  app.row = text_table(columns, count, app.row, if_empty, at => {
+    leg = app.sheet.legs[at]
+    [
+      "{at + 1}",
+      leg.from,
+      "{leg.departs.date} {leg.departs.clock()}",
+      leg.to,
+      "{leg.arrives.date} {leg.arrives.clock()}",
+      words.duration(leg.minutes_taken()),
+    ]
+  })
+
+  list_keys(edit app, count, :origin, at => :leg(at))
+  if count > 1 and ui.is_pressed(:char('u'), help: "move up") { app.move_leg_up() }
 }

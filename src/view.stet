@@ -1,12 +1,68 @@
 // The whole screen, and the keys that work on every page.
 import extra/term_ui as ui
-import ./app { App }
+import extra/tui { Style }
+import ./app { App, Page }
 import ./dialogs
+import ./money { Money }
 import ./pages
+import ./styles
 
 pub fn show(edit app: App) {
-  ui.column(height: :fill, padding: (1, 0), () => pages.trip(edit app))
+  page_tabs(edit app)
+  ui.separator()
+  ui.column(height: :fill, padding: (1, 0), () => ui.component(app.page.name, () => {
+    match app.page {
+      :trip => pages.trip(edit app)
+      :legs => pages.legs(edit app)
+    }
+  }))
+
+  ui.separator()
+  totals_bar(app)
+  if ui.is_pressed(:left) { app.turn_by(-1) }
+  if ui.is_pressed(:right, help: "next page") { app.turn_by(1) }
   if ui.is_pressed(:char('q'), help: "quit") { ui.quit() }
-  ui.key_help()
+  ui.column(padding: (1, 0), () => ui.key_help())
+
   dialogs.form(edit app)
+  dialogs.question(edit app)
+}
+
+fn page_tabs(edit app: App) {
+  ui.row(
+    () => for page in Page.all {
+      ui.row(() => {
+        style = if page == app.page {
+          Style { ..styles.accent, reverse: true }
+        } else {
+          styles.plain
+        }
+
+        ui.label(" {page.key} {page.title} ", style: style)
+        if ui.is_clicked() or ui.is_pressed(:char(page.key)) { app.turn_to(page) }
+      })
+    }
+  )
+}
+
+fn totals_bar(app: App) {
+  totals = app.statement.totals
+  due = totals.due_to_traveler()
+  currency = app.sheet.policy.currency
+  ui.row(padding: (1, 0), () => {
+    total("Employer repays", totals.employer_repays(), currency, styles.strong)
+    total("Traveler owes", totals.traveler_owes(), currency, styles.strong)
+    if due >= 0 {
+      total("Balance due to traveler", due, currency, styles.good)
+    } else {
+      total("Balance due to employer", -due, currency, styles.bad)
+    }
+  })
+}
+
+fn total(title: Str, amount: Money, currency: Str, style: Style) {
+  ui.column(width: :fill, () => {
+    ui.label(title)
+    ui.label("{money.format(amount)} {currency}", style: style)
+  })
 }

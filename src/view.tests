@@ -1,4 +1,5 @@
 // These tests type into the view, with no terminal.
+import ./samples { london_trip }
 import ./sheets { Sheet }
 
 const down = "\x1b[B"
@@ -42,4 +43,36 @@ test "Esc drops what was typed, and q in a form is only a letter" {
   var user = User()
   _ = user.press("\rq{escape}")
   expect user.app.editor is none and user.app.sheet == Sheet {} and not user.session.has_quit()
+}
+
+test "legs are entered one after another, and the totals follow" {
+  var user = User()
+  _ = user.press("2aChicago\t2027-03-01\t18:00\tLondon\t2027-03-02\t8:00\t+6\r")
+
+  // The second leg starts where and when the first one ended.
+  screen = user.press("a\t\x7f4\t10:00\tChicago\t\t13:00\t-6\r")
+  expect user.app.sheet.legs == london_trip().legs
+  expect screen.contains("9h") and screen.contains("350.00 USD")
+}
+
+test "a leg can only arrive before it leaves if the clocks changed" {
+  var user = User()
+  expect user.press("2aTokyo\t2027-03-01\t17:00\tSeattle\t\t9:00\r")
+    .contains("before the departure")
+  expect user.press("\t-17\r").contains("9h") and user.app.sheet.legs.size == 1
+}
+
+test "a leg is moved up, and is only removed after a yes" {
+  var user = User(london_trip())
+  expect user.press("2{down}ux").contains("Remove leg 1?")
+  _ = user.press("n")
+  expect user.app.sheet.legs == london_trip().legs.reversed()
+  _ = user.press("xy")
+  expect user.app.sheet.legs == london_trip().legs[..1]
+  expect user.press("xyx\r").contains("No legs yet")
+}
+
+test "the balance says who has to pay" {
+  var user = User(Sheet { advance: 50 })
+  expect user.press("").contains("Balance due to employer")
 }

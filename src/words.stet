@@ -1,0 +1,18 @@
+// How dates and lengths of time are shown.
+import time { Date }
+
+const weekdays = ["Mon", "Tue", "Wed", "Thu", "Fri", "Sat", "Sun"]
+
+pub fn day(date: Date) -> Text {
+  month = time.month_names[date.month - 1].first_bytes(3)
+  "{weekdays[date.weekday() - 1]} {date.day} {month}"
+}
+
+pub fn duration(minutes: Int) -> Text {
+  sign = if minutes < 0 { "-" } else { "" }
+  (hours, rest) = (minutes.abs() / 60, minutes.abs() % 60)
+  if rest == 0 { "{sign}{hours}h" } else { "{sign}{hours}h {rest.zero_pad(2)}m" }
+}
+
+expect day(Date { year: 2027, month: 3, day: 7 }) == "Sun 7 Mar"
+expect duration(360) == "6h" and duration(65) == "1h 05m"
