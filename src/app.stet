@@ -2,12 +2,14 @@
 import ./editing
 import ./fields { Field, Subject, Target }
 import ./forms { Form, Invalid }
+import ./policies { Meal }
 import ./sheets { Sheet }
 import ./statements { Statement }
 
 pub table Page | title: Str | key: Char {
   trip         | "Trip"     | '1'
   legs         | "Legs"     | '2'
+  days         | "Days"     | '3'
 }
 
 // A form that's open. The sheet doesn't change until it's accepted.
@@ -76,5 +78,14 @@ pub fn App.move_leg_up(edit self) {
   var sheet = @sheet
   sheet.legs.swap(@row - 1, @row)
   @row -= 1
+  @set_sheet(sheet)
+}
+
+// Changes whether a meal was provided on the selected day.
+pub fn App.toggle_meal(edit self, meal: Meal) {
+  day = @statement.days[@row]
+  var sheet = @sheet, provided = day.provided
+  provided.at(meal) = not provided.at(meal)
+  sheet.meals[day.travel.date] = provided
   @set_sheet(sheet)
 }

@@ -1,5 +1,6 @@
 // The boxes that open over a page.
 import extra/term_ui as ui
+import extra/tui { Style }
 import ./app { App, Editor }
 import ./editing
 import ./forms { Input }
@@ -27,10 +28,11 @@ pub fn form(edit app: App) {
 
 // Returns true when Enter is pressed in one of the inputs.
 fn form_body(edit editor: Editor) -> Bool {
-  var is_submitted = false, hint = ""
+  var is_submitted = false, hint = "", edit_keys = "Ctrl-U clear"
   for edit input in editor.form.inputs {
     has_focus = ui.has_focus(input.field.name)
     if has_focus { hint = input.field.hint }
+    if has_focus and not input.choices.is_empty() { edit_keys = "←/→/Space choose" }
     ui.row(() => {
       style = if has_focus { styles.accent } else { styles.plain }
       ui.label(input.field.label, style: style, width: :fixed(label_width))
@@ -51,12 +53,35 @@ fn form_body(edit editor: Editor) -> Bool {
     ui.text(hint)
   }
 
-  ui.label("Tab/↑/↓ move  Ctrl-U clear  Enter accept  Esc cancel", style: styles.muted)
+  ui.label("Tab/↑/↓ move  {edit_keys}  Enter accept  Esc cancel", style: styles.muted)
   is_submitted
 }
 
 fn control(edit input: Input) -> Bool {
-  ui.text_input(input.field.name, edit input.text, placeholder: input.field.placeholder)
+  if input.choices.is_empty() {
+    return ui.text_input(input.field.name, edit input.text, placeholder: input.field.placeholder)
+  }
+
+  ui.control(input.field.name, width: :fill, has_focus => {
+    if ui.is_pressed(:right) or ui.is_pressed(:char(' ')) { input.choose_next() }
+    if ui.is_pressed(:left) { input.choose_previous() }
+    for pair in input.choices.chunks(2) {
+      ui.row(() => for choice in pair { radio_button(choice, choice == input.text, has_focus) })
+    }
+  })
+
+  false
+}
+
+fn radio_button(title: Str, is_chosen: Bool, has_focus: Bool) {
+  mark = if is_chosen { "(•)" } else { "( )" }
+  style = if has_focus {
+    Style { ..styles.accent, bold: is_chosen }
+  } else {
+    Style { dim: not is_chosen }
+  }
+
+  ui.label("{mark} {title}", style: style, width: :fill)
 }
 
 pub fn question(edit app: App) {

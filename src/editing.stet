@@ -8,6 +8,7 @@ pub fn form_for(sheet: Sheet, subject: Subject) -> Form {
   match subject {
     :trip => trip_forms.trip(sheet)
     :leg(at) => trip_forms.leg(sheet.legs, at)
+    :meals(date) => trip_forms.meals(sheet, date)
   }
 }
 
@@ -16,6 +17,7 @@ pub fn apply(take sheet: Sheet, subject: Subject, form: Form) -> Sheet {
   match subject {
     :trip => trip_forms.read_trip(edit sheet, form)
     :leg(at) => put(edit sheet.legs, at, trip_forms.read_leg(form))
+    :meals(date) => sheet.meals[date] = trip_forms.read_meals(form)
   }
 
   sheet
@@ -24,7 +26,7 @@ pub fn apply(take sheet: Sheet, subject: Subject, form: Form) -> Sheet {
 pub fn remove(take sheet: Sheet, subject: Subject) -> Sheet {
   match subject {
     :leg(at) => _ = sheet.legs.remove(at)
-    :trip => panic("only an item of a list is offered for removal")
+    :trip | :meals(_) => panic("only an item of a list is offered for removal")
   }
 
   sheet

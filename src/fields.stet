@@ -1,22 +1,33 @@
 // Names for everything that can be edited, so that a page can point to a field.
+import time { Date }
+import ./policies { Meal }
 
 // A part of the sheet that has a form of its own. The position after a list's last item stands for
 // a new one.
-pub type Subject = trip | leg(Size)
+pub type Subject = trip | leg(Size) | meals(Date)
 
-pub table Field  | label: Str       | placeholder: Str | hint: Str {
-  traveler       | "Traveler"       | ""               | "Who is making this claim."
-  purpose        | "Purpose"        | ""               | "What the trip was for."
-  advance        | "Cash advance"   | "none"           | "What the employer paid out beforehand."
-  origin         | "From"           | "city"           | "Home is where the first leg starts."
-  departure_date | "Departure date" | "YYYY-MM-DD"     | "The local date."
-  departure_time | "Departure time" | "HH:MM"          | "The local time, on a 24-hour clock."
-  destination    | "To"             | "city"           | "The city decides the daily rate."
-  arrival_date   | "Arrival date"   | "the same day"   | "The local date, as YYYY-MM-DD."
-  arrival_time   | "Arrival time"   | "HH:MM"          | "The local time, on a 24-hour clock."
-  clock_change   | "Clock change"   | "none"           | "Hours ahead on arrival: +5:30, or -6."
+pub table Field  | label: Str           | placeholder: Str | hint: Str {
+  traveler       | "Traveler"           | ""               | "Who is making this claim."
+  purpose        | "Purpose"            | ""               | "What the trip was for."
+  advance        | "Cash advance"       | "none"           | "What the employer paid out beforehand."
+  origin         | "From"               | "city"           | "Home is where the first leg starts."
+  departure_date | "Departure date"     | "YYYY-MM-DD"     | "The local date."
+  departure_time | "Departure time"     | "HH:MM"          | "The local time, on a 24-hour clock."
+  destination    | "To"                 | "city"           | "The city decides the daily rate."
+  arrival_date   | "Arrival date"       | "the same day"   | "The local date, as YYYY-MM-DD."
+  arrival_time   | "Arrival time"       | "HH:MM"          | "The local time, on a 24-hour clock."
+  clock_change   | "Clock change"       | "none"           | "Hours ahead on arrival: +5:30, or -6."
+  breakfast      | "Breakfast provided" | ""               | "By a host, a hotel or an airline."
+  lunch          | "Lunch provided"     | ""               | "By a host, a hotel or an airline."
+  dinner         | "Dinner provided"    | ""               | "By a host, a hotel or an airline."
 }
 
 pub data Target { subject: Subject, field: Field }
 
 pub fn Target.new(subject: Subject, field: Field) -> Target { Target { subject, field } }
+
+pub table provided(meal: Meal) -> Field {
+  :breakfast => :breakfast
+  :lunch     => :lunch
+  :dinner    => :dinner
+}

@@ -5,9 +5,20 @@ import ./fields { Field }
 import ./itinerary { ClockChange, LocalTime }
 import ./money { Amount, Money }
 
-pub data Input { field: Field, text: Text }
+// An input that has choices holds one of them, or is empty until one is chosen.
+pub data Input { field: Field, text: Text, choices: List<Text> = [] }
 
 pub fn Input.new(field: Field, text: Str) -> Input { Input { field, text } }
+
+pub fn Input.choose_next(edit self) {
+  at = if @choices.find(@text) is some(current) { (current + 1) % @choices.size } else { 0 }
+  @text = @choices[at]
+}
+
+pub fn Input.choose_previous(edit self) {
+  current = @choices.find(@text) else 0
+  @text = @choices[(current - 1).floor_mod(@choices.size)]
+}
 
 pub data Form { title: Text, inputs: List<Input> }
 
@@ -24,6 +35,10 @@ fn Form.position(self, field: Field) -> Size {
 }
 
 pub fn Form.fill(edit self, field: Field, text: Str) { @inputs[@position(field)].text = text }
+
+pub fn Form.offer(edit self, field: Field, take choices: List<Text>) {
+  @inputs[@position(field)].choices = choices
+}
 
 pub fn Form.text(self, field: Field) -> Text { unicode.trim(@inputs[@position(field)].text) }
 

@@ -1,8 +1,9 @@
 // The pages on which a claim is entered.
 import extra/term_ui as ui { TableColumn }
-import ./app { App }
+import ./app { App, Page }
 import ./fields { Field, Subject, Target }
-import ./money
+import ./money { Money }
+import ./policies { Meal }
 import ./styles
 import ./words
 
@@ -91,4 +92,50 @@ pub fn legs(edit app: App) {
 
   list_keys(edit app, count, :origin, at => :leg(at))
   if count > 1 and ui.is_pressed(:char('u'), help: "move up") { app.move_leg_up() }
+}
+
+pub fn days(edit app: App) {
+  columns = [
+    text_column("Day", :fixed(11)),
+    text_column("City", :fill),
+    number_column("Away"),
+    number_column("Rate"),
+    number_column("Partial"),
+    TableColumn { title: "Provided", width: :fit, align: :center },
+    number_column("Meals"),
+    number_column("Allowance"),
+  ]
+  count = app.statement.days.size
+  if_empty =
+    "The days come from the legs on page {Page.legs.key}. Mark provided meals here afterward."
+  app.row = text_table(columns, count, app.row, if_empty, at => {
+    day = app.statement.days[at]
+    [
+      words.day(day.travel.date),
+      app.sheet.legs[day.travel.leg].to,
+      words.duration(day.travel.minutes_away),
+      money.format(day.allowance.rate),
+      cut_text(day.allowance.length_cut),
+      Meal.all.map(meal => meal_mark(meal, day.provided.at(meal))).join(" "),
+      cut_text(Meal.all.sum(meal => day.allowance.meal_cuts.at(meal))),
+      money.format(day.allowance.paid),
+    ]
+  })
+
+  if count == 0 { return }
+  for meal in Meal.all {
+    if ui.is_pressed(:char(Char(meal.name[0])), help: meal.name) { app.toggle_meal(meal) }
+  }
+
+  if ui.is_pressed(:enter, help: "edit") {
+    app.open(Target(:meals(app.statement.days[app.row].travel.date), :breakfast))
+  }
+}
+
+fn meal_mark(meal: Meal, is_provided: Bool) -> Text {
+  if is_provided { meal.name.first_bytes(1).upper_ascii() } else { "·" }
+}
+
+fn cut_text(cut: Money) -> Text {
+  if cut == 0 { "" } else { money.format(-cut) }
 }

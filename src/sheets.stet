@@ -19,3 +19,5 @@ pub data Sheet {
   drives: List<Drive> = [],
   policy: Policy = policies.example(),
 }
+
+pub fn Sheet.meals_on(self, date: Date) -> Provided { @meals.get(date) else allowances.no_meals }

@@ -1,7 +1,12 @@
 // The forms for the trip and its itinerary, each with the function that reads it.
+import time { Date }
+import ./allowances { Provided }
+import ./fields
 import ./forms { Form, Input, Invalid }
 import ./itinerary { Leg }
+import ./policies { Meal }
 import ./sheets { Sheet }
+import ./words
 
 pub fn trip(sheet: Sheet) -> Form {
   Form {
@@ -65,4 +70,23 @@ pub fn read_leg(form: Form) -> Leg {
   }
 
   entered
+}
+
+pub fn meals(sheet: Sheet, date: Date) -> Form {
+  var form = Form.blank("Meals on {words.day(date)}", Meal.all.map(meal => fields.provided(meal)))
+  for meal in Meal.all {
+    form.offer(fields.provided(meal), ["No", "Yes"])
+    form.fill(fields.provided(meal), if sheet.meals_on(date).at(meal) { "Yes" } else { "No" })
+  }
+
+  form
+}
+
+pub fn read_meals(form: Form) -> Provided {
+  var provided = allowances.no_meals
+  for meal in Meal.all {
+    provided.at(meal) = form.text(fields.provided(meal)) == "Yes"
+  }
+
+  provided
 }

@@ -14,6 +14,7 @@ pub fn show(edit app: App) {
     match app.page {
       :trip => pages.trip(edit app)
       :legs => pages.legs(edit app)
+      :days => pages.days(edit app)
     }
   }))
 

@@ -76,3 +76,16 @@ test "the balance says who has to pay" {
   var user = User(Sheet { advance: 50 })
   expect user.press("").contains("Balance due to employer")
 }
+
+test "one key marks a meal as provided, and the same key takes that back" {
+  var user = User(london_trip())
+  expect user.press("3").contains("406.83 USD")
+  screen = user.press("{down}d")
+  expect screen.contains("· · D") and screen.contains("356.83 USD")
+  expect user.press("d").contains("406.83 USD")
+}
+
+test "a day's meals can also be chosen in a form" {
+  var user = User(london_trip())
+  expect user.press("3\r{down} \r").contains("· L ·")
+}
