@@ -10,6 +10,8 @@ pub table Page | title: Str | key: Char {
   trip         | "Trip"     | '1'
   legs         | "Legs"     | '2'
   days         | "Days"     | '3'
+  receipts     | "Receipts" | '4'
+  mileage      | "Mileage"  | '5'
 }
 
 // A form that's open. The sheet doesn't change until it's accepted.
@@ -59,7 +61,7 @@ pub fn App.accept_form(edit self) {
     return
   }
 
-  if editor.subject is :leg(at) { @row = at }
+  if editor.subject is :leg(at) | :receipt(at) | :drive(at) { @row = at }
   @set_sheet(changed)
   @close_form()
 }

@@ -1,4 +1,5 @@
 // Finds the form for each part of a sheet, and changes the sheet when one is filled in.
+import ./expense_forms
 import ./fields { Subject }
 import ./forms { Form }
 import ./sheets { Sheet }
@@ -9,6 +10,8 @@ pub fn form_for(sheet: Sheet, subject: Subject) -> Form {
     :trip => trip_forms.trip(sheet)
     :leg(at) => trip_forms.leg(sheet.legs, at)
     :meals(date) => trip_forms.meals(sheet, date)
+    :receipt(at) => expense_forms.receipt(sheet, at)
+    :drive(at) => expense_forms.drive(sheet, at)
   }
 }
 
@@ -18,6 +21,11 @@ pub fn apply(take sheet: Sheet, subject: Subject, form: Form) -> Sheet {
     :trip => trip_forms.read_trip(edit sheet, form)
     :leg(at) => put(edit sheet.legs, at, trip_forms.read_leg(form))
     :meals(date) => sheet.meals[date] = trip_forms.read_meals(form)
+    :receipt(at) => {
+      receipt = expense_forms.read_receipt(form, sheet.policy.currency)
+      put(edit sheet.receipts, at, receipt)
+    }
+    :drive(at) => put(edit sheet.drives, at, expense_forms.read_drive(form))
   }
 
   sheet
@@ -26,6 +34,8 @@ pub fn apply(take sheet: Sheet, subject: Subject, form: Form) -> Sheet {
 pub fn remove(take sheet: Sheet, subject: Subject) -> Sheet {
   match subject {
     :leg(at) => _ = sheet.legs.remove(at)
+    :receipt(at) => _ = sheet.receipts.remove(at)
+    :drive(at) => _ = sheet.drives.remove(at)
     :trip | :meals(_) => panic("only an item of a list is offered for removal")
   }
 

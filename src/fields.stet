@@ -4,7 +4,7 @@ import ./policies { Meal }
 
 // A part of the sheet that has a form of its own. The position after a list's last item stands for
 // a new one.
-pub type Subject = trip | leg(Size) | meals(Date)
+pub type Subject = trip | leg(Size) | meals(Date) | receipt(Size) | drive(Size)
 
 pub table Field  | label: Str           | placeholder: Str | hint: Str {
   traveler       | "Traveler"           | ""               | "Who is making this claim."
@@ -20,6 +20,17 @@ pub table Field  | label: Str           | placeholder: Str | hint: Str {
   breakfast      | "Breakfast provided" | ""               | "By a host, a hotel or an airline."
   lunch          | "Lunch provided"     | ""               | "By a host, a hotel or an airline."
   dinner         | "Dinner provided"    | ""               | "By a host, a hotel or an airline."
+  date           | "Date"               | "YYYY-MM-DD"     | "As YYYY-MM-DD."
+  description    | "Description"        | ""               | "Who was paid, or what for."
+  category       | "Category"           | ""               | "The policy has a limit for each."
+  nights         | "Nights"             | "for lodging"    | "The limit on lodging is for each night."
+  payer          | "Paid with"          | ""               | "Cash from an advance is your own money."
+  amount         | "Amount"             | ""               | "The total, in the receipt's currency."
+  personal       | "Personal part"      | "none"           | "How much of that wasn't for business."
+  currency       | "Currency"           | ""               | "A three-letter code, such as EUR."
+  rate           | "Exchange rate"      | "if foreign"     | "What 1 of that currency is worth at home."
+  route          | "Route"              | ""               | "Where you drove your own car."
+  distance       | "Distance"           | ""               | "To one decimal place."
 }
 
 pub data Target { subject: Subject, field: Field }

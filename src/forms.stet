@@ -3,7 +3,7 @@ import time { Date }
 import unicode
 import ./fields { Field }
 import ./itinerary { ClockChange, LocalTime }
-import ./money { Amount, Money }
+import ./money { Amount, Currency, Money }
 
 // An input that has choices holds one of them, or is empty until one is chosen.
 pub data Input { field: Field, text: Text, choices: List<Text> = [] }
@@ -50,17 +50,38 @@ pub fn Form.required_text(self, field: Field) -> Text {
 }
 
 // Commas are refused, since 1,250 means different numbers in different countries.
-fn Form.number<D: Decimal>(self, field: Field, largest: D) -> D {
+pub fn Form.number<D: Decimal>(self, field: Field, largest: D) -> D {
   text = @text(field)
   is_plain = text.bytes.all(byte => byte.is_digit() or byte == '.')
   if is_plain and D.read(text) is some(number) and number.units <= largest.units { return number }
-  fail Invalid { field, message: "Enter a number from 0 to {largest.text()}, without commas." }
+  most = largest.text().without_trailing_zeros()
+  places = D.places.with_noun("decimal place", "decimal places")
+  fail Invalid {
+    field,
+    message: "Enter a number from 0 to {most}, without commas, and with {places} at most.",
+  }
 }
 
 pub fn Form.amount(self, field: Field) -> Amount { @number<Money>(field, money.max_amount) }
 
 pub fn Form.optional_amount(self, field: Field) -> Amount? {
   if @is_blank(field) { none } else { @amount(field) }
+}
+
+pub fn Form.whole_number(self, field: Field, least: Int, most: Int) -> Int {
+  if @text(field).to_int() is some(number) and least <= number <= most { return number }
+  fail Invalid { field, message: "Enter a whole number from {least} to {most}." }
+}
+
+pub fn Form.currency(self, field: Field) -> Currency {
+  Currency.of(@text(field).upper_ascii())
+    else fail Invalid { field, message: "Enter three letters, such as EUR." }
+}
+
+// Returns the position of what's chosen.
+pub fn Form.choice(self, field: Field) -> Size {
+  input = @inputs[@position(field)]
+  input.choices.find(input.text) else fail Invalid { field, message: "Choose one of these." }
 }
 
 pub fn Form.date(self, field: Field) -> Date {

@@ -139,3 +139,59 @@ fn meal_mark(meal: Meal, is_provided: Bool) -> Text {
 fn cut_text(cut: Money) -> Text {
   if cut == 0 { "" } else { money.format(-cut) }
 }
+
+pub fn receipts(edit app: App) {
+  columns = [
+    number_column("#"),
+    text_column("Description", :fill),
+    text_column("Paid with", :fixed(12)),
+    number_column("Amount"),
+    number_column("Converted"),
+    number_column("Allowed"),
+    number_column("Disallowed"),
+  ]
+  count = app.sheet.receipts.size
+  if_empty = "No receipts yet. Press a to add one, including those on the company card."
+  app.row = text_table(columns, count, app.row, if_empty, at => {
+    receipt = app.sheet.receipts[at]
+    split = receipt.split(app.sheet.policy)
+    [
+      "{at + 1}",
+      receipt.description,
+      receipt.payer.title,
+      "{money.short_text(receipt.amount).with_commas()} {receipt.currency}",
+      money.format(split.total),
+      money.format(split.allowed),
+      money.format(split.disallowed()),
+    ]
+  })
+
+  list_keys(edit app, count, :date, at => :receipt(at))
+}
+
+pub fn mileage(edit app: App) {
+  columns = [
+    number_column("#"),
+    text_column("Date", :fixed(11)),
+    text_column("Route", :fill),
+    number_column("Distance"),
+    number_column("Rate"),
+    number_column("Repaid"),
+  ]
+  count = app.sheet.drives.size
+  if_empty = "No mileage yet. Press a to add a drive in your own car."
+  app.row = text_table(columns, count, app.row, if_empty, at => {
+    drive = app.sheet.drives[at]
+    policy = app.sheet.policy
+    [
+      "{at + 1}",
+      "{drive.date}",
+      drive.route,
+      "{drive.distance} {policy.distance_unit.name}",
+      "{policy.mileage_rate}",
+      money.format(drive.earns(policy)),
+    ]
+  })
+
+  list_keys(edit app, count, :date, at => :drive(at))
+}

@@ -15,6 +15,8 @@ pub fn show(edit app: App) {
       :trip => pages.trip(edit app)
       :legs => pages.legs(edit app)
       :days => pages.days(edit app)
+      :receipts => pages.receipts(edit app)
+      :mileage => pages.mileage(edit app)
     }
   }))
 

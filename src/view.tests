@@ -89,3 +89,23 @@ test "a day's meals can also be chosen in a form" {
   var user = User(london_trip())
   expect user.press("3\r{down} \r").contains("· L ·")
 }
+
+test "a foreign receipt is converted and split" {
+  var user = User()
+  screen = user.press("4a2027-03-04\tHotel\t  \t2\t  \t360\t20\t{clear}gbp\t1.27\r")
+  expect ["Company card", "360.00 GBP", "457.20", "400.00", "57.20 USD"].all(
+    text => screen.contains(text)
+  )
+}
+
+test "a receipt isn't accepted until it says who paid" {
+  var user = User()
+  expect user.press("4a2027-03-04\tTrain\t \t\t\t45\r").contains("Choose one")
+  expect user.session.focused_name() == "payer" and user.app.sheet.receipts.is_empty()
+  expect user.press(" \r").contains("45.00 USD")
+}
+
+test "mileage is paid at the policy's rate" {
+  var user = User()
+  expect user.press("5a2027-03-01\tAirport\t37\r").contains("26.83 USD")
+}
