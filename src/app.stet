@@ -12,6 +12,7 @@ pub table Page | title: Str | key: Char {
   days         | "Days"     | '3'
   receipts     | "Receipts" | '4'
   mileage      | "Mileage"  | '5'
+  policy       | "Policy"   | '6'
 }
 
 // A form that's open. The sheet doesn't change until it's accepted.

@@ -7,7 +7,7 @@ import ./forms { Input }
 import ./styles
 
 const dialog_width = 70
-const label_width = 22
+const label_width = 23
 
 pub fn form(edit app: App) {
   title = app.editor?.form.title else return
@@ -87,7 +87,7 @@ fn radio_button(title: Str, is_chosen: Bool, has_focus: Bool) {
 pub fn question(edit app: App) {
   asked = app.question else return
   title = match asked {
-    :remove(subject) => "Remove {editing.form_for(app.sheet, subject).title.lower_ascii()}?"
+    :remove(subject) => "{editing.form_for(app.sheet, subject).title}: remove it?"
   }
 
   ui.dialog("question", title, () => {

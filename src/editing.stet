@@ -2,6 +2,7 @@
 import ./expense_forms
 import ./fields { Subject }
 import ./forms { Form }
+import ./policy_forms
 import ./sheets { Sheet }
 import ./trip_forms
 
@@ -12,6 +13,8 @@ pub fn form_for(sheet: Sheet, subject: Subject) -> Form {
     :meals(date) => trip_forms.meals(sheet, date)
     :receipt(at) => expense_forms.receipt(sheet, at)
     :drive(at) => expense_forms.drive(sheet, at)
+    :policy => policy_forms.rules(sheet.policy)
+    :city_rate(at) => policy_forms.city_rate(sheet.policy, at)
   }
 }
 
@@ -26,6 +29,11 @@ pub fn apply(take sheet: Sheet, subject: Subject, form: Form) -> Sheet {
       put(edit sheet.receipts, at, receipt)
     }
     :drive(at) => put(edit sheet.drives, at, expense_forms.read_drive(form))
+    :policy => sheet.policy = policy_forms.read_rules(form, sheet.policy.city_rates)
+    :city_rate(at) => {
+      city_rate = policy_forms.read_city_rate(form, sheet.policy, at)
+      put(edit sheet.policy.city_rates, at, city_rate)
+    }
   }
 
   sheet
@@ -36,7 +44,8 @@ pub fn remove(take sheet: Sheet, subject: Subject) -> Sheet {
     :leg(at) => _ = sheet.legs.remove(at)
     :receipt(at) => _ = sheet.receipts.remove(at)
     :drive(at) => _ = sheet.drives.remove(at)
-    :trip | :meals(_) => panic("only an item of a list is offered for removal")
+    :city_rate(at) => _ = sheet.policy.city_rates.remove(at)
+    :trip | :meals(_) | :policy => panic("only an item of a list is offered for removal")
   }
 
   sheet

@@ -3,7 +3,7 @@ import time { Date }
 import unicode
 import ./fields { Field }
 import ./itinerary { ClockChange, LocalTime }
-import ./money { Amount, Currency, Money }
+import ./money { Amount, Currency, Money, Percent }
 
 // An input that has choices holds one of them, or is empty until one is chosen.
 pub data Input { field: Field, text: Text, choices: List<Text> = [] }
@@ -72,6 +72,8 @@ pub fn Form.whole_number(self, field: Field, least: Int, most: Int) -> Int {
   if @text(field).to_int() is some(number) and least <= number <= most { return number }
   fail Invalid { field, message: "Enter a whole number from {least} to {most}." }
 }
+
+pub fn Form.percent(self, field: Field) -> Percent { @whole_number(field, 0, 100) }
 
 pub fn Form.currency(self, field: Field) -> Currency {
   Currency.of(@text(field).upper_ascii())

@@ -4,6 +4,7 @@ import ./app { App, Page }
 import ./fields { Field, Subject, Target }
 import ./money { Money }
 import ./policies { Meal }
+import ./policy_forms
 import ./styles
 import ./words
 
@@ -11,7 +12,12 @@ import ./words
 data Line { label: Text, value: Text, target: Target }
 
 fn Line.new(target: Target, value: Str) -> Line {
-  Line { label: target.field.label, value, target }
+  field = target.field
+  Line {
+    label: field.label,
+    value: if value.is_empty() { field.placeholder } else { value },
+    target,
+  }
 }
 
 fn value_list(edit app: App, lines: [Line]) {
@@ -53,8 +59,12 @@ fn list_keys(edit app: App, count: Size, first_field: Field, item: fn(Size) -> S
   if ui.is_pressed(:char('a'), help: "add") { app.open(Target(item(count), first_field)) }
   if count == 0 { return }
   if ui.is_pressed(:enter, help: "edit") { app.open(Target(item(app.row), first_field)) }
+  remove_key(edit app, item(app.row))
+}
+
+fn remove_key(edit app: App, subject: Subject) {
   if ui.is_pressed(:char('x'), help: "remove") or ui.is_pressed(:delete) {
-    app.question = :remove(item(app.row))
+    app.question = :remove(subject)
   }
 }
 
@@ -194,4 +204,21 @@ pub fn mileage(edit app: App) {
   })
 
   list_keys(edit app, count, :date, at => :drive(at))
+}
+
+pub fn policy(edit app: App) {
+  var lines = policy_forms.rules(app.sheet.policy).inputs
+    .map(input => Line(Target(:policy, input.field), input.text))
+  for at, entry in app.sheet.policy.city_rates {
+    target = Target(:city_rate(at), :city_rate)
+    lines.push(Line { label: "Rate for {entry.city}", value: entry.rate.text(), target })
+  }
+
+  value_list(edit app, lines)
+  if ui.is_pressed(:char('a'), help: "add a city") {
+    app.open(Target(:city_rate(app.sheet.policy.city_rates.size), :city))
+  }
+
+  subject = lines[app.row].target.subject
+  if subject is :city_rate(_) { remove_key(edit app, subject) }
 }

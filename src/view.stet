@@ -17,6 +17,7 @@ pub fn show(edit app: App) {
       :days => pages.days(edit app)
       :receipts => pages.receipts(edit app)
       :mileage => pages.mileage(edit app)
+      :policy => pages.policy(edit app)
     }
   }))
 

@@ -64,7 +64,7 @@ test "a leg can only arrive before it leaves if the clocks changed" {
 
 test "a leg is moved up, and is only removed after a yes" {
   var user = User(london_trip())
-  expect user.press("2{down}ux").contains("Remove leg 1?")
+  expect user.press("2{down}ux").contains("Leg 1: remove it?")
   _ = user.press("n")
   expect user.app.sheet.legs == london_trip().legs.reversed()
   _ = user.press("xy")
@@ -108,4 +108,18 @@ test "a receipt isn't accepted until it says who paid" {
 test "mileage is paid at the policy's rate" {
   var user = User()
   expect user.press("5a2027-03-01\tAirport\t37\r").contains("26.83 USD")
+}
+
+test "a change to the policy changes the totals" {
+  var user = User(london_trip())
+  expect user.press("6{down}{down}\r{clear}50\r").contains("356.83 USD")
+}
+
+test "a city's rate is removed and added" {
+  var user = User(london_trip())
+  expect user.press("6{down.repeat(14)}x").contains("Rate for London: remove it?")
+  _ = user.press("y")
+  expect user.app.statement.totals.allowances == 180
+  _ = user.press("alondon\t200\r")
+  expect user.app.statement.totals.allowances == 600
 }
