@@ -13,6 +13,7 @@ pub table Page | title: Str | key: Char {
   receipts     | "Receipts" | '4'
   mileage      | "Mileage"  | '5'
   policy       | "Policy"   | '6'
+  review       | "Review"   | '7'
 }
 
 // A form that's open. The sheet doesn't change until it's accepted.
@@ -62,7 +63,8 @@ pub fn App.accept_form(edit self) {
     return
   }
 
-  if editor.subject is :leg(at) | :receipt(at) | :drive(at) { @row = at }
+  // The review page keeps its place, and any other selects what was entered.
+  if @page != :review and editor.subject is :leg(at) | :receipt(at) | :drive(at) { @row = at }
   @set_sheet(changed)
   @close_form()
 }

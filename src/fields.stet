@@ -1,6 +1,6 @@
 // Names for everything that can be edited, so that a page can point to a field.
 import time { Date }
-import ./policies { Meal }
+import ./policies { Category, Meal }
 
 // A part of the sheet that has a form of its own. The position after a list's last item stands for
 // a new one.
@@ -64,4 +64,18 @@ pub table provided(meal: Meal) -> Field {
   :breakfast => :breakfast
   :lunch     => :lunch
   :dinner    => :dinner
+}
+
+pub table meal_percent(meal: Meal) -> Field {
+  :breakfast => :breakfast_percent
+  :lunch     => :lunch_percent
+  :dinner    => :dinner_percent
+}
+
+pub table limit(category: Category) -> Field? {
+  :fare              => :fare_limit
+  :lodging           => :lodging_limit
+  :ground            => :ground_limit
+  :other             => :other_limit
+  :meal or :personal => none
 }

@@ -37,14 +37,20 @@ pub fn ends_at_home(legs: [Leg], at: Size) -> Bool {
 }
 
 // A stretch between leaving home and coming back, in minutes on the clock at home.
-data Absence { start: Int, end: Int }
+data Absence { start: Int, end: Int, first_leg: Size, last_leg: Size }
 
 // If the last leg doesn't lead home, the last absence ends when it arrives.
 fn absences(legs: [Leg]) -> List<Absence> {
   var found = List<Absence>(), first = 0
   for at, leg in legs {
     if ends_at_home(legs, at) or at == legs.size - 1 {
-      found.push(Absence { start: legs[first].departs.minutes(), end: leg.arrives.minutes() })
+      found.push(Absence {
+        start: legs[first].departs.minutes(),
+        end: leg.arrives.minutes(),
+        first_leg: first,
+        last_leg: at,
+      })
+
       first = at + 1
     }
   }
@@ -55,6 +61,21 @@ fn absences(legs: [Leg]) -> List<Absence> {
 fn Absence.minutes_on(self, day_number: Int) -> Int {
   midnight = day_number * minutes_per_day
   max(min(@end, midnight + minutes_per_day) - max(@start, midnight), 0)
+}
+
+// One end of the leg at a position.
+pub type Boundary = departure(Size) | arrival(Size)
+
+// Returns the first departure or arrival that cuts this day short.
+pub fn first_boundary(legs: [Leg], date: Date) -> Boundary? {
+  midnight = date.day_number() * minutes_per_day
+  for absence in absences(legs) {
+    if absence.minutes_on(date.day_number()) == 0 { continue }
+    if absence.start > midnight { return :departure(absence.first_leg) }
+    if absence.end < midnight + minutes_per_day { return :arrival(absence.last_leg) }
+  }
+
+  none
 }
 
 // Returns the positions of the legs that lead somewhere to work or to stay. That leaves out the way

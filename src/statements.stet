@@ -3,6 +3,7 @@ import ./allowances { Day }
 import ./money { Money }
 import ./policies { Policy }
 import ./receipts { Receipt }
+import ./reductions { Reduction }
 import ./sheets { Sheet }
 
 pub data Totals {
@@ -22,7 +23,7 @@ pub fn Totals.traveler_owes(self) -> Money { @advance + @card_receipts_disallowe
 // This is negative if it's the traveler who has to pay.
 pub fn Totals.due_to_traveler(self) -> Money { @employer_repays() - @traveler_owes() }
 
-pub data Statement { days: List<Day>, totals: Totals }
+pub data Statement { days: List<Day>, reductions: List<Reduction>, totals: Totals }
 
 fn repaid_for(receipt: Receipt, policy: Policy) -> Money {
   match receipt.payer {
@@ -52,6 +53,11 @@ pub fn work_out(sheet: Sheet) -> Statement {
       .filter(receipt => receipt.payer == :company_card)
       .sum(receipt => receipt.split(sheet.policy).disallowed())
 
+  // No cent goes missing without a line that says why.
+  claim reductions.total(result.reductions)
+    == result.days.sum(day => day.allowance.rate.units - day.allowance.paid.units)
+      + sheet.receipts.sum(receipt => receipt.split(sheet.policy).disallowed().units)
+
   days = allowances.for_trip(sheet.legs, sheet.meals, sheet.policy)
   totals = Totals {
     allowances: days.sum(day => day.allowance.paid),
@@ -61,7 +67,8 @@ pub fn work_out(sheet: Sheet) -> Statement {
     card_receipts_disallowed: sheet.receipts.sum(receipt => owed_for(receipt, sheet.policy)),
   }
 
-  Statement { days, totals }
+  cuts = reductions.of_days(days) + reductions.of_receipts(sheet.receipts, sheet.policy)
+  Statement { days, reductions: cuts, totals }
 }
 
 // Wherever a company card's receipt is put in a sheet, the employer repays the same, and the

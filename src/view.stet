@@ -5,6 +5,7 @@ import ./app { App, Page }
 import ./dialogs
 import ./money { Money }
 import ./pages
+import ./review_page
 import ./styles
 
 pub fn show(edit app: App) {
@@ -18,6 +19,7 @@ pub fn show(edit app: App) {
       :receipts => pages.receipts(edit app)
       :mileage => pages.mileage(edit app)
       :policy => pages.policy(edit app)
+      :review => review_page.show(edit app)
     }
   }))
 

@@ -123,3 +123,23 @@ test "a city's rate is removed and added" {
   _ = user.press("alondon\t200\r")
   expect user.app.statement.totals.allowances == 600
 }
+
+test "the review page jumps to the field behind a reduction, and comes back" {
+  var user = User(london_trip())
+  expect user.press("7{down.repeat(4)}\r").contains("Personal part")
+  expect user.session.focused_name() == "personal"
+  expect not user.press("{clear}\r").contains("personal part")
+  expect user.app.page == :review and user.app.row == 4
+}
+
+test "the review page jumps to the policy's rule, even for its last line" {
+  var user = User(london_trip())
+  _ = user.press("7{down.repeat(6)}p")
+  expect user.session.focused_name() == "ground_limit"
+  expect user.press("{clear}\r").contains("421.83 USD")
+}
+
+test "the review page jumps to a provided meal" {
+  var user = User(london_trip())
+  expect user.press("7{down}{down}\r \r").contains("436.83 USD")
+}

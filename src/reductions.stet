@@ -1,0 +1,161 @@
+// Lists everything that was taken off a claim, and explains it.
+import ./allowances { Day }
+import ./fields { Field, Target }
+import ./itinerary
+import ./money { Amount, format }
+import ./policies { Meal, Policy }
+import ./receipts { Receipt }
+import ./sheets { Sheet }
+import ./words
+
+// Each case holds the position of a day or of a receipt.
+pub type Cause = partial_day(Size) | provided_meal(Size, Meal) | personal(Size) | over_limit(Size)
+
+pub data Reduction { cause: Cause, amount: Amount }
+
+pub spec fn total(found: [Reduction]) -> Int { found.sum(reduction => reduction.amount.units) }
+
+pub fn of_days(days: [Day]) -> List<Reduction> {
+  claim total(result) == days.sum(day => day.allowance.rate.units - day.allowance.paid.units)
+
+  var found = List<Reduction>()
+  for at, day in days {
+    invariant total(found)
+      == days[..at].sum(done => done.allowance.rate.units - done.allowance.paid.units)
+
+    note(edit found, :partial_day(at), day.allowance.length_cut)
+    note(edit found, :provided_meal(at, :breakfast), day.allowance.meal_cuts.breakfast)
+    note(edit found, :provided_meal(at, :lunch), day.allowance.meal_cuts.lunch)
+    note(edit found, :provided_meal(at, :dinner), day.allowance.meal_cuts.dinner)
+  }
+
+  found
+}
+
+pub fn of_receipts(entered: [Receipt], policy: Policy) -> List<Reduction> {
+  claim total(result) == entered.sum(receipt => receipt.split(policy).disallowed().units)
+
+  var found = List<Reduction>()
+  for at, receipt in entered {
+    invariant total(found) == entered[..at].sum(done => done.split(policy).disallowed().units)
+
+    split = receipt.split(policy)
+    note(edit found, :personal(at), split.personal)
+    note(edit found, :over_limit(at), split.over_limit)
+  }
+
+  found
+}
+
+fn note(edit found: List<Reduction>, cause: Cause, amount: Amount) {
+  claim total(found) == total(old found) + amount.units
+
+  if amount > 0 { found.push(Reduction { cause, amount }) }
+}
+
+// `entry` is the field of the claim that's behind a reduction, and `rule` is the policy's.
+pub data Explanation { title: Text, reason: Text, entry: Target, rule: Field? = none }
+
+pub fn explain(cause: Cause, sheet: Sheet, days: [Day]) -> Explanation {
+  match cause {
+    :partial_day(at) => explain_partial_day(days[at], sheet)
+    :provided_meal(at, meal) => explain_meal(days[at], meal, sheet.policy)
+    :personal(at) => explain_personal(sheet.receipts[at], at)
+    :over_limit(at) => explain_limit(sheet.receipts[at], at, sheet.policy)
+  }
+}
+
+fn rate_text(day: Day, policy: Policy) -> Text {
+  name: Str = if day.city_rate is some(at) { policy.city_rates[at].city } else { "standard" }
+  "the {name} rate of {format(day.allowance.rate)}"
+}
+
+fn explain_partial_day(day: Day, sheet: Sheet) -> Explanation {
+  boundary = itinerary.first_boundary(sheet.legs, day.travel.date)
+    else panic("a partial day has a departure or an arrival in it")
+  (event, entry) = match boundary {
+    :departure(at) =>
+      ("left at {sheet.legs[at].departs.clock()}", Target(:leg(at), :departure_time))
+    :arrival(at) => ("arrived at {sheet.legs[at].arrives.clock()}", Target(:leg(at), :arrival_time))
+  }
+
+  length = day.allowance.length
+  hours = if length == :short { sheet.policy.short_day_hours } else { 24 }
+  Explanation {
+    title: "{words.day(day.travel.date)}: {length.name} day, {event}",
+    reason: "Away {words.duration(day.travel.minutes_away)}. Under {hours} hours pays "
+      + "{length.percent_paid(sheet.policy)}% of {rate_text(day, sheet.policy)}.",
+    entry,
+    rule: if length == :short { :short_day_percent } else { :partial_day_percent },
+  }
+}
+
+fn explain_meal(day: Day, meal: Meal, policy: Policy) -> Explanation {
+  percent = policy.meal_percents.at(meal)
+  cut = day.allowance.meal_cuts.at(meal)
+  var reason = "That takes off {percent}% of {rate_text(day, policy)}"
+  if cut < money.share(day.allowance.rate, percent) {
+    reason += ", but only {format(cut)} was left"
+  }
+
+  Explanation {
+    title: "{words.day(day.travel.date)}: {meal.name} was provided",
+    reason: "{reason}.",
+    entry: Target(:meals(day.travel.date), fields.provided(meal)),
+    rule: fields.meal_percent(meal),
+  }
+}
+
+fn explain_personal(receipt: Receipt, at: Size) -> Explanation {
+  var reason =
+    "{money.short_text(receipt.personal).with_commas()} {receipt.currency} wasn't for business"
+  if receipt.currency != receipt.rate_into {
+    reason += ", at a rate of {receipt.rate.text().without_trailing_zeros()}"
+  }
+
+  Explanation {
+    title: "Receipt {at + 1}, {receipt.description}: personal part",
+    reason: "{reason}. {consequence(receipt)}",
+    entry: Target(:receipt(at), :personal),
+  }
+}
+
+fn explain_limit(receipt: Receipt, at: Size, policy: Policy) -> Explanation {
+  name = "Receipt {at + 1}, {receipt.description}"
+  rule = fields.limit(receipt.category) else {
+    why = if receipt.category == :meal {
+      "The daily allowance pays for your own meals."
+    } else {
+      "It's personal spending."
+    }
+
+    return Explanation {
+      title: "{name}: not allowed",
+      reason: "{why} {consequence(receipt)}",
+      entry: Target(:receipt(at), :category),
+    }
+  }
+
+  split = receipt.split(policy)
+  limit = policy.limit(receipt.category) else panic("a receipt that's over a limit has one")
+  span = if receipt.category == :lodging {
+    "a night for {receipt.nights.with_noun("night", "nights")}"
+  } else {
+    "a receipt"
+  }
+
+  Explanation {
+    title: "{name}: over the limit",
+    reason: "{receipt.category.title} came to {format(split.total - split.personal)}, and the limit is "
+      + "{format(limit)} {span}. {consequence(receipt)}",
+    entry: Target(:receipt(at), :amount),
+    rule,
+  }
+}
+
+fn consequence(receipt: Receipt) -> Text {
+  match receipt.payer {
+    :traveler => "This much isn't repaid."
+    :company_card => "It was on the company card, so you owe this much."
+  }
+}

@@ -1,0 +1,66 @@
+import ./editing
+import ./policies { PerMeal }
+import ./samples { Hop, legs_of, london_trip, march, sample_leg, sample_receipt }
+import ./statements
+
+fn explanations(sheet: Sheet) -> List<Explanation> {
+  statement = statements.work_out(sheet)
+  statement.reductions.map(reduction => explain(reduction.cause, sheet, statement.days))
+}
+
+fn report(sheet: Sheet) -> Text {
+  explanations(sheet)
+    .map(
+      each => "{each.title} [{each.entry.field.name}, {each.rule?.name else "no rule"}]\n{each.reason}"
+    )
+    .join("\n")
+}
+
+test "each reduction says why, and which fields are behind it" {
+  expect report(london_trip()) == """
+    Mon 1 Mar: partial day, left at 18:00 [departure_time, partial_day_percent]
+    Away 6h. Under 24 hours pays 75% of the London rate of 100.00.
+    Wed 3 Mar: breakfast was provided [breakfast, breakfast_percent]
+    That takes off 20% of the London rate of 100.00.
+    Wed 3 Mar: lunch was provided [lunch, lunch_percent]
+    That takes off 30% of the London rate of 100.00.
+    Thu 4 Mar: partial day, arrived at 13:00 [arrival_time, partial_day_percent]
+    Away 13h. Under 24 hours pays 75% of the London rate of 100.00.
+    Receipt 1, Lodging: personal part [personal, no rule]
+    20.00 GBP wasn't for business, at a rate of 1.27. It was on the company card, so you owe this much.
+    Receipt 1, Lodging: over the limit [amount, lodging_limit]
+    Lodging came to 431.80, and the limit is 200.00 a night for 2 nights. It was on the company card, so you owe this much.
+    Receipt 2, Taxi or parking: over the limit [amount, ground_limit]
+    Taxi or parking came to 95.00, and the limit is 80.00 a receipt. This much isn't repaid.
+    """
+}
+
+test "a short day, a meal that takes the rest of it, and a receipt for another meal" {
+  sheet = Sheet {
+    legs: [sample_leg("Chicago", (1, 900), "Gary", (1, 1030))],
+    meals: Map.of_pairs([(march(1), PerMeal { breakfast: false, lunch: true, dinner: true })]),
+    receipts: [sample_receipt(:meal, 9)],
+  }
+
+  expect report(sheet) == """
+    Mon 1 Mar: short day, left at 09:00 [departure_time, short_day_percent]
+    Away 1h 30m. Under 6 hours pays 25% of the standard rate of 60.00.
+    Mon 1 Mar: lunch was provided [lunch, lunch_percent]
+    That takes off 30% of the standard rate of 60.00, but only 15.00 was left.
+    Receipt 1, Own meal: not allowed [category, no rule]
+    The daily allowance pays for your own meals. This much isn't repaid.
+    """
+}
+
+test "every reduction leads to a field that's on its form" (
+  hops: List<Hop>,
+  is_reversed: Bool,
+  policy: Policy,
+) {
+  var sheet = Sheet { ..london_trip(), legs: legs_of(hops), policy }
+  if is_reversed { sheet.legs.reverse() }
+  for explanation in explanations(sheet) {
+    form = editing.form_for(sheet, explanation.entry.subject)
+    expect not form.is_blank(explanation.entry.field)
+  }
+}
