@@ -1,4 +1,5 @@
 // The state of the interface, and what the user can do to it. Nothing here draws or uses a port.
+import ./checks { Finding }
 import ./editing
 import ./fields { Field, Subject, Target }
 import ./forms { Form, Invalid }
@@ -24,8 +25,9 @@ pub type Question = remove(Subject)
 
 pub type App {
   pub readonly sheet: Sheet,
-  // This is shared, since the App is copied for each key.
+  // These two are shared, since the App is copied for each key.
   pub readonly statement: Frozen<Statement>,
+  pub readonly findings: Frozen<List<Finding>>,
   pub readonly page: Page = :trip,
   pub row: Size = 0,
   pub editor: Editor? = none,
@@ -33,12 +35,17 @@ pub type App {
 }
 
 pub fn App.new(take sheet: Sheet) -> App {
-  App { statement: Frozen.of(statements.work_out(sheet)), sheet }
+  App {
+    statement: Frozen.of(statements.work_out(sheet)),
+    findings: Frozen.of(checks.findings(sheet)),
+    sheet,
+  }
 }
 
 // Every change goes through here, so that nothing on the screen is stale.
 fn App.set_sheet(edit self, take sheet: Sheet) {
   @statement = Frozen.of(statements.work_out(sheet))
+  @findings = Frozen.of(checks.findings(sheet))
   @sheet = sheet
 }
 

@@ -11,8 +11,22 @@ import ./styles
 // `tag` is shown to the right of the title.
 data Item { explanation: Explanation, tag: Text, style: Style }
 
+// The findings come first, and then the reductions.
 fn item_at(app: App, at: Size) -> Item {
-  reduction = app.statement.reductions[at]
+  if app.findings.get(at) is some(finding) {
+    explanation = Explanation {
+      title: finding.title,
+      reason: finding.advice,
+      entry: finding.target,
+    }
+
+    return match finding.severity {
+      :mistake => Item { explanation, tag: "Must fix", style: styles.bad }
+      :warning => Item { explanation, tag: "Check", style: styles.caution }
+    }
+  }
+
+  reduction = app.statement.reductions[at - app.findings.size]
   Item {
     explanation: reductions.explain(reduction.cause, app.sheet, app.statement.days),
     tag: money.format(-reduction.amount),
@@ -52,7 +66,7 @@ fn figure(title: Str, amount: Money) {
 }
 
 fn item_list(edit app: App) {
-  count = app.statement.reductions.size
+  count = app.findings.size + app.statement.reductions.size
   if count == 0 { return ui.text("Nothing has been taken off this claim.") }
   app.row = ui.list("items", count, app.row, at => {
     item = item_at(app, at)

@@ -143,3 +143,15 @@ test "the review page jumps to a provided meal" {
   var user = User(london_trip())
   expect user.press("7{down}{down}\r \r").contains("436.83 USD")
 }
+
+test "after the policy's currency changes, each receipt's rate has to be entered again" {
+  var user = User(london_trip())
+  expect user.press("6\r{clear}EUR\r7").contains("Receipt 1 isn't converted to EUR")
+  expect user.press("\r\r").contains("Enter what 1 GBP is worth in EUR")
+  expect not user.press("1.17\r\r0.9\r\r0.9\r").contains("Must fix")
+}
+
+test "the review of an empty claim leads to its first leg" {
+  var user = User()
+  expect user.press("7{down}\r").contains("Leg 1")
+}

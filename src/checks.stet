@@ -1,0 +1,118 @@
+// Finds what's wrong with a sheet as a whole, which no one form can see.
+import time { Date }
+import ./fields { Target }
+import ./itinerary { Leg }
+import ./sheets { Sheet }
+
+// A mistake stops a claim from being saved, and a warning doesn't.
+pub type Severity = mistake | warning
+
+pub data Finding { severity: Severity, title: Text, advice: Text, target: Target }
+
+pub spec fn is_in_order(legs: [Leg]) -> Bool {
+  every at, leg in legs {
+    leg.arrives.minutes() - leg.clock_change >= leg.departs.minutes()
+      and (at == 0 or leg.departs.minutes() >= legs[at - 1].arrives.minutes())
+  }
+}
+
+pub spec fn is_fit_to_save(sheet: Sheet) -> Bool {
+  sheet.traveler.size > 0
+    and sheet.legs.size > 0
+    and is_in_order(sheet.legs)
+    and every receipt in sheet.receipts { receipt.rate_into == sheet.policy.currency }
+}
+
+pub fn findings(sheet: Sheet) -> List<Finding> {
+  mistakes(sheet) + unfinished_trip(sheet.legs) + duplicates(sheet)
+}
+
+pub fn mistakes(sheet: Sheet) -> List<Finding> {
+  claim result.is_empty() == is_fit_to_save(sheet)
+
+  var found = List<Finding>()
+  if sheet.traveler.is_empty() {
+    found.push(mistake(Target(:trip, :traveler), "The claim has no traveler", "Enter your name."))
+  }
+
+  if sheet.legs.is_empty() {
+    found.push(
+      mistake(
+        Target(:leg(0), :origin),
+        "The trip has no legs",
+        "Begin with the one that left home.",
+      )
+    )
+  }
+
+  found + legs_out_of_order(sheet.legs) + stale_rates(sheet)
+}
+
+fn mistake(target: Target, title: Str, advice: Str) -> Finding {
+  Finding { severity: :mistake, title, advice, target }
+}
+
+fn warning(target: Target, title: Str, advice: Str) -> Finding {
+  Finding { severity: :warning, title, advice, target }
+}
+
+// A leg starts where the one before it ended, so those two times are on the same clock.
+fn legs_out_of_order(legs: [Leg]) -> List<Finding> {
+  claim result.is_empty() == is_in_order(legs)
+
+  var found = List<Finding>()
+  for at, leg in legs {
+    if at > 0 and leg.departs.minutes() < legs[at - 1].arrives.minutes() {
+      title = "Leg {at + 1} leaves before leg {at} arrives"
+      advice = "Correct the times, or reorder the legs on their page."
+      found.push(mistake(Target(:leg(at), :departure_date), title, advice))
+    }
+
+    // The form refuses this, but a file may have been edited by hand.
+    if leg.minutes_taken() < 0 {
+      title = "Leg {at + 1} arrives before it leaves"
+      found.push(mistake(Target(:leg(at), :arrival_time), title, "Correct the times."))
+    }
+  }
+
+  found
+}
+
+fn stale_rates(sheet: Sheet) -> List<Finding> {
+  claim result.is_empty()
+    == every receipt in sheet.receipts { receipt.rate_into == sheet.policy.currency }
+
+  var found = List<Finding>()
+  for at, receipt in sheet.receipts {
+    if receipt.rate_into != sheet.policy.currency {
+      title = "Receipt {at + 1} isn't converted to {sheet.policy.currency}"
+      advice = "It was entered when the policy's currency was {receipt.rate_into}. The totals are wrong until its form is accepted again."
+      found.push(mistake(Target(:receipt(at), :rate), title, advice))
+    }
+  }
+
+  found
+}
+
+fn unfinished_trip(legs: [Leg]) -> List<Finding> {
+  if legs.is_empty() or itinerary.ends_at_home(legs, legs.size - 1) { return [] }
+  title = "The last leg doesn't go back to {legs[0].from}"
+  [warning(Target(:leg(legs.size - 1), :destination), title, "Allowances stop when it arrives.")]
+}
+
+// A card payment that's entered again as the traveler's own would be repaid. But two equal fares in
+// one day are common, so this is only a warning.
+fn duplicates(sheet: Sheet) -> List<Finding> {
+  var found = List<Finding>(), first_seen = Map<(Date, Text, Int), Size>()
+  for at, receipt in sheet.receipts {
+    first = first_seen.get_or_insert((receipt.date, receipt.currency, receipt.amount.units), at)
+    if first != at {
+      title = "Receipt {at + 1} has the same date and amount as receipt {first + 1}"
+      found.push(
+        warning(Target(:receipt(at), :amount), title, "If they're one payment, remove one of them.")
+      )
+    }
+  }
+
+  found
+}

@@ -1,0 +1,34 @@
+import ./samples { london_trip, march_at, sample_receipt }
+
+fn titles(sheet: Sheet) -> Text {
+  findings(sheet).map(finding => "{finding.severity.name}: {finding.title}").join("; ")
+}
+
+expect titles(london_trip()) == ""
+expect titles(Sheet {}) == "mistake: The claim has no traveler; mistake: The trip has no legs"
+
+test "legs may touch, but not overlap" {
+  var sheet = london_trip()
+  sheet.legs[1].departs = march_at(2, 800)
+  expect titles(sheet) == ""
+  sheet.legs[1].departs = march_at(2, 759)
+  expect titles(sheet) == "mistake: Leg 2 leaves before leg 1 arrives"
+}
+
+test "a leg can't take less than no time" {
+  var sheet = london_trip()
+  sheet.legs[1].arrives = march_at(4, 359)
+  expect titles(sheet) == "mistake: Leg 2 arrives before it leaves"
+}
+
+test "a trip with no way home gets a warning" {
+  var sheet = london_trip()
+  sheet.legs.truncate(1)
+  expect titles(sheet) == "warning: The last leg doesn't go back to Chicago"
+}
+
+test "a card payment that's entered again as the traveler's gets a warning" {
+  var sheet = london_trip()
+  sheet.receipts.push(sample_receipt(:fare, 840))
+  expect titles(sheet) == "warning: Receipt 4 has the same date and amount as receipt 3"
+}
