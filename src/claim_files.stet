@@ -1,0 +1,93 @@
+// One file holds a claim as it was last saved, and a draft of any changes since then.
+import io
+import json { Json }
+import sha256
+import ./checks
+import ./money { Money }
+import ./sheets { Sheet }
+import ./statements { Totals }
+
+// The figures are for whoever pays the claim. This program always works them out again.
+pub data SavedClaim {
+  employer_repays: Money,
+  traveler_owes: Money,
+  due_to_traveler: Money,
+  totals: Totals,
+  sheet: Sheet,
+}
+
+data Contents { saved: SavedClaim?, draft: Sheet? }
+Contents is Json { is_saved = true }
+
+pub type SaveRefused = has_mistakes | changed_elsewhere
+
+pub SaveRefused is Shown {
+  fn text(self) -> LogLine {
+    match self {
+      :has_mistakes => "correct each line that says Must fix"
+      :changed_elsewhere => "something else has changed the file since it was opened"
+    }
+  }
+}
+
+pub type ClaimFile {
+  path: Path,
+  pub readonly saved: SavedClaim?,
+  // Hashes of what the file may hold if nobody else has changed it. A failed write may still have
+  // happened, so there can be several of these.
+  versions: List<[u8; 32]>,
+}
+
+// Also returns the sheet to carry on with, which is none for a new file.
+pub fn open(path: Path) -> (ClaimFile, Sheet?) {
+  bytes = io.read(path) catch io.Error { reason: :missing, .. } {
+    return (ClaimFile { path, saved: none, versions: [] }, none)
+  }
+
+  contents = json.decode_saved<Contents>(bytes)
+  file = ClaimFile { path, saved: contents.saved, versions: [sha256.sha256(bytes)] }
+  (file, contents.draft else contents.saved?.sheet)
+}
+
+pub fn ClaimFile.save(edit self, sheet: Sheet) {
+  claim if not checks.is_fit_to_save(sheet) { fails and io.update never called }
+
+  if not checks.mistakes(sheet).is_empty() { fail SaveRefused.has_mistakes }
+  totals = statements.work_out(sheet).totals
+  saved = SavedClaim {
+    employer_repays: totals.employer_repays(),
+    traveler_owes: totals.traveler_owes(),
+    due_to_traveler: totals.due_to_traveler(),
+    totals,
+    sheet,
+  }
+
+  @write(encode(Contents { saved, draft: none }))
+  @saved = saved
+}
+
+pub fn ClaimFile.keep_draft(edit self, sheet: Sheet) { @write(@text_with_draft(sheet)) }
+
+pub fn ClaimFile.text_with_draft(self, sheet: Sheet) -> Text {
+  encode(Contents { saved: @saved, draft: if @has_saved(sheet) { none } else { sheet } })
+}
+
+pub fn ClaimFile.has_saved(self, sheet: Sheet) -> Bool {
+  @saved is some(saved) and saved.sheet == sheet
+}
+
+fn encode(contents: Contents) -> Text { json.pretty(json.encode(contents)) }
+
+fn ClaimFile.write(edit self, text: Str) {
+  bytes = concat([text, "\n"])
+  @versions.push(sha256.sha256(bytes))
+  io.update(@path, wait: 2s, found => {
+    if found is some(current) and not @versions.has(sha256.sha256(current)) {
+      fail SaveRefused.changed_elsewhere
+    }
+
+    bytes
+  })
+
+  @versions = [sha256.sha256(bytes)]
+}

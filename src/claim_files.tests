@@ -1,0 +1,68 @@
+import sim
+import system { FakeDisk }
+import tasks
+import ./samples { london_trip }
+
+with Fs, Disk, FileInfo, FileControl = FakeDisk.new()
+
+fn file() -> ClaimFile { open("trip.json").0 }
+
+fn reopened_sheet() -> Sheet? { open("trip.json").1 }
+
+fn changed_trip() -> Sheet { Sheet { ..london_trip(), advance: 5 } }
+
+test "any draft reads back" (sheet: Sheet) {
+  var claim_file = file()
+  claim_file.keep_draft(sheet)
+  expect reopened_sheet() == sheet and file().saved is none
+}
+
+test "a draft leaves the saved claim as it was" {
+  var claim_file = file()
+  claim_file.save(london_trip())
+  claim_file.keep_draft(changed_trip())
+  expect reopened_sheet() == changed_trip()
+  expect file().saved?.sheet == london_trip()
+  expect file().saved is some(saved)
+    and saved.employer_repays == 406.83
+    and saved.traveler_owes == 257.20
+    and saved.due_to_traveler == 149.63
+}
+
+test "a save that failed isn't slipped in with the next draft" {
+  var claim_file = file()
+  Fs.free_bytes = 0
+  expect claim_file.save(london_trip()) fails io.Error { reason: :full, .. }
+  Fs.free_bytes = 1_000_000
+  claim_file.keep_draft(changed_trip())
+  expect file().saved is none
+}
+
+test "of two windows that save at once, one is told that it lost" {
+  windows = [(file(), london_trip()), (file(), changed_trip())]
+  var results = List<Bool>()
+  simulate(() => {
+    results = tasks.map(windows, ((opened, sheet)) => {
+      var claim_file = copy opened
+      claim_file.save(sheet) catch _ { return false }
+      true
+    })
+  })
+
+  expect results != [true, true]
+  for at, was_saved in results {
+    if was_saved { expect file().saved?.sheet == windows[at].1 }
+  }
+}
+
+test "whatever fails while a draft is written, the saved claim survives, and the next write works" {
+  var claim_file = file()
+  claim_file.save(london_trip())
+  simulate(() => claim_file.keep_draft(changed_trip()) catch _ {})
+  Disk.restart(Sim.below(9))
+  expect file().saved?.sheet == london_trip()
+  expect reopened_sheet() == london_trip() or reopened_sheet() == changed_trip()
+
+  claim_file.keep_draft(Sheet {})
+  expect reopened_sheet() == Sheet {}
+}
