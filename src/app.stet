@@ -1,5 +1,6 @@
-// The state of the interface, and what the user can do to it. Nothing here draws or uses a port.
+// The state of the interface, and what the user can do to it. Nothing here draws.
 import ./checks { Finding }
+import ./claim_files { ClaimFile }
 import ./editing
 import ./fields { Field, Subject, Target }
 import ./forms { Form, Invalid }
@@ -21,9 +22,14 @@ pub table Page | title: Str | key: Char {
 pub data Editor { subject: Subject, form: Form, first_field: Field, error: Invalid? = none }
 
 // Something that can't be undone, and is waiting for a yes or a no.
-pub type Question = remove(Subject)
+pub type Question = remove(Subject) | revert
+
+// This is shown until the next key.
+pub data Notice { text: Text, is_error: Bool = false }
 
 pub type App {
+  pub readonly file: ClaimFile,
+  pub readonly has_unwritten_changes: Bool = false,
   pub readonly sheet: Sheet,
   // These two are shared, since the App is copied for each key.
   pub readonly statement: Frozen<Statement>,
@@ -32,21 +38,47 @@ pub type App {
   pub row: Size = 0,
   pub editor: Editor? = none,
   pub question: Question? = none,
+  pub notice: Notice? = none,
 }
 
-pub fn App.new(take sheet: Sheet) -> App {
+pub fn App.new(take file: ClaimFile, take sheet: Sheet) -> App {
   App {
+    file,
     statement: Frozen.of(statements.work_out(sheet)),
     findings: Frozen.of(checks.findings(sheet)),
     sheet,
   }
 }
 
-// Every change goes through here, so that nothing on the screen is stale.
+// Every change goes through here, so that neither the screen nor the draft is stale.
 fn App.set_sheet(edit self, take sheet: Sheet) {
   @statement = Frozen.of(statements.work_out(sheet))
   @findings = Frozen.of(checks.findings(sheet))
   @sheet = sheet
+  @has_unwritten_changes = true
+  @write_draft() catch e { @report_error("Your changes aren't on disk: {e}.") }
+}
+
+pub fn App.write_draft(edit self) {
+  if not @has_unwritten_changes { return }
+  @file.keep_draft(@sheet)
+  @has_unwritten_changes = false
+}
+
+fn App.report_error(edit self, text: Str) { @notice = Notice { text, is_error: true } }
+
+pub fn App.is_saved(self) -> Bool { @file.has_saved(@sheet) }
+
+pub fn App.save(edit self) {
+  require @page == :review
+
+  @file.save(@sheet) catch e {
+    if e is claim_files.SaveRefused(:has_mistakes) { @row = 0 }  // They're listed first.
+    return @report_error("The claim isn't saved: {e}.")
+  }
+
+  @has_unwritten_changes = false
+  @notice = Notice { text: "The claim is saved." }
 }
 
 pub fn App.turn_to(edit self, page: Page) {
@@ -82,6 +114,7 @@ pub fn App.answer_yes(edit self) {
   question = @question.take() else return
   match question {
     :remove(subject) => @set_sheet(editing.remove(@sheet, subject))
+    :revert => @set_sheet(@file.saved?.sheet else panic("it's only asked once there's a save"))
   }
 }
 

@@ -88,6 +88,7 @@ pub fn question(edit app: App) {
   asked = app.question else return
   title = match asked {
     :remove(subject) => "{editing.form_for(app.sheet, subject).title}: remove it?"
+    :revert => "Drop every change since the last save?"
   }
 
   ui.dialog("question", title, () => {

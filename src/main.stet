@@ -1,4 +1,4 @@
-// tripclaim
+// tripclaim FILE
 //
 // A form for a travel expense claim, which fills the terminal.
 import cli
@@ -7,11 +7,14 @@ import screen_io { ScreenIo }
 import terminal
 import extra/term_ui as ui
 import ./app { App }
+import ./claim_files
 import ./sheets { Sheet }
 import ./view
 
-// Fills in a travel expense claim.
-data Options is cli.Cli {}
+// Fills in a travel expense claim, which is kept in FILE.
+data Options { file: cli.File }
+
+Options is cli.Cli { file as "FILE" }
 
 // How long the program has to finish after a signal such as SIGTERM.
 const time_to_stop = 5s
@@ -29,14 +32,23 @@ fn run_on_screen(edit app: App) -> ui.Ending {
   ending
 }
 
-fn main() -> u8 {
-  _ = cli.read<Options>("tripclaim") catch e { return cli.report(e) }
-  var app = App.new(Sheet {})
+pub fn main() -> u8 {
+  options = cli.read<Options>("tripclaim") catch e { return cli.report(e) }
+  (file, sheet) = claim_files.open(options.file.path()) catch e {
+    return io.report(1, "tripclaim: can't read the claim: {e}")
+  }
+
+  var app = App.new(file, sheet else Sheet {})
   ending = run_on_screen(edit app) catch e {
     return io.report(1, "tripclaim: can't use the terminal: {e}")
   }
 
-  // Save the user's work however it ended, but act on what they chose only after a quit.
+  // Each change was written as it was made, so this only has work to do if that failed.
+  app.write_draft() catch e {
+    Console.print(app.file.text_with_draft(app.sheet))
+    return io.report(1, "tripclaim: can't write the claim, so it's printed above: {e}")
+  }
+
   match ending {
     :quit => 0
     :interrupted => 130  // as a shell reports Ctrl-C

@@ -1,9 +1,10 @@
 // These tests run the real main on a fake terminal. Time is simulated, so waiting takes no time.
 import sockets { FakeSignals }
-import system { FakeEnv, FakeLog, FakeStdin, FakeStdout }
+import system { FakeDisk, FakeEnv, FakeLog, FakeStdin, FakeStdout }
 import unix { FakeTerminal }
 
-with Env = FakeEnv.new(),
+with Env = FakeEnv { vars: Map(), arguments: ["trip.json"] },
+  Fs, Disk, FileInfo, FileControl = FakeDisk.new(),
   Log = FakeLog.new(),
   Signals = FakeSignals.new(),
   Stdin = FakeStdin { input: [], stays_open: true },
@@ -34,4 +35,19 @@ test "the terminal is put back after SIGTERM" {
 test "it says so if there's no terminal" {
   Terminal.attached = false
   expect main() == 1 and Log.lines.any(line => line.contains("can't use the terminal"))
+}
+
+test "a file that isn't a claim is left alone" {
+  run_as_written()
+  contents = each("shopping list", `{"name": "something else"}`, `{"draft": {"advance": -1}}`)
+  Fs.files["trip.json"] = copy contents.bytes
+  expect main() == 1 and Fs.files["trip.json"] == contents
+  expect Log.lines.any(line => line.contains("can't read the claim"))
+}
+
+test "changes that can't be written are printed at the end" {
+  run_as_written()
+  Fs.free_bytes = 0
+  Stdin.after(1s, "\rAda\rq")
+  expect main() == 1 and Stdout.out.contains(`"traveler": "Ada"`)
 }

@@ -38,6 +38,10 @@ pub fn show(edit app: App) {
   breakdown(app.statement.totals)
   ui.separator()
   item_list(edit app)
+
+  if ui.is_pressed(:char('s'), help: "save") { app.save() }
+  can_revert = app.file.saved is not none and not app.is_saved()
+  if can_revert and ui.is_pressed(:char('r'), help: "revert") { app.question = :revert }
 }
 
 fn breakdown(totals: Totals) {

@@ -9,7 +9,17 @@ import ./review_page
 import ./styles
 
 pub fn show(edit app: App) {
-  page_tabs(edit app)
+  ui.intercept_keys(_ => {
+    app.notice = none
+    false
+  })
+
+  ui.row(() => {
+    for page in Page.all { page_tab(edit app, page) }
+    ui.spacer()
+    file_status(app)
+  })
+
   ui.separator()
   ui.column(height: :fill, padding: (1, 0), () => ui.component(app.page.name, () => {
     match app.page {
@@ -23,6 +33,11 @@ pub fn show(edit app: App) {
     }
   }))
 
+  if app.notice is some(notice) {
+    style = if notice.is_error { styles.bad } else { styles.good }
+    ui.column(padding: (1, 0), () => ui.text(notice.text, style: style))
+  }
+
   ui.separator()
   totals_bar(app)
   if ui.is_pressed(:left) { app.turn_by(-1) }
@@ -34,21 +49,22 @@ pub fn show(edit app: App) {
   dialogs.question(edit app)
 }
 
-fn page_tabs(edit app: App) {
-  ui.row(
-    () => for page in Page.all {
-      ui.row(() => {
-        style = if page == app.page {
-          Style { ..styles.accent, reverse: true }
-        } else {
-          styles.plain
-        }
+fn page_tab(edit app: App, page: Page) {
+  ui.row(() => {
+    style = if page == app.page { Style { ..styles.accent, reverse: true } } else { styles.plain }
+    ui.label(" {page.key} {page.title} ", style: style)
+    if ui.is_clicked() or ui.is_pressed(:char(page.key)) { app.turn_to(page) }
+  })
+}
 
-        ui.label(" {page.key} {page.title} ", style: style)
-        if ui.is_clicked() or ui.is_pressed(:char(page.key)) { app.turn_to(page) }
-      })
-    }
-  )
+fn file_status(app: App) {
+  if app.has_unwritten_changes {
+    ui.label("Not on disk ", style: styles.bad)
+  } else if app.is_saved() {
+    ui.label("Saved ", style: styles.good)
+  } else {
+    ui.label("Draft ", style: styles.caution)
+  }
 }
 
 fn totals_bar(app: App) {

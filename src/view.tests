@@ -1,6 +1,11 @@
 // These tests type into the view, with no terminal.
+import system { FakeDisk }
+import ./claim_files
 import ./samples { london_trip }
 import ./sheets { Sheet }
+import ./statements
+
+with Fs, Disk, FileInfo, FileControl = FakeDisk.new()
 
 const down = "\x1b[B"
 const escape = "\x1b"
@@ -9,7 +14,7 @@ const clear = "\x15"
 type User { app: App, session: ui.Session }
 
 fn User.new(take sheet: Sheet = Sheet {}) -> User {
-  User { app: App.new(sheet), session: ui.Session.new((80, 24)) }
+  User { app: App.new(claim_files.open("trip.json").0, sheet), session: ui.Session.new((80, 24)) }
 }
 
 // Returns the text on the screen after these keys are typed.
@@ -154,4 +159,56 @@ test "after the policy's currency changes, each receipt's rate has to be entered
 test "the review of an empty claim leads to its first leg" {
   var user = User()
   expect user.press("7{down}\r").contains("Leg 1")
+}
+
+fn saved_sheet() -> Sheet? { claim_files.open("trip.json").0.saved?.sheet }
+
+test "a claim is only saved from the review page" {
+  var user = User(london_trip())
+  expect user.press("1s2s3s4s5s6s").contains("Draft") and saved_sheet() is none
+  expect user.press("7s").contains("The claim is saved.") and saved_sheet() == london_trip()
+  expect not user.press(down).contains("The claim is saved.")
+}
+
+test "a mistake stops a save until it's corrected" {
+  var user = User(Sheet { ..london_trip(), traveler: "" })
+  expect user.press("7{down}s").contains("isn't saved") and saved_sheet() is none
+  expect user.press("\rAda Quill\rs").contains("Saved") and saved_sheet() == london_trip()
+}
+
+test "changes since a save can be dropped" {
+  var user = User(london_trip())
+  expect user.press("7s3b").contains("Draft") and saved_sheet() == london_trip()
+  expect user.press("7ry").contains("Saved") and claim_files.open("trip.json").1 == london_trip()
+}
+
+test "a full disk is never shown as a save" {
+  var user = User(london_trip())
+  Fs.free_bytes = 0
+  screen = user.press("3b7s")
+  expect screen.contains("isn't saved") and screen.contains("Not on disk")
+  Fs.free_bytes = 1_000_000
+  expect user.press("s").contains("Saved")
+}
+
+type Steps = List<(u8, u8?)> where it.size <= 60
+
+const typed_values = ["", "0", "3", "100", "EUR", "Chicago", "2027-03-03", "23:59", "9999999999"]
+
+// Each step is a key or a click that the screen listens for, and may first retype an open field.
+test "whatever is pressed, the totals and the draft match what's entered" (steps: Steps) {
+  var user = User(london_trip())
+  _ = user.press("7s")
+  for (choice, value) in steps {
+    if user.app.editor is not none and value is some(at) {
+      _ = user.press("{clear}{typed_values[Int(at) % typed_values.size]}")
+    }
+
+    events = user.session.active_events().filter(event => event is not :key(:char('q'), _))
+    user.session.send_event(events[Int(choice) % events.size])
+    _ = user.press("")
+  }
+
+  expect user.app.statement.totals == statements.work_out(user.app.sheet).totals
+  expect claim_files.open("trip.json").1 == user.app.sheet
 }
