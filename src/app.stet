@@ -5,6 +5,7 @@ import ./editing
 import ./fields { Field, Subject, Target }
 import ./forms { Form, Invalid }
 import ./policies { Meal }
+import ./policy_files
 import ./sheets { Sheet }
 import ./statements { Statement }
 
@@ -22,13 +23,16 @@ pub table Page | title: Str | key: Char {
 pub data Editor { subject: Subject, form: Form, first_field: Field, error: Invalid? = none }
 
 // Something that can't be undone, and is waiting for a yes or a no.
-pub type Question = remove(Subject) | revert
+pub type Question = remove(Subject) | revert | load_policy | save_policy
 
 // This is shown until the next key.
 pub data Notice { text: Text, is_error: Bool = false }
 
+pub data CannotStart { message: LogLine }
+
 pub type App {
   pub readonly file: ClaimFile,
+  policy_path: Path,
   pub readonly has_unwritten_changes: Bool = false,
   pub readonly sheet: Sheet,
   // These two are shared, since the App is copied for each key.
@@ -41,13 +45,37 @@ pub type App {
   pub notice: Notice? = none,
 }
 
-pub fn App.new(take file: ClaimFile, take sheet: Sheet) -> App {
+pub fn App.new(take file: ClaimFile, take sheet: Sheet, take policy_path: Path) -> App {
   App {
     file,
+    policy_path,
     statement: Frozen.of(statements.work_out(sheet)),
     findings: Frozen.of(checks.findings(sheet)),
     sheet,
   }
+}
+
+// Opens a claim, or starts one under the company's policy.
+pub fn App.start(claim_path: Path, policy_path: Path) -> App {
+  (file, entered) = claim_files.open(claim_path) catch e {
+    fail CannotStart { message: "can't read the claim: {e}" }
+  }
+
+  company_policy = policy_files.load(policy_path) catch e {
+    fail CannotStart { message: "can't read the company's policy: {e}" }
+  }
+
+  sheet = entered else Sheet { policy: company_policy else policies.example() }
+  var app = App.new(file, sheet, policy_path)
+  if company_policy is none and app.sheet.policy == policies.example() {
+    app.report(
+      "There's no company policy yet, so this claim has an example. See page {Page.policy.key}."
+    )
+  } else if company_policy is some(policy) and policy != app.sheet.policy {
+    app.report("This claim's policy differs from the company's. See page {Page.policy.key}.")
+  }
+
+  app
 }
 
 // Every change goes through here, so that neither the screen nor the draft is stale.
@@ -65,6 +93,8 @@ pub fn App.write_draft(edit self) {
   @has_unwritten_changes = false
 }
 
+fn App.report(edit self, text: Str) { @notice = Notice { text } }
+
 fn App.report_error(edit self, text: Str) { @notice = Notice { text, is_error: true } }
 
 pub fn App.is_saved(self) -> Bool { @file.has_saved(@sheet) }
@@ -78,7 +108,7 @@ pub fn App.save(edit self) {
   }
 
   @has_unwritten_changes = false
-  @notice = Notice { text: "The claim is saved." }
+  @report("The claim is saved.")
 }
 
 pub fn App.turn_to(edit self, page: Page) {
@@ -115,7 +145,24 @@ pub fn App.answer_yes(edit self) {
   match question {
     :remove(subject) => @set_sheet(editing.remove(@sheet, subject))
     :revert => @set_sheet(@file.saved?.sheet else panic("it's only asked once there's a save"))
+    :load_policy => @load_policy() catch e {
+      @report_error("Can't read the company's policy: {e}.")
+    }
+    :save_policy => @save_policy() catch e {
+      @report_error("Can't write the company's policy: {e}.")
+    }
   }
+}
+
+fn App.load_policy(edit self) {
+  policy =
+    policy_files.load(@policy_path) else return @report_error("There's no company policy yet.")
+  @set_sheet(Sheet { ..@sheet, policy })
+}
+
+fn App.save_policy(edit self) {
+  policy_files.save(@policy_path, @sheet.policy)
+  @report("New claims will start with this policy.")
 }
 
 pub fn App.move_leg_up(edit self) {

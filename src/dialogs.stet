@@ -89,9 +89,11 @@ pub fn question(edit app: App) {
   title = match asked {
     :remove(subject) => "{editing.form_for(app.sheet, subject).title}: remove it?"
     :revert => "Drop every change since the last save?"
+    :load_policy => "Replace this claim's policy with the company's?"
+    :save_policy => "Make this the company's policy for new claims?"
   }
 
-  ui.dialog("question", title, () => {
+  ui.dialog("question", title, width: :fixed(dialog_width), () => {
     if ui.is_pressed(:char('y'), help: "yes") { app.answer_yes() }
     if ui.is_pressed(:char('n'), help: "no") or ui.is_pressed(:escape) { app.question = none }
     ui.column(padding: (1, 0), () => ui.key_help())

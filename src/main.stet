@@ -1,4 +1,4 @@
-// tripclaim FILE
+// tripclaim FILE [--policy FILE]
 //
 // A form for a travel expense claim, which fills the terminal.
 import cli
@@ -7,12 +7,13 @@ import screen_io { ScreenIo }
 import terminal
 import extra/term_ui as ui
 import ./app { App }
-import ./claim_files
-import ./sheets { Sheet }
 import ./view
 
 // Fills in a travel expense claim, which is kept in FILE.
-data Options { file: cli.File }
+data Options {
+  file: cli.File,
+  policy: cli.File?,  // the company's policy (default: travel-policy.json)
+}
 
 Options is cli.Cli { file as "FILE" }
 
@@ -34,11 +35,11 @@ fn run_on_screen(edit app: App) -> ui.Ending {
 
 pub fn main() -> u8 {
   options = cli.read<Options>("tripclaim") catch e { return cli.report(e) }
-  (file, sheet) = claim_files.open(options.file.path()) catch e {
-    return io.report(1, "tripclaim: can't read the claim: {e}")
+  policy_path: Path = options.policy?.path() else "travel-policy.json"
+  var app = App.start(options.file.path(), policy_path) catch e {
+    return io.report(1, "tripclaim: {e.message}")
   }
 
-  var app = App.new(file, sheet else Sheet {})
   ending = run_on_screen(edit app) catch e {
     return io.report(1, "tripclaim: can't use the terminal: {e}")
   }

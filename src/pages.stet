@@ -207,6 +207,10 @@ pub fn mileage(edit app: App) {
 }
 
 pub fn policy(edit app: App) {
+  ui.text(
+    "This claim's policy. Press w to make it the company's, or l to load theirs.",
+    style: styles.muted,
+  )
   var lines = policy_forms.rules(app.sheet.policy).inputs
     .map(input => Line(Target(:policy, input.field), input.text))
   for at, entry in app.sheet.policy.city_rates {
@@ -221,4 +225,6 @@ pub fn policy(edit app: App) {
 
   subject = lines[app.row].target.subject
   if subject is :city_rate(_) { remove_key(edit app, subject) }
+  if ui.is_pressed(:char('w')) { app.question = :save_policy }
+  if ui.is_pressed(:char('l')) { app.question = :load_policy }
 }

@@ -1,4 +1,5 @@
 // What the company pays for. All of a policy's amounts are in its own currency.
+import json { Json }
 import ./itinerary
 import ./money { Amount, Currency, Percent, Thousandths }
 
@@ -51,6 +52,8 @@ pub data Policy {
   distance_unit: DistanceUnit,
   mileage_rate: MileageRate,
 }
+
+pub Policy is Json { is_saved = true }
 
 // A made-up policy, for a company that hasn't entered its own.
 pub fn example() -> Policy {

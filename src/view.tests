@@ -14,7 +14,10 @@ const clear = "\x15"
 type User { app: App, session: ui.Session }
 
 fn User.new(take sheet: Sheet = Sheet {}) -> User {
-  User { app: App.new(claim_files.open("trip.json").0, sheet), session: ui.Session.new((80, 24)) }
+  User {
+    app: App.new(claim_files.open("trip.json").0, sheet, "policy.json"),
+    session: ui.Session.new((80, 24)),
+  }
 }
 
 // Returns the text on the screen after these keys are typed.
@@ -189,6 +192,28 @@ test "a full disk is never shown as a save" {
   expect screen.contains("isn't saved") and screen.contains("Not on disk")
   Fs.free_bytes = 1_000_000
   expect user.press("s").contains("Saved")
+}
+
+test "the company's policy reaches new claims, and old ones only when it's loaded" {
+  var user = User(london_trip())
+  expect user.press("6ly").contains("no company policy yet")
+  expect user.press("{down}\r{clear}70\rwy").contains("New claims will start")
+  _ = user.press("\r{clear}80\r")
+  expect App.start("new.json", "policy.json").sheet.policy.daily_rate == 70
+
+  reopened = App.start("trip.json", "policy.json")
+  expect reopened.sheet.policy.daily_rate == 80
+  expect reopened.notice is some(notice) and notice.text.contains("differs from the company's")
+
+  _ = user.press("ly")
+  expect user.app.sheet.policy.daily_rate == 70
+}
+
+test "a file that isn't a policy is neither used nor replaced" {
+  var user = User()
+  Fs.files["policy.json"] = copy "shopping list".bytes
+  expect user.press("6wy").contains("Can't write") and Fs.files["policy.json"] == "shopping list"
+  expect App.start("trip.json", "policy.json") fails app.CannotStart { .. }
 }
 
 type Steps = List<(u8, u8?)> where it.size <= 60
