@@ -176,8 +176,8 @@ pub fn App.move_leg_up(edit self) {
 // Changes whether a meal was provided on the selected day.
 pub fn App.toggle_meal(edit self, meal: Meal) {
   day = @statement.days[@row]
-  var sheet = @sheet, provided = day.provided
+  var sheet = @sheet, provided = copy day.provided
   provided.at(meal) = not provided.at(meal)
-  sheet.meals[day.travel.date] = provided
+  sheet.set_meals(day.travel.date, provided)
   @set_sheet(sheet)
 }

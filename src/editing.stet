@@ -23,7 +23,7 @@ pub fn apply(take sheet: Sheet, subject: Subject, form: Form) -> Sheet {
   match subject {
     :trip => trip_forms.read_trip(edit sheet, form)
     :leg(at) => put(edit sheet.legs, at, trip_forms.read_leg(form))
-    :meals(date) => sheet.meals[date] = trip_forms.read_meals(form)
+    :meals(date) => sheet.set_meals(date, trip_forms.read_meals(form))
     :receipt(at) => {
       receipt = expense_forms.read_receipt(form, sheet.policy.currency)
       put(edit sheet.receipts, at, receipt)

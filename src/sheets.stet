@@ -21,3 +21,12 @@ pub data Sheet {
 }
 
 pub fn Sheet.meals_on(self, date: Date) -> Provided { @meals.get(date) else allowances.no_meals }
+
+// A day with no meals has no entry, so that taking a mark back leaves the sheet as it was.
+pub fn Sheet.set_meals(edit self, date: Date, provided: Provided) {
+  if provided == allowances.no_meals {
+    _ = @meals.swap_remove(date)
+  } else {
+    @meals[date] = provided
+  }
+}

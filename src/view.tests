@@ -185,6 +185,11 @@ test "changes since a save can be dropped" {
   expect user.press("7ry").contains("Saved") and claim_files.open("trip.json").1 == london_trip()
 }
 
+test "marking a meal and taking that back leaves a claim saved" {
+  var user = User(london_trip())
+  expect user.press("7s3bb").contains("Saved")
+}
+
 test "a full disk is never shown as a save" {
   var user = User(london_trip())
   Fs.free_bytes = 0
