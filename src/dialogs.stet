@@ -3,7 +3,9 @@ import extra/term_ui as ui
 import extra/tui { Style }
 import ./app { App, Editor }
 import ./editing
+import ./expense_forms
 import ./forms { Input }
+import ./policies { Policy }
 import ./styles
 
 const dialog_width = 70
@@ -14,7 +16,7 @@ pub fn form(edit app: App) {
   ui.dialog("form", title, width: :fixed(dialog_width), () => {
     var is_submitted = false
     if edit app.editor is some(editor) {
-      ui.column(padding: (1, 0), () => is_submitted = form_body(edit editor))
+      ui.column(padding: (1, 0), () => is_submitted = form_body(edit editor, app.sheet.policy))
     }
 
     if ui.is_pressed(:enter, help: "accept") or is_submitted {
@@ -27,7 +29,7 @@ pub fn form(edit app: App) {
 }
 
 // Returns true when Enter is pressed in one of the inputs.
-fn form_body(edit editor: Editor) -> Bool {
+fn form_body(edit editor: Editor, policy: Policy) -> Bool {
   var is_submitted = false, hint = "", edit_keys = "Ctrl-U clear"
   for edit input in editor.form.inputs {
     has_focus = ui.has_focus(input.field.name)
@@ -51,6 +53,10 @@ fn form_body(edit editor: Editor) -> Bool {
     ui.text(invalid.message, style: styles.bad)
   } else {
     ui.text(hint)
+  }
+
+  if editor.subject is :receipt(_) {
+    ui.label(expense_forms.conversion(editor.form, policy) else "", style: styles.strong)
   }
 
   ui.label("Tab/↑/↓ move  {edit_keys}  Enter accept  Esc cancel", style: styles.muted)

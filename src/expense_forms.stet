@@ -2,7 +2,7 @@
 import ./forms { Form, Invalid }
 import ./mileage { Drive, Tenths }
 import ./money { Currency, Rate, Ratio, Thousandths }
-import ./policies { Category }
+import ./policies { Category, Policy }
 import ./receipts { Payer, Receipt }
 import ./sheets { Sheet }
 
@@ -83,6 +83,15 @@ pub fn read_receipt(form: Form, rate_into: Currency) -> Receipt {
     rate,
     rate_into,
   }
+}
+
+// Shows the conversion once the form is complete, so that a rate that's upside down is noticed.
+pub fn conversion(form: Form, policy: Policy) -> Text? {
+  entered = read_receipt(form, policy.currency) catch Invalid(_) { return none }
+  if entered.currency == policy.currency { return none }
+  printed = money.short_text(entered.amount).with_commas()
+  converted = money.format(entered.split(policy).total)
+  "{printed} {entered.currency} comes to {converted} {policy.currency}."
 }
 
 fn read_rate(form: Form, currency: Currency, into: Currency) -> Rate {

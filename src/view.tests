@@ -106,6 +106,12 @@ test "a foreign receipt is converted and split" {
   )
 }
 
+test "a receipt's form shows the conversion as the rate is typed" {
+  var user = User(london_trip())
+  expect user.press("4\r").contains("360.00 GBP comes to 457.20 USD.")
+  expect user.press("{down.repeat(8)}{clear}0.79").contains("comes to 284.40 USD.")
+}
+
 test "a receipt isn't accepted until it says who paid" {
   var user = User()
   expect user.press("4a2027-03-04\tTrain\t \t\t\t45\r").contains("Choose one")
