@@ -4,6 +4,9 @@ import ./fields { Target }
 import ./itinerary { Leg }
 import ./sheets { Sheet }
 
+// A slip in a date's month moves it by at least this much.
+const doubtful_days = 28
+
 // A mistake stops a claim from being saved, and a warning doesn't.
 pub type Severity = mistake | warning
 
@@ -24,7 +27,7 @@ pub spec fn is_fit_to_save(sheet: Sheet) -> Bool {
 }
 
 pub fn findings(sheet: Sheet) -> List<Finding> {
-  mistakes(sheet) + unfinished_trip(sheet.legs) + duplicates(sheet)
+  mistakes(sheet) + doubtful_legs(sheet.legs) + unfinished_trip(sheet.legs) + duplicates(sheet)
 }
 
 pub fn mistakes(sheet: Sheet) -> List<Finding> {
@@ -88,6 +91,34 @@ fn stale_rates(sheet: Sheet) -> List<Finding> {
       title = "Receipt {at + 1} isn't converted to {sheet.policy.currency}"
       advice = "It was entered when the policy's currency was {receipt.rate_into}. The totals are wrong until its form is accepted again."
       found.push(mistake(Target(:receipt(at), :rate), title, advice))
+    }
+  }
+
+  found
+}
+
+// A leg that's left out, or a mistyped month or year, would earn days that weren't spent away.
+fn doubtful_legs(legs: [Leg]) -> List<Finding> {
+  var found = List<Finding>()
+  for at, leg in legs {
+    if at > 0 {
+      previous = legs[at - 1]
+      if itinerary.city_key(leg.from) != itinerary.city_key(previous.to) {
+        title = "Leg {at + 1} doesn't start in {previous.to}, where leg {at} ended"
+        found.push(warning(Target(:leg(at), :origin), title, "A leg may be missing."))
+      }
+
+      stay = time.days_between(previous.arrives.date, leg.departs.date)
+      if stay >= doubtful_days {
+        title = "Leg {at + 1} leaves {stay} days after leg {at} arrives"
+        found.push(warning(Target(:leg(at), :departure_date), title, "A date may be mistyped."))
+      }
+    }
+
+    journey = time.days_between(leg.departs.date, leg.arrives.date)
+    if journey >= doubtful_days {
+      title = "Leg {at + 1} takes {journey} days"
+      found.push(warning(Target(:leg(at), :arrival_date), title, "A date may be mistyped."))
     }
   }
 

@@ -32,3 +32,18 @@ test "a card payment that's entered again as the traveler's gets a warning" {
   sheet.receipts.push(sample_receipt(:fare, 840))
   expect titles(sheet) == "warning: Receipt 4 has the same date and amount as receipt 3"
 }
+
+test "a missing leg gets a warning" {
+  var sheet = london_trip()
+  sheet.legs[1].from = "Paris"
+  expect titles(sheet) == "warning: Leg 2 doesn't start in London, where leg 1 ended"
+}
+
+test "a mistyped year or month gets a warning" {
+  var sheet = london_trip()
+  sheet.legs[0].departs.date = Date { year: 2026, month: 3, day: 1 }
+  sheet.legs[1].departs.date = Date { year: 2027, month: 4, day: 4 }
+  sheet.legs[1].arrives.date = sheet.legs[1].departs.date
+  expect titles(sheet)
+    == "warning: Leg 1 takes 366 days; warning: Leg 2 leaves 33 days after leg 1 arrives"
+}
