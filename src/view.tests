@@ -227,6 +227,13 @@ test "a file that isn't a policy is neither used nor replaced" {
   expect App.start("trip.json", "policy.json") fails app.CannotStart { .. }
 }
 
+test "every page and form can be drawn on a tiny screen" {
+  var user = User(london_trip())
+  user.session.resize(each((1, 1), (20, 5), (40, 12)))
+  for page in Page.all { _ = user.press("{page.key}\r\t{escape}") }
+  expect user.app.sheet == london_trip() and user.app.page == :review
+}
+
 type Steps = List<(u8, u8?)> where it.size <= 60
 
 const typed_values = ["", "0", "3", "100", "EUR", "Chicago", "2027-03-03", "23:59", "9999999999"]

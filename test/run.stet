@@ -1,7 +1,8 @@
 // Types into the built program, PROGRAM, on a terminal of its own, and checks what it draws.
 //
-// Keep this to starting, a key or two and quitting. Test whole screens with a ui.Session.
+// It covers real files and the largest claim. src/view.tests covers the screens.
 import exec
+import io
 import net
 import settings
 import tasks
@@ -10,12 +11,13 @@ import extra/tui
 // Plays the program's output on `screen`, which is a terminal emulator, until that shows `text`.
 fn wait_for(terminal: net.Conn, edit screen: tui.Pane, text: Str) {
   while not screen.frame(0).text().contains(text) {
-    output = tasks.limit_waits(10s, () => terminal.next()) catch _ { none }
+    output = tasks.limit_waits(60s, () => terminal.next()) catch _ { none }
     _ = screen.push(output else panic("it didn't show {text}, but {screen.frame(0).text()}"))
   }
 }
 
-fn main() {
+// Opens trip.json, types each step's keys and waits for its text, and then quits.
+fn play(steps: [(Str, Str)]) {
   program = settings.program("PROGRAM") else panic("PROGRAM isn't set")
   options = exec.Start {
     input: :terminal,
@@ -29,11 +31,47 @@ fn main() {
   terminal = Exec.stream(child, :input) else panic("it has no terminal")
   var screen = tui.Pane.new(80, 24, 0)
   wait_for(terminal, edit screen, "Traveler")
-  terminal.add("\rAda\t\t1200\r".bytes)
-  wait_for(terminal, edit screen, "1,200.00")
+  for (keys, text) in steps {
+    terminal.add(keys.bytes)
+    wait_for(terminal, edit screen, text)
+  }
+
   terminal.add("q".bytes)
 
   // Read to the end, since it can't end while the terminal's buffer is full.
-  while tasks.limit_waits(10s, () => terminal.next()) is not none {}
+  while tasks.limit_waits(60s, () => terminal.next()) is not none {}
   if not exec.wait_for_end(child) is :exited(0) { panic("it didn't end cleanly") }
+}
+
+// A trip that lasts the whole calendar, with 5,000 receipts that are as large as they can be.
+fn largest_claim() -> Text {
+  receipt = `{"date":"2027-03-01","description":"Jet","category":"fare","payer":"traveler",`
+    + `"amount":9999999999.99,"personal":0.99,"currency":"USD","rate":1,"rate_into":"USD"}`
+  leg = `{"from":"Chicago","departs":{"date":"0000-01-01","hour":0,"minute":0},`
+    + `"to":"Chicago","arrives":{"date":"9999-12-31","hour":0,"minute":0}}`
+  receipts = List.filled(5000, receipt).join(",")
+  `{"draft":{"traveler":"Ada","legs":[` + leg + `],"receipts":[` + receipts + `]}}`
+}
+
+fn main() {
+  play([
+    ("\rAda\t\t20\r", "20.00 USD"),
+    ("2aChicago\t2027-03-01\t7:00\tNew York\t\t10:00\t+1\r", "2h"),
+    ("a\t\t18:00\tChicago\t\t19:30\t-1\r", "67.50 USD"),
+    ("3l", "40.50 USD"),
+    ("6wy", "New claims will start"),
+    ("7s", "The claim is saved."),
+  ])
+  play([("", "Saved"), ("7", "lunch was provided")])
+  if not io.exists("travel-policy.json") { panic("the company's policy wasn't written") }
+
+  // That's 3,652,424 days at 9,999,999,999.99, and 5,000 receipts at 9,999,999,999.00.
+  io.save("trip.json", largest_claim())
+  play([
+    ("6\x1b[B\r\x159999999999.99\r7", "36,524,239,999,963,475.76"),
+    ("s", "The claim is saved."),
+  ])
+  if not io.read_text("trip.json").contains(`"employer_repays": 36574239999958475.76`) {
+    panic("the largest claim has the wrong total")
+  }
 }
