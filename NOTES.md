@@ -16,3 +16,21 @@ SPEC.md leaves these open. Each says what the program does until the owner decid
 5. Every cent that's taken off is explained on the review page, which leads to the field behind it.
 6. A claim is saved only from the review page, and never with a mistake that the page lists.
 7. What I've entered isn't lost, and a saved claim changes only when I save it again.
+
+## Other rules
+- Home is the city where the first leg starts. Cities are compared without regard to case.
+- A day is a calendar date on the clock at home. Time at home between legs earns nothing, and if the last leg doesn't lead home, allowances stop when it arrives.
+- Legs stay in the order they were entered. A leg's clock change only says how long it took, and lets it arrive at an earlier local time than it left.
+- A day with less than 24 hours away is partial, or short if it's under the policy's hours. Each earns its own share of the rate.
+- A provided meal takes off a share of the full rate, even on a partial day, but no more than is left. Meals come off in the order they're eaten.
+- Meals belong to a date. If the legs no longer cover it, they're kept but have no effect.
+- Each share, conversion and drive is rounded by itself, and half a cent goes up.
+- A receipt's personal part comes off before its category's limit applies. A limit is for one receipt, or for one night of lodging.
+- A new receipt has no payer until one is chosen. Cash from an advance counts as the traveler's own money.
+- Receipts and drives may be dated outside the trip, since fares are often paid ahead. A refund is entered by lowering its receipt.
+- Changing the policy's currency or distance unit converts no number. After a change of currency, each receipt has to be accepted again before the claim can be saved.
+- These get a warning, and don't stop a save: two receipts with the same date and amount, a leg that doesn't start where the last one ended, a leg or a stay of 28 days or more, and a trip that doesn't end at home.
+- Numbers are typed with a point and no commas. So that totals can't overflow, an amount is under ten billion, before and after it's converted, an exchange rate is under ten million, and nights, a distance and a mileage rate are at most 99,999.
+- What's typed in a form isn't kept until the form is accepted.
+- A claim's file that something else has changed since it was opened isn't overwritten. Changes that still can't be written when the program ends are printed, and it exits with 1.
+- A damaged claim or policy file stops the program from starting, and is left alone. If two people write the company's policy, the later one wins.
