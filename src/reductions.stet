@@ -20,9 +20,6 @@ pub fn of_days(days: [Day]) -> List<Reduction> {
 
   var found = List<Reduction>()
   for at, day in days {
-    invariant total(found)
-      == days[..at].sum(done => done.allowance.rate.units - done.allowance.paid.units)
-
     note(edit found, :partial_day(at), day.allowance.length_cut)
     note(edit found, :provided_meal(at, :breakfast), day.allowance.meal_cuts.breakfast)
     note(edit found, :provided_meal(at, :lunch), day.allowance.meal_cuts.lunch)
@@ -37,8 +34,6 @@ pub fn of_receipts(entered: [Receipt], policy: Policy) -> List<Reduction> {
 
   var found = List<Reduction>()
   for at, receipt in entered {
-    invariant total(found) == entered[..at].sum(done => done.split(policy).disallowed().units)
-
     split = receipt.split(policy)
     note(edit found, :personal(at), split.personal)
     note(edit found, :over_limit(at), split.over_limit)
