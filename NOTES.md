@@ -3,7 +3,7 @@
 ## Open questions
 SPEC.md leaves these open. Each says what the program does until the owner decides.
 
-- **Which city's rate does a day with several cities earn?** That of the last city that the traveler set out for by the end of the day, not counting the way home. It isn't the highest of them.
+- **Which city's rate does a day with several cities earn?** That of the last city that the traveler set out for by the end of the day at home, not counting the way home. It isn't the highest of them.
 - **Can a receipt for the traveler's own meal be repaid?** No, since the allowance already pays for that meal. On the company card, the traveler owes it.
 - **Who may edit the policy?** Whoever fills in the form. A saved claim holds the policy that it was worked out under, so an approver can see it.
 - **What are the company's figures?** The built-in policy is a made-up example.
@@ -20,7 +20,8 @@ SPEC.md leaves these open. Each says what the program does until the owner decid
 ## Other rules
 - Home is the city where the first leg starts. Cities are compared without regard to case.
 - A day is a calendar date on the clock at home. Time at home between legs earns nothing, and if the last leg doesn't lead home, allowances stop when it arrives.
-- Legs stay in the order they were entered. A leg's clock change only says how long it took, and lets it arrive at an earlier local time than it left.
+- Legs stay in the order they were entered. A leg's clock change says how long it took, and lets it arrive at an earlier local time than it left.
+- A time away from home is put on the clock at home by the clock changes since leaving. A time at home is taken as it was entered, so a clock change that's left out can't alter how long a round trip was. No day after 9999-12-31 counts.
 - A day with less than 24 hours away is partial, or short if it's under the policy's hours. Each earns its own share of the rate.
 - A provided meal takes off a share of the full rate, even on a partial day, but no more than is left. Meals come off in the order they're eaten.
 - Meals belong to a date. If the legs no longer cover it, they're kept but have no effect.

@@ -1,8 +1,12 @@
 // Turns the legs of a trip into the calendar days that the traveler was away.
 import time { Date }
 import unicode
+import ./words
 
 pub const minutes_per_day = 24 * 60
+
+// The number of the day after 9999-12-31, which is the last Date.
+const calendar_end = 2_932_897
 
 // What the clock and the calendar showed where the traveler was.
 pub data LocalTime { date: Date, hour: time.Hour, minute: time.MinuteOrSecond }
@@ -12,7 +16,7 @@ pub fn LocalTime.minutes(self) -> Int {
   @date.day_number() * minutes_per_day + Int(@hour) * 60 + @minute
 }
 
-pub fn LocalTime.clock(self) -> Text { "{@hour.zero_pad(2)}:{@minute.zero_pad(2)}" }
+pub fn LocalTime.clock(self) -> Text { words.clock(Int(@hour) * 60 + @minute) }
 
 // In minutes. The world's clocks are at most 26 hours apart.
 pub type ClockChange = Int where -26 * 60 <= it <= 26 * 60
@@ -36,17 +40,33 @@ pub fn ends_at_home(legs: [Leg], at: Size) -> Bool {
   city_key(legs[at].to) == city_key(legs[0].from)
 }
 
+// When a leg leaves and arrives, in minutes on the clock at home.
+pub data HomeTimes { departs: Int, arrives: Int }
+
+// An arrival at home is already on that clock, so it's right even if a clock change was left out.
+pub fn home_times(legs: [Leg]) -> List<HomeTimes> {
+  var times = List<HomeTimes>(), ahead = 0
+  for at, leg in legs {
+    departs = leg.departs.minutes() - ahead
+    ahead = if ends_at_home(legs, at) { 0 } else { ahead + leg.clock_change }
+    times.push(HomeTimes { departs, arrives: leg.arrives.minutes() - ahead })
+  }
+
+  times
+}
+
 // A stretch between leaving home and coming back, in minutes on the clock at home.
 data Absence { start: Int, end: Int, first_leg: Size, last_leg: Size }
 
 // If the last leg doesn't lead home, the last absence ends when it arrives.
 fn absences(legs: [Leg]) -> List<Absence> {
+  times = home_times(legs)
   var found = List<Absence>(), first = 0
-  for at, leg in legs {
+  for at in 0..legs.size {
     if ends_at_home(legs, at) or at == legs.size - 1 {
       found.push(Absence {
-        start: legs[first].departs.minutes(),
-        end: leg.arrives.minutes(),
+        start: times[first].departs,
+        end: times[at].arrives,
         first_leg: first,
         last_leg: at,
       })
@@ -107,9 +127,13 @@ pub fn travel_days(legs: [Leg]) -> List<TravelDay> {
   start = away.map(absence => absence.start).min() else return []
   end = away.map(absence => absence.end).max() else return []
   outward = outward_legs(legs)
+  times = home_times(legs)
 
   var days = List<TravelDay>()
-  for day_number in start.floor_div(minutes_per_day)..end.ceil_div(minutes_per_day) {
+  for day_number in start.floor_div(minutes_per_day)..min(
+    end.ceil_div(minutes_per_day),
+    calendar_end,
+  ) {
     invariant every day in days { day.date.day_number() < day_number }
 
     minutes_away = away.sum(absence => absence.minutes_on(day_number))
@@ -117,7 +141,7 @@ pub fn travel_days(legs: [Leg]) -> List<TravelDay> {
     date = Date.from_day_number(day_number)
 
     // Some absence has begun by this date, and each begins with an outward leg.
-    leg = outward.last_where(at => legs[at].departs.date <= date)
+    leg = outward.last_where(at => times[at].departs < (day_number + 1) * minutes_per_day)
       else panic("a day away follows a departure")
     days.push(TravelDay { date, minutes_away, leg })
   }

@@ -47,6 +47,32 @@ test "a date that's lived twice across the date line counts once" {
     == [(1, 60, "Auckland"), (2, 1440, "Auckland"), (3, 1440, "Auckland"), (4, 630, "Auckland")]
 }
 
+test "a trip that doesn't come home ends when it arrives, on the clock at home" {
+  // Each of these takes nine hours.
+  eastward = sample_leg("Tokyo", (1, 1700), "Seattle", (1, 900), -17 * 60)
+  expect summary([eastward]) == [(1, 420, "Seattle"), (2, 120, "Seattle")]
+
+  westward = sample_leg("Honolulu", (1, 2300), "Auckland", (3, 700), 23 * 60)
+  expect summary([westward]) == [(1, 60, "Auckland"), (2, 480, "Auckland")]
+}
+
+test "a day doesn't get the city of a later trip that crosses the date line" {
+  legs = [
+    sample_leg("Auckland", (1, 800), "Wellington", (1, 900)),
+    sample_leg("Wellington", (1, 1700), "Auckland", (1, 1800)),
+    sample_leg("Auckland", (2, 1000), "Honolulu", (1, 2000), -23 * 60),
+    sample_leg("Honolulu", (1, 2200), "Hilo", (1, 2300)),
+  ]
+  expect summary(legs) == [(1, 600, "Wellington"), (2, 720, "Hilo")]
+}
+
+test "a trip that runs past the calendar's end at home stops there" {
+  date = Date { year: 9999, month: 12, day: 31 }
+  var leg = sample_leg("Tokyo", (1, 1700), "Seattle", (1, 900), -17 * 60)
+  (leg.departs.date, leg.arrives.date) = (date, date)
+  expect summary([leg]) == [(31, 420, "Seattle")]
+}
+
 test "the days match a diary that's kept by the quarter hour" (hops: List<Hop>) {
   // Each entry is the city that the traveler is away for, or none at home.
   var diary = List<samples.City?>(), away_for: samples.City? = none

@@ -1,7 +1,7 @@
 // Lists everything that was taken off a claim, and explains it.
 import ./allowances { Day }
 import ./fields { Field, Target }
-import ./itinerary
+import ./itinerary { Leg }
 import ./money { Amount, format }
 import ./policies { Meal, Policy }
 import ./receipts { Receipt }
@@ -65,13 +65,21 @@ fn rate_text(day: Day, policy: Policy) -> Text {
   "the {name} rate of {format(day.allowance.rate)}"
 }
 
+// The day ends by the clock at home, which a trip that stops abroad doesn't otherwise show.
+fn arrival_text(legs: [Leg], at: Size) -> Text {
+  local = legs[at].arrives
+  at_home = itinerary.home_times(legs)[at].arrives
+  if at_home == local.minutes() { return local.clock() }
+  "{local.clock()} ({words.clock(at_home.floor_mod(itinerary.minutes_per_day))} at home)"
+}
+
 fn explain_partial_day(day: Day, sheet: Sheet) -> Explanation {
   boundary = itinerary.first_boundary(sheet.legs, day.travel.date)
     else panic("a partial day has a departure or an arrival in it")
   (event, entry) = match boundary {
     :departure(at) =>
       ("left at {sheet.legs[at].departs.clock()}", Target(:leg(at), :departure_time))
-    :arrival(at) => ("arrived at {sheet.legs[at].arrives.clock()}", Target(:leg(at), :arrival_time))
+    :arrival(at) => ("arrived at {arrival_text(sheet.legs, at)}", Target(:leg(at), :arrival_time))
   }
 
   length = day.allowance.length

@@ -52,6 +52,11 @@ test "a short day, a meal that takes the rest of it, and a receipt for another m
     """
 }
 
+test "an arrival abroad that ends a day also gives the time at home" {
+  sheet = Sheet { legs: [sample_leg("Chicago", (1, 1800), "London", (2, 800), 360)] }
+  expect explanations(sheet)[1].title == "Tue 2 Mar: short day, arrived at 08:00 (02:00 at home)"
+}
+
 test "every reduction leads to a field that's on its form" (
   hops: List<Hop>,
   is_reversed: Bool,

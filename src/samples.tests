@@ -73,21 +73,27 @@ pub type City = chicago | london | denver
 
 type QuarterHours = Int where 0 <= it <= 200
 
-// A wait and then a journey.
-pub data Hop { wait: QuarterHours, length: QuarterHours, to: City }
+// Any two of these are within a ClockChange of each other.
+type QuarterHoursAhead = Int where -52 <= it <= 52
+
+// A wait and then a journey. `ahead` sets the clocks where it ends, unless that's at home.
+pub data Hop { wait: QuarterHours, length: QuarterHours, to: City, ahead: QuarterHoursAhead }
 
 fn after_quarter_hours(count: Int) -> LocalTime {
-  date = march(1).plus_days(count / 96) else panic("a generated trip is short")
-  LocalTime { date, hour: count % 96 / 4, minute: count % 4 * 15 }
+  date = march(1).plus_days(count.floor_div(96)) else panic("a generated trip is short")
+  LocalTime { date, hour: count.floor_mod(96) / 4, minute: count.floor_mod(4) * 15 }
 }
 
-// Returns legs that follow one another from the start of March.
+// Returns legs that follow one another from the start of March at home, with their local times.
 pub fn legs_of(hops: [Hop]) -> List<Leg> {
-  var legs = List<Leg>(), now = 0, city = City.chicago
+  var legs = List<Leg>(), now = 0, city = City.chicago, ahead = 0
   for hop in hops {
-    departs = after_quarter_hours(now + hop.wait)
+    departs = after_quarter_hours(now + hop.wait + ahead)
     now += hop.wait + hop.length
-    legs.push(Leg { from: city.name, departs, to: hop.to.name, arrives: after_quarter_hours(now) })
+    change = (if hop.to == :chicago { 0 } else { hop.ahead }) - ahead
+    ahead += change
+    arrives = after_quarter_hours(now + ahead)
+    legs.push(Leg { from: city.name, departs, to: hop.to.name, arrives, clock_change: change * 15 })
     city = hop.to
   }
 

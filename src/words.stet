@@ -8,6 +8,9 @@ pub fn day(date: Date) -> Text {
   "{weekdays[date.weekday() - 1]} {date.day} {month}"
 }
 
+// `minutes` counts from midnight.
+pub fn clock(minutes: Size) -> Text { "{(minutes / 60).zero_pad(2)}:{(minutes % 60).zero_pad(2)}" }
+
 pub fn duration(minutes: Int) -> Text {
   sign = if minutes < 0 { "-" } else { "" }
   (hours, rest) = (minutes.abs() / 60, minutes.abs() % 60)
