@@ -19,7 +19,7 @@ SPEC.md leaves these open. Each says what the program does until the owner decid
 
 ## Other rules
 - Home is the city where the first leg starts. Cities are compared without regard to case.
-- A day is a calendar date on the clock at home. Time at home between legs earns nothing, and if the last leg doesn't lead home, allowances stop when it arrives.
+- A day is a calendar date on the clock at home. Time at home between legs earns nothing, time that overlapping legs share counts once, and if the last leg doesn't lead home, allowances stop when it arrives.
 - Legs stay in the order they were entered. A leg's clock change says how long it took, and lets it arrive at an earlier local time than it left.
 - A time away from home is put on the clock at home by the clock changes since leaving. A time at home is taken as it was entered, so a clock change that's left out can't alter how long a round trip was. No day after 9999-12-31 counts.
 - A day with less than 24 hours away is partial, or short if it's under the policy's hours. Each earns its own share of the rate.

@@ -83,6 +83,18 @@ fn Absence.minutes_on(self, day_number: Int) -> Int {
   max(min(@end, midnight + minutes_per_day) - max(@start, midnight), 0)
 }
 
+// Absences overlap if a time or a clock change is mistyped, but no minute counts twice. `away` is
+// sorted by start.
+fn minutes_covered(away: [Absence], from: Int, to: Int) -> Int {
+  var total = 0, counted_to = from
+  for absence in away {
+    (start, end) = (max(absence.start, counted_to), min(absence.end, to))
+    if start < end { (total, counted_to) = (total + end - start, end) }
+  }
+
+  total
+}
+
 // One end of the leg at a position.
 pub type Boundary = departure(Size) | arrival(Size)
 
@@ -123,25 +135,25 @@ pub fn travel_days(legs: [Leg]) -> List<TravelDay> {
 
   claim every day in result { day.minutes_away > 0 }
 
-  away = absences(legs)
+  away = absences(legs).sorted_by(absence => absence.start)
   start = away.map(absence => absence.start).min() else return []
   end = away.map(absence => absence.end).max() else return []
   outward = outward_legs(legs)
   times = home_times(legs)
+  first_day = start.floor_div(minutes_per_day)
+  end_day = min(end.ceil_div(minutes_per_day), calendar_end)
 
   var days = List<TravelDay>()
-  for day_number in start.floor_div(minutes_per_day)..min(
-    end.ceil_div(minutes_per_day),
-    calendar_end,
-  ) {
+  for day_number in first_day..end_day {
     invariant every day in days { day.date.day_number() < day_number }
 
-    minutes_away = away.sum(absence => absence.minutes_on(day_number))
+    (midnight, next_midnight) = (day_number * minutes_per_day, (day_number + 1) * minutes_per_day)
+    minutes_away = minutes_covered(away, midnight, next_midnight)
     if minutes_away <= 0 { continue }
     date = Date.from_day_number(day_number)
 
     // Some absence has begun by this date, and each begins with an outward leg.
-    leg = outward.last_where(at => times[at].departs < (day_number + 1) * minutes_per_day)
+    leg = outward.last_where(at => times[at].departs < next_midnight)
       else panic("a day away follows a departure")
     days.push(TravelDay { date, minutes_away, leg })
   }

@@ -73,6 +73,18 @@ test "a trip that runs past the calendar's end at home stops there" {
   expect summary([leg]) == [(31, 420, "Seattle")]
 }
 
+test "time that two trips share counts once" {
+  trip: List<Leg> = [
+    sample_leg("Chicago", (1, 800), "Gary", (1, 900)),
+    sample_leg("Gary", (1, 2000), "Chicago", (1, 2100)),
+  ]
+  expect summary(trip + trip) == [(1, 780, "Gary")]
+
+  // These are in order, and so can be saved, since the clock change turns back the clock at home.
+  back = sample_leg("Chicago", (1, 2100), "Chicago", (1, 800), -13 * 60)
+  expect summary(trip + [back] + trip) == [(1, 780, "Gary")]
+}
+
 test "the days match a diary that's kept by the quarter hour" (hops: List<Hop>) {
   // Each entry is the city that the traveler is away for, or none at home.
   var diary = List<samples.City?>(), away_for: samples.City? = none
