@@ -1,4 +1,6 @@
 // Turns the legs of a trip into the calendar days that the traveler was away.
+part proofs/itinerary
+
 import time { Date }
 import unicode
 import ./words
@@ -35,9 +37,60 @@ pub fn Leg.minutes_taken(self) -> Int { @arrives.minutes() - @departs.minutes() 
 // Two spellings of a city have the same key if they differ only in case, or in spaces at the ends.
 pub fn city_key(city: Str) -> Text { unicode.name_key(city) }
 
+pub spec fn is_same_city(one: Str, other: Str) -> Bool {
+  city_key(one) returns _ and city_key(other) returns _ and city_key(one) == city_key(other)
+}
+
 // Home is where the first leg starts.
+pub spec fn comes_home(legs: [Leg], at: Int) -> Bool {
+  0 <= at < legs.size and is_same_city(legs[at].to, legs[0].from)
+}
+
 pub fn ends_at_home(legs: [Leg], at: Size) -> Bool {
+  claim result == comes_home(legs, at)
+
   city_key(legs[at].to) == city_key(legs[0].from)
+}
+
+// How far the clocks are ahead of those at home once the traveler has made `count` legs.
+pub spec fn clocks_ahead(legs: [Leg], count: Int) -> Int {
+  if not 0 < count <= legs.size or comes_home(legs, count - 1) { return 0 }
+  clocks_ahead(legs, count - 1) + legs[count - 1].clock_change
+}
+
+// The position of the leg on which the traveler last left home, up to the one at `at`.
+pub spec fn left_home_on(legs: [Leg], at: Int) -> Int {
+  claim if at >= 0 { 0 <= result <= at }
+
+  if not 0 < at <= legs.size or comes_home(legs, at - 1) { return at }
+  left_home_on(legs, at - 1)
+}
+
+// Whether the traveler comes home on this leg, or else goes no further.
+pub spec fn ends_absence(legs: [Leg], at: Int) -> Bool {
+  0 <= at < legs.size and (comes_home(legs, at) or at == legs.size - 1)
+}
+
+// These two are on the clock at home.
+pub spec fn departure_at_home(legs: [Leg], at: Int) -> Int {
+  if 0 <= at < legs.size { legs[at].departs.minutes() - clocks_ahead(legs, at) } else { 0 }
+}
+
+pub spec fn arrival_at_home(legs: [Leg], at: Int) -> Int {
+  if 0 <= at < legs.size { legs[at].arrives.minutes() - clocks_ahead(legs, at + 1) } else { 0 }
+}
+
+pub spec fn is_away(legs: [Leg], minute: Int) -> Bool {
+  opaque
+
+  any last in 0..legs.size {
+    ends_absence(legs, last)
+      and departure_at_home(legs, left_home_on(legs, last)) <= minute < arrival_at_home(legs, last)
+  }
+}
+
+pub spec fn minutes_away_on(legs: [Leg], day_number: Int) -> Int {
+  range_list(day_number * 1440, (day_number + 1) * 1440).count(minute => is_away(legs, minute))
 }
 
 // When a leg leaves and arrives, in minutes on the clock at home.
@@ -45,8 +98,15 @@ pub data HomeTimes { departs: Int, arrives: Int }
 
 // An arrival at home is already on that clock, so it's right even if a clock change was left out.
 pub fn home_times(legs: [Leg]) -> List<HomeTimes> {
+  claim result.size == legs.size
+  claim every at, times in result {
+    times.departs == departure_at_home(legs, at) and times.arrives == arrival_at_home(legs, at)
+  }
+
   var times = List<HomeTimes>(), ahead = 0
   for at, leg in legs {
+    invariant ahead == clocks_ahead(legs, at)
+
     departs = leg.departs.minutes() - ahead
     ahead = if ends_at_home(legs, at) { 0 } else { ahead + leg.clock_change }
     times.push(HomeTimes { departs, arrives: leg.arrives.minutes() - ahead })
@@ -60,9 +120,19 @@ data Absence { start: Int, end: Int, first_leg: Size, last_leg: Size }
 
 // If the last leg doesn't lead home, the last absence ends when it arrives.
 fn absences(legs: [Leg]) -> List<Absence> {
+  claim has_each_absence(legs, result)
+
   times = home_times(legs)
   var found = List<Absence>(), first = 0
   for at in 0..legs.size {
+    invariant at == legs.size or first == left_home_on(legs, at)
+    invariant every absence in found { is_absence(legs, absence) }
+    invariant every last in 0..at {
+      if ends_absence(legs, last) {
+        any absence in found { absence.last_leg == last }
+      }
+    }
+
     if ends_at_home(legs, at) or at == legs.size - 1 {
       found.push(Absence {
         start: times[first].departs,
@@ -83,15 +153,29 @@ fn Absence.minutes_on(self, day_number: Int) -> Int {
   max(min(@end, midnight + minutes_per_day) - max(@start, midnight), 0)
 }
 
-// Absences overlap if a time or a clock change is mistyped, but no minute counts twice. `away` is
-// sorted by start.
+// Absences overlap if a time or a clock change is mistyped, but no minute counts twice.
 fn minutes_covered(away: [Absence], from: Int, to: Int) -> Int {
-  var total = 0, counted_to = from
-  for absence in away {
-    (start, end) = (max(absence.start, counted_to), min(absence.end, to))
-    if start < end { (total, counted_to) = (total + end - start, end) }
+  proved require from <= to
+  proved require every later in 0..away.size {
+    every earlier in 0..later { away[earlier].start <= away[later].start }
   }
 
+  claim result == count_covered(away, from, to) and result <= to - from
+
+  var total = 0, counted_to = from
+  for at, absence in away {
+    invariant from <= counted_to <= to
+    invariant total == count_covered(away, from, counted_to) and total <= counted_to - from
+    invariant every minute in counted_to..to { not covers(away[..at], minute) }
+
+    (start, end) = (max(absence.start, counted_to), min(absence.end, to))
+    if start < end {
+      proof count_one_more(away, from, counted_to, start, end)
+      (total, counted_to) = (total + end - start, end)
+    }
+  }
+
+  proof count_one_more(away, from, counted_to, to, to)
   total
 }
 
@@ -133,9 +217,24 @@ pub fn travel_days(legs: [Leg]) -> List<TravelDay> {
     }
   }
 
-  claim every day in result { day.minutes_away > 0 }
+  // A date is listed just if some of it was spent away, and with exactly that much time.
+  claim every day in result {
+    0 < day.minutes_away <= 1440
+      and day.minutes_away == minutes_away_on(legs, day.date.day_number())
+  }
+
+  claim every date: Date {
+    if minutes_away_on(legs, date.day_number()) > 0 {
+      any day in result { day.date == date }
+    }
+  }
 
   away = absences(legs).sorted_by(absence => absence.start)
+  prove has_each_absence(legs, away)
+  prove if away.is_empty() {
+    every number: time.DayNumber { minutes_away_on(legs, number) == 0 }
+  }
+
   start = away.map(absence => absence.start).min() else return []
   end = away.map(absence => absence.end).max() else return []
   outward = outward_legs(legs)
@@ -143,12 +242,30 @@ pub fn travel_days(legs: [Leg]) -> List<TravelDay> {
   first_day = start.floor_div(minutes_per_day)
   end_day = min(end.ceil_div(minutes_per_day), calendar_end)
 
+  prove every absence in away { start <= absence.start and absence.end <= end }
+  prove every number: time.DayNumber {
+    if minutes_away_on(legs, number) > 0 { first_day <= number < end_day }
+  } by {
+    count_is_time_away(legs, away, number)
+  }
+
   var days = List<TravelDay>()
   for day_number in first_day..end_day {
     invariant every day in days { day.date.day_number() < day_number }
+    invariant every day in days {
+      0 < day.minutes_away <= 1440
+        and day.minutes_away == minutes_away_on(legs, day.date.day_number())
+    }
+
+    invariant every earlier in first_day..day_number {
+      if minutes_away_on(legs, earlier) > 0 {
+        any day in days { day.date.day_number() == earlier }
+      }
+    }
 
     (midnight, next_midnight) = (day_number * minutes_per_day, (day_number + 1) * minutes_per_day)
     minutes_away = minutes_covered(away, midnight, next_midnight)
+    proof count_is_time_away(legs, away, day_number)
     if minutes_away <= 0 { continue }
     date = Date.from_day_number(day_number)
 
