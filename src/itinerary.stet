@@ -58,11 +58,13 @@ pub spec fn clocks_ahead(legs: [Leg], count: Int) -> Int {
   clocks_ahead(legs, count - 1) + legs[count - 1].clock_change
 }
 
+pub spec fn leaves_home(legs: [Leg], at: Int) -> Bool { at <= 0 or comes_home(legs, at - 1) }
+
 // The position of the leg on which the traveler last left home, up to the one at `at`.
 pub spec fn left_home_on(legs: [Leg], at: Int) -> Int {
-  claim if at >= 0 { 0 <= result <= at }
+  claim if at >= 0 { 0 <= result <= at and leaves_home(legs, result) }
 
-  if not 0 < at <= legs.size or comes_home(legs, at - 1) { return at }
+  if leaves_home(legs, at) { return at }
   left_home_on(legs, at - 1)
 }
 
@@ -155,11 +157,12 @@ fn Absence.minutes_on(self, day_number: Int) -> Int {
 
 // Absences overlap if a time or a clock change is mistyped, but no minute counts twice.
 fn minutes_covered(away: [Absence], from: Int, to: Int) -> Int {
-  proved require from <= to
+  proved require from <= to <= from + 1440
   proved require every later in 0..away.size {
     every earlier in 0..later { away[earlier].start <= away[later].start }
   }
 
+  claim never panics
   claim result == count_covered(away, from, to) and result <= to - from
 
   var total = 0, counted_to = from
@@ -171,7 +174,7 @@ fn minutes_covered(away: [Absence], from: Int, to: Int) -> Int {
     (start, end) = (max(absence.start, counted_to), min(absence.end, to))
     if start < end {
       proof count_one_more(away, from, counted_to, start, end)
-      (total, counted_to) = (total + end - start, end)
+      (total, counted_to) = (total + (end - start), end)
     }
   }
 
@@ -182,10 +185,32 @@ fn minutes_covered(away: [Absence], from: Int, to: Int) -> Int {
 // One end of the leg at a position.
 pub type Boundary = departure(Size) | arrival(Size)
 
+// Whether the traveler leaves home there, or stops being away, during this date at home.
+pub spec fn cuts_short(legs: [Leg], boundary: Boundary, date: Date) -> Bool {
+  midnight = date.day_number() * 1440
+  match boundary {
+    :departure(at) => at < legs.size
+      and leaves_home(legs, at)
+      and midnight < departure_at_home(legs, at) < midnight + 1440
+    :arrival(at) =>
+      ends_absence(legs, at) and midnight < arrival_at_home(legs, at) < midnight + 1440
+  }
+}
+
 // Returns the first departure or arrival that cuts this day short.
 pub fn first_boundary(legs: [Leg], date: Date) -> Boundary? {
+  claim if result is some(boundary) { cuts_short(legs, boundary, date) }
+  claim if 0 < minutes_away_on(legs, date.day_number()) < 1440 { result is not none }
+
   midnight = date.day_number() * minutes_per_day
-  for absence in absences(legs) {
+  away = absences(legs)
+  proof count_is_time_away(legs, away, date.day_number())
+  for at, absence in away {
+    invariant every seen in away[..at] {
+      seen.minutes_on(date.day_number()) == 0
+        or (seen.start <= midnight and midnight + 1440 <= seen.end)
+    }
+
     if absence.minutes_on(date.day_number()) == 0 { continue }
     if absence.start > midnight { return :departure(absence.first_leg) }
     if absence.end < midnight + minutes_per_day { return :arrival(absence.last_leg) }
@@ -194,9 +219,30 @@ pub fn first_boundary(legs: [Leg], date: Date) -> Boundary? {
   none
 }
 
-// Returns the positions of the legs that lead somewhere to work or to stay. That leaves out the way
-// home, but not a leg that both starts and ends there.
+// Whether a leg leads somewhere to work or to stay. That leaves out the way home, but not a leg
+// that both starts and ends there.
+pub spec fn is_outward(legs: [Leg], at: Int) -> Bool {
+  0 <= at < legs.size and (leaves_home(legs, at) or not comes_home(legs, at))
+}
+
+// Whether this is the last outward leg that has left by the end of the date.
+pub spec fn sets_rate(legs: [Leg], at: Int, date: Date) -> Bool {
+  end = (date.day_number() + 1) * 1440
+  is_outward(legs, at) and departure_at_home(legs, at) < end and every later in at + 1..legs.size {
+    if is_outward(legs, later) { departure_at_home(legs, later) >= end }
+  }
+}
+
 fn outward_legs(legs: [Leg]) -> List<Size> {
+  claim every at in result { is_outward(legs, at) }
+  claim every at in 0..legs.size {
+    if is_outward(legs, at) { result.has(at) }
+  }
+
+  claim every later in 0..result.size {
+    every earlier in 0..later { result[earlier] < result[later] }
+  }
+
   var found = List<Size>()
   for at in 0..legs.size {
     if at == 0 or ends_at_home(legs, at - 1) or not ends_at_home(legs, at) { found.push(at) }
@@ -229,6 +275,9 @@ pub fn travel_days(legs: [Leg]) -> List<TravelDay> {
     }
   }
 
+  claim every day in result { sets_rate(legs, day.leg, day.date) }
+  claim never panics
+
   away = absences(legs).sorted_by(absence => absence.start)
   prove has_each_absence(legs, away)
   prove if away.is_empty() {
@@ -249,9 +298,17 @@ pub fn travel_days(legs: [Leg]) -> List<TravelDay> {
     count_is_time_away(legs, away, number)
   }
 
+  prove every absence in away {
+    clocks_ahead(legs, absence.first_leg) == 0 and absence.start >= -719_528 * 1440
+  }
+
+  prove first_day >= -719_528
+  prove every at in outward { at < times.size }
+
   var days = List<TravelDay>()
   for day_number in first_day..end_day {
     invariant every day in days { day.date.day_number() < day_number }
+    invariant every day in days { sets_rate(legs, day.leg, day.date) }
     invariant every day in days {
       0 < day.minutes_away <= 1440
         and day.minutes_away == minutes_away_on(legs, day.date.day_number())
@@ -270,6 +327,12 @@ pub fn travel_days(legs: [Leg]) -> List<TravelDay> {
     date = Date.from_day_number(day_number)
 
     // Some absence has begun by this date, and each begins with an outward leg.
+    prove any absence in away { absence.start < next_midnight }
+    prove every absence in away {
+      outward.has(absence.first_leg) and times[absence.first_leg].departs == absence.start
+    }
+
+    prove any at in outward { times[at].departs < next_midnight }
     leg = outward.last_where(at => times[at].departs < next_midnight)
       else panic("a day away follows a departure")
     days.push(TravelDay { date, minutes_away, leg })
