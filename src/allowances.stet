@@ -2,7 +2,7 @@
 import time { Date }
 import ./itinerary { Leg, TravelDay }
 import ./money { Amount, Percent }
-import ./policies { PerMeal, Policy }
+import ./policies { Meal, PerMeal, Policy }
 
 // Says which of a day's meals someone else provided.
 pub type Provided = PerMeal<Bool>
@@ -35,9 +35,41 @@ pub type Allowance {
   claim @paid + @length_cut + @meal_cuts.breakfast + @meal_cuts.lunch + @meal_cuts.dinner == @rate
   claim 0 <= @paid <= @rate
 
+// What's left of the rate, in cents, once the day's length is allowed for.
+pub spec fn before_meals(rate: Amount, length: DayLength, policy: Policy) -> Int {
+  match length {
+    :full => rate.units
+    :partial => money.share(rate, policy.partial_day_percent).units
+    :short => money.share(rate, policy.short_day_percent).units
+  }
+}
+
+// A meal's share of the full rate, in cents, or nothing if it wasn't provided.
+pub spec fn meal_worth(rate: Amount, percent: Percent, is_provided: Bool) -> Int {
+  if is_provided { money.share(rate, percent).units } else { 0 }
+}
+
+// Meals come off in the order they're eaten, and none takes more than is left.
+pub spec fn has_right_cuts(allowance: Allowance, provided: Provided, policy: Policy) -> Bool {
+  (rate, cuts, percents) = (allowance.rate, allowance.meal_cuts, policy.meal_percents)
+  earned = before_meals(rate, allowance.length, policy)
+  breakfast = meal_worth(rate, percents.breakfast, provided.breakfast)
+  lunch = meal_worth(rate, percents.lunch, provided.lunch)
+  dinner = meal_worth(rate, percents.dinner, provided.dinner)
+  allowance.length_cut.units == rate.units - earned
+    and cuts.breakfast.units == min(breakfast, earned)
+    and cuts.lunch.units == min(lunch, max(earned - breakfast, 0))
+    and cuts.dinner.units == min(dinner, max(earned - breakfast - lunch, 0))
+    and allowance.paid.units == max(earned - breakfast - lunch - dinner, 0)
+}
+
 fn Allowance.new(rate: Amount, length: DayLength, provided: Provided, policy: Policy) -> Allowance {
   claim never panics
-  claim result.rate == rate
+  claim result.rate == rate and result.length == length
+  claim has_right_cuts(result, provided, policy)
+
+  // The traveler loses nothing for a meal that they had to buy, whatever else was provided.
+  claim every meal: Meal { provided.at(meal) or result.meal_cuts.at(meal) == 0 }
   claim if provided == no_meals {
     result.paid == money.share(rate, length.percent_paid(policy))
   }
@@ -73,8 +105,40 @@ pub spec fn has_each_date_once(days: [Day]) -> Bool {
   }
 }
 
+pub spec fn has_right_length(day: Day, policy: Policy) -> Bool {
+  minutes = day.travel.minutes_away
+  match day.allowance.length {
+    :full => minutes == 24 * 60
+    :partial => policy.short_day_hours * 60 <= minutes < 24 * 60
+    :short => minutes < policy.short_day_hours * 60
+  }
+}
+
 pub fn for_trip(legs: [Leg], meals: Map<Date, Provided>, policy: Policy) -> List<Day> {
   claim has_each_date_once(result)
+
+  // Each date that's spent away has an allowance, and no other date does.
+  claim every date: Date {
+    (any day in result { day.travel.date == date })
+      == (itinerary.minutes_away_on(legs, date.day_number()) > 0)
+  }
+
+  claim every day in result {
+    day.travel.minutes_away == itinerary.minutes_away_on(legs, day.travel.date.day_number())
+      and has_right_length(day, policy)
+  }
+
+  claim every day in result {
+    itinerary.sets_rate(legs, day.travel.leg, day.travel.date)
+      and policies.is_entry_for(policy, day.city_rate, legs[day.travel.leg].to)
+  }
+
+  // Only the meals that are marked on a day's own date come off it.
+  claim every day in result {
+    unmarked = PerMeal { breakfast: false, lunch: false, dinner: false }
+    day.provided == (meals.get(day.travel.date) else unmarked)
+      and has_right_cuts(day.allowance, day.provided, policy)
+  }
 
   // A day's rate is a single one of the policy's, and never a sum of them.
   claim every day in result {

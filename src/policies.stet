@@ -71,7 +71,19 @@ pub fn example() -> Policy {
   }
 }
 
+// Whether `found` is the position of the city's first rate, or none for a city that has no rate.
+pub spec fn is_entry_for(policy: Policy, found: Size?, city: Str) -> Bool {
+  rates = policy.city_rates
+  passed = found else rates.size
+  passed <= rates.size
+    and (every at in 0..passed { not itinerary.is_same_city(rates[at].city, city) })
+    and (found is none
+      or (passed < rates.size and itinerary.is_same_city(rates[passed].city, city)))
+}
+
 pub fn Policy.find_city(self, city: Str) -> Size? {
+  claim is_entry_for(self, result, city)
+
   key = itinerary.city_key(city)
   @city_rates.find_where(entry => itinerary.city_key(entry.city) == key)
 }
