@@ -49,6 +49,14 @@ pub fn Split.disallowed(self) -> Money {
 
 // The most that the policy allows on this receipt.
 pub fn Receipt.limit(self, policy: Policy) -> Money? {
+  claim match @category {
+    :fare => result == policy.limits.fare
+    :ground => result == policy.limits.ground
+    :other => result == policy.limits.other
+    :lodging => result?.units == policy.limits.lodging.map(nightly => nightly.units * @nights)
+    :meal | :personal => result == 0
+  }
+
   limit = try policy.limit(@category)
   if @category == :lodging { limit * @nights } else { limit }
 }

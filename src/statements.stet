@@ -16,12 +16,24 @@ pub data Totals {
   card_receipts_disallowed: Money,
 }
 
-pub fn Totals.employer_repays(self) -> Money { @allowances + @mileage + @own_receipts_allowed }
+pub fn Totals.employer_repays(self) -> Money {
+  claim result.units == @allowances.units + @mileage.units + @own_receipts_allowed.units
 
-pub fn Totals.traveler_owes(self) -> Money { @advance + @card_receipts_disallowed }
+  @allowances + @mileage + @own_receipts_allowed
+}
+
+pub fn Totals.traveler_owes(self) -> Money {
+  claim result.units == @advance.units + @card_receipts_disallowed.units
+
+  @advance + @card_receipts_disallowed
+}
 
 // This is negative if it's the traveler who has to pay.
-pub fn Totals.due_to_traveler(self) -> Money { @employer_repays() - @traveler_owes() }
+pub fn Totals.due_to_traveler(self) -> Money {
+  claim result.units + @traveler_owes().units == @employer_repays().units
+
+  @employer_repays() - @traveler_owes()
+}
 
 pub data Statement { days: List<Day>, reductions: List<Reduction>, totals: Totals }
 
@@ -40,8 +52,20 @@ fn owed_for(receipt: Receipt, policy: Policy) -> Money {
 }
 
 pub fn work_out(sheet: Sheet) -> Statement {
+  claim result.days == allowances.for_trip(sheet.legs, sheet.meals, sheet.policy)
   claim allowances.has_each_date_once(result.days)
   claim result.totals.allowances == result.days.sum(day => day.allowance.paid)
+  claim result.totals.mileage == sheet.drives.sum(drive => drive.earns(sheet.policy))
+  claim result.totals.advance == sheet.advance
+
+  // The employer never repays more for receipts than came out of the traveler's own pocket.
+  claim 0
+    <= result.totals.own_receipts_allowed.units
+    <= sheet.receipts.sum(receipt => if receipt.payer == :traveler {
+      money.nearest_cents(receipt.amount, receipt.rate)
+    } else {
+      0
+    })
 
   // What the traveler paid and was allowed is all repaid, and they owe no allowed spending.
   claim result.totals.own_receipts_allowed

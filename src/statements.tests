@@ -16,6 +16,11 @@ test "a whole trip, worked out by hand" {
   expect totals.due_to_traveler() == 149.63
 }
 
+test "each drive is rounded by itself" {
+  drives = london_trip().drives
+  expect work_out(Sheet { drives: drives + drives }).totals.employer_repays() == 53.66
+}
+
 test "what's disallowed is owed only if the company paid for it" {
   own = work_out(Sheet { receipts: [sample_receipt(:ground, 95)] }).totals
   expect own.employer_repays() == 80 and own.traveler_owes() == 0
