@@ -15,11 +15,49 @@ pub data Reduction { cause: Cause, amount: Amount }
 
 pub spec fn total(found: [Reduction]) -> Int { found.sum(reduction => reduction.amount.units) }
 
+pub spec fn count_lines(found: [Reduction], cause: Cause) -> Int {
+  found.count(reduction => reduction.cause == cause)
+}
+
+// The cents that this cause took off one of the days.
+pub spec fn taken_from_days(cause: Cause, days: [Day]) -> Int {
+  match cause {
+    :partial_day(at) if at < days.size => days[at].allowance.length_cut.units
+    :provided_meal(at, meal) if at < days.size => days[at].allowance.meal_cuts.at(meal).units
+    else => 0
+  }
+}
+
+// The cents that this cause took off one of the receipts.
+pub spec fn taken_from_receipts(cause: Cause, entered: [Receipt], policy: Policy) -> Int {
+  match cause {
+    :personal(at) if at < entered.size => entered[at].split(policy).personal.units
+    :over_limit(at) if at < entered.size => entered[at].split(policy).over_limit.units
+    else => 0
+  }
+}
+
 pub fn of_days(days: [Day]) -> List<Reduction> {
+  claim every line in result {
+    line.amount > 0 and line.amount.units == taken_from_days(line.cause, days)
+  }
+
+  claim every cause: Cause {
+    count_lines(result, cause) == Int(taken_from_days(cause, days) > 0)
+  }
+
   claim total(result) == days.sum(day => day.allowance.rate.units - day.allowance.paid.units)
 
   var found = List<Reduction>()
   for at, day in days {
+    invariant every line in found {
+      line.amount > 0 and line.amount.units == taken_from_days(line.cause, days)
+    }
+
+    invariant every cause: Cause {
+      count_lines(found, cause) == Int(taken_from_days(cause, days[..at]) > 0)
+    }
+
     note(edit found, :partial_day(at), day.allowance.length_cut)
     note(edit found, :provided_meal(at, :breakfast), day.allowance.meal_cuts.breakfast)
     note(edit found, :provided_meal(at, :lunch), day.allowance.meal_cuts.lunch)
@@ -30,10 +68,26 @@ pub fn of_days(days: [Day]) -> List<Reduction> {
 }
 
 pub fn of_receipts(entered: [Receipt], policy: Policy) -> List<Reduction> {
+  claim every line in result {
+    line.amount > 0 and line.amount.units == taken_from_receipts(line.cause, entered, policy)
+  }
+
+  claim every cause: Cause {
+    count_lines(result, cause) == Int(taken_from_receipts(cause, entered, policy) > 0)
+  }
+
   claim total(result) == entered.sum(receipt => receipt.split(policy).disallowed().units)
 
   var found = List<Reduction>()
   for at, receipt in entered {
+    invariant every line in found {
+      line.amount > 0 and line.amount.units == taken_from_receipts(line.cause, entered, policy)
+    }
+
+    invariant every cause: Cause {
+      count_lines(found, cause) == Int(taken_from_receipts(cause, entered[..at], policy) > 0)
+    }
+
     split = receipt.split(policy)
     note(edit found, :personal(at), split.personal)
     note(edit found, :over_limit(at), split.over_limit)
@@ -44,6 +98,13 @@ pub fn of_receipts(entered: [Receipt], policy: Policy) -> List<Reduction> {
 
 fn note(edit found: List<Reduction>, cause: Cause, amount: Amount) {
   claim total(found) == total(old found) + amount.units
+  claim every other: Cause {
+    count_lines(found, other) == count_lines(old found, other) + Int(other == cause and amount > 0)
+  }
+
+  claim every line in found {
+    (old found).has(line) or (line.cause == cause and line.amount == amount and amount > 0)
+  }
 
   if amount > 0 { found.push(Reduction { cause, amount }) }
 }

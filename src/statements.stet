@@ -3,7 +3,7 @@ import ./allowances { Day }
 import ./money { Money }
 import ./policies { Policy }
 import ./receipts { Receipt }
-import ./reductions { Reduction }
+import ./reductions { Cause, Reduction }
 import ./sheets { Sheet }
 
 pub data Totals {
@@ -51,6 +51,14 @@ fn owed_for(receipt: Receipt, policy: Policy) -> Money {
   }
 }
 
+pub spec fn taken_for(cause: Cause, sheet: Sheet, days: [Day]) -> Int {
+  match cause {
+    :partial_day(_) | :provided_meal(_, _) => reductions.taken_from_days(cause, days)
+    :personal(_) | :over_limit(_) =>
+      reductions.taken_from_receipts(cause, sheet.receipts, sheet.policy)
+  }
+}
+
 pub fn work_out(sheet: Sheet) -> Statement {
   claim result.days == allowances.for_trip(sheet.legs, sheet.meals, sheet.policy)
   claim allowances.has_each_date_once(result.days)
@@ -81,6 +89,16 @@ pub fn work_out(sheet: Sheet) -> Statement {
   claim reductions.total(result.reductions)
     == result.days.sum(day => day.allowance.rate.units - day.allowance.paid.units)
       + sheet.receipts.sum(receipt => receipt.split(sheet.policy).disallowed().units)
+
+  // Each cause that took something off has one line, with its own amount, and there are no others.
+  claim every line in result.reductions {
+    line.amount > 0 and line.amount.units == taken_for(line.cause, sheet, result.days)
+  }
+
+  claim every cause: Cause {
+    reductions.count_lines(result.reductions, cause)
+      == Int(taken_for(cause, sheet, result.days) > 0)
+  }
 
   days = allowances.for_trip(sheet.legs, sheet.meals, sheet.policy)
   totals = Totals {
