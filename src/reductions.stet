@@ -112,7 +112,53 @@ fn note(edit found: List<Reduction>, cause: Cause, amount: Amount) {
 // `entry` is the field of the claim that's behind a reduction, and `rule` is the policy's.
 pub data Explanation { title: Text, reason: Text, entry: Target, rule: Field? = none }
 
+// Whether this is the field that caused the reduction, on the form of its own leg, day or receipt.
+pub spec fn is_entry_for(target: Target, cause: Cause, sheet: Sheet, days: [Day]) -> Bool {
+  match cause {
+    :partial_day(at) => at < days.size and target.subject is :leg(leg) and match target.field {
+      :departure_time => itinerary.cuts_short(sheet.legs, :departure(leg), days[at].travel.date)
+      :arrival_time => itinerary.cuts_short(sheet.legs, :arrival(leg), days[at].travel.date)
+      else => false
+    }
+    :provided_meal(at, meal) => at < days.size
+      and target.subject == :meals(days[at].travel.date)
+      and (meal, target.field) is (:breakfast, :breakfast) | (:lunch, :lunch) | (:dinner, :dinner)
+    :personal(at) => target.subject == :receipt(at) and target.field == :personal
+    :over_limit(at) => at < sheet.receipts.size
+      and target.subject == :receipt(at)
+      and match sheet.receipts[at].category {
+        :meal | :personal => target.field == :category
+        else => target.field == :amount
+      }
+  }
+}
+
+// The policy's field that set the size of the reduction, if there is one.
+pub spec fn rule_for(cause: Cause, sheet: Sheet, days: [Day]) -> Field? {
+  match cause {
+    :partial_day(at) if at < days.size => if days[at].allowance.length == :short {
+      :short_day_percent
+    } else {
+      :partial_day_percent
+    }
+    :provided_meal(_, :breakfast) => :breakfast_percent
+    :provided_meal(_, :lunch) => :lunch_percent
+    :provided_meal(_, :dinner) => :dinner_percent
+    :over_limit(at) if at < sheet.receipts.size => match sheet.receipts[at].category {
+      :fare => :fare_limit
+      :lodging => :lodging_limit
+      :ground => :ground_limit
+      :other => :other_limit
+      :meal | :personal => none
+    }
+    else => none
+  }
+}
+
 pub fn explain(cause: Cause, sheet: Sheet, days: [Day]) -> Explanation {
+  claim is_entry_for(result.entry, cause, sheet, days)
+  claim result.rule == rule_for(cause, sheet, days)
+
   match cause {
     :partial_day(at) => explain_partial_day(days[at], sheet)
     :provided_meal(at, meal) => explain_meal(days[at], meal, sheet.policy)

@@ -1,6 +1,6 @@
 import ./editing
 import ./policies { PerMeal }
-import ./samples { Hop, legs_of, london_trip, march, sample_leg, sample_receipt }
+import ./samples { Hop, Trip, legs_of, london_trip, march, sample_leg, sample_receipt }
 import ./statements
 
 fn explanations(sheet: Sheet) -> List<Explanation> {
@@ -67,5 +67,22 @@ test "every reduction leads to a field that's on its form" (
   for explanation in explanations(sheet) {
     form = editing.form_for(sheet, explanation.entry.subject)
     expect not form.is_blank(explanation.entry.field)
+  }
+}
+
+test "a line's title names what's on the form that it opens" (trip: Trip) {
+  sheet = trip.sheet()
+  for explanation in explanations(sheet) {
+    (title, field) = (explanation.title, explanation.entry.field)
+    form = editing.form_for(sheet, explanation.entry.subject)
+    match field {
+      :departure_time => expect title.ends_with("left at {form.text(field)}")
+      :arrival_time => expect title.contains("arrived at {form.text(field)}")
+      :breakfast | :lunch | :dinner => {
+        expect title == "{form.title.trim_prefix("Meals on ")}: {field.name} was provided"
+        expect form.text(field) == "Yes"
+      }
+      else => expect title.starts_with("{form.title}, {form.text(:description)}: ")
+    }
   }
 }

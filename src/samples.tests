@@ -2,7 +2,7 @@
 import time { Date }
 import ./itinerary { ClockChange, Leg, LocalTime }
 import ./mileage { Drive }
-import ./money { Printed }
+import ./money { Printed, Thousandths }
 import ./policies { Category, PerMeal }
 import ./receipts { Payer, Receipt }
 import ./sheets { Sheet }
@@ -98,4 +98,28 @@ pub fn legs_of(hops: [Hop]) -> List<Leg> {
   }
 
   legs
+}
+
+type Cents = Int where 0 <= it <= 50_000
+
+pub data Purchase { category: Category, payer: Payer, business: Cents, personal: Cents }
+
+// Enough to draw a claim that has every kind of reduction. `meals` begins on the first of March.
+pub data Trip { hops: List<Hop>, meals: List<PerMeal<Bool>>, purchases: List<Purchase> }
+  where hops.size <= 5 and meals.size <= 5 and purchases.size <= 4
+
+// Each receipt has its own description, so that a test can tell them apart.
+pub fn Trip.sheet(self) -> Sheet {
+  var sheet = Sheet { traveler: "Ada Quill", legs: legs_of(@hops) }
+  for at, provided in @meals { sheet.set_meals(march(at + 1), provided) }
+  for at, purchase in @purchases {
+    amount = Thousandths.units((purchase.business + purchase.personal) * 10)
+    sheet.receipts.push(Receipt {
+      ..sample_receipt(purchase.category, amount, purchase.payer),
+      description: "Shop {at + 1}",
+      personal: Thousandths.units(purchase.personal * 10),
+    })
+  }
+
+  sheet
 }

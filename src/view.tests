@@ -1,7 +1,11 @@
 // These tests type into the view, with no terminal.
 import system { FakeDisk }
+import ./checks
 import ./claim_files
-import ./samples { london_trip }
+import ./fields { Target }
+import ./money
+import ./reductions
+import ./samples { Trip, london_trip }
 import ./sheets { Sheet }
 import ./statements
 
@@ -20,10 +24,21 @@ fn User.new(take sheet: Sheet = Sheet {}) -> User {
   }
 }
 
+fn User.frame(edit self) -> tui.Frame {
+  @session.render((edit provider) => with ui.View = edit provider { show(edit @app) })
+}
+
 // Returns the text on the screen after these keys are typed.
 fn User.press(edit self, keys: Str) -> Text {
   @session.send_keys(keys)
-  @session.render((edit provider) => with ui.View = edit provider { show(edit @app) }).text()
+  @frame().text()
+}
+
+// Expects the key to open a form with the cursor in this field, and then closes it.
+fn User.expect_jump(edit self, key: Str, target: Target) {
+  _ = @press(key)
+  expect @app.editor?.subject == target.subject and @session.focused_name() == target.field.name
+  _ = @press(escape)
 }
 
 test "the trip's details are entered in a form" {
@@ -156,6 +171,28 @@ test "the review page jumps to the policy's rule, even for its last line" {
 test "the review page jumps to a provided meal" {
   var user = User(london_trip())
   expect user.press("7{down}{down}\r \r").contains("436.83 USD")
+}
+
+test "each line of the review page shows its own amount, and opens its own field" (trip: Trip) {
+  sheet = trip.sheet()
+  var user = User(sheet)
+  _ = user.press("7")
+  for finding in checks.findings(sheet) {
+    expect ui.highlighted_text(user.frame()).contains(finding.title)
+    user.expect_jump("\r", finding.target)
+    _ = user.press(down)
+  }
+
+  statement = statements.work_out(sheet)
+  for reduction in statement.reductions {
+    explanation = reductions.explain(reduction.cause, sheet, statement.days)
+    selected = ui.highlighted_text(user.frame())
+    expect selected.contains(explanation.title)
+    expect selected.contains(" -{money.format(reduction.amount)}")
+    user.expect_jump("\r", explanation.entry)
+    if explanation.rule is some(rule) { user.expect_jump("p", Target(:policy, rule)) }
+    _ = user.press(down)
+  }
 }
 
 test "after the policy's currency changes, each receipt's rate has to be entered again" {
