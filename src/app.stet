@@ -67,7 +67,11 @@ pub fn App.start(claim_path: Path, policy_path: Path) -> App {
 
   sheet = entered else Sheet { policy: company_policy else policies.example() }
   var app = App.new(file, sheet, policy_path)
-  if company_policy is none and app.sheet.policy == policies.example() {
+  if app.file.has_saved(app.sheet) and not app.is_saved() {
+    app.report_error(
+      "The saved figures don't match this claim. Save it again on page {Page.review.key}."
+    )
+  } else if company_policy is none and app.sheet.policy == policies.example() {
     app.report(
       "There's no company policy yet, so this claim has an example. See page {Page.policy.key}."
     )
@@ -97,7 +101,10 @@ fn App.report(edit self, text: Str) { @notice = Notice { text } }
 
 fn App.report_error(edit self, text: Str) { @notice = Notice { text, is_error: true } }
 
-pub fn App.is_saved(self) -> Bool { @file.has_saved(@sheet) }
+// The file's figures may have been edited by hand, or worked out by an earlier version.
+pub fn App.is_saved(self) -> Bool {
+  @file.has_saved(@sheet) and @file.saved is some(saved) and saved.has_figures(@statement.totals)
+}
 
 pub fn App.save(edit self) {
   require @page == :review

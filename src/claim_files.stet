@@ -16,6 +16,13 @@ pub data SavedClaim {
   sheet: Sheet,
 }
 
+pub fn SavedClaim.has_figures(self, totals: Totals) -> Bool {
+  @totals == totals
+    and @employer_repays == totals.employer_repays()
+    and @traveler_owes == totals.traveler_owes()
+    and @due_to_traveler == totals.due_to_traveler()
+}
+
 data Contents { saved: SavedClaim?, draft: Sheet? }
 Contents is Json { is_saved = true }
 

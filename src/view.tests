@@ -1,4 +1,5 @@
 // These tests type into the view, with no terminal.
+import io
 import system { FakeDisk }
 import ./checks
 import ./claim_files
@@ -231,6 +232,22 @@ test "changes since a save can be dropped" {
 test "marking a meal and taking that back leaves a claim saved" {
   var user = User(london_trip())
   expect user.press("7s3bb").contains("Saved")
+}
+
+test "a claim whose saved figures are wrong isn't shown as saved" {
+  var user = User(london_trip())
+  _ = user.press("7s")
+  expect App.start("trip.json", "policy.json").is_saved()
+
+  // Three figures, a part of one, and the sheet's distance.
+  number = each("406.83", "257.20", "149.63", "26.83", "37.0")
+  edited = io.read_text("trip.json").replace(": {number}", ": 1")
+  io.save("trip.json", edited)
+  user = User { app: App.start("trip.json", "policy.json"), session: ui.Session.new((80, 24)) }
+  screen = user.press("")
+  expect screen.contains("Draft") and screen.contains("Save it again")
+  expect not user.press("7").contains("revert") and io.read_text("trip.json") == edited
+  expect user.press("s").contains("Saved") and App.start("trip.json", "policy.json").is_saved()
 }
 
 test "a full disk is never shown as a save" {
