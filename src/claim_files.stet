@@ -23,6 +23,17 @@ pub fn SavedClaim.has_figures(self, totals: Totals) -> Bool {
     and @due_to_traveler == totals.due_to_traveler()
 }
 
+// Whether the figures are those that the sheet beside them comes to.
+pub spec fn adds_up(saved: SavedClaim) -> Bool {
+  totals = saved.totals
+  statements.work_out(saved.sheet) returns _
+    and totals == statements.work_out(saved.sheet).totals
+    and saved.employer_repays.units
+      == totals.allowances.units + totals.mileage.units + totals.own_receipts_allowed.units
+    and saved.traveler_owes.units == totals.advance.units + totals.card_receipts_disallowed.units
+    and saved.due_to_traveler.units == saved.employer_repays.units - saved.traveler_owes.units
+}
+
 data Contents { saved: SavedClaim?, draft: Sheet? }
 Contents is Json { is_saved = true }
 
@@ -59,6 +70,27 @@ pub fn open(path: Path) -> (ClaimFile, Sheet?) {
 pub fn ClaimFile.save(edit self, sheet: Sheet) {
   claim if not checks.is_fit_to_save(sheet) { fails and io.update never called }
 
+  // Only this sheet and its own figures are written, and a fit sheet is never refused beforehand.
+  claim before encode(contents) {
+    contents.draft is none
+      and contents.saved is some(saved)
+      and identical(saved.sheet, sheet)
+      and adds_up(saved)
+  }
+
+  claim before ClaimFile.write(_, text) { last encode returned encoded and text == encoded }
+  claim if checks.is_fit_to_save(sheet) { io.update called }
+
+  // What's remembered as saved goes into the file again with each later draft.
+  claim if succeeds {
+    io.update returned _
+      and @saved is some(saved)
+      and identical(saved.sheet, sheet)
+      and adds_up(saved)
+  } else {
+    identical(@saved, old @saved)
+  }
+
   if not checks.mistakes(sheet).is_empty() { fail SaveRefused.has_mistakes }
   totals = statements.work_out(sheet).totals
   saved = SavedClaim {
@@ -73,7 +105,20 @@ pub fn ClaimFile.save(edit self, sheet: Sheet) {
   @saved = saved
 }
 
-pub fn ClaimFile.keep_draft(edit self, sheet: Sheet) { @write(@text_with_draft(sheet)) }
+pub fn ClaimFile.keep_draft(edit self, sheet: Sheet) {
+  // A draft leaves the saved claim as it was, and is only left out if it's the same.
+  claim identical(@saved, old @saved)
+  claim before encode(contents) {
+    identical(contents.saved, old @saved)
+      and (contents.draft is some(draft) and identical(draft, sheet)
+        or contents.draft is none and contents.saved?.sheet == sheet)
+  }
+
+  claim before ClaimFile.write(_, text) { last encode returned encoded and text == encoded }
+  claim if succeeds { io.update returned _ }
+
+  @write(@text_with_draft(sheet))
+}
 
 pub fn ClaimFile.text_with_draft(self, sheet: Sheet) -> Text {
   encode(Contents { saved: @saved, draft: if @has_saved(sheet) { none } else { sheet } })
@@ -83,7 +128,11 @@ pub fn ClaimFile.has_saved(self, sheet: Sheet) -> Bool {
   @saved is some(saved) and saved.sheet == sheet
 }
 
-fn encode(contents: Contents) -> Text { json.pretty(json.encode(contents)) }
+fn encode(contents: Contents) -> Text {
+  claim json.decode_saved<Contents>(result) == contents
+
+  json.pretty(json.encode(contents))
+}
 
 fn ClaimFile.write(edit self, text: Str) {
   bytes = concat([text, "\n"])

@@ -1,7 +1,7 @@
 import sim
 import system { FakeDisk }
 import tasks
-import ./samples { london_trip }
+import ./samples { Trip, london_trip }
 
 with Fs, Disk, FileInfo, FileControl = FakeDisk.new()
 
@@ -27,6 +27,35 @@ test "a draft leaves the saved claim as it was" {
     and saved.employer_repays == 406.83
     and saved.traveler_owes == 257.20
     and saved.due_to_traveler == 149.63
+}
+
+test "any claim is saved with its own figures, which a later draft leaves alone" (
+  trip: Trip,
+  draft: Trip,
+) {
+  var claim_file = file()
+  claim_file.save(london_trip())
+  sheet = trip.sheet()
+  if sheet.legs.is_empty() {
+    expect claim_file.save(sheet) fails SaveRefused.has_mistakes
+    expect file().saved?.sheet == london_trip()
+    return
+  }
+
+  claim_file.save(sheet)
+  claim_file.keep_draft(draft.sheet())
+  totals = statements.work_out(sheet).totals
+  repays = totals.allowances + totals.mileage + totals.own_receipts_allowed
+  owes = totals.advance + totals.card_receipts_disallowed
+  expect file().saved == SavedClaim {
+    employer_repays: repays,
+    traveler_owes: owes,
+    due_to_traveler: repays - owes,
+    totals,
+    sheet,
+  }
+
+  expect reopened_sheet() == draft.sheet()
 }
 
 test "a save that failed isn't slipped in with the next draft" {
