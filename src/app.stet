@@ -44,6 +44,9 @@ pub type App {
   pub question: Question? = none,
   pub notice: Notice? = none,
 }
+  // What's shown is never stale.
+  claim @statement == statements.work_out(@sheet)
+  claim @findings == checks.findings(@sheet)
 
 pub fn App.new(take file: ClaimFile, take sheet: Sheet, take policy_path: Path) -> App {
   App {
@@ -84,6 +87,10 @@ pub fn App.start(claim_path: Path, policy_path: Path) -> App {
 
 // Every change goes through here, so that neither the screen nor the draft is stale.
 fn App.set_sheet(edit self, take sheet: Sheet) {
+  claim identical(@sheet, old sheet) and identical(@file.saved, old @file.saved)
+  claim @has_unwritten_changes
+    or any ClaimFile.keep_draft(_, kept) returned _ { identical(kept, @sheet) }
+
   @statement = Frozen.of(statements.work_out(sheet))
   @findings = Frozen.of(checks.findings(sheet))
   @sheet = sheet
@@ -108,6 +115,10 @@ pub fn App.is_saved(self) -> Bool {
 
 pub fn App.save(edit self) {
   require @page == :review
+
+  claim before ClaimFile.save(_, sheet) { identical(sheet, old @sheet) }
+  claim ClaimFile.save called
+  claim ClaimFile.save returned _ or @has_unwritten_changes == old @has_unwritten_changes
 
   @file.save(@sheet) catch e {
     if e is claim_files.SaveRefused(:has_mistakes) { @row = 0 }  // They're listed first.

@@ -26,12 +26,19 @@ pub spec fn is_fit_to_save(sheet: Sheet) -> Bool {
     and every receipt in sheet.receipts { receipt.rate_into == sheet.policy.currency }
 }
 
+pub spec fn are_all(found: [Finding], severity: Severity) -> Bool {
+  every finding in found { finding.severity == severity }
+}
+
 pub fn findings(sheet: Sheet) -> List<Finding> {
+  // The page says Must fix just when a save would be refused.
+  claim are_all(result, :warning) == is_fit_to_save(sheet)
+
   mistakes(sheet) + doubtful_legs(sheet.legs) + unfinished_trip(sheet.legs) + duplicates(sheet)
 }
 
 pub fn mistakes(sheet: Sheet) -> List<Finding> {
-  claim result.is_empty() == is_fit_to_save(sheet)
+  claim result.is_empty() == is_fit_to_save(sheet) and are_all(result, :mistake)
 
   var found = List<Finding>()
   if sheet.traveler.is_empty() {
@@ -61,7 +68,7 @@ fn warning(target: Target, title: Str, advice: Str) -> Finding {
 
 // A leg starts where the one before it ended, so those two times are on the same clock.
 fn legs_out_of_order(legs: [Leg]) -> List<Finding> {
-  claim result.is_empty() == is_in_order(legs)
+  claim result.is_empty() == is_in_order(legs) and are_all(result, :mistake)
 
   var found = List<Finding>()
   for at, leg in legs {
@@ -82,6 +89,7 @@ fn legs_out_of_order(legs: [Leg]) -> List<Finding> {
 }
 
 fn stale_rates(sheet: Sheet) -> List<Finding> {
+  claim are_all(result, :mistake)
   claim result.is_empty()
     == every receipt in sheet.receipts { receipt.rate_into == sheet.policy.currency }
 
@@ -99,6 +107,8 @@ fn stale_rates(sheet: Sheet) -> List<Finding> {
 
 // A leg that's left out, or a mistyped month or year, would earn days that weren't spent away.
 fn doubtful_legs(legs: [Leg]) -> List<Finding> {
+  claim are_all(result, :warning)
+
   var found = List<Finding>()
   for at, leg in legs {
     if at > 0 {
@@ -134,6 +144,8 @@ fn unfinished_trip(legs: [Leg]) -> List<Finding> {
 // A card payment that's entered again as the traveler's own would be repaid. But two equal fares in
 // one day are common, so this is only a warning.
 fn duplicates(sheet: Sheet) -> List<Finding> {
+  claim are_all(result, :warning)
+
   var found = List<Finding>(), first_seen = Map<(Date, Text, Int), Size>()
   for at, receipt in sheet.receipts {
     first = first_seen.get_or_insert((receipt.date, receipt.currency, receipt.amount.units), at)

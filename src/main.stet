@@ -7,7 +7,17 @@ import screen_io { ScreenIo }
 import terminal
 import extra/term_ui as ui
 import ./app { App }
+import ./claim_files { ClaimFile }
+import ./policy_files
 import ./view
+
+// A claim is only saved from the review page.
+claim before App.save(app) { app.page == :review }
+claim never uses ClaimFile.save except [App.save]
+
+// Nothing else writes to a claim's file but a draft, which leaves the saved claim alone.
+claim never uses ClaimFile.write except [ClaimFile.save, ClaimFile.keep_draft]
+claim never uses files except [files.read, ClaimFile.write, policy_files.save]
 
 // Fills in a travel expense claim, which is kept in FILE.
 data Options {
