@@ -1,7 +1,9 @@
 // Finds the form for each part of a sheet, and changes the sheet when one is filled in.
+import time { Date }
 import ./expense_forms
 import ./fields { Subject }
 import ./forms { Form }
+import ./policies { Policy }
 import ./policy_forms
 import ./sheets { Sheet }
 import ./trip_forms
@@ -18,8 +20,44 @@ pub fn form_for(sheet: Sheet, subject: Subject) -> Form {
   }
 }
 
+// Whether only the item at this position was changed or added.
+pub spec fn keeps_others<T: Exact>(was: [T], now: [T], at: Size) -> Bool {
+  now.size == max(was.size, at + 1)
+    and at <= was.size
+    and every other in 0..was.size { other == at or identical(now[other], was[other]) }
+}
+
+pub spec fn changes_only(subject: Subject, was: Sheet, now: Sheet) -> Bool {
+  match subject {
+    :trip => identical(now, Sheet {
+      ..was,
+      traveler: now.traveler,
+      purpose: now.purpose,
+      advance: now.advance,
+    })
+    :leg(at) =>
+      identical(now, Sheet { ..was, legs: now.legs }) and keeps_others(was.legs, now.legs, at)
+    :meals(date) => identical(now, Sheet { ..was, meals: now.meals }) and every other: Date {
+      other == date or now.meals.get(other) == was.meals.get(other)
+    }
+    :receipt(at) => identical(now, Sheet { ..was, receipts: now.receipts })
+      and keeps_others(was.receipts, now.receipts, at)
+    :drive(at) => identical(now, Sheet { ..was, drives: now.drives })
+      and keeps_others(was.drives, now.drives, at)
+    :policy => identical(now, Sheet { ..was, policy: now.policy })
+      and now.policy.city_rates == was.policy.city_rates
+    :city_rate(at) => identical(now, Sheet {
+      ..was,
+      policy: Policy { ..was.policy, city_rates: now.policy.city_rates },
+    }) and keeps_others(was.policy.city_rates, now.policy.city_rates, at)
+  }
+}
+
 // Returns the sheet with the form's values in it, or fails with the first field that's invalid.
 pub fn apply(take sheet: Sheet, subject: Subject, form: Form) -> Sheet {
+  // Accepting one form loses nothing that was entered in another.
+  claim if succeeds { changes_only(subject, old sheet, result) }
+
   match subject {
     :trip => trip_forms.read_trip(edit sheet, form)
     :leg(at) => put(edit sheet.legs, at, trip_forms.read_leg(form))

@@ -1,6 +1,8 @@
 import ./forms { Invalid }
-import ./policies { Policy }
-import ./samples { london_trip, march }
+import ./mileage { Distance }
+import ./money { Amount, Printed, Rate }
+import ./receipts { Nights }
+import ./samples { Trip, london_trip, march }
 
 test "accepting a form as it opened changes nothing" {
   subjects: List<Subject> = [
@@ -17,6 +19,54 @@ test "accepting a form as it opened changes nothing" {
   for subject in subjects {
     expect apply(sheet, subject, form_for(sheet, subject)) == sheet
   }
+}
+
+test "any leg, meal or receipt reads back from its form" (trip: Trip) {
+  sheet = trip.sheet()
+  var subjects: List<Subject> = sheet.meals.keys().map(date => :meals(date))
+  for at in 0..sheet.legs.size { subjects.push(:leg(at)) }
+  for at in 0..sheet.receipts.size { subjects.push(:receipt(at)) }
+  for subject in subjects {
+    expect apply(sheet, subject, form_for(sheet, subject)) == sheet
+  }
+}
+
+test "any number or date reads back from its form" (
+  advance: Amount,
+  distance: Distance,
+  date: Date,
+  amount: Printed,
+  rate: Rate,
+  nights: Nights,
+) {
+  var sheet = Sheet { ..london_trip(), advance }
+  (sheet.drives[0].distance, sheet.drives[0].date) = (distance, date)
+  if money.convert(amount, rate) is not none {
+    sheet.receipts[0] = receipts.Receipt {
+      ..sheet.receipts[0],
+      date,
+      amount,
+      personal: amount,
+      rate,
+      nights,
+    }
+  }
+
+  subjects: List<Subject> = [:trip, :drive(0), :receipt(0)]
+  for subject in subjects {
+    expect apply(sheet, subject, form_for(sheet, subject)) == sheet
+  }
+}
+
+test "removing an item leaves all the others, in order" {
+  var sheet = london_trip()
+  sheet.drives.push(mileage.Drive { date: march(4), route: "Home", distance: 5 })
+  expect remove(sheet, :receipt(1))
+    == Sheet { ..sheet, receipts: [sheet.receipts[0], sheet.receipts[2]] }
+  expect remove(sheet, :drive(0)) == Sheet { ..sheet, drives: [sheet.drives[1]] }
+  expect remove(sheet, :drive(1)) == london_trip()
+  expect remove(sheet, :leg(0)) == Sheet { ..sheet, legs: [sheet.legs[1]] }
+  expect remove(sheet, :city_rate(1)).policy.city_rates == sheet.policy.city_rates[..1]
 }
 
 test "any policy reads back from its form" (policy: Policy) {
