@@ -84,6 +84,37 @@ test "of two windows that save at once, one is told that it lost" {
   }
 }
 
+test "on a sound disk, exactly one of two windows wins" {
+  windows = [(file(), london_trip()), (file(), changed_trip())]
+  var results = List<Bool>()
+  simulate(only: [], () => {
+    results = tasks.map(windows, ((opened, sheet)) => {
+      var claim_file = copy opened
+      claim_file.save(sheet) catch SaveRefused(:changed_elsewhere) { return false }
+      true
+    })
+  })
+
+  expect results.count(was_saved => was_saved) == 1
+}
+
+test "whatever fails during a save, the draft survives, and a save that succeeded stays" {
+  var claim_file = file(), was_saved = false
+  claim_file.save(london_trip())
+  claim_file.keep_draft(changed_trip())
+  simulate(() => {
+    claim_file.save(changed_trip()) catch _ { return }
+    was_saved = true
+  })
+
+  Disk.restart(Sim.below(9))
+  expect reopened_sheet() == changed_trip()
+  saved = file().saved else panic("the saved claim is gone")
+  is_new = saved.sheet == changed_trip() and saved.traveler_owes == 62.20
+  is_old = saved.sheet == london_trip() and saved.traveler_owes == 257.20
+  expect is_new or (is_old and not was_saved)
+}
+
 test "whatever fails while a draft is written, the saved claim survives, and the next write works" {
   var claim_file = file()
   claim_file.save(london_trip())
