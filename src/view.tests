@@ -6,13 +6,14 @@ import ./claim_files
 import ./fields { Target }
 import ./money
 import ./reductions
-import ./samples { Trip, london_trip }
+import ./samples { Trip, london_trip, march }
 import ./sheets { Sheet }
 import ./statements
 
 with Fs, Disk, FileInfo, FileControl = FakeDisk.new()
 
 const down = "\x1b[B"
+const left = "\x1b[D"
 const escape = "\x1b"
 const clear = "\x15"
 
@@ -94,6 +95,53 @@ test "a leg is moved up, and is only removed after a yes" {
   _ = user.press("xy")
   expect user.app.sheet.legs == london_trip().legs[..1]
   expect user.press("xyx\r").contains("No legs yet")
+}
+
+// Whether the screen has a line with just these words, however they're spaced.
+fn has_line(screen: Str, words: Str) -> Bool {
+  screen.lines().any(line => line.words().list().join(" ") == words)
+}
+
+test "each figure is shown under its own heading" {
+  var user = User(london_trip())
+  days = user.press("3l")
+  expect has_line(days, "Day City Away Rate Partial Provided Meals Allowance")
+  expect has_line(days, "Mon 1 Mar London 6h 100.00 -25.00 · L · -30.00 45.00")
+  expect has_line(days, "Wed 3 Mar London 24h 100.00 B L · -50.00 50.00")
+
+  receipts = user.press("4")
+  expect has_line(receipts, "# Description Paid with Amount Converted Allowed Disallowed")
+  expect has_line(receipts, "1 Lodging Company card 360.00 GBP 457.20 400.00 57.20")
+  expect has_line(user.press("5"), "1 2027-03-01 To the airport and back 37.0 mi 0.725 26.83")
+
+  review = user.press("7")
+  expect has_line(review, "The employer repays The traveler owes")
+  expect has_line(review, "Meal allowances 270.00 Cash advance 200.00")
+  expect has_line(review, "Receipts, own money 80.00 Disallowed on the card 57.20")
+  expect has_line(review, "Mileage 26.83 Card spending is never repaid.")
+  expect has_line(review, "Employer repays Traveler owes Balance due to traveler")
+  expect has_line(review, "376.83 USD 257.20 USD 119.63 USD")
+}
+
+test "Enter and x act on the selected line" {
+  var user = User(london_trip())
+  _ = user.press("3{down}{down}")
+  user.expect_jump("\r", Target(:meals(march(3)), :breakfast))
+  _ = user.press("4{down}")
+  user.expect_jump("\r", Target(:receipt(1), :date))
+  _ = user.press("xy5xy")
+  expect user.app.sheet == Sheet {
+    ..london_trip(),
+    receipts: [london_trip().receipts[0], london_trip().receipts[2]],
+    drives: [],
+  }
+}
+
+test "a receipt that's moved to the company card is no longer repaid" {
+  var user = User(london_trip())
+  screen = user.press("4{down}\r{down.repeat(4)}{left}\r")
+  expect has_line(screen, "2 Taxi or parking Company card 95.00 USD 95.00 80.00 15.00")
+  expect has_line(screen, "326.83 USD 272.20 USD 54.63 USD")
 }
 
 test "the balance says who has to pay" {
