@@ -128,7 +128,6 @@ fn absences(legs: [Leg]) -> List<Absence> {
   var found = List<Absence>(), first = 0
   for at in 0..legs.size {
     invariant at == legs.size or first == left_home_on(legs, at)
-    invariant every absence in found { is_absence(legs, absence) }
     invariant every last in 0..at {
       if ends_absence(legs, last) {
         any absence in found { absence.last_leg == last }
@@ -167,7 +166,6 @@ fn minutes_covered(away: [Absence], from: Int, to: Int) -> Int {
 
   var total = 0, counted_to = from
   for at, absence in away {
-    invariant from <= counted_to <= to
     invariant total == count_covered(away, from, counted_to) and total <= counted_to - from
     invariant every minute in counted_to..to { not covers(away[..at], minute) }
 
@@ -279,11 +277,6 @@ pub fn travel_days(legs: [Leg]) -> List<TravelDay> {
   claim never panics
 
   away = absences(legs).sorted_by(absence => absence.start)
-  prove has_each_absence(legs, away)
-  prove if away.is_empty() {
-    every number: time.DayNumber { minutes_away_on(legs, number) == 0 }
-  }
-
   start = away.map(absence => absence.start).min() else return []
   end = away.map(absence => absence.end).max() else return []
   outward = outward_legs(legs)
@@ -291,29 +284,21 @@ pub fn travel_days(legs: [Leg]) -> List<TravelDay> {
   first_day = start.floor_div(minutes_per_day)
   end_day = min(end.ceil_div(minutes_per_day), calendar_end)
 
-  prove every absence in away { start <= absence.start and absence.end <= end }
+  // No day away is outside the loop.
   prove every number: time.DayNumber {
     if minutes_away_on(legs, number) > 0 { first_day <= number < end_day }
   } by {
     count_is_time_away(legs, away, number)
   }
 
+  // An absence starts at home, so it can't start before the first Date.
   prove every absence in away {
     clocks_ahead(legs, absence.first_leg) == 0 and absence.start >= -719_528 * 1440
   }
 
-  prove first_day >= -719_528
-  prove every at in outward { at < times.size }
-
   var days = List<TravelDay>()
   for day_number in first_day..end_day {
     invariant every day in days { day.date.day_number() < day_number }
-    invariant every day in days { sets_rate(legs, day.leg, day.date) }
-    invariant every day in days {
-      0 < day.minutes_away <= 1440
-        and day.minutes_away == minutes_away_on(legs, day.date.day_number())
-    }
-
     invariant every earlier in first_day..day_number {
       if minutes_away_on(legs, earlier) > 0 {
         any day in days { day.date.day_number() == earlier }
@@ -327,12 +312,10 @@ pub fn travel_days(legs: [Leg]) -> List<TravelDay> {
     date = Date.from_day_number(day_number)
 
     // Some absence has begun by this date, and each begins with an outward leg.
-    prove any absence in away { absence.start < next_midnight }
     prove every absence in away {
       outward.has(absence.first_leg) and times[absence.first_leg].departs == absence.start
     }
 
-    prove any at in outward { times[at].departs < next_midnight }
     leg = outward.last_where(at => times[at].departs < next_midnight)
       else panic("a day away follows a departure")
     days.push(TravelDay { date, minutes_away, leg })

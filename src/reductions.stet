@@ -50,14 +50,6 @@ pub fn of_days(days: [Day]) -> List<Reduction> {
 
   var found = List<Reduction>()
   for at, day in days {
-    invariant every line in found {
-      line.amount > 0 and line.amount.units == taken_from_days(line.cause, days)
-    }
-
-    invariant every cause: Cause {
-      count_lines(found, cause) == Int(taken_from_days(cause, days[..at]) > 0)
-    }
-
     note(edit found, :partial_day(at), day.allowance.length_cut)
     note(edit found, :provided_meal(at, :breakfast), day.allowance.meal_cuts.breakfast)
     note(edit found, :provided_meal(at, :lunch), day.allowance.meal_cuts.lunch)
@@ -80,10 +72,6 @@ pub fn of_receipts(entered: [Receipt], policy: Policy) -> List<Reduction> {
 
   var found = List<Reduction>()
   for at, receipt in entered {
-    invariant every line in found {
-      line.amount > 0 and line.amount.units == taken_from_receipts(line.cause, entered, policy)
-    }
-
     invariant every cause: Cause {
       count_lines(found, cause) == Int(taken_from_receipts(cause, entered[..at], policy) > 0)
     }

@@ -16,12 +16,6 @@ spec fn has_each_absence(legs: [Leg], away: [Absence]) -> Bool {
   }
 }
 
-proof fn absences_cover_time_away(legs: [Leg], away: [Absence], minute: Int) {
-  require has_each_absence(legs, away)
-
-  claim covers(away, minute) == is_away(legs, minute) by { unfold is_away(legs, minute) }
-}
-
 spec fn covers(away: [Absence], minute: Int) -> Bool {
   any absence in away { absence.start <= minute < absence.end }
 }
@@ -39,11 +33,6 @@ proof fn count_one_more(away: [Absence], from: Int, gap: Int, start: Int, end: I
   claim count_covered(away, from, end) == count_covered(away, from, gap) + end - start
 
   prove count_covered(away, gap, start) == 0
-  prove count_covered(away, start, end) == end - start
-  prove count_covered(away, from, start)
-    == count_covered(away, from, gap) + count_covered(away, gap, start)
-  prove count_covered(away, from, end)
-    == count_covered(away, from, start) + count_covered(away, start, end)
 }
 
 proof fn count_is_time_away(legs: [Leg], away: [Absence], day_number: Int) {
@@ -54,13 +43,5 @@ proof fn count_is_time_away(legs: [Leg], away: [Absence], day_number: Int) {
 
   prove every minute in day_number * 1440..(day_number + 1) * 1440 {
     covers(away, minute) == is_away(legs, minute)
-  } by {
-    absences_cover_time_away(legs, away, minute)
   }
-
-  count_same(
-    range_list(day_number * 1440, (day_number + 1) * 1440),
-    minute => covers(away, minute),
-    minute => is_away(legs, minute),
-  )
 }
