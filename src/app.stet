@@ -115,6 +115,7 @@ pub fn App.is_saved(self) -> Bool {
 
 pub fn App.save(edit self) {
   require @page == :review
+  proved require @page == :review
 
   claim before ClaimFile.save(_, sheet) { identical(sheet, old @sheet) }
   claim ClaimFile.save called

@@ -11,8 +11,7 @@ import ./claim_files { ClaimFile }
 import ./policy_files
 import ./view
 
-// A claim is only saved from the review page.
-claim before App.save(app) { app.page == :review }
+// A claim is only saved by App.save, whose callers have to be on the review page.
 claim never uses ClaimFile.save except [App.save]
 
 // Nothing else writes to a claim's file but a draft, which leaves the saved claim alone.

@@ -35,6 +35,8 @@ fn item_at(app: App, at: Size) -> Item {
 }
 
 pub fn show(edit app: App) {
+  proved require app.page == :review
+
   breakdown(app.statement.totals)
   ui.separator()
   item_list(edit app)
