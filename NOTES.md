@@ -4,6 +4,7 @@
 SPEC.md leaves these open. Each says what the program does until the owner decides.
 
 - **Which city's rate does a day with several cities earn?** That of the last city that the traveler set out for by the end of the day at home, not counting the way home. It isn't the highest of them.
+- **Must a leg between time zones have its clock change?** No. Without it, the clocks there are taken to be the same as where the leg started. That can move the day on which a city's rate begins, and the end of a trip that doesn't come home.
 - **Can a receipt for the traveler's own meal be repaid?** No, since the allowance already pays for that meal. On the company card, the traveler owes it.
 - **Who may edit the policy?** Whoever fills in the form. A saved claim holds the policy that it was worked out under, so an approver can see it.
 - **What are the company's figures?** The built-in policy is a made-up example.

@@ -26,19 +26,44 @@ The employer repays the allowances, the mileage and the allowed part of what the
 Each accepted change is kept in the file as a `draft`, so you can quit at any time. The file's `saved` claim, which has the totals, changes only when you press `s`.
 
 ## What's proved
-- No date earns two allowances. A day's rate is a single one of the policy's, and what's paid is between zero and that rate. Which dates count, which city's rate each gets and the size of each reduction are only tested.
-- Adding a receipt on the company card never changes what the employer repays, and never leaves the traveler better off. The traveler owes exactly the advance and the card's disallowed parts.
-- A receipt's converted total is its amount times its rate, to the nearest cent, and its allowed and disallowed parts add up to that exactly. Nothing is allowed on a personal receipt or the traveler's own meal. Finding the limit for other receipts is only tested.
-- A drive earns its distance times the mileage rate, to the nearest cent.
-- The list of reductions adds up to all that was taken off the days and the receipts. Their wording, their display and the jumps to their fields are only tested.
-- A save is refused, and writes nothing, if there's no traveler, there are no legs, the legs' times are out of order, or a receipt's rate leads to a currency other than the policy's.
+The proofs start from what's been entered, and end at the figures and at the text that's handed to the disk.
 
-That a save comes from the review page is checked at run time. The forms, the screens and the files are only tested, including with a failing disk, a kill and two windows on one claim.
+**Days**
+- Each date that's spent away earns exactly one allowance, and no other date earns any. Its time away is the number of its minutes, on the clock at home, between leaving and coming back or the last arrival. That holds for any legs, even ones that overlap, and finding the dates never panics.
+- A day's rate is the policy's for the last city set out for by the end of that day, or the standard rate if that city has none.
+- A day is full, partial or short by its time away, and earns that share of the rate to the nearest cent. A provided meal takes off its share of the full rate, or all that's left. A meal that wasn't provided takes nothing.
+- These claims share two helpers with the code, which are only tested: whether two spellings are the same city, and turning a date and a time into minutes.
+
+**Receipts, mileage and totals**
+- A receipt's converted total is its amount times its rate, to the nearest cent, and its allowed and disallowed parts add up to that exactly. Its business part is allowed up to its category's limit, which for lodging is for each night. Nothing is allowed on a personal receipt or the traveler's own meal.
+- A drive earns its distance times the mileage rate, to the nearest cent.
+- The employer repays exactly the days' allowances, what the drives earn and the allowed parts of the traveler's own receipts. The traveler owes exactly the advance and the card's disallowed parts, and the balance is the difference.
+- Adding a receipt on the company card never changes what the employer repays, and never leaves the traveler better off.
+- The days, totals, reductions and findings that the pages draw from are always those of the claim as it now stands.
+
+**The review page**
+- Each partial day, provided meal, personal part and excess over a limit that took something off has one line, with that amount. There are no other reductions, and they add up to all that was taken off.
+- A reduction's explanation points to the field behind it, on its own leg, day or receipt, and to the policy's rule if it has one. Its wording, and that Enter and `p` open those fields, are only tested.
+- A mistake is listed just if there's no traveler, there are no legs, the legs' times are out of order, or a receipt's rate leads to a currency other than the policy's. Which mistake is named, and the warnings, are only tested.
+
+**Editing and saving**
+- Accepting a form changes only its own part of the claim. That it puts the typed values there, and removing an item, are only tested.
+- Only the review page can save. A save with a mistake is refused and writes nothing, and any other is attempted.
+- A save writes the claim as it stands, with the figures that it comes to. A draft is written beside the saved claim as the program last read or saved it. The text that's made for either reads back the same.
+- Nothing writes to a file but a save, a draft and the writing of the company's policy.
+
+The claims about the totals, and those that rest on them, assume that adding them up doesn't overflow. A test runs the longest trip at the highest rate, with 5,000 of the largest receipts.
+
+## What's only tested
+Besides what's named above: reading typed text, the keys and all that's drawn, that every change is kept as a draft, the company's policy file, and what reaches the disk. The tests include drawn trips across time zones against a diary, every line of the review page on drawn claims, a failing disk, a power cut, a kill and two windows on one claim.
+
+The limits on amounts, rates and dates are checked at run time, as a form or a file is read. So is whether a saved file's figures still match its claim.
 
 ## The code
 | In src/ | What they have |
 |-|-|
 | money, policies, itinerary, allowances, receipts, mileage, sheets, statements | What's entered, and the arithmetic |
+| proofs/itinerary | The lemmas for counting time away |
 | reductions, checks | What the review page says |
 | fields, forms, trip_forms, expense_forms, policy_forms, editing | From typed text to checked values |
 | claim_files, policy_files | Reading and writing |
