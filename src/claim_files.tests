@@ -98,6 +98,15 @@ test "on a sound disk, exactly one of two windows wins" {
   expect results.count(was_saved => was_saved) == 1
 }
 
+test "a window whose save was refused can't erase the same claim once another has saved it" {
+  var first = file(), second = file()
+  first.keep_draft(changed_trip())
+  expect second.save(london_trip()) fails SaveRefused.changed_elsewhere
+  first.save(london_trip())
+  expect second.keep_draft(changed_trip()) fails SaveRefused.changed_elsewhere
+  expect file().saved?.sheet == london_trip()
+}
+
 test "whatever fails during a save, the draft survives, and a save that succeeded stays" {
   var claim_file = file(), was_saved = false
   claim_file.save(london_trip())
