@@ -107,6 +107,45 @@ test "a window whose save was refused can't erase the same claim once another ha
   expect file().saved?.sheet == london_trip()
 }
 
+type Action = reopen | draft | save
+
+// With only two sheets, the windows often write the same thing.
+data Step { is_second_window: Bool, action: Action, is_changed_trip: Bool }
+type Steps = List<Step> where it.size <= 40
+
+// The saved sheet, and the one to carry on with.
+fn on_disk() -> (Sheet?, Sheet?) { (file().saved?.sheet, reopened_sheet()) }
+
+test "a window only replaces what it last read or wrote" (steps: Steps) {
+  var windows = [file(), file()], seen = [on_disk(), on_disk()]
+  for step in steps {
+    at = Int(step.is_second_window)
+    if step.action == :reopen {
+      (windows[at], seen[at]) = (file(), on_disk())
+      continue
+    }
+
+    sheet = if step.is_changed_trip { changed_trip() } else { london_trip() }
+    wanted: (Sheet?, Sheet?) = if step.action == :save {
+      (sheet, sheet)
+    } else {
+      (seen[at].0, sheet)
+    }
+
+    found = on_disk()
+    var was_written = true
+    {
+      if step.action == :save { windows[at].save(sheet) } else { windows[at].keep_draft(sheet) }
+    } catch SaveRefused(:changed_elsewhere) {
+      was_written = false
+    }
+
+    expect was_written == (found == seen[at] or found == wanted)
+    expect on_disk() == if was_written { wanted } else { found }
+    if was_written { seen[at] = wanted }
+  }
+}
+
 test "whatever fails during a save, the draft survives, and a save that succeeded stays" {
   var claim_file = file(), was_saved = false
   claim_file.save(london_trip())
