@@ -136,14 +136,16 @@ fn encode(contents: Contents) -> Text {
 
 fn ClaimFile.write(edit self, text: Str) {
   bytes = concat([text, "\n"])
-  @versions.push(sha256.sha256(bytes))
+  version = sha256.sha256(bytes)
   io.update(@path, wait: 2s, found => {
-    if found is some(current) and not @versions.has(sha256.sha256(current)) {
+    if found is some(current) and current != bytes and not @versions.has(sha256.sha256(current)) {
       fail SaveRefused.changed_elsewhere
     }
 
+    // Only now can these bytes reach the file. If they're there after a refusal, they're another's.
+    @versions.push(version)
     bytes
   })
 
-  @versions = [sha256.sha256(bytes)]
+  @versions = [version]
 }
