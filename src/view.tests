@@ -64,6 +64,13 @@ test "an invalid field gets the focus, and nothing changes until it's corrected"
   expect user.app.sheet == Sheet { traveler: "Ada", advance: 12.50 }
 }
 
+test "a point between thousands isn't taken for a decimal point" {
+  var user = User()
+  keys =
+    each("\r\t\t1.250\r", "4a2027-03-04\tTrain\t \t\t \t1.250\r", "5a2027-03-01\tTour\t1.200\r")
+  expect user.press(keys).contains("decimal place") and user.app.sheet == Sheet {}
+}
+
 test "Esc drops what was typed, and q in a form is only a letter" {
   var user = User()
   _ = user.press("\rq{escape}")
