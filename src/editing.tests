@@ -1,3 +1,4 @@
+import ./fields { Field }
 import ./forms { Invalid }
 import ./mileage { Distance }
 import ./money { Amount, Printed, Rate }
@@ -55,6 +56,38 @@ test "any number or date reads back from its form" (
   subjects: List<Subject> = [:trip, :drive(0), :receipt(0)]
   for subject in subjects {
     expect apply(sheet, subject, form_for(sheet, subject)) == sheet
+  }
+}
+
+// Each field that takes a fraction, and its decimal places. Only the first receipt is foreign.
+const fractional_fields: List<(Subject, Field, Int)> = [
+  (:trip, :advance, 2),
+  (:receipt(0), :amount, 3),
+  (:receipt(0), :personal, 3),
+  (:receipt(0), :rate, 8),
+  (:receipt(1), :amount, 2),
+  (:receipt(1), :personal, 2),
+  (:drive(0), :distance, 1),
+  (:policy, :daily_rate, 2),
+  (:policy, :fare_limit, 2),
+  (:policy, :lodging_limit, 2),
+  (:policy, :ground_limit, 2),
+  (:policy, :other_limit, 2),
+  (:policy, :mileage_rate, 3),
+  (:city_rate(0), :city_rate, 2),
+]
+
+test "a number is accepted just if it's typed with no more places than its field has" {
+  (subject, field, places) = each(fractional_fields)
+  fraction = "5".repeat(each(0..10)) + "0".repeat(each(0..4))
+  sheet = london_trip()
+  var form = form_for(sheet, subject)
+  form.fill(field, "21.{fraction}")
+  if fraction.size <= places {
+    shown = form_for(apply(sheet, subject, form), subject).text(field)
+    expect shown.to_float() == form.text(field).to_float()
+  } else {
+    expect apply(sheet, subject, form) fails Invalid { .. }
   }
 }
 
