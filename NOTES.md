@@ -32,7 +32,7 @@ SPEC.md leaves these open. Each says what the program does until the owner decid
 - Receipts and drives may be dated outside the trip, since fares are often paid ahead. A refund is entered by lowering its receipt.
 - Changing the policy's currency or distance unit converts no number. After a change of currency, each receipt has to be accepted again before the claim can be saved.
 - These get a warning, and don't stop a save: two receipts with the same date and amount, a leg that doesn't start where the last one ended, a leg or a stay of 28 days or more, and a trip that doesn't end at home.
-- Numbers are typed with a point and no commas. So that totals can't overflow, an amount is under ten billion, before and after it's converted, an exchange rate is under ten million, and nights, a distance and a mileage rate are at most 99,999.
+- Numbers are typed with a point, no commas and no more decimal places than the field has, even zeros, so an advance of 1.250 is refused. So that totals can't overflow, an amount is under ten billion, before and after it's converted, an exchange rate is under ten million, and nights, a distance and a mileage rate are at most 99,999.
 - What's typed in a form isn't kept until the form is accepted.
 - A claim's file that something else has changed since it was opened isn't overwritten. A write that the disk reports as failed may still have happened, so a file that holds exactly that write counts as unchanged. Changes that still can't be written when the program ends are printed, and it exits with 1.
 - A saved claim whose figures aren't what its sheet comes to, as after an edit by hand, is shown as a draft. Its figures stay as they are until it's saved again.

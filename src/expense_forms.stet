@@ -59,8 +59,8 @@ pub fn read_receipt(form: Form, rate_into: Currency) -> Receipt {
   // In the policy's currency, 1.250 is more likely a slip than a fraction of a cent.
   if currency == rate_into {
     message = "An amount in {currency} has two decimal places at most."
-    if amount % 0.01 != 0 { fail Invalid { field: :amount, message } }
-    if personal % 0.01 != 0 { fail Invalid { field: :personal, message } }
+    if form.decimal_places(:amount) > 2 { fail Invalid { field: :amount, message } }
+    if form.decimal_places(:personal) > 2 { fail Invalid { field: :personal, message } }
   }
 
   rate = read_rate(form, currency, rate_into)

@@ -49,10 +49,15 @@ pub fn Form.required_text(self, field: Field) -> Text {
   @text(field)
 }
 
-// Commas are refused, since 1,250 means different numbers in different countries.
+// How many digits were typed after the point, even if they're zeros.
+pub fn Form.decimal_places(self, field: Field) -> Size { @text(field).cut('.').1?.size else 0 }
+
+// Commas and extra places are refused, since 1,250 and 1.250 mean different numbers in different
+// countries.
 pub fn Form.number<D: Decimal>(self, field: Field, largest: D) -> D {
   text = @text(field)
-  is_plain = text.bytes.all(byte => byte.is_digit() or byte == '.')
+  is_plain =
+    text.bytes.all(byte => byte.is_digit() or byte == '.') and @decimal_places(field) <= D.places
   if is_plain and D.read(text) is some(number) and number.units <= largest.units { return number }
   most = largest.text().without_trailing_zeros()
   places = D.places.with_noun("decimal place", "decimal places")
