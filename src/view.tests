@@ -169,6 +169,14 @@ test "a day's meals can also be chosen in a form" {
   expect user.press("3\r{down} \r").contains("· L ·")
 }
 
+test "meals that a corrected date leaves behind get a warning, which leads to them" {
+  var user = User(london_trip())
+  _ = user.press("2{down}\r\t{clear}2027-03-02\r")
+  expect user.press("7").contains("Meals are marked on 2027-03-03")
+  user.expect_jump("\r", Target(:meals(march(3)), :breakfast))
+  expect not user.press("\r \t \r").contains("Meals are marked") and user.app.sheet.meals.is_empty()
+}
+
 test "a foreign receipt is converted and split" {
   var user = User()
   screen = user.press("4a2027-03-04\tHotel\t  \t2\t  \t360\t20\t{clear}gbp\t1.27\r")
