@@ -1,5 +1,6 @@
 // Finds what's wrong with a sheet as a whole, which no one form can see.
 import time { Date }
+import ./allowances
 import ./fields { Target }
 import ./itinerary { Leg }
 import ./sheets { Sheet }
@@ -33,6 +34,15 @@ pub spec fn are_all(found: [Finding], severity: Severity) -> Bool {
 pub fn findings(sheet: Sheet) -> List<Finding> {
   // The page says Must fix just when a save would be refused.
   claim are_all(result, :warning) == is_fit_to_save(sheet)
+
+  // A provided meal is never dropped in silence: it's on a day that earns an allowance, or a line
+  // leads to it.
+  claim every date: Date {
+    if sheet.meals.get(date) is some(provided) and provided != allowances.no_meals {
+      itinerary.minutes_away_on(sheet.legs, date.day_number()) > 0
+        or any finding in result { finding.target.subject == :meals(date) }
+    }
+  }
 
   mistakes(sheet) + doubtful_legs(sheet.legs) + unfinished_trip(sheet.legs) + duplicates(sheet)
 }
