@@ -25,13 +25,13 @@ SPEC.md leaves these open. Each says what the program does until the owner decid
 - A time away from home is put on the clock at home by the clock changes since leaving. A time at home is taken as it was entered, so a clock change that's left out can't alter how long a round trip was. No day after 9999-12-31 counts.
 - A day with less than 24 hours away is partial, or short if it's under the policy's hours. Each earns its own share of the rate.
 - A provided meal takes off a share of the full rate, even on a partial day, but no more than is left. Meals come off in the order they're eaten.
-- Meals belong to a date. If the legs no longer cover it, they're kept but have no effect.
+- Meals belong to a date. If the legs no longer cover it, they're kept but take nothing off.
 - Each share, conversion and drive is rounded by itself, and half a cent goes up.
 - A receipt's personal part comes off before its category's limit applies. A limit is for one receipt, or for one night of lodging.
 - A new receipt has no payer until one is chosen. Cash from an advance counts as the traveler's own money.
 - Receipts and drives may be dated outside the trip, since fares are often paid ahead. A refund is entered by lowering its receipt.
 - Changing the policy's currency or distance unit converts no number. After a change of currency, each receipt has to be accepted again before the claim can be saved.
-- These get a warning, and don't stop a save: two receipts with the same date and amount, a leg that doesn't start where the last one ended, a leg or a stay of 28 days or more, and a trip that doesn't end at home.
+- These get a warning, and don't stop a save: two receipts with the same date and amount, a leg that doesn't start where the last one ended, a leg or a stay of 28 days or more, a trip that doesn't end at home, and meals on a date outside the trip.
 - Numbers are typed with a point, no commas and no more decimal places than the field has, even zeros, so an advance of 1.250 is refused. So that totals can't overflow, an amount is under ten billion, before and after it's converted, an exchange rate is under ten million, and nights, a distance and a mileage rate are at most 99,999.
 - What's typed in a form isn't kept until the form is accepted.
 - A claim's file that something else has changed since it was opened isn't overwritten. A write that the disk reports as failed may still have happened, so a file that holds exactly that write counts as unchanged. Changes that still can't be written when the program ends are printed, and it exits with 1.

@@ -3,6 +3,7 @@ import time { Date }
 import ./allowances
 import ./fields { Target }
 import ./itinerary { Leg }
+import ./policies { Meal }
 import ./sheets { Sheet }
 
 // A slip in a date's month moves it by at least this much.
@@ -31,20 +32,29 @@ pub spec fn are_all(found: [Finding], severity: Severity) -> Bool {
   every finding in found { finding.severity == severity }
 }
 
+// Whether any meals provided on this date are on a day that earns an allowance, or else have a
+// line.
+pub spec fn accounts_for_meals(sheet: Sheet, date: Date, found: [Finding]) -> Bool {
+  if sheet.meals.get(date) is some(provided) and provided != allowances.no_meals {
+    itinerary.minutes_away_on(sheet.legs, date.day_number()) > 0
+      or any finding in found { finding.target.subject == :meals(date) }
+  } else {
+    true
+  }
+}
+
 pub fn findings(sheet: Sheet) -> List<Finding> {
   // The page says Must fix just when a save would be refused.
   claim are_all(result, :warning) == is_fit_to_save(sheet)
 
-  // A provided meal is never dropped in silence: it's on a day that earns an allowance, or a line
-  // leads to it.
-  claim every date: Date {
-    if sheet.meals.get(date) is some(provided) and provided != allowances.no_meals {
-      itinerary.minutes_away_on(sheet.legs, date.day_number()) > 0
-        or any finding in result { finding.target.subject == :meals(date) }
-    }
-  }
+  // A provided meal is never dropped in silence.
+  claim every date: Date { accounts_for_meals(sheet, date, result) }
 
-  mistakes(sheet) + doubtful_legs(sheet.legs) + unfinished_trip(sheet.legs) + duplicates(sheet)
+  mistakes(sheet)
+    + doubtful_legs(sheet.legs)
+    + unfinished_trip(sheet.legs)
+    + stray_meals(sheet)
+    + duplicates(sheet)
 }
 
 pub fn mistakes(sheet: Sheet) -> List<Finding> {
@@ -149,6 +159,28 @@ fn unfinished_trip(legs: [Leg]) -> List<Finding> {
   if legs.is_empty() or itinerary.ends_at_home(legs, legs.size - 1) { return [] }
   title = "The last leg doesn't go back to {legs[0].from}"
   [warning(Target(:leg(legs.size - 1), :destination), title, "Allowances stop when it arrives.")]
+}
+
+// Correcting a leg's date can leave a day's meals behind, where no other page shows them.
+fn stray_meals(sheet: Sheet) -> List<Finding> {
+  claim are_all(result, :warning)
+  claim every date: Date { accounts_for_meals(sheet, date, result) }
+
+  dates = sheet.meals.keys()
+  var found = List<Finding>()
+  for at, date in dates {
+    invariant every earlier in dates[..at] { accounts_for_meals(sheet, earlier, found) }
+
+    provided = sheet.meals_on(date)
+    meal = Meal.all.first_where(meal => provided.at(meal)) else continue
+    if not itinerary.is_travel_day(sheet.legs, date) {
+      title = "Meals are marked on {date}, which isn't a day of the trip"
+      advice = "They take nothing off. Mark them on the right day, and clear them here."
+      found.push(warning(Target(:meals(date), fields.provided(meal)), title, advice))
+    }
+  }
+
+  found
 }
 
 // A card payment that's entered again as the traveler's own would be repaid. But two equal fares in

@@ -24,7 +24,9 @@ test "a leg can't take less than no time" {
 test "a trip with no way home gets a warning" {
   var sheet = london_trip()
   sheet.legs.truncate(1)
-  expect titles(sheet) == "warning: The last leg doesn't go back to Chicago"
+  expect titles(sheet)
+    == "warning: The last leg doesn't go back to Chicago; "
+      + "warning: Meals are marked on 2027-03-03, which isn't a day of the trip"
 }
 
 test "a card payment that's entered again as the traveler's gets a warning" {

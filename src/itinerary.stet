@@ -180,6 +180,16 @@ fn minutes_covered(away: [Absence], from: Int, to: Int) -> Int {
   total
 }
 
+// Whether any of this date, on the clock at home, was spent away.
+pub fn is_travel_day(legs: [Leg], date: Date) -> Bool {
+  claim result == (minutes_away_on(legs, date.day_number()) > 0)
+
+  midnight = date.day_number() * minutes_per_day
+  away = absences(legs).sorted_by(absence => absence.start)
+  proof count_is_time_away(legs, away, date.day_number())
+  minutes_covered(away, midnight, midnight + minutes_per_day) > 0
+}
+
 // One end of the leg at a position.
 pub type Boundary = departure(Size) | arrival(Size)
 
