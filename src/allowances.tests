@@ -16,6 +16,10 @@ test "each day earns its city's rate, by how long it was" {
   expect paid(london_and_denver()) == "75.00 100.00 60.00 15.00"
 }
 
+test "a city that's pasted with a no-break space has its own rate" {
+  expect paid([sample_leg("Chicago", (1, 0), "New\u{a0}York", (2, 0))]) == "90.00"
+}
+
 test "a day's length changes exactly at the policy's hours, and at 24" {
   lengths = [359, 360, 1439, 1440].map(minutes => day_length(minutes, policies.example()))
   expect lengths == [:short, :partial, :partial, :full]
