@@ -19,7 +19,7 @@ SPEC.md leaves these open. Each says what the program does until the owner decid
 7. What I've entered isn't lost, and a saved claim changes only when I save it again.
 
 ## Other rules
-- Home is the city where the first leg starts. Cities are compared without regard to case.
+- Home is the city where the first leg starts. Cities are compared without regard to case, or to the number and kind of spaces between their words.
 - A day is a calendar date on the clock at home. Time at home between legs earns nothing, time that overlapping legs share counts once, and if the last leg doesn't lead home, allowances stop when it arrives.
 - Legs stay in the order they were entered. A leg's clock change says how long it took, and lets it arrive at an earlier local time than it left.
 - A time away from home is put on the clock at home by the clock changes since leaving. A time at home is taken as it was entered, so a clock change that's left out can't alter how long a round trip was. No day after 9999-12-31 counts.

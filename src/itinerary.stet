@@ -34,8 +34,9 @@ pub data Leg {
 
 pub fn Leg.minutes_taken(self) -> Int { @arrives.minutes() - @departs.minutes() - @clock_change }
 
-// Two spellings of a city have the same key if they differ only in case, or in spaces at the ends.
-pub fn city_key(city: Str) -> Text { unicode.name_key(city) }
+// Two spellings of a city have the same key if they differ only in case, or in the spaces around
+// their words.
+pub fn city_key(city: Str) -> Text { unicode.name_key(unicode.words(city).join(" ")) }
 
 pub spec fn is_same_city(one: Str, other: Str) -> Bool {
   city_key(one) returns _ and city_key(other) returns _ and city_key(one) == city_key(other)
