@@ -313,6 +313,14 @@ test "a claim whose saved figures are wrong isn't shown as saved" {
   expect user.press("s").contains("Saved") and App.start("trip.json", "policy.json").is_saved()
 }
 
+test "wrong saved figures are reported even if there's a later draft" {
+  var user = User(london_trip())
+  _ = user.press("7s3b")
+  io.save("trip.json", io.read_text("trip.json").replace(": 406.83", ": 9999"))
+  expect App.start("trip.json", "policy.json").notice is some(notice)
+    and notice.text.contains("Save it again")
+}
+
 test "a full disk is never shown as a save" {
   var user = User(london_trip())
   Fs.free_bytes = 0
