@@ -60,6 +60,12 @@ pub fn App.new(take file: ClaimFile, take sheet: Sheet, take policy_path: Path) 
 
 // Opens a claim, or starts one under the company's policy.
 pub fn App.start(claim_path: Path, policy_path: Path) -> App {
+  // The traveler is told just if the figures that would be paid are wrong.
+  claim if succeeds {
+    (result.notice is some(notice) and notice.is_error)
+      == (result.file.saved is some(saved) and not claim_files.adds_up(saved))
+  }
+
   (file, entered) = claim_files.open(claim_path) catch e {
     fail CannotStart { message: "can't read the claim: {e}" }
   }
