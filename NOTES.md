@@ -35,5 +35,5 @@ SPEC.md leaves these open. Each says what the program does until the owner decid
 - Numbers are typed with a point, no commas and no more decimal places than the field has, even zeros, so an advance of 1.250 is refused. So that totals can't overflow, an amount is under ten billion, before and after it's converted, an exchange rate is under ten million, and nights, a distance and a mileage rate are at most 99,999.
 - What's typed in a form isn't kept until the form is accepted.
 - A claim's file that something else has changed since it was opened isn't overwritten. A write that the disk reports as failed may still have happened, so a file that holds exactly that write counts as unchanged. Changes that still can't be written when the program ends are printed, and it exits with 1.
-- A saved claim whose figures aren't what its sheet comes to, as after an edit by hand, is shown as a draft. Its figures stay as they are until it's saved again.
+- A saved claim whose figures aren't what its sheet comes to, as after an edit by hand, is shown as a draft, and is reported when it's opened, even if it has a later draft. Its figures stay as they are until it's saved again.
 - A damaged claim or policy file stops the program from starting, and is left alone. If two people write the company's policy, the later one wins.

@@ -49,6 +49,8 @@ pub type App {
   claim @findings == checks.findings(@sheet)
 
 pub fn App.new(take file: ClaimFile, take sheet: Sheet, take policy_path: Path) -> App {
+  claim result.notice is none
+
   App {
     file,
     policy_path,
@@ -76,9 +78,9 @@ pub fn App.start(claim_path: Path, policy_path: Path) -> App {
 
   sheet = entered else Sheet { policy: company_policy else policies.example() }
   var app = App.new(file, sheet, policy_path)
-  if app.file.has_saved(app.sheet) and not app.is_saved() {
+  if app.file.saved is some(saved) and not saved.has_right_figures() {
     app.report_error(
-      "The saved figures don't match this claim. Save it again on page {Page.review.key}."
+      "The saved figures don't match the claim that was saved. Save it again on page {Page.review.key}."
     )
   } else if company_policy is none and app.sheet.policy == policies.example() {
     app.report(

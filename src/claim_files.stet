@@ -34,6 +34,12 @@ pub spec fn adds_up(saved: SavedClaim) -> Bool {
     and saved.due_to_traveler.units == saved.employer_repays.units - saved.traveler_owes.units
 }
 
+pub fn SavedClaim.has_right_figures(self) -> Bool {
+  claim result == adds_up(self)
+
+  @has_figures(statements.work_out(@sheet).totals)
+}
+
 data Contents { saved: SavedClaim?, draft: Sheet? }
 Contents is Json { is_saved = true }
 
