@@ -5,6 +5,8 @@ import ./checks
 import ./claim_files
 import ./fields { Target }
 import ./money
+import ./policies { Policy }
+import ./policy_files
 import ./reductions
 import ./samples { Trip, london_trip, march }
 import ./sheets { Sheet }
@@ -343,6 +345,20 @@ test "the company's policy reaches new claims, and old ones only when it's loade
 
   _ = user.press("ly")
   expect user.app.sheet.policy.daily_rate == 70
+}
+
+test "loading a policy in other units says that the advance and the drives weren't converted" {
+  policy_files.save("policy.json", Policy {
+    ..policies.example(),
+    currency: "JPY",
+    distance_unit: :km,
+  })
+
+  var user = User(london_trip())
+  _ = user.press("6ly")
+  expect user.app.notice?.text
+    == "The advance of 200.00 USD now counts as 200.00 JPY. Each drive's distance in mi now counts as km. "
+      + "Nothing was converted, so check what you entered."
 }
 
 test "a file that isn't a policy is neither used nor replaced" {
