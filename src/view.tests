@@ -361,6 +361,28 @@ test "loading a policy in other units says that the advance and the drives weren
       + "Nothing was converted, so check what you entered."
 }
 
+test "however the policy changes, the traveler is told just which numbers changed their meaning" {
+  var sheet = london_trip(), policy = policies.example()
+  if each(false, true) { sheet.advance = 0 }
+  if each(false, true) { sheet.drives = [] }
+  policy.currency = each("USD", "EUR")
+  policy.distance_unit = each(policies.DistanceUnit.all)
+  (is_new_currency, is_new_unit) = (policy.currency != "USD", policy.distance_unit != :mi)
+  policy_files.save("policy.json", policy)
+  is_disk_full = each(false, true)
+  if is_disk_full { Fs.free_bytes = 0 }
+
+  var user = User(sheet)
+  unit_keys = if is_new_unit { "{down.repeat(12)} " } else { "" }
+  _ = user.press(each("6ly", "6\r{clear}{policy.currency}{unit_keys}\r"))
+  expect user.app.sheet == Sheet { ..sheet, policy }
+
+  told = user.app.notice?.text else ""
+  expect told.contains("The advance") == (is_new_currency and sheet.advance > 0)
+  expect told.contains("Each drive") == (is_new_unit and not sheet.drives.is_empty())
+  expect told.contains("aren't on disk") == is_disk_full
+}
+
 test "a file that isn't a policy is neither used nor replaced" {
   var user = User()
   Fs.files["policy.json"] = copy "shopping list".bytes
