@@ -30,7 +30,7 @@ SPEC.md leaves these open. Each says what the program does until the owner decid
 - A receipt's personal part comes off before its category's limit applies. A limit is for one receipt, or for one night of lodging.
 - A new receipt has no payer until one is chosen. Cash from an advance counts as the traveler's own money.
 - Receipts and drives may be dated outside the trip, since fares are often paid ahead. A refund is entered by lowering its receipt.
-- Changing the policy's currency or distance unit converts no number. After a change of currency, each receipt has to be accepted again before the claim can be saved.
+- Changing the policy's currency or distance unit converts no number. If there's an advance or a drive whose meaning changes, the program says so once. After a change of currency, each receipt has to be accepted again before the claim can be saved.
 - These get a warning, and don't stop a save: two receipts with the same date and amount, a leg that doesn't start where the last one ended, a leg or a stay of 28 days or more, a trip that doesn't end at home, and meals on a date outside the trip.
 - Numbers are typed with a point, no commas and no more decimal places than the field has, even zeros, so an advance of 1.250 is refused. So that totals can't overflow, an amount is under ten billion, before and after it's converted, an exchange rate is under ten million, and nights, a distance and a mileage rate are at most 99,999.
 - What's typed in a form isn't kept until the form is accepted.

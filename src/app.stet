@@ -114,7 +114,21 @@ pub fn App.write_draft(edit self) {
 
 fn App.report(edit self, text: Str) { @notice = Notice { text } }
 
-fn App.report_error(edit self, text: Str) { @notice = Notice { text, is_error: true } }
+// If one key causes two errors, both are shown.
+fn App.report_error(edit self, text: Str) {
+  all: Text = if @notice is some(earlier) and earlier.is_error {
+    "{earlier.text} {text}"
+  } else {
+    text
+  }
+
+  @notice = Notice { text: all, is_error: true }
+}
+
+// Call this before setting a sheet whose policy may be in other units than its numbers.
+fn App.report_unconverted(edit self, changed: Sheet) {
+  if checks.unconverted(changed, was: @sheet.policy) is some(text) { @report_error(text) }
+}
 
 // The file's figures may have been edited by hand, or worked out by an earlier version.
 pub fn App.is_saved(self) -> Bool {
@@ -161,6 +175,7 @@ pub fn App.accept_form(edit self) {
 
   // The review page keeps its place, and any other selects what was entered.
   if @page != :review and editor.subject is :leg(at) | :receipt(at) | :drive(at) { @row = at }
+  @report_unconverted(changed)
   @set_sheet(changed)
   @close_form()
 }
@@ -184,7 +199,9 @@ pub fn App.answer_yes(edit self) {
 fn App.load_policy(edit self) {
   policy =
     policy_files.load(@policy_path) else return @report_error("There's no company policy yet.")
-  @set_sheet(Sheet { ..@sheet, policy })
+  changed = Sheet { ..@sheet, policy }
+  @report_unconverted(changed)
+  @set_sheet(changed)
 }
 
 fn App.save_policy(edit self) {

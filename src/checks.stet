@@ -3,7 +3,8 @@ import time { Date }
 import ./allowances
 import ./fields { Target }
 import ./itinerary { Leg }
-import ./policies { Meal }
+import ./money
+import ./policies { Meal, Policy }
 import ./sheets { Sheet }
 
 // A slip in a date's month moves it by at least this much.
@@ -200,4 +201,22 @@ fn duplicates(sheet: Sheet) -> List<Finding> {
   }
 
   found
+}
+
+// A receipt records the currency that its rate leads to. The advance and the drives record no unit,
+// so the only time to warn of them is when the policy changes from `was`.
+pub fn unconverted(sheet: Sheet, was: Policy) -> Text? {
+  now = sheet.policy
+  var changes = ""
+  if now.currency != was.currency and sheet.advance > 0 {
+    advance = money.format(sheet.advance)
+    changes += "The advance of {advance} {was.currency} now counts as {advance} {now.currency}. "
+  }
+
+  if now.distance_unit != was.distance_unit and not sheet.drives.is_empty() {
+    changes += "Each drive's distance in {was.distance_unit.name} now counts as {now.distance_unit.name}. "
+  }
+
+  if changes.is_empty() { return none }
+  "{changes}Nothing was converted, so check what you entered."
 }
