@@ -132,6 +132,13 @@ test "each figure is shown under its own heading" {
   expect has_line(review, "376.83 USD 257.20 USD 119.63 USD")
 }
 
+test "a receipt in rupiah can be read on 80 columns" {
+  var user = User()
+  _ = user.press("6\r{clear}IDR\r")
+  screen = user.press("4a2027-03-04\tFlight\t \t\t \t25000000\t12000000\r")
+  expect screen.contains("Flight") and screen.contains("12,000,000.00")
+}
+
 test "Enter and x act on the selected line" {
   var user = User(london_trip())
   _ = user.press("3{down}{down}")
