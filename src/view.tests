@@ -139,6 +139,45 @@ test "a receipt in rupiah can be read on 80 columns" {
   expect screen.contains("Flight") and screen.contains("12,000,000.00")
 }
 
+// Expects the page to show these, apart from the totals below it, and then selects the next line.
+fn User.expect_whole(edit self, name: Str, figures: [money.Money]) {
+  page = @press("").cut_text("Employer repays").0.words().list().join(" ")
+  expect page.contains(name)
+  for figure in figures { expect figure == 0 or page.contains(money.format(figure)) }
+  _ = @press(down)
+}
+
+test "whatever the size of the amounts, the selected line's name and figures are shown whole" {
+  scale = Int(10).pow(each(0..8))
+  var sheet = london_trip()
+  sheet.policy.city_rates[0].rate *= scale
+  sheet.policy.limits.lodging = money.Money(200) * scale
+  sheet.policy.mileage_rate = min(sheet.policy.mileage_rate * scale, policies.max_mileage_rate)
+  sheet.receipts[0].amount *= scale
+  sheet.drives[0].distance = min(sheet.drives[0].distance * scale, 99_999)
+  var user = User(sheet)
+
+  _ = user.press("3")
+  for day in statements.work_out(sheet).days {
+    meals = policies.Meal.all.sum(meal => day.allowance.meal_cuts.at(meal))
+    user.expect_whole("London", [
+      day.allowance.rate,
+      day.allowance.length_cut,
+      meals,
+      day.allowance.paid,
+    ])
+  }
+
+  _ = user.press("4")
+  for receipt in sheet.receipts {
+    split = receipt.split(sheet.policy)
+    user.expect_whole(receipt.description, [split.total, split.allowed, split.disallowed()])
+  }
+
+  _ = user.press("5")
+  user.expect_whole(sheet.drives[0].route, [sheet.drives[0].earns(sheet.policy)])
+}
+
 test "Enter and x act on the selected line" {
   var user = User(london_trip())
   _ = user.press("3{down}{down}")
