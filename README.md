@@ -6,7 +6,7 @@ A travel expense form for the terminal. It works out each day's meal allowance f
     tmp/main trip.json
     tmp/main trip.json --policy our-policy.json
 
-That opens the claim in trip.json, or starts one. A new claim takes a copy of the company's policy from travel-policy.json in the working folder, or from the file that `--policy` names. If there's none yet, it gets an example. The screen is laid out for 80 by 24 or larger.
+That opens the claim in trip.json, or starts one. A new claim takes a copy of the company's policy from travel-policy.json in the working folder, or from the file that `--policy` names. If there's none yet, it gets an example. The screen is laid out for 80 by 24 or larger. If the selected line of a table doesn't fit, it's repeated below.
 
 ## Using it
 `1` to `7`, or Left and Right, turn the page. Up and Down select a line, Enter edits it, and `q` quits. In a form, Tab moves to the next field, Space chooses, Enter accepts and Esc cancels.

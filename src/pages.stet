@@ -1,4 +1,5 @@
 // The pages on which a claim is entered.
+import unicode
 import extra/term_ui as ui { TableColumn }
 import ./app { App, Page }
 import ./fields { Field, Subject, Target }
@@ -49,9 +50,31 @@ fn text_table(
     return 0
   }
 
-  ui.table_list("table", columns, count, selected, (row, column) => {
-    ui.label(cells(row)[column], align: columns[column].align)
+  var is_cut = false
+  now_selected = ui.table_list("table", columns, count, selected, (row, at) => {
+    (text, column) = (cells(row)[at], columns[at])
+    ui.label(text, align: column.align)
+
+    // A column that fills gives up its room before any figure is cut, so that's the one to measure.
+    if row == selected and column.width == :fill {
+      needed = max(unicode.display_width(text), unicode.display_width(column.title))
+      ui.with_size(height: :fixed(0), (width, _) => if width < needed { is_cut = true })
+    }
   })
+
+  if is_cut { whole_row(columns, cells(now_selected)) }
+  now_selected
+}
+
+// Repeats a row below the table that has no room for it. A pasted page mustn't crowd the table out.
+fn whole_row(columns: [TableColumn], cells: [Text]) {
+  var parts = List<Text>()
+  for at, cell in cells {
+    if not cell.is_empty() { parts.push("{columns[at].title}: {cell}") }
+  }
+
+  ui.separator()
+  ui.column(height: :at_most(5), () => ui.text(parts.join("; ")))
 }
 
 // The keys of a page that lists `count` items.

@@ -139,6 +139,13 @@ test "a receipt in rupiah can be read on 80 columns" {
   expect screen.contains("Flight") and screen.contains("12,000,000.00")
 }
 
+test "a very long description leaves room for the table" {
+  var sheet = london_trip()
+  sheet.receipts[0].description = "word ".repeat(1000)
+  var user = User(sheet)
+  expect has_line(user.press("4"), "3 Fare Company card 840.00 USD 840.00 840.00 0.00")
+}
+
 // Expects the page to show these, apart from the totals below it, and then selects the next line.
 fn User.expect_whole(edit self, name: Str, figures: [money.Money]) {
   page = @press("").cut_text("Employer repays").0.words().list().join(" ")
