@@ -3,8 +3,13 @@
 ## Open questions
 SPEC.md leaves these open. Each says what the program does until the owner decides.
 
-- **Which city's rate does a day with several cities earn?** That of the last city that the traveler set out for by the end of the day at home, not counting the way home. It isn't the highest of them.
-- **Must a leg between time zones have its clock change?** No. Without it, the clocks there are taken to be the same as where the leg started. That can move the day on which a city's rate begins, and the end of a trip that doesn't come home.
+- **Which city's rate does a day with several cities earn?** That of the last city that the traveler set out for by the end of the day at home, not counting the way home. It isn't the highest of them, and a connection counts: flying home from Boston by way of New York earns New York's rate.
+- **Should days follow the clock at home, or the local one?** The one at home. So a traveler from Chicago who leaves London for Paris at 05:00 on Thursday gets Paris's rate for Wednesday, and a meal has to be marked on one of home's dates.
+- **Must a leg between time zones have its clock change?** No. Without it, the clocks there are taken to be the same as where the leg started. That can move the day on which a city's rate begins, and the end of a trip that doesn't come home. Nothing warns of clock changes that don't add up to zero on a round trip.
+- **Should other names for a city be matched?** No. "Zurich" isn't "Zürich", and gets the standard rate with no warning. A return to "Chicago O'Hare" isn't a return to "Chicago", so the days until the next trip would be paid.
+- **Should a change of the policy's currency or distance unit stop a save until the advance and the drives are entered again?** No, only receipts do that. The program says once that those numbers weren't converted. Stopping the save would need each to record its unit in the file.
+- **Should a hotel's nights be checked against the trip?** No. A bill for 20 nights on a one-night trip gets 20 nights' limit, with no warning.
+- **Is a foreign amount of 1.250 one and a quarter?** Yes, in any currency but the policy's, since dinars have three places. The form shows what it comes to. Refusing it for euros would need a list of each currency's places.
 - **Can a receipt for the traveler's own meal be repaid?** No, since the allowance already pays for that meal. On the company card, the traveler owes it.
 - **Who may edit the policy?** Whoever fills in the form. A saved claim holds the policy that it was worked out under, so an approver can see it.
 - **What are the company's figures?** The built-in policy is a made-up example.
@@ -35,5 +40,5 @@ SPEC.md leaves these open. Each says what the program does until the owner decid
 - Numbers are typed with a point, no commas and no more decimal places than the field has, even zeros, so an advance of 1.250 is refused. So that totals can't overflow, an amount is under ten billion, before and after it's converted, an exchange rate is under ten million, and nights, a distance and a mileage rate are at most 99,999.
 - What's typed in a form isn't kept until the form is accepted.
 - A claim's file that something else has changed since it was opened isn't overwritten. A write that the disk reports as failed may still have happened, so a file that holds exactly that write counts as unchanged. Changes that still can't be written when the program ends are printed, and it exits with 1.
-- A saved claim whose figures aren't what its sheet comes to, as after an edit by hand, is shown as a draft, and is reported when it's opened, even if it has a later draft. Its figures stay as they are until it's saved again.
+- A saved claim whose figures aren't what its sheet comes to, as after an edit by hand, is shown as a draft. Its figures stay as they are until it's saved again.
 - A damaged claim or policy file stops the program from starting, and is left alone. If two people write the company's policy, the later one wins.

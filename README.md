@@ -44,20 +44,22 @@ The proofs start from what's been entered, and end at the figures and at the tex
 **The review page**
 - Each partial day, provided meal, personal part and excess over a limit that took something off has one line, with that amount. There are no other reductions, and they add up to all that was taken off.
 - A reduction's explanation points to the field behind it, on its own leg, day or receipt, and to the policy's rule if it has one. Its wording, and that Enter and `p` open those fields, are only tested.
-- A mistake is listed just if there's no traveler, there are no legs, the legs' times are out of order, or a receipt's rate leads to a currency other than the policy's. Which mistake is named, and the warnings, are only tested.
+- A mistake is listed just if there's no traveler, there are no legs, the legs' times are out of order, or a receipt's rate leads to a currency other than the policy's. Which mistake is named is only tested.
+- A provided meal is either on a day that earns an allowance, or has a line that leads to it. The other warnings are only tested.
 
 **Editing and saving**
-- Accepting a form changes only its own part of the claim. That it puts the typed values there, and removing an item, are only tested.
+- Reading a form into the claim changes only that form's part. That it puts the typed values there, that Enter keeps the result, and removing an item, are only tested.
 - Only the review page can save. A save with a mistake is refused and writes nothing, and any other is attempted.
 - A save writes the claim as it stands, with the figures that it comes to. A draft is written beside the saved claim as the program last read or saved it. The text that's made for either reads back the same.
+- Opening a claim shows an error just if its saved figures aren't what the claim that was saved comes to.
 - Nothing writes to a file but a save, a draft and the writing of the company's policy.
 
 The claims about the totals, and those that rest on them, assume that adding them up doesn't overflow. A test runs the longest trip at the highest rate, with 5,000 of the largest receipts.
 
 ## What's only tested
-Besides what's named above: reading typed text, the keys and all that's drawn, that every change is kept as a draft, the company's policy file, and what reaches the disk. The tests include drawn trips across time zones against a diary, every line of the review page on drawn claims, a failing disk, a power cut, a kill and two windows on one claim.
+Besides what's named above: reading typed text, the keys and all that's drawn, that every change is kept as a draft, the company's policy file, reading a claim's file, what reaches the disk, and that another window's changes aren't overwritten. The tests include drawn trips across time zones against a diary, every line of the review page on drawn claims, a failing disk, a power cut, a kill and two windows on one claim.
 
-The limits on amounts, rates and dates are checked at run time, as a form or a file is read. So is whether a saved file's figures still match its claim.
+The limits on amounts, rates and dates are checked at run time, as a form or a file is read.
 
 ## The code
 | In src/ | What they have |
