@@ -1,4 +1,4 @@
-import ./samples { march, sample_leg }
+import ./samples { london_and_paris, march, sample_leg }
 
 fn paid(legs: [Leg], meals: Map<Date, Provided> = Map()) -> Text {
   for_trip(legs, meals, policies.example()).map(day => day.allowance.paid.text()).join(" ")
@@ -47,4 +47,19 @@ test "a day in several cities earns one allowance, at the last one's rate" {
     sample_leg("Albany", (1, 1800), "Boston", (1, 2200)),
   ]
   expect paid(legs) == "45.00"
+}
+
+test "an early flight doesn't change the rate of the day before, with or without clock changes" {
+  var legs = london_and_paris()
+  if each(false, true) { legs = legs.map(leg => Leg { ..leg, clock_change: 0 }) }
+  expect paid(legs) == "75.00 100.00 100.00 60.00 45.00"
+}
+
+test "a late flight sets that day's rate, though it's already the next day at home" {
+  legs = [
+    sample_leg("London", (1, 900), "New York", (1, 1200), -300),
+    sample_leg("New York", (2, 2000), "Chicago", (2, 2145), -60),
+    sample_leg("Chicago", (3, 1800), "London", (4, 800), 360),
+  ]
+  expect paid(legs) == "67.50 60.00 60.00 45.00"
 }

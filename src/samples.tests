@@ -68,6 +68,15 @@ pub fn london_trip() -> Sheet {
   }
 }
 
+// When this leaves London on the 4th, it's still the 3rd in Chicago.
+pub fn london_and_paris() -> List<Leg> {
+  [
+    sample_leg("Chicago", (1, 1730), "London", (2, 720), 360),
+    sample_leg("London", (4, 500), "Paris", (4, 720), 60),
+    sample_leg("Paris", (5, 1000), "Chicago", (5, 1230), -420),
+  ]
+}
+
 // With so few cities, a generated trip often passes through home, which is Chicago.
 pub type City = chicago | london | denver
 
