@@ -157,3 +157,24 @@ pub fn for_trip(legs: [Leg], meals: Map<Date, Provided>, policy: Policy) -> List
     Day { travel, city_rate, provided, allowance }
   })
 }
+
+// On a trip that ends at home, each day earns the same, whichever clock changes are entered.
+pub proof fn clock_changes_change_no_allowance(
+  legs: [Leg],
+  others: [Leg],
+  meals: Map<Date, Provided>,
+  policy: Policy,
+) {
+  require itinerary.differ_only_in_clock_changes(legs, others)
+  require itinerary.comes_home(legs, legs.size - 1)
+
+  claim if for_trip(legs, meals, policy) returns days {
+    if for_trip(others, meals, policy) returns other_days {
+      every day in days {
+        any other in other_days {
+          other.travel.date == day.travel.date and other.allowance == day.allowance
+        }
+      }
+    }
+  }
+}

@@ -1,4 +1,4 @@
-import ./samples { london_and_paris, march, sample_leg }
+import ./samples { Hop, legs_of, london_and_paris, march, sample_leg }
 
 fn paid(legs: [Leg], meals: Map<Date, Provided> = Map()) -> Text {
   for_trip(legs, meals, policies.example()).map(day => day.allowance.paid.text()).join(" ")
@@ -62,4 +62,17 @@ test "a late flight sets that day's rate, though it's already the next day at ho
     sample_leg("Chicago", (3, 1800), "London", (4, 800), 360),
   ]
   expect paid(legs) == "67.50 60.00 60.00 45.00"
+}
+
+test "on a trip that ends at home, leaving out any of the clock changes changes no day" (
+  hops: List<(Hop, Bool)>,
+  last: Hop,
+) {
+  legs = legs_of(hops.map(part => part.0) + [Hop { ..last, to: :chicago }])
+  var others = copy legs
+  for at, (_, is_left_out) in hops {
+    if is_left_out { others[at].clock_change = 0 }
+  }
+
+  expect for_trip(others, Map(), policies.example()) == for_trip(legs, Map(), policies.example())
 }

@@ -32,6 +32,12 @@ pub data Leg {
   clock_change: ClockChange = 0,
 }
 
+pub spec fn differ_only_in_clock_changes(legs: [Leg], others: [Leg]) -> Bool {
+  legs.size == others.size and every at, leg in legs {
+    others[at] == Leg { ..leg, clock_change: others[at].clock_change }
+  }
+}
+
 pub fn Leg.minutes_taken(self) -> Int { @arrives.minutes() - @departs.minutes() - @clock_change }
 
 // Two spellings of a city have the same key if they differ only in case, or in the spaces around
@@ -234,12 +240,13 @@ pub spec fn is_outward(legs: [Leg], at: Int) -> Bool {
   0 <= at < legs.size and (leaves_home(legs, at) or not comes_home(legs, at))
 }
 
-// Whether this is the last outward leg that has left by the end of the date.
+// Whether this is the last outward leg whose departure date, as entered, is this date or earlier.
 pub spec fn sets_rate(legs: [Leg], at: Int, date: Date) -> Bool {
-  end = (date.day_number() + 1) * 1440
-  is_outward(legs, at) and departure_at_home(legs, at) < end and every later in at + 1..legs.size {
-    if is_outward(legs, later) { departure_at_home(legs, later) >= end }
-  }
+  is_outward(legs, at)
+    and legs[at].departs.date.day_number() <= date.day_number()
+    and every later in at + 1..legs.size {
+      if is_outward(legs, later) { legs[later].departs.date.day_number() > date.day_number() }
+    }
 }
 
 fn outward_legs(legs: [Leg]) -> List<Size> {

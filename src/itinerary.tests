@@ -119,29 +119,27 @@ test "time that two trips share counts once" {
 }
 
 test "the days match a diary that's kept by the quarter hour" (hops: List<Hop>) {
-  // Each entry is the city that the traveler is away for, or none at home.
-  var diary = List<samples.City?>(), away_for: samples.City? = none
-  var last_set_out_for = Map<Int, samples.City>()
-  for hop in hops {
-    diary.grow_by(hop.wait, away_for)
-    if away_for is none or hop.to != :chicago {
-      away_for = hop.to
-      last_set_out_for[diary.size / 96] = hop.to
-    }
-
-    diary.grow_by(hop.length, away_for)
-    if hop.to == :chicago { away_for = none }
-  }
-
-  var expected = List<(Date, Int, Text)>(), city = samples.City.chicago
-  for offset, entries in diary.chunks(96).list() {
-    city = last_set_out_for.get(offset) else city
-    minutes = entries.count(entry => entry is not none) * 15
-    date = march(1).plus_days(offset) else panic("a generated trip is short")
-    if minutes > 0 { expected.push((date, minutes, city.name)) }
-  }
-
   legs = legs_of(hops)
+
+  // Each entry says whether the traveler was away. She keeps every ticket but those for the way
+  // home.
+  var diary = List<Bool>(), tickets = List<Leg>(), is_out = false
+  for at, hop in hops {
+    diary.grow_by(hop.wait, is_out)
+    diary.grow_by(hop.length, true)
+    if not is_out or hop.to != :chicago { tickets.push(legs[at]) }
+    is_out = hop.to != :chicago
+  }
+
+  var expected = List<(Date, Int, Text)>()
+  for offset, entries in diary.chunks(96).list() {
+    minutes = entries.count(was_away => was_away) * 15
+    if minutes == 0 { continue }
+    date = march(1).plus_days(offset) else panic("a generated trip is short")
+    ticket = tickets.last_where(leg => leg.departs.date <= date) else panic("she left on a ticket")
+    expected.push((date, minutes, ticket.to))
+  }
+
   expect travel_days(legs).map(day => (day.date, day.minutes_away, legs[day.leg].to)) == expected
 }
 
