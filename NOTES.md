@@ -3,9 +3,7 @@
 ## Open questions
 SPEC.md leaves these open. Each says what the program does until the owner decides.
 
-- **Which city's rate does a day with several cities earn?** That of the last city that the traveler set out for by the end of the day at home, not counting the way home. It isn't the highest of them, and a connection counts: flying home from Boston by way of New York earns New York's rate.
-- **Should days follow the clock at home, or the local one?** The one at home. So a traveler from Chicago who leaves London for Paris at 05:00 on Thursday gets Paris's rate for Wednesday, and a meal has to be marked on one of home's dates.
-- **Must a leg between time zones have its clock change?** No. Without it, the clocks there are taken to be the same as where the leg started. That can move the day on which a city's rate begins, and the end of a trip that doesn't come home. Nothing warns of clock changes that don't add up to zero on a round trip.
+- **Which city's rate does a day with several cities earn?** The last one's, and a connection counts: flying home from Boston by way of New York earns New York's rate.
 - **Should other names for a city be matched?** No. "Zurich" isn't "Zürich", and gets the standard rate with no warning. A return to "Chicago O'Hare" isn't a return to "Chicago", so the days until the next trip would be paid.
 - **Should a change of the policy's currency or distance unit stop a save until the advance and the drives are entered again?** No, only receipts do that. The program says once that those numbers weren't converted. Stopping the save would need each to record its unit in the file.
 - **Should a hotel's nights be checked against the trip?** No. A bill for 20 nights on a one-night trip gets 20 nights' limit, with no warning.
@@ -22,11 +20,13 @@ SPEC.md leaves these open. Each says what the program does until the owner decid
 5. Every cent that's taken off is explained on the review page, which leads to the field behind it.
 6. A claim is saved only from the review page, and never with a mistake that the page lists.
 7. What I've entered isn't lost, and a saved claim changes only when I save it again.
+8. On a trip that ends at home, entering or leaving out clock changes never changes a day's allowance.
 
 ## Other rules
 - Home is the city where the first leg starts. Cities are compared without regard to case, or to the number and kind of spaces between their words.
-- A day is a calendar date on the clock at home. Time at home between legs earns nothing, time that overlapping legs share counts once, and if the last leg doesn't lead home, allowances stop when it arrives.
-- Legs stay in the order they were entered. A leg's clock change says how long it took, and lets it arrive at an earlier local time than it left.
+- A day is a calendar date on the clock at home, and meals are marked on those dates. Time at home between legs earns nothing, time that overlapping legs share counts once, and if the last leg doesn't lead home, allowances stop when it arrives.
+- A day earns the rate of the destination of the last leg, in the order entered, whose departure date as entered is that day or earlier, not counting the way home. That holds even if the leg is from a later time away, as it can be across the date line.
+- Legs stay in the order they were entered. A leg's clock change says how long it took, and lets it arrive at an earlier local time than it left. It may be left out, with no warning, and the clocks there are then taken to be the same as where the leg started. That can move the end of a trip that doesn't come home.
 - A time away from home is put on the clock at home by the clock changes since leaving. A time at home is taken as it was entered, so a clock change that's left out can't alter how long a round trip was. No day after 9999-12-31 counts.
 - A day with less than 24 hours away is partial, or short if it's under the policy's hours. Each earns its own share of the rate.
 - A provided meal takes off a share of the full rate, even on a partial day, but no more than is left. Meals come off in the order they're eaten.

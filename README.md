@@ -30,7 +30,8 @@ The proofs start from what's been entered, and end at the figures and at the tex
 
 **Days**
 - Each date that's spent away earns exactly one allowance, and no other date earns any. Its time away is the number of its minutes, on the clock at home, between leaving and coming back or the last arrival. That holds for any legs, even ones that overlap, and finding the dates never panics.
-- A day's rate is the policy's for the last city set out for by the end of that day, or the standard rate if that city has none.
+- A day's rate is the policy's for the destination of the last leg whose departure date is that day or earlier, not counting the way home, or the standard rate if that city has none.
+- On a trip that ends at home, each day earns the same whichever clock changes are entered.
 - A day is full, partial or short by its time away, and earns that share of the rate to the nearest cent. A provided meal takes off its share of the full rate, or all that's left. A meal that wasn't provided takes nothing.
 - These claims share two helpers with the code, which are only tested: whether two spellings are the same city, and turning a date and a time into minutes.
 

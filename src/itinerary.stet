@@ -298,7 +298,6 @@ pub fn travel_days(legs: [Leg]) -> List<TravelDay> {
   start = away.map(absence => absence.start).min() else return []
   end = away.map(absence => absence.end).max() else return []
   outward = outward_legs(legs)
-  times = home_times(legs)
   first_day = start.floor_div(minutes_per_day)
   end_day = min(end.ceil_div(minutes_per_day), calendar_end)
 
@@ -323,18 +322,18 @@ pub fn travel_days(legs: [Leg]) -> List<TravelDay> {
       }
     }
 
-    (midnight, next_midnight) = (day_number * minutes_per_day, (day_number + 1) * minutes_per_day)
-    minutes_away = minutes_covered(away, midnight, next_midnight)
+    midnight = day_number * minutes_per_day
+    minutes_away = minutes_covered(away, midnight, midnight + minutes_per_day)
     proof count_is_time_away(legs, away, day_number)
     if minutes_away <= 0 { continue }
     date = Date.from_day_number(day_number)
 
     // Some absence has begun by this date, and each begins with an outward leg.
     prove every absence in away {
-      outward.has(absence.first_leg) and times[absence.first_leg].departs == absence.start
+      outward.has(absence.first_leg) and legs[absence.first_leg].departs.minutes() == absence.start
     }
 
-    leg = outward.last_where(at => times[at].departs < next_midnight)
+    leg = outward.last_where(at => legs[at].departs.date <= date)
       else panic("a day away follows a departure")
     days.push(TravelDay { date, minutes_away, leg })
   }
