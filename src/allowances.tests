@@ -1,4 +1,4 @@
-import ./samples { Hop, legs_of, london_and_paris, march, sample_leg }
+import ./samples { Hop, boston_and_back, legs_of, london_and_paris, march, march_at, sample_leg }
 
 fn paid(legs: [Leg], meals: Map<Date, Provided> = Map()) -> Text {
   for_trip(legs, meals, policies.example()).map(day => day.allowance.paid.text()).join(" ")
@@ -75,4 +75,29 @@ test "on a trip that ends at home, leaving out any of the clock changes changes 
   }
 
   expect for_trip(others, Map(), policies.example()) == for_trip(legs, Map(), policies.example())
+}
+
+fn cities(legs: [Leg]) -> Text {
+  itinerary.travel_days(legs).map(day => legs[day.leg].to).join(", ")
+}
+
+test "changing planes on the way home doesn't change the day's rate" {
+  expect cities(boston_and_back()) == "Boston, Boston" and paid(boston_and_back()) == "45.00 45.00"
+}
+
+test "a stop on the way home sets the day's rate from 4 hours" {
+  var legs = boston_and_back()
+  legs[2].arrives = march_at(2, 2000)
+  legs[2].departs = march_at(2, 1814)
+  expect cities(legs) == "Boston, Boston" and paid(legs) == "45.00 45.00"
+  legs[2].departs = march_at(2, 1815)
+  expect cities(legs) == "Boston, New York" and paid(legs) == "45.00 67.50"
+}
+
+test "a day trip with no long stop earns the rate of the city that it visits" {
+  legs = [
+    sample_leg("Chicago", (1, 700), "New York", (1, 1000), 60),
+    sample_leg("New York", (1, 1300), "Chicago", (1, 1430), -60),
+  ]
+  expect cities(legs) == "New York" and paid(legs) == "67.50"
 }

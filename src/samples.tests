@@ -77,6 +77,15 @@ pub fn london_and_paris() -> List<Leg> {
   ]
 }
 
+// A night in Boston, and a change of planes in New York on the way home.
+pub fn boston_and_back() -> List<Leg> {
+  [
+    sample_leg("Chicago", (1, 800), "Boston", (1, 1130), 60),
+    sample_leg("Boston", (2, 1300), "New York", (2, 1415)),
+    sample_leg("New York", (2, 1545), "Chicago", (2, 1730), -60),
+  ]
+}
+
 // With so few cities, a generated trip often passes through home, which is Chicago.
 pub type City = chicago | london | denver
 
