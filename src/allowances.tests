@@ -101,3 +101,21 @@ test "a day trip with no long stop earns the rate of the city that it visits" {
   ]
   expect cities(legs) == "New York" and paid(legs) == "67.50"
 }
+
+test "after a stay, any connections on the way home earn what a direct flight would" (
+  earlier: List<Hop>,
+  stay: Hop,
+  onward: List<Hop>,
+  later: List<Hop>,
+) {
+  there = earlier + [Hop { ..stay, to: :london }]
+  way_home = [Hop { ..stay, wait: max(stay.wait, 16), to: :denver }]
+    + onward.map(hop => Hop { ..hop, wait: hop.wait % 16, to: :denver })
+    + [Hop { ..stay, wait: stay.wait % 16, to: :chicago }]
+  legs = legs_of(there + way_home + later)
+
+  (first, last) = (there.size, there.size + way_home.size - 1)
+  flight = Leg { ..legs[first], to: legs[last].to, arrives: legs[last].arrives }
+  direct = legs[..first] + [flight] + legs[last + 1..]
+  expect cities(legs) == cities(direct) and paid(legs) == paid(direct)
+}

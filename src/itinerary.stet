@@ -234,10 +234,36 @@ pub fn first_boundary(legs: [Leg], date: Date) -> Boundary? {
   none
 }
 
-// Whether a leg leads somewhere to work or to stay. That leaves out the way home, but not a leg
-// that both starts and ends there.
+// Whether this leg leaves after a stop of 4 hours or more away from home.
+pub spec fn follows_long_stop(legs: [Leg], at: Int) -> Bool {
+  at < legs.size
+    and not leaves_home(legs, at)
+    and legs[at].departs.minutes() - legs[at - 1].arrives.minutes() >= 4 * 60
+}
+
+// Whether there has been a long stop between leaving home and this leg.
+pub spec fn has_made_long_stop(legs: [Leg], at: Int) -> Bool {
+  if leaves_home(legs, at) { return false }
+  follows_long_stop(legs, at) or has_made_long_stop(legs, at - 1)
+}
+
+// Whether this leg and those after it reach home with no further long stop.
+pub spec fn goes_straight_home(legs: [Leg], at: Int) -> Bool {
+  decreases legs.size - at
+
+  if not 0 <= at < legs.size { return false }
+  comes_home(legs, at) or (not follows_long_stop(legs, at + 1) and goes_straight_home(legs, at + 1))
+}
+
+// The way home is every leg after the last long stop, or if there was none, the leg that arrives.
+// A leg that both starts and ends at home isn't one, since its days need a city too.
+pub spec fn is_way_home(legs: [Leg], at: Int) -> Bool {
+  if has_made_long_stop(legs, at) { return goes_straight_home(legs, at) }
+  comes_home(legs, at) and not leaves_home(legs, at)
+}
+
 pub spec fn is_outward(legs: [Leg], at: Int) -> Bool {
-  0 <= at < legs.size and (leaves_home(legs, at) or not comes_home(legs, at))
+  0 <= at < legs.size and not is_way_home(legs, at)
 }
 
 // Whether this is the last outward leg whose departure date, as entered, is this date or earlier.

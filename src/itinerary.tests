@@ -118,7 +118,19 @@ test "time that two trips share counts once" {
   expect summary(trip + [back] + trip) == [(1, 780, "Gary")]
 }
 
-test "the days match a diary that's kept by the quarter hour" (hops: List<Hop>) {
+// The hop at `at` has to start away from home.
+fn is_on_way_home(hops: [Hop], at: Size) -> Bool {
+  to_go = hops[at..].find_where(hop => hop.to == :chicago) else return false
+  left = hops[..at].find_last_where(hop => hop.to == :chicago).map(home => home + 1) else 0
+  stops = hops[left + 1..at + to_go + 1].map(hop => hop.wait * 15)
+  last_long = stops.find_last_where(minutes => minutes >= 240) else return to_go == 0
+  at > left + last_long
+}
+
+test "the days match a diary that's kept by the quarter hour" (drawn: List<(Hop, Bool)>) {
+  // Few drawn waits are near 4 hours, so some are cut to 5 hours or less.
+  hops =
+    drawn.map(((hop, is_brief)) => if is_brief { Hop { ..hop, wait: hop.wait % 21 } } else { hop })
   legs = legs_of(hops)
 
   // Each entry says whether the traveler was away. She keeps every ticket but those for the way
@@ -127,7 +139,7 @@ test "the days match a diary that's kept by the quarter hour" (hops: List<Hop>) 
   for at, hop in hops {
     diary.grow_by(hop.wait, is_out)
     diary.grow_by(hop.length, true)
-    if not is_out or hop.to != :chicago { tickets.push(legs[at]) }
+    if not is_out or not is_on_way_home(hops, at) { tickets.push(legs[at]) }
     is_out = hop.to != :chicago
   }
 
