@@ -3,7 +3,6 @@
 ## Open questions
 SPEC.md leaves these open. Each says what the program does until the owner decides.
 
-- **Which city's rate does a day with several cities earn?** The last one's, and a connection counts: flying home from Boston by way of New York earns New York's rate.
 - **Should other names for a city be matched?** No. "Zurich" isn't "Zürich", and gets the standard rate with no warning. A return to "Chicago O'Hare" isn't a return to "Chicago", so the days until the next trip would be paid.
 - **Should a change of the policy's currency or distance unit stop a save until the advance and the drives are entered again?** No, only receipts do that. The program says once that those numbers weren't converted. Stopping the save would need each to record its unit in the file.
 - **Should a hotel's nights be checked against the trip?** No. A bill for 20 nights on a one-night trip gets 20 nights' limit, with no warning.
@@ -26,6 +25,7 @@ SPEC.md leaves these open. Each says what the program does until the owner decid
 - Home is the city where the first leg starts. Cities are compared without regard to case, or to the number and kind of spaces between their words.
 - A day is a calendar date on the clock at home, and meals are marked on those dates. Time at home between legs earns nothing, time that overlapping legs share counts once, and if the last leg doesn't lead home, allowances stop when it arrives.
 - A day earns the rate of the destination of the last leg, in the order entered, whose departure date as entered is that day or earlier, not counting the way home. That holds even if the leg is from a later time away, as it can be across the date line.
+- A stop is the time from one leg's arrival to the next leg's departure, both as entered. The way home is every leg after the last stop of 4 hours or more away from home, or if there was none, just the leg that arrives home. Each time away is judged by itself. One that doesn't come home has no way home, and nor has a single leg from home to home, which earns home's rate.
 - Legs stay in the order they were entered. A leg's clock change says how long it took, and lets it arrive at an earlier local time than it left. It may be left out, with no warning, and the clocks there are then taken to be the same as where the leg started. That can move the end of a trip that doesn't come home.
 - A time away from home is put on the clock at home by the clock changes since leaving. A time at home is taken as it was entered, so a clock change that's left out can't alter how long a round trip was. No day after 9999-12-31 counts.
 - A day with less than 24 hours away is partial, or short if it's under the policy's hours. Each earns its own share of the rate.

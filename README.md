@@ -23,6 +23,10 @@ That opens the claim in trip.json, or starts one. A new claim takes a copy of th
 
 The employer repays the allowances, the mileage and the allowed part of what the traveler paid. The traveler owes the advance and the disallowed part of what went on the company card.
 
+A day earns the rate of the destination of the last leg, in the order entered, whose departure date is that day or earlier, not counting the way home. The way home is every leg after the last stop of 4 hours or more away from home. If there was no stop that long, it's just the leg that arrives home. Each time away from home is judged by itself, and one that doesn't come home has no way home.
+
+The times can't tell a short visit from a connection. So a visit of under 4 hours on the way home doesn't earn its city's rate, and a wait of 4 hours or more between planes does.
+
 Each accepted change is kept in the file as a `draft`, so you can quit at any time. The file's `saved` claim, which has the totals, changes only when you press `s`.
 
 ## What's proved

@@ -10,6 +10,9 @@ pub const minutes_per_day = 24 * 60
 // The number of the day after 9999-12-31, which is the last Date.
 const calendar_end = 2_932_897
 
+// In minutes. On the way home, a stop that's shorter than this is only a connection.
+const long_stop = 4 * 60
+
 // What the clock and the calendar showed where the traveler was.
 pub data LocalTime { date: Date, hour: time.Hour, minute: time.MinuteOrSecond }
 
@@ -285,9 +288,36 @@ fn outward_legs(legs: [Leg]) -> List<Size> {
     every earlier in 0..later { result[earlier] < result[later] }
   }
 
-  var found = List<Size>()
-  for at in 0..legs.size {
-    if at == 0 or ends_at_home(legs, at - 1) or not ends_at_home(legs, at) { found.push(at) }
+  // `after_stop` is the leg that followed the latest long stop, if there's been one since leaving
+  // home. The legs from there on are listed until it turns out that they lead home.
+  var found = List<Size>(), after_stop: Size? = none
+  for at, leg in legs {
+    invariant (after_stop is not none)
+      == (not leaves_home(legs, at) and has_made_long_stop(legs, at - 1))
+    invariant (after_stop else at) <= at
+    invariant every earlier in found {
+      earlier < at and (is_outward(legs, earlier) or earlier >= (after_stop else at))
+    }
+
+    invariant every earlier in 0..at {
+      if is_outward(legs, earlier) { found.has(earlier) }
+    }
+
+    invariant every earlier in (after_stop else at)..at {
+      is_way_home(legs, earlier)
+        == (not follows_long_stop(legs, at) and goes_straight_home(legs, at))
+    }
+
+    is_leaving_home = at == 0 or ends_at_home(legs, at - 1)
+    if not is_leaving_home and leg.departs.minutes() - legs[at - 1].arrives.minutes() >= long_stop {
+      after_stop = at
+    }
+
+    if is_leaving_home or not ends_at_home(legs, at) {
+      found.push(at)
+    } else if after_stop.take() is some(way_home) {
+      found.retain(earlier => earlier < way_home)
+    }
   }
 
   found
