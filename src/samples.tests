@@ -4,7 +4,7 @@ import ./itinerary { ClockChange, Leg, LocalTime }
 import ./mileage { Drive }
 import ./money { Printed, Thousandths }
 import ./policies { Category, PerMeal }
-import ./receipts { Payer, Receipt }
+import ./receipts { Nights, Payer, Receipt }
 import ./sheets { Sheet }
 
 pub fn march(day: Int) -> Date { Date.of(2027, 3, day) else panic("March has that day") }
@@ -42,6 +42,10 @@ pub fn sample_receipt(category: Category, amount: Printed, payer: Payer = :trave
     rate: 1,
     rate_into: "USD",
   }
+}
+
+pub fn sample_lodging(amount: Printed, nights: Nights, payer: Payer = :traveler) -> Receipt {
+  Receipt { ..sample_receipt(:lodging, amount, payer), nights }
 }
 
 // A trip that has one of everything.

@@ -7,8 +7,9 @@ import ./fields { Target }
 import ./money
 import ./policies { Policy }
 import ./policy_files
+import ./receipts
 import ./reductions
-import ./samples { Trip, london_trip, march }
+import ./samples { Trip, boston_and_back, london_and_paris, london_trip, march, sample_lodging }
 import ./sheets { Sheet }
 import ./statements
 
@@ -230,6 +231,27 @@ test "meals that a corrected date leaves behind get a warning, which leads to th
   expect user.press("7").contains("Meals are marked on 2027-03-03")
   user.expect_jump("\r", Target(:meals(march(3)), :breakfast))
   expect not user.press("\r \t \r").contains("Meals are marked") and user.app.sheet.meals.is_empty()
+}
+
+test "a bill for more nights than the trip has gets a warning, and can still be saved" {
+  sheet = Sheet { traveler: "Ada", legs: boston_and_back(), receipts: [sample_lodging(3000, 20)] }
+  var user = User(sheet)
+  expect has_line(user.press("7"), "Lodging is claimed for 20 nights on a trip of 1 Check")
+  user.expect_jump("\r", Target(:receipt(0), :nights))
+  expect user.press("s").contains("The claim is saved.")
+  expect claim_files.open("trip.json").0.saved?.employer_repays == 3090
+
+  _ = user.press("\r{clear}1\t\t{clear}150\r")
+  expect user.app.sheet.receipts == [sample_lodging(150, 1)] and user.app.findings.is_empty()
+}
+
+test "the nights of all bills add up, whoever paid, and the warning leads to the one that goes over" {
+  bills: List<receipts.Receipt> = [sample_lodging(540, 3), sample_lodging(300, 2, :company_card)]
+  var user = User(Sheet { traveler: "Ada", legs: london_and_paris(), receipts: bills })
+  expect user.press("7").contains("5 nights on a trip of 4") and user.app.findings.size == 1
+  user.expect_jump("\r", Target(:receipt(1), :nights))
+  _ = user.press("\r{clear}1\r")
+  expect user.app.findings.is_empty()
 }
 
 test "a foreign receipt is converted and split" {
