@@ -1,10 +1,11 @@
 // Finds what's wrong with a sheet as a whole, which no one form can see.
 import time { Date }
 import ./allowances
-import ./fields { Target }
+import ./fields { Subject, Target }
 import ./itinerary { Leg }
 import ./money
 import ./policies { Meal, Policy }
+import ./receipts { Receipt }
 import ./sheets { Sheet }
 
 // A slip in a date's month moves it by at least this much.
@@ -44,12 +45,37 @@ pub spec fn accounts_for_meals(sheet: Sheet, date: Date, found: [Finding]) -> Bo
   }
 }
 
+// Whether these receipts have more nights of lodging than the trip does.
+pub spec fn outlast_trip(entered: [Receipt], legs: [Leg]) -> Bool {
+  legs.size > 0
+    and entered.sum(receipt => if receipt.category == :lodging { receipt.nights } else { 0 })
+      > itinerary.nights_away(legs)
+}
+
+// Whether this is the receipt that takes the nights past the trip's.
+pub spec fn is_first_to_outlast(sheet: Sheet, subject: Subject) -> Bool {
+  subject is :receipt(at)
+    and at < sheet.receipts.size
+    and outlast_trip(sheet.receipts[..at + 1], sheet.legs)
+    and not outlast_trip(sheet.receipts[..at], sheet.legs)
+}
+
+pub spec fn lines_on_nights(found: [Finding]) -> Int {
+  found.count(finding => finding.target.field == :nights)
+}
+
 pub fn findings(sheet: Sheet) -> List<Finding> {
   // The page says Must fix just when a save would be refused.
   claim are_all(result, :warning) == is_fit_to_save(sheet)
 
   // A provided meal is never dropped in silence.
   claim every date: Date { accounts_for_meals(sheet, date, result) }
+
+  // Lodging for more nights than the trip has is always warned of, once, and nothing else is.
+  claim lines_on_nights(result) == Int(outlast_trip(sheet.receipts, sheet.legs))
+  claim every finding in result {
+    if finding.target.field == :nights { is_first_to_outlast(sheet, finding.target.subject) }
+  }
 
   mistakes(sheet)
     + doubtful_legs(sheet.legs)

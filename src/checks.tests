@@ -1,4 +1,4 @@
-import ./samples { london_trip, march_at, sample_leg, sample_receipt }
+import ./samples { Hop, legs_of, london_trip, march_at, sample_leg, sample_lodging, sample_receipt }
 
 fn titles(sheet: Sheet) -> Text {
   findings(sheet).map(finding => "{finding.severity.name}: {finding.title}").join("; ")
@@ -78,4 +78,64 @@ test "a stay gets a warning from 28 days" {
   expect titles(sheet) == ""
   sheet.legs[1] = sample_leg("London", (30, 1000), "Chicago", (30, 1300), -360)
   expect titles(sheet) == "warning: Leg 2 leaves 28 days after leg 1 arrives"
+}
+
+fn warnings_of_nights(sheet: Sheet) -> List<(Subject, Text)> {
+  findings(sheet)
+    .filter(finding => finding.target.field == :nights)
+    .map(finding => (finding.target.subject, finding.title))
+}
+
+test "a midnight isn't a night away if the traveler leaves or comes back just then" {
+  (departs, arrives, nights) =
+    each(((2, 0), (3, 0), 0), ((1, 2359), (3, 0), 1), ((2, 0), (3, 1), 1), ((1, 2359), (3, 1), 2))
+  legs: List<Leg> = [sample_leg("Chicago", departs, "Chicago", arrives)]
+  expect warnings_of_nights(Sheet { legs, receipts: [sample_lodging(90, 3)] })
+    == [(:receipt(0), "Lodging is claimed for 3 nights on a trip of {nights}")]
+}
+
+test "a night that two trips share counts once" {
+  sheet = Sheet { legs: london_trip().legs + london_trip().legs, receipts: [sample_lodging(90, 4)] }
+  expect warnings_of_nights(sheet)
+    == [(:receipt(0), "Lodging is claimed for 4 nights on a trip of 3")]
+}
+
+expect warnings_of_nights(Sheet { receipts: [sample_lodging(3000, 20)] }).is_empty()
+
+type FewNights = Int where 1 <= it <= 4
+
+// Only a file that's edited by hand gives nights to a receipt that isn't for lodging.
+data Bill { is_lodging: Bool, nights: FewNights, payer: receipts.Payer }
+
+test "the bill that first pays for a night that wasn't spent away gets the only warning" (
+  first: Hop,
+  rest: List<Hop>,
+  bills: List<Bill>,
+) {
+  // Time is in quarter hours at home, and the midnights are counted as they pass.
+  hops = [first] + rest
+  var now = 0, left = 0, nights = 0
+  for at, hop in hops {
+    if at == 0 or hops[at - 1].to == :chicago { left = now + hop.wait }
+    now += hop.wait + hop.length
+    if hop.to == :chicago or at == hops.size - 1 {
+      for moment in left + 1..now { nights += Int(moment % 96 == 0) }
+    }
+  }
+
+  // Each entry is one night that's paid for, and holds its bill's position.
+  var sheet = Sheet { legs: legs_of(hops) }, paid_for = List<Size>()
+  for at, bill in bills {
+    receipt = sample_receipt(if bill.is_lodging { :lodging } else { :other }, 90, bill.payer)
+    sheet.receipts.push(Receipt { ..receipt, nights: bill.nights })
+    if bill.is_lodging { paid_for.grow_by(bill.nights, at) }
+  }
+
+  if paid_for.get(nights) is some(at) {
+    claimed = paid_for.size.with_noun("night", "nights")
+    expect warnings_of_nights(sheet)
+      == [(:receipt(at), "Lodging is claimed for {claimed} on a trip of {nights}")]
+  } else {
+    expect warnings_of_nights(sheet).is_empty()
+  }
 }

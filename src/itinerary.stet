@@ -7,7 +7,8 @@ import ./words
 
 pub const minutes_per_day = 24 * 60
 
-// The number of the day after 9999-12-31, which is the last Date.
+// The numbers of the first Date, and of the day after 9999-12-31, which is the last.
+const calendar_start = -719_528
 const calendar_end = 2_932_897
 
 // In minutes. On the way home, a stop that's shorter than this is only a connection.
@@ -103,6 +104,19 @@ pub spec fn is_away(legs: [Leg], minute: Int) -> Bool {
 
 pub spec fn minutes_away_on(legs: [Leg], day_number: Int) -> Int {
   range_list(day_number * 1440, (day_number + 1) * 1440).count(minute => is_away(legs, minute))
+}
+
+// Whether the midnight that ends this day at home is after leaving home and before coming back.
+pub spec fn is_night_away(legs: [Leg], day_number: Int) -> Bool {
+  midnight = (day_number + 1) * 1440
+  any last in 0..legs.size {
+    ends_absence(legs, last)
+      and departure_at_home(legs, left_home_on(legs, last)) < midnight < arrival_at_home(legs, last)
+  }
+}
+
+pub spec fn nights_away(legs: [Leg]) -> Int {
+  range_list(calendar_start, calendar_end).count(day_number => is_night_away(legs, day_number))
 }
 
 // When a leg leaves and arrives, in minutes on the clock at home.
@@ -366,7 +380,7 @@ pub fn travel_days(legs: [Leg]) -> List<TravelDay> {
 
   // An absence starts at home, so it can't start before the first Date.
   prove every absence in away {
-    clocks_ahead(legs, absence.first_leg) == 0 and absence.start >= -719_528 * 1440
+    clocks_ahead(legs, absence.first_leg) == 0 and absence.start >= calendar_start * 1440
   }
 
   var days = List<TravelDay>()
