@@ -5,7 +5,6 @@ SPEC.md leaves these open. Each says what the program does until the owner decid
 
 - **Should other names for a city be matched?** No. "Zurich" isn't "Zürich", and gets the standard rate with no warning. A return to "Chicago O'Hare" isn't a return to "Chicago", so the days until the next trip would be paid.
 - **Should a change of the policy's currency or distance unit stop a save until the advance and the drives are entered again?** No, only receipts do that. The program says once that those numbers weren't converted. Stopping the save would need each to record its unit in the file.
-- **Should a hotel's nights be checked against the trip?** No. A bill for 20 nights on a one-night trip gets 20 nights' limit, with no warning.
 - **Is a foreign amount of 1.250 one and a quarter?** Yes, in any currency but the policy's, since dinars have three places. The form shows what it comes to. Refusing it for euros would need a list of each currency's places.
 - **Can a receipt for the traveler's own meal be repaid?** No, since the allowance already pays for that meal. On the company card, the traveler owes it.
 - **Who may edit the policy?** Whoever fills in the form. A saved claim holds the policy that it was worked out under, so an approver can see it.
@@ -20,6 +19,7 @@ SPEC.md leaves these open. Each says what the program does until the owner decid
 6. A claim is saved only from the review page, and never with a mistake that the page lists.
 7. What I've entered isn't lost, and a saved claim changes only when I save it again.
 8. On a trip that ends at home, entering or leaving out clock changes never changes a day's allowance.
+9. Lodging for more nights than the trip has is always warned of.
 
 ## Other rules
 - Home is the city where the first leg starts. Cities are compared without regard to case, or to the number and kind of spaces between their words.
@@ -36,7 +36,8 @@ SPEC.md leaves these open. Each says what the program does until the owner decid
 - A new receipt has no payer until one is chosen. Cash from an advance counts as the traveler's own money.
 - Receipts and drives may be dated outside the trip, since fares are often paid ahead. A refund is entered by lowering its receipt.
 - Changing the policy's currency or distance unit converts no number. If there's an advance or a drive whose meaning changes, the program says so once. After a change of currency, each receipt has to be accepted again before the claim can be saved.
-- These get a warning, and don't stop a save: two receipts with the same date and amount, a leg that doesn't start where the last one ended, a leg or a stay of 28 days or more, a trip that doesn't end at home, and meals on a date outside the trip.
+- These get a warning, and don't stop a save: two receipts with the same date and amount, a leg that doesn't start where the last one ended, a leg or a stay of 28 days or more, a trip that doesn't end at home, meals on a date outside the trip, and lodging for more nights than the trip has.
+- The trip's nights are the midnights, on the clock at home, after leaving home and before coming back, or before the last arrival if it doesn't come home. A midnight at home between two times away isn't one. The nights of all lodging receipts are added up in the order entered, whoever paid, and only the first receipt that takes the sum past the trip's gets the warning. It gives both totals, leads to that receipt's nights and changes no figure. A claim with no legs doesn't get it.
 - Numbers are typed with a point, no commas and no more decimal places than the field has, even zeros, so an advance of 1.250 is refused. So that totals can't overflow, an amount is under ten billion, before and after it's converted, an exchange rate is under ten million, and nights, a distance and a mileage rate are at most 99,999.
 - What's typed in a form isn't kept until the form is accepted.
 - A claim's file that something else has changed since it was opened isn't overwritten. A write that the disk reports as failed may still have happened, so a file that holds exactly that write counts as unchanged. Changes that still can't be written when the program ends are printed, and it exits with 1.

@@ -50,7 +50,8 @@ The proofs start from what's been entered, and end at the figures and at the tex
 - Each partial day, provided meal, personal part and excess over a limit that took something off has one line, with that amount. There are no other reductions, and they add up to all that was taken off.
 - A reduction's explanation points to the field behind it, on its own leg, day or receipt, and to the policy's rule if it has one. Its wording, and that Enter and `p` open those fields, are only tested.
 - A mistake is listed just if there's no traveler, there are no legs, the legs' times are out of order, or a receipt's rate leads to a currency other than the policy's. Which mistake is named is only tested.
-- A provided meal is either on a day that earns an allowance, or has a line that leads to it. The other warnings are only tested.
+- A provided meal is either on a day that earns an allowance, or has a line that leads to it.
+- A claim with legs gets one line about nights just if its lodging receipts add up to more nights than the trip has midnights away. That line is a warning, and points to the nights of the first receipt that goes over. The numbers in its wording, and the other warnings, are only tested.
 
 **Editing and saving**
 - Reading a form into the claim changes only that form's part. That it puts the typed values there, that Enter keeps the result, and removing an item, are only tested.

@@ -177,4 +177,14 @@ pub proof fn clock_changes_change_no_allowance(
       }
     }
   }
+
+  prove every date: Date {
+    itinerary.minutes_away_on(legs, date.day_number())
+        == itinerary.minutes_away_on(others, date.day_number())
+      and every at in 0..legs.size {
+        itinerary.sets_rate(legs, at, date) == itinerary.sets_rate(others, at, date)
+      }
+  } by {
+    itinerary.clock_changes_move_no_day(legs, others, date)
+  }
 }

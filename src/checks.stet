@@ -81,11 +81,13 @@ pub fn findings(sheet: Sheet) -> List<Finding> {
     + doubtful_legs(sheet.legs)
     + unfinished_trip(sheet.legs)
     + stray_meals(sheet)
+    + too_many_nights(sheet)
     + duplicates(sheet)
 }
 
 pub fn mistakes(sheet: Sheet) -> List<Finding> {
   claim result.is_empty() == is_fit_to_save(sheet) and are_all(result, :mistake)
+  claim lines_on_nights(result) == 0
 
   var found = List<Finding>()
   if sheet.traveler.is_empty() {
@@ -116,6 +118,7 @@ fn warning(target: Target, title: Str, advice: Str) -> Finding {
 // A leg starts where the one before it ended, so those two times are on the same clock.
 fn legs_out_of_order(legs: [Leg]) -> List<Finding> {
   claim result.is_empty() == is_in_order(legs) and are_all(result, :mistake)
+  claim lines_on_nights(result) == 0
 
   var found = List<Finding>()
   for at, leg in legs {
@@ -136,7 +139,7 @@ fn legs_out_of_order(legs: [Leg]) -> List<Finding> {
 }
 
 fn stale_rates(sheet: Sheet) -> List<Finding> {
-  claim are_all(result, :mistake)
+  claim are_all(result, :mistake) and lines_on_nights(result) == 0
   claim result.is_empty()
     == every receipt in sheet.receipts { receipt.rate_into == sheet.policy.currency }
 
@@ -154,7 +157,7 @@ fn stale_rates(sheet: Sheet) -> List<Finding> {
 
 // A leg that's left out, or a mistyped month or year, would earn days that weren't spent away.
 fn doubtful_legs(legs: [Leg]) -> List<Finding> {
-  claim are_all(result, :warning)
+  claim are_all(result, :warning) and lines_on_nights(result) == 0
 
   var found = List<Finding>()
   for at, leg in legs {
@@ -183,6 +186,8 @@ fn doubtful_legs(legs: [Leg]) -> List<Finding> {
 }
 
 fn unfinished_trip(legs: [Leg]) -> List<Finding> {
+  claim are_all(result, :warning) and lines_on_nights(result) == 0
+
   if legs.is_empty() or itinerary.ends_at_home(legs, legs.size - 1) { return [] }
   title = "The last leg doesn't go back to {legs[0].from}"
   [warning(Target(:leg(legs.size - 1), :destination), title, "Allowances stop when it arrives.")]
@@ -190,7 +195,7 @@ fn unfinished_trip(legs: [Leg]) -> List<Finding> {
 
 // Correcting a leg's date can leave a day's meals behind, where no other page shows them.
 fn stray_meals(sheet: Sheet) -> List<Finding> {
-  claim are_all(result, :warning)
+  claim are_all(result, :warning) and lines_on_nights(result) == 0
   claim every date: Date { accounts_for_meals(sheet, date, result) }
 
   dates = sheet.meals.keys()
@@ -210,10 +215,39 @@ fn stray_meals(sheet: Sheet) -> List<Finding> {
   found
 }
 
+// The limit on lodging is for each night, so extra nights would get round it. But a room may be
+// booked for the night before an early arrival, so this is only a warning.
+fn too_many_nights(sheet: Sheet) -> List<Finding> {
+  claim are_all(result, :warning) and result.size == Int(outlast_trip(sheet.receipts, sheet.legs))
+  claim every finding in result {
+    finding.target.field == :nights and is_first_to_outlast(sheet, finding.target.subject)
+  }
+
+  claimed = sheet.receipts.sum(receipt => nights_billed(receipt))
+  if sheet.legs.is_empty() or claimed == 0 { return [] }
+
+  trip_nights = itinerary.count_nights(sheet.legs)
+  var so_far = 0
+  for at, receipt in sheet.receipts {
+    so_far += nights_billed(receipt)
+    if so_far > trip_nights {
+      title = "Lodging is claimed for {claimed.with_noun("night", "nights")} on a trip of {trip_nights.with_commas()}"
+      advice = "Receipt {at + 1} is the first to go over. Check its nights, and the legs' dates."
+      return [warning(Target(:receipt(at), :nights), title, advice)]
+    }
+  }
+
+  []
+}
+
+fn nights_billed(receipt: Receipt) -> Int {
+  if receipt.category == :lodging { receipt.nights } else { 0 }
+}
+
 // A card payment that's entered again as the traveler's own would be repaid. But two equal fares in
 // one day are common, so this is only a warning.
 fn duplicates(sheet: Sheet) -> List<Finding> {
-  claim are_all(result, :warning)
+  claim are_all(result, :warning) and lines_on_nights(result) == 0
 
   var found = List<Finding>(), first_seen = Map<(Date, Text, Int), Size>()
   for at, receipt in sheet.receipts {

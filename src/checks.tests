@@ -26,7 +26,8 @@ test "a trip with no way home gets a warning" {
   sheet.legs.truncate(1)
   expect titles(sheet)
     == "warning: The last leg doesn't go back to Chicago; "
-      + "warning: Meals are marked on 2027-03-03, which isn't a day of the trip"
+      + "warning: Meals are marked on 2027-03-03, which isn't a day of the trip; "
+      + "warning: Lodging is claimed for 2 nights on a trip of 1"
 }
 
 test "a card payment that's entered again as the traveler's gets a warning" {
@@ -134,7 +135,7 @@ test "the bill that first pays for a night that wasn't spent away gets the only 
   if paid_for.get(nights) is some(at) {
     claimed = paid_for.size.with_noun("night", "nights")
     expect warnings_of_nights(sheet)
-      == [(:receipt(at), "Lodging is claimed for {claimed} on a trip of {nights}")]
+      == [(:receipt(at), "Lodging is claimed for {claimed} on a trip of {nights.with_commas()}")]
   } else {
     expect warnings_of_nights(sheet).is_empty()
   }

@@ -108,6 +108,8 @@ pub spec fn minutes_away_on(legs: [Leg], day_number: Int) -> Int {
 
 // Whether the midnight that ends this day at home is after leaving home and before coming back.
 pub spec fn is_night_away(legs: [Leg], day_number: Int) -> Bool {
+  opaque
+
   midnight = (day_number + 1) * 1440
   any last in 0..legs.size {
     ends_absence(legs, last)
@@ -212,6 +214,42 @@ pub fn is_travel_day(legs: [Leg], date: Date) -> Bool {
   away = absences(legs).sorted_by(absence => absence.start)
   proof count_is_time_away(legs, away, date.day_number())
   minutes_covered(away, midnight, midnight + minutes_per_day) > 0
+}
+
+// This walks the calendar, so a night counts once even if absences overlap.
+pub fn count_nights(legs: [Leg]) -> Int {
+  claim result == nights_away(legs)
+
+  away = absences(legs)
+  start = away.map(absence => absence.start).min() else return 0
+  end = away.map(absence => absence.end).max() else return 0
+  first_day = start.floor_div(minutes_per_day)
+  end_day = min(end.floor_div(minutes_per_day), calendar_end)
+
+  // No night away is outside the loop.
+  prove every absence in away {
+    clocks_ahead(legs, absence.first_leg) == 0 and absence.start >= calendar_start * 1440
+  }
+
+  prove every number in calendar_start..calendar_end {
+    if is_night_away(legs, number) { first_day <= number < end_day }
+  }
+
+  proof count_only_between(
+    first_day,
+    max(first_day, end_day),
+    number => is_night_away(legs, number),
+  )
+
+  var nights = 0
+  for day_number in first_day..end_day {
+    invariant nights == nights_between(legs, first_day, day_number)
+
+    midnight = (day_number + 1) * minutes_per_day
+    if away.any(absence => absence.start < midnight < absence.end) { nights += 1 }
+  }
+
+  nights
 }
 
 // One end of the leg at a position.

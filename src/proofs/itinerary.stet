@@ -45,3 +45,67 @@ proof fn count_is_time_away(legs: [Leg], away: [Absence], day_number: Int) {
     covers(away, minute) == is_away(legs, minute)
   }
 }
+
+spec fn nights_between(legs: [Leg], from: Int, to: Int) -> Int {
+  range_list(from, to).count(day_number => is_night_away(legs, day_number))
+}
+
+// A count over the whole calendar can skip the days on which nothing is counted.
+proof fn count_only_between(from: Int, to: Int, is_counted: fn(Int) -> Bool) {
+  require calendar_start <= from <= to <= calendar_end
+  require every number in calendar_start..calendar_end {
+    if is_counted(number) { from <= number < to }
+  }
+
+  claim range_list(calendar_start, calendar_end).count(is_counted)
+    == range_list(from, to).count(is_counted)
+
+  prove range_list(calendar_start, from).count(is_counted) == 0
+  prove range_list(to, calendar_end).count(is_counted) == 0
+}
+
+proof fn same_legs_before(legs: [Leg], others: [Leg], at: Int) {
+  require differ_only_in_clock_changes(legs, others) and 0 <= at < legs.size
+
+  claim left_home_on(legs, at) == left_home_on(others, at)
+  claim has_made_long_stop(legs, at) == has_made_long_stop(others, at)
+
+  if at > 0 { same_legs_before(legs, others, at - 1) }
+}
+
+proof fn same_legs_after(legs: [Leg], others: [Leg], at: Int) {
+  require differ_only_in_clock_changes(legs, others) and 0 <= at <= legs.size
+  decreases legs.size - at
+
+  claim goes_straight_home(legs, at) == goes_straight_home(others, at)
+
+  if at < legs.size { same_legs_after(legs, others, at + 1) }
+}
+
+// Each absence then starts and ends with a time that was entered at home.
+pub proof fn clock_changes_move_no_day(legs: [Leg], others: [Leg], date: Date) {
+  require differ_only_in_clock_changes(legs, others) and comes_home(legs, legs.size - 1)
+
+  claim minutes_away_on(legs, date.day_number()) == minutes_away_on(others, date.day_number())
+  claim every at in 0..legs.size { sets_rate(legs, at, date) == sets_rate(others, at, date) }
+
+  prove every at in 0..legs.size { is_outward(legs, at) == is_outward(others, at) } by {
+    same_legs_before(legs, others, at)
+    same_legs_after(legs, others, at)
+  }
+
+  prove every last in 0..legs.size {
+    ends_absence(legs, last) == ends_absence(others, last)
+      and if ends_absence(legs, last) {
+        arrival_at_home(legs, last) == arrival_at_home(others, last)
+          and departure_at_home(legs, left_home_on(legs, last))
+            == departure_at_home(others, left_home_on(others, last))
+      }
+  } by {
+    same_legs_before(legs, others, last)
+  }
+
+  prove every minute in date.day_number() * 1440..(date.day_number() + 1) * 1440 {
+    is_away(legs, minute) == is_away(others, minute)
+  }
+}
