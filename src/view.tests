@@ -398,6 +398,40 @@ test "wrong saved figures are reported even if there's a later draft" {
     and notice.text.contains("Save it again")
 }
 
+// As it was saved when a day's rate went by the clock at home, apart from its layout.
+const earlier_claim = `{"saved": {"employer_repays": 340.00, "traveler_owes": 0.00,`
+  + `"due_to_traveler": 340.00, "totals": {"allowances": 340.00, "mileage": 0.00,`
+  + `"own_receipts_allowed": 0.00, "advance": 0.00, "card_receipts_disallowed": 0.00},`
+  + `"sheet": {"traveler": "Ada", "purpose": "", "advance": 0.00, "legs": [`
+  + `{"from": "Chicago", "departs": {"date": "2027-03-01", "hour": 17, "minute": 30},`
+  + `"to": "London", "arrives": {"date": "2027-03-02", "hour": 7, "minute": 20},`
+  + `"clock_change": 360},`
+  + `{"from": "London", "departs": {"date": "2027-03-04", "hour": 5, "minute": 0},`
+  + `"to": "Paris", "arrives": {"date": "2027-03-04", "hour": 7, "minute": 20},`
+  + `"clock_change": 60},`
+  + `{"from": "Paris", "departs": {"date": "2027-03-05", "hour": 10, "minute": 0},`
+  + `"to": "Chicago", "arrives": {"date": "2027-03-05", "hour": 12, "minute": 30},`
+  + `"clock_change": -420}], "meals": {}, "receipts": [], "drives": [],`
+  + `"policy": {"currency": "USD", "daily_rate": 60.00, "city_rates": [`
+  + `{"city": "London", "rate": 100.00}, {"city": "New York", "rate": 90.00}],`
+  + `"partial_day_percent": 75, "short_day_hours": 6, "short_day_percent": 25,`
+  + `"meal_percents": {"breakfast": 20, "lunch": 30, "dinner": 50},`
+  + `"limits": {"lodging": 200.00, "ground": 80.00}, "distance_unit": "mi",`
+  + `"mileage_rate": 0.725}}}}`
+
+test "a claim that was saved under earlier rules keeps its figures until it's saved again" {
+  io.save("trip.json", earlier_claim)
+  var user = User { app: App.start("trip.json", "policy.json"), session: ui.Session.new((80, 24)) }
+  screen = user.press("")
+  expect ["Draft", "380.00 USD", "The saved figures don't match"].all(text => screen.contains(text))
+  expect io.read_text("trip.json") == earlier_claim
+
+  expect user.press("3bb").contains("Draft")
+  expect claim_files.open("trip.json").0.saved?.employer_repays == 340
+  expect user.press("7s").contains("Saved")
+  expect claim_files.open("trip.json").0.saved?.employer_repays == 380
+}
+
 test "a full disk is never shown as a save" {
   var user = User(london_trip())
   Fs.free_bytes = 0
