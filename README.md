@@ -60,7 +60,7 @@ The proofs start from what's been entered, and end at the figures and at the tex
 - Opening a claim shows an error just if its saved figures aren't what the claim that was saved comes to.
 - Nothing writes to a file but a save, a draft and the writing of the company's policy.
 
-The claims about the totals, and those that rest on them, assume that adding them up doesn't overflow. A test runs the longest trip at the highest rate, with 5,000 of the largest receipts.
+The claims about the totals, and those that rest on them, assume that adding them up doesn't overflow. So does the claim that the findings are never stale, of the nights. A test runs the longest trip at the highest rate, with 5,000 of the largest receipts, and again with the most nights on each.
 
 ## What's only tested
 Besides what's named above: reading typed text, the keys and all that's drawn, that every change is kept as a draft, the company's policy file, reading a claim's file, what reaches the disk, and that another window's changes aren't overwritten. The tests include drawn trips across time zones against a diary, every line of the review page on drawn claims, a failing disk, a power cut, a kill and two windows on one claim.

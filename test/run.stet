@@ -74,4 +74,8 @@ fn main() {
   if not io.read_text("trip.json").contains(`"employer_repays": 36574239999958475.76`) {
     panic("the largest claim has the wrong total")
   }
+
+  // Each receipt is now for the most nights. The trip's first and last midnights don't count.
+  io.save("trip.json", largest_claim().replace(`"fare"`, `"lodging","nights":99999`))
+  play([("7", "499,995,000 nights on a trip of 3,652,423")])
 }
