@@ -1,14 +1,7 @@
 # Notes
 
 ## Open questions
-SPEC.md leaves these open. Each says what the program does until the owner decides.
-
-- **Should other names for a city be matched?** No. "Zurich" isn't "Zürich", and gets the standard rate with no warning. A return to "Chicago O'Hare" isn't a return to "Chicago", so the days until the next trip would be paid.
-- **Should a change of the policy's currency or distance unit stop a save until the advance and the drives are entered again?** No, only receipts do that. The program says once that those numbers weren't converted. Stopping the save would need each to record its unit in the file.
-- **Is a foreign amount of 1.250 one and a quarter?** Yes, in any currency but the policy's, since dinars have three places. The form shows what it comes to. Refusing it for euros would need a list of each currency's places.
-- **Can a receipt for the traveler's own meal be repaid?** No, since the allowance already pays for that meal. On the company card, the traveler owes it.
-- **Who may edit the policy?** Whoever fills in the form. A saved claim holds the policy that it was worked out under, so an approver can see it.
-- **What are the company's figures?** The built-in policy is a made-up example.
+None.
 
 ## Rules that must always hold
 1. A day earns one allowance at most, however many cities it touches.
@@ -22,7 +15,7 @@ SPEC.md leaves these open. Each says what the program does until the owner decid
 9. Lodging for more nights than the trip has is always warned of.
 
 ## Other rules
-- Home is the city where the first leg starts. Cities are compared without regard to case, or to the number and kind of spaces between their words.
+- Home is the city where the first leg starts. Cities are compared without regard to case, or to the number and kind of spaces between their words. Other names for a city aren't matched: "Zurich" isn't "Zürich", and gets the standard rate with no warning, and a return to "Chicago O'Hare" isn't a return to "Chicago".
 - A day is a calendar date on the clock at home, and meals are marked on those dates. Time at home between legs earns nothing, time that overlapping legs share counts once, and if the last leg doesn't lead home, allowances stop when it arrives.
 - A day earns the rate of the destination of the last leg, in the order entered, whose departure date as entered is that day or earlier, not counting the way home. That holds even if the leg is from a later time away, as it can be across the date line.
 - A stop is the time from one leg's arrival to the next leg's departure, both as entered. The way home is every leg after the last stop of 4 hours or more away from home, or if there was none, just the leg that arrives home. Each time away is judged by itself. One that doesn't come home has no way home, and nor has a single leg from home to home, which earns home's rate.
@@ -33,13 +26,15 @@ SPEC.md leaves these open. Each says what the program does until the owner decid
 - Meals belong to a date. If the legs no longer cover it, they're kept but take nothing off.
 - Each share, conversion and drive is rounded by itself, and half a cent goes up.
 - A receipt's personal part comes off before its category's limit applies. A limit is for one receipt, or for one night of lodging.
+- A receipt for the traveler's own meal is never allowed, since the allowance pays for that meal. On the company card, the traveler owes it.
 - A new receipt has no payer until one is chosen. Cash from an advance counts as the traveler's own money.
 - Receipts and drives may be dated outside the trip, since fares are often paid ahead. A refund is entered by lowering its receipt.
-- Changing the policy's currency or distance unit converts no number. If there's an advance or a drive whose meaning changes, the program says so once. After a change of currency, each receipt has to be accepted again before the claim can be saved.
+- Whoever fills in the form may edit the policy, and the built-in one is a made-up example. A saved claim holds the policy that it was worked out under.
+- Changing the policy's currency or distance unit converts no number. If there's an advance or a drive whose meaning changes, the program says so once, and that doesn't stop a save. After a change of currency, each receipt has to be accepted again before the claim can be saved.
 - These get a warning, and don't stop a save: two receipts with the same date and amount, a leg that doesn't start where the last one ended, a leg or a stay of 28 days or more, a trip that doesn't end at home, meals on a date outside the trip, and lodging for more nights than the trip has.
 - The trip's nights are the midnights, on the clock at home, after leaving home and before coming back, or before the last arrival if it doesn't come home. A midnight at home between two times away isn't one. The nights of all lodging receipts are added up in the order entered, whoever paid, and only the first receipt that takes the sum past the trip's gets the warning. It gives both totals, leads to that receipt's nights and changes no figure. A claim with no legs doesn't get it.
-- Numbers are typed with a point, no commas and no more decimal places than the field has, even zeros, so an advance of 1.250 is refused. So that totals can't overflow, an amount is under ten billion, before and after it's converted, an exchange rate is under ten million, and nights, a distance and a mileage rate are at most 99,999.
+- Numbers are typed with a point, no commas and no more decimal places than the field has, even zeros, so an advance of 1.250 is refused. A foreign amount may have three places, so there 1.250 is one and a quarter. So that totals can't overflow, an amount is under ten billion, before and after it's converted, an exchange rate is under ten million, and nights, a distance and a mileage rate are at most 99,999.
 - What's typed in a form isn't kept until the form is accepted.
 - A claim's file that something else has changed since it was opened isn't overwritten. A write that the disk reports as failed may still have happened, so a file that holds exactly that write counts as unchanged. Changes that still can't be written when the program ends are printed, and it exits with 1.
-- A saved claim whose figures aren't what its sheet comes to, as after an edit by hand, is shown as a draft. Its figures stay as they are until it's saved again.
+- A saved claim whose figures aren't what its sheet comes to, as after an edit by hand or a change in these rules, is reported and shown as a draft. Its figures stay as they are until it's saved again.
 - A damaged claim or policy file stops the program from starting, and is left alone. If two people write the company's policy, the later one wins.

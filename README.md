@@ -71,7 +71,7 @@ The limits on amounts, rates and dates are checked at run time, as a form or a f
 | In src/ | What they have |
 |-|-|
 | money, policies, itinerary, allowances, receipts, mileage, sheets, statements | What's entered, and the arithmetic |
-| proofs/itinerary | The lemmas for counting time away |
+| proofs/itinerary | The lemmas for counting time and nights away, and for clock changes |
 | reductions, checks | What the review page says |
 | fields, forms, trip_forms, expense_forms, policy_forms, editing | From typed text to checked values |
 | claim_files, policy_files | Reading and writing |
