@@ -37,7 +37,7 @@ The proofs start from what's been entered, and end at the figures and at the tex
 - A day's rate is the policy's for the destination of the last leg whose departure date is that day or earlier, not counting the way home, or the standard rate if that city has none.
 - On a trip that ends at home, each day earns the same whichever clock changes are entered.
 - A day is full, partial or short by its time away, and earns that share of the rate to the nearest cent. A provided meal takes off its share of the full rate, or all that's left. A meal that wasn't provided takes nothing.
-- These claims share two helpers with the code, which are only tested: whether two spellings are the same city, and turning a date and a time into minutes.
+- These claims, and the one about nights below, share two helpers with the code, which are only tested: whether two spellings are the same city, and turning a date and a time into minutes.
 
 **Receipts, mileage and totals**
 - A receipt's converted total is its amount times its rate, to the nearest cent, and its allowed and disallowed parts add up to that exactly. Its business part is allowed up to its category's limit, which for lodging is for each night. Nothing is allowed on a personal receipt or the traveler's own meal.

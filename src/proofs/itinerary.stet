@@ -60,6 +60,7 @@ proof fn count_only_between(from: Int, to: Int, is_counted: fn(Int) -> Bool) {
   claim range_list(calendar_start, calendar_end).count(is_counted)
     == range_list(from, to).count(is_counted)
 
+  // The days before and the days after add nothing.
   prove range_list(calendar_start, from).count(is_counted) == 0
   prove range_list(to, calendar_end).count(is_counted) == 0
 }
