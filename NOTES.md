@@ -13,6 +13,9 @@ None.
 7. What I've entered isn't lost, and a saved claim changes only when I save it again.
 8. On a trip that ends at home, entering or leaving out clock changes never changes a day's allowance.
 9. Lodging for more nights than the trip has is always warned of.
+10. Marking a day personal never leaves the traveler better off.
+11. On a saved claim, the employer bears no allowance, night's lodging, taxi, parking or mileage for a personal day, whoever paid.
+12. Every cent that personal days take off is explained once on the review page.
 
 ## Other rules
 - Home is the city where the first leg starts. Cities are compared without regard to case, or to the number and kind of spaces between their words. Other names for a city aren't matched: "Zurich" isn't "Zürich", and gets the standard rate with no warning, and a return to "Chicago O'Hare" isn't a return to "Chicago".
@@ -24,15 +27,20 @@ None.
 - A day with less than 24 hours away is partial, or short if it's under the policy's hours. Each earns its own share of the rate.
 - A provided meal takes off a share of the full rate, even on a partial day, but no more than is left. Meals come off in the order they're eaten.
 - Meals belong to a date. If the legs no longer cover it, they're kept but take nothing off.
+- A personal day is a day of the trip whose date is marked personal. If the legs no longer cover a marked date, the mark is kept and affects nothing, and its warning leads to where it can be cleared.
+- A personal day earns nothing. One line takes off its whole rate and leads to the mark, and it has no line for being partial or for meals. Its meals are kept, and count again when the mark is cleared.
+- A lodging receipt's nights begin on its first night and the dates that follow, and a night is personal if it begins on a personal day. The first night starts blank, and while it's blank none of the nights is personal. If the trip has a personal day, each blank one is a mistake. Like its nights, a receipt's first night is only kept if it's for lodging.
+- A taxi or parking receipt that's dated on a personal day isn't allowed, and a drive on one earns nothing. A fare or other business receipt on one is allowed as on any day, with a warning. Those lines and warnings lead to the date. A receipt's or a drive's date is compared as it was entered, with no clock change.
 - Each share, conversion and drive is rounded by itself, and half a cent goes up.
-- A receipt's personal part comes off before its category's limit applies. A limit is for one receipt, or for one night of lodging.
+- A receipt's personal part comes off first. Then personal days take their share of the rest, which for lodging goes by the number of nights and is rounded once. Its category's limit applies last, and is for one receipt, or for one night of lodging that isn't personal. Whatever takes nothing off has no line.
 - A receipt for the traveler's own meal is never allowed, since the allowance pays for that meal. On the company card, the traveler owes it.
 - A new receipt has no payer until one is chosen. Cash from an advance counts as the traveler's own money.
 - Receipts and drives may be dated outside the trip, since fares are often paid ahead. A refund is entered by lowering its receipt.
 - Whoever fills in the form may edit the policy, and the built-in one is a made-up example. A saved claim holds the policy that it was worked out under.
 - Changing the policy's currency or distance unit converts no number. If there's an advance or a drive whose meaning changes, the program says so once, and that doesn't stop a save. After a change of currency, each receipt has to be accepted again before the claim can be saved.
-- These get a warning, and don't stop a save: two receipts with the same date and amount, a leg that doesn't start where the last one ended, a leg or a stay of 28 days or more, a trip that doesn't end at home, meals on a date outside the trip, and lodging for more nights than the trip has.
-- The trip's nights are the midnights, on the clock at home, after leaving home and before coming back, or before the last arrival if it doesn't come home. A midnight at home between two times away isn't one. The nights of all lodging receipts are added up in the order entered, whoever paid, and only the first receipt that takes the sum past the trip's gets the warning. It gives both totals, leads to that receipt's nights and changes no figure. A claim with no legs doesn't get it.
+- These get a warning, and don't stop a save: two receipts with the same date and amount, a leg that doesn't start where the last one ended, a leg or a stay of 28 days or more, a trip that doesn't end at home, meals or a personal mark on a date outside the trip, a fare or other business receipt on a personal day, lodging for a night that isn't one of the trip's, and lodging for more nights than the trip has.
+- The trip's nights are the midnights, on the clock at home, after leaving home and before coming back, or before the last arrival if it doesn't come home. A midnight at home between two times away isn't one. The nights of all lodging receipts are added up in the order entered, whoever paid, and only the first receipt that takes the sum past the trip's gets the warning. It gives both totals, leads to that receipt's nights and changes no figure. A claim with no legs doesn't get it. Personal nights count on both sides.
+- On a claim with legs, a lodging receipt that has a first night gets one warning if any of its nights isn't one of the trip's. It leads to the first night, and changes no figure.
 - Numbers are typed with a point, no commas and no more decimal places than the field has, even zeros, so an advance of 1.250 is refused. A foreign amount may have three places, so there 1.250 is one and a quarter. So that totals can't overflow, an amount is under ten billion, before and after it's converted, an exchange rate is under ten million, and nights, a distance and a mileage rate are at most 99,999.
 - What's typed in a form isn't kept until the form is accepted.
 - A claim's file that something else has changed since it was opened isn't overwritten. A write that the disk reports as failed may still have happened, so a file that holds exactly that write counts as unchanged. Changes that still can't be written when the program ends are printed, and it exits with 1.
