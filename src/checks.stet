@@ -39,7 +39,7 @@ pub spec fn are_all(found: [Finding], severity: Severity) -> Bool {
 pub spec fn accounts_for_meals(sheet: Sheet, date: Date, found: [Finding]) -> Bool {
   if sheet.meals.get(date) is some(provided) and provided != allowances.no_meals {
     itinerary.minutes_away_on(sheet.legs, date.day_number()) > 0
-      or any finding in found { finding.target.subject == :meals(date) }
+      or any finding in found { finding.target.subject == :day(date) }
   } else {
     true
   }
@@ -208,7 +208,7 @@ fn stray_meals(sheet: Sheet) -> List<Finding> {
     if not itinerary.is_travel_day(sheet.legs, date) {
       title = "Meals are marked on {date}, which isn't a day of the trip"
       advice = "They take nothing off. Mark them on the right day, and clear them here."
-      found.push(warning(Target(:meals(date), fields.provided(meal)), title, advice))
+      found.push(warning(Target(:day(date), fields.provided(meal)), title, advice))
     }
   }
 

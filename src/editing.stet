@@ -12,7 +12,7 @@ pub fn form_for(sheet: Sheet, subject: Subject) -> Form {
   match subject {
     :trip => trip_forms.trip(sheet)
     :leg(at) => trip_forms.leg(sheet.legs, at)
-    :meals(date) => trip_forms.meals(sheet, date)
+    :day(date) => trip_forms.day(sheet, date)
     :receipt(at) => expense_forms.receipt(sheet, at)
     :drive(at) => expense_forms.drive(sheet, at)
     :policy => policy_forms.rules(sheet.policy)
@@ -37,7 +37,7 @@ pub spec fn changes_only(subject: Subject, was: Sheet, now: Sheet) -> Bool {
     })
     :leg(at) =>
       identical(now, Sheet { ..was, legs: now.legs }) and keeps_others(was.legs, now.legs, at)
-    :meals(date) => identical(now, Sheet { ..was, meals: now.meals }) and every other: Date {
+    :day(date) => identical(now, Sheet { ..was, meals: now.meals }) and every other: Date {
       other == date or now.meals.get(other) == was.meals.get(other)
     }
     :receipt(at) => identical(now, Sheet { ..was, receipts: now.receipts })
@@ -61,7 +61,7 @@ pub fn apply(take sheet: Sheet, subject: Subject, form: Form) -> Sheet {
   match subject {
     :trip => trip_forms.read_trip(edit sheet, form)
     :leg(at) => put(edit sheet.legs, at, trip_forms.read_leg(form))
-    :meals(date) => sheet.set_meals(date, trip_forms.read_meals(form))
+    :day(date) => sheet.set_meals(date, trip_forms.read_meals(form))
     :receipt(at) => {
       receipt = expense_forms.read_receipt(form, sheet.policy.currency)
       put(edit sheet.receipts, at, receipt)
@@ -83,7 +83,7 @@ pub fn remove(take sheet: Sheet, subject: Subject) -> Sheet {
     :receipt(at) => _ = sheet.receipts.remove(at)
     :drive(at) => _ = sheet.drives.remove(at)
     :city_rate(at) => _ = sheet.policy.city_rates.remove(at)
-    :trip | :meals(_) | :policy => panic("only an item of a list is offered for removal")
+    :trip | :day(_) | :policy => panic("only an item of a list is offered for removal")
   }
 
   sheet

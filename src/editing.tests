@@ -10,7 +10,7 @@ test "accepting a form as it opened changes nothing" {
     :trip,
     :leg(0),
     :leg(1),
-    :meals(march(3)),
+    :day(march(3)),
     :receipt(0),
     :receipt(1),
     :drive(0),
@@ -24,7 +24,7 @@ test "accepting a form as it opened changes nothing" {
 
 test "any leg, meal or receipt reads back from its form" (trip: Trip) {
   sheet = trip.sheet()
-  var subjects: List<Subject> = sheet.meals.keys().map(date => :meals(date))
+  var subjects: List<Subject> = sheet.meals.keys().map(date => :day(date))
   for at in 0..sheet.legs.size { subjects.push(:leg(at)) }
   for at in 0..sheet.receipts.size { subjects.push(:receipt(at)) }
   for subject in subjects {

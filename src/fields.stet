@@ -7,7 +7,7 @@ import ./policies { Category, Meal }
 pub type Subject =
   | trip
   | leg(Size)
-  | meals(Date)
+  | day(Date)
   | receipt(Size)
   | drive(Size)
   | policy

@@ -161,7 +161,7 @@ pub fn days(edit app: App) {
   }
 
   if ui.is_pressed(:enter, help: "edit") {
-    app.open(Target(:meals(app.statement.days[app.row].travel.date), :breakfast))
+    app.open(Target(:day(app.statement.days[app.row].travel.date), :breakfast))
   }
 }
 

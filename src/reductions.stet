@@ -109,7 +109,7 @@ pub spec fn is_entry_for(target: Target, cause: Cause, sheet: Sheet, days: [Day]
       else => false
     }
     :provided_meal(at, meal) => at < days.size
-      and target.subject == :meals(days[at].travel.date)
+      and target.subject == :day(days[at].travel.date)
       and (meal, target.field) is (:breakfast, :breakfast) | (:lunch, :lunch) | (:dinner, :dinner)
     :personal(at) => target.subject == :receipt(at) and target.field == :personal
     :over_limit(at) => at < sheet.receipts.size
@@ -199,7 +199,7 @@ fn explain_meal(day: Day, meal: Meal, policy: Policy) -> Explanation {
   Explanation {
     title: "{words.day(day.travel.date)}: {meal.name} was provided",
     reason: "{reason}.",
-    entry: Target(:meals(day.travel.date), fields.provided(meal)),
+    entry: Target(:day(day.travel.date), fields.provided(meal)),
     rule: fields.meal_percent(meal),
   }
 }

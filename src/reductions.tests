@@ -79,7 +79,7 @@ test "a line's title names what's on the form that it opens" (trip: Trip) {
       :departure_time => expect title.ends_with("left at {form.text(field)}")
       :arrival_time => expect title.contains("arrived at {form.text(field)}")
       :breakfast | :lunch | :dinner => {
-        expect title == "{form.title.trim_prefix("Meals on ")}: {field.name} was provided"
+        expect title == "{form.title}: {field.name} was provided"
         expect form.text(field) == "Yes"
       }
       else => expect title.starts_with("{form.title}, {form.text(:description)}: ")

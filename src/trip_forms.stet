@@ -72,8 +72,8 @@ pub fn read_leg(form: Form) -> Leg {
   entered
 }
 
-pub fn meals(sheet: Sheet, date: Date) -> Form {
-  var form = Form.blank("Meals on {words.day(date)}", Meal.all.map(meal => fields.provided(meal)))
+pub fn day(sheet: Sheet, date: Date) -> Form {
+  var form = Form.blank(words.day(date), Meal.all.map(meal => fields.provided(meal)))
   for meal in Meal.all {
     form.offer(fields.provided(meal), ["No", "Yes"])
     form.fill(fields.provided(meal), if sheet.meals_on(date).at(meal) { "Yes" } else { "No" })

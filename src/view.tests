@@ -189,7 +189,7 @@ test "whatever the size of the amounts, the selected line's name and figures are
 test "Enter and x act on the selected line" {
   var user = User(london_trip())
   _ = user.press("3{down}{down}")
-  user.expect_jump("\r", Target(:meals(march(3)), :breakfast))
+  user.expect_jump("\r", Target(:day(march(3)), :breakfast))
   _ = user.press("4{down}")
   user.expect_jump("\r", Target(:receipt(1), :date))
   _ = user.press("xy5xy")
@@ -229,7 +229,7 @@ test "meals that a corrected date leaves behind get a warning, which leads to th
   var user = User(london_trip())
   _ = user.press("2{down}\r\t{clear}2027-03-02\r")
   expect user.press("7").contains("Meals are marked on 2027-03-03")
-  user.expect_jump("\r", Target(:meals(march(3)), :breakfast))
+  user.expect_jump("\r", Target(:day(march(3)), :breakfast))
   expect not user.press("\r \t \r").contains("Meals are marked") and user.app.sheet.meals.is_empty()
 }
 
