@@ -28,12 +28,19 @@ pub fn DayLength.percent_paid(self, policy: Policy) -> Percent {
 pub type Allowance {
   pub readonly rate: Amount,
   pub readonly length: DayLength,
+  pub readonly is_personal: Bool,
   pub readonly length_cut: Amount,
   pub readonly meal_cuts: PerMeal<Amount>,
   pub readonly paid: Amount,
 }
-  claim @paid + @length_cut + @meal_cuts.breakfast + @meal_cuts.lunch + @meal_cuts.dinner == @rate
+  claim @paid + @length_cut + @meal_cuts.breakfast + @meal_cuts.lunch + @meal_cuts.dinner
+    == @rate - @personal_cut()
   claim 0 <= @paid <= @rate
+
+// A personal day loses its whole rate, which leaves nothing for its length or its meals to take.
+pub fn Allowance.personal_cut(self) -> Amount {
+  if @is_personal { @rate } else { 0 }
+}
 
 // What's left of the rate, in cents, once the day's length is allowed for.
 pub spec fn before_meals(rate: Amount, length: DayLength, policy: Policy) -> Int {
@@ -52,6 +59,14 @@ pub spec fn meal_worth(rate: Amount, percent: Percent, is_provided: Bool) -> Int
 // Meals come off in the order they're eaten, and none takes more than is left.
 pub spec fn has_right_cuts(allowance: Allowance, provided: Provided, policy: Policy) -> Bool {
   (rate, cuts, percents) = (allowance.rate, allowance.meal_cuts, policy.meal_percents)
+  if allowance.is_personal {
+    return allowance.paid == 0
+      and allowance.length_cut == 0
+      and cuts.breakfast == 0
+      and cuts.lunch == 0
+      and cuts.dinner == 0
+  }
+
   earned = before_meals(rate, allowance.length, policy)
   breakfast = meal_worth(rate, percents.breakfast, provided.breakfast)
   lunch = meal_worth(rate, percents.lunch, provided.lunch)
@@ -65,7 +80,7 @@ pub spec fn has_right_cuts(allowance: Allowance, provided: Provided, policy: Pol
 
 fn Allowance.new(rate: Amount, length: DayLength, provided: Provided, policy: Policy) -> Allowance {
   claim never panics
-  claim result.rate == rate and result.length == length
+  claim result.rate == rate and result.length == length and not result.is_personal
   claim has_right_cuts(result, provided, policy)
 
   // The traveler loses nothing for a meal that they had to buy, whatever else was provided.
@@ -85,7 +100,12 @@ fn Allowance.new(rate: Amount, length: DayLength, provided: Provided, policy: Po
     dinner: take_off_meal(edit left, provided.dinner, money.share(rate, percents.dinner)),
   }
 
-  Allowance { rate, length, length_cut, meal_cuts, paid: left }
+  Allowance { rate, length, is_personal: false, length_cut, meal_cuts, paid: left }
+}
+
+fn Allowance.personal(rate: Amount, length: DayLength) -> Allowance {
+  meal_cuts = PerMeal<Amount> { breakfast: 0, lunch: 0, dinner: 0 }
+  Allowance { rate, length, is_personal: true, length_cut: 0, meal_cuts, paid: 0 }
 }
 
 // Returns what was taken off. On a partial day, that may be less than the meal is worth.
@@ -114,7 +134,12 @@ pub spec fn has_right_length(day: Day, policy: Policy) -> Bool {
   }
 }
 
-pub fn for_trip(legs: [Leg], meals: Map<Date, Provided>, policy: Policy) -> List<Day> {
+pub fn for_trip(
+  legs: [Leg],
+  meals: Map<Date, Provided>,
+  personal_marks: Set<Date>,
+  policy: Policy,
+) -> List<Day> {
   claim has_each_date_once(result)
 
   // Each date that's spent away has an allowance, and no other date does.
@@ -140,6 +165,10 @@ pub fn for_trip(legs: [Leg], meals: Map<Date, Provided>, policy: Policy) -> List
       and has_right_cuts(day.allowance, day.provided, policy)
   }
 
+  claim every day in result {
+    day.allowance.is_personal == personal_marks.has(day.travel.date)
+  }
+
   // A day's rate is a single one of the policy's, and never a sum of them.
   claim every day in result {
     match day.city_rate {
@@ -153,7 +182,13 @@ pub fn for_trip(legs: [Leg], meals: Map<Date, Provided>, policy: Policy) -> List
     city_rate = city_rates[travel.leg]
     rate = if city_rate is some(at) { policy.city_rates[at].rate } else { policy.daily_rate }
     provided = meals.get(travel.date) else no_meals
-    allowance = Allowance(rate, day_length(travel.minutes_away, policy), provided, policy)
+    length = day_length(travel.minutes_away, policy)
+    allowance = if personal_marks.has(travel.date) {
+      Allowance.personal(rate, length)
+    } else {
+      Allowance(rate, length, provided, policy)
+    }
+
     Day { travel, city_rate, provided, allowance }
   })
 }
@@ -163,13 +198,14 @@ pub proof fn clock_changes_change_no_allowance(
   legs: [Leg],
   others: [Leg],
   meals: Map<Date, Provided>,
+  personal_marks: Set<Date>,
   policy: Policy,
 ) {
   require itinerary.differ_only_in_clock_changes(legs, others)
   require itinerary.comes_home(legs, legs.size - 1)
 
-  claim if for_trip(legs, meals, policy) returns days {
-    if for_trip(others, meals, policy) returns other_days {
+  claim if for_trip(legs, meals, personal_marks, policy) returns days {
+    if for_trip(others, meals, personal_marks, policy) returns other_days {
       every day in days {
         any other in other_days {
           other.travel.date == day.travel.date and other.allowance == day.allowance

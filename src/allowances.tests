@@ -1,7 +1,7 @@
 import ./samples { Hop, boston_and_back, legs_of, london_and_paris, march, march_at, sample_leg }
 
 fn paid(legs: [Leg], meals: Map<Date, Provided> = Map()) -> Text {
-  for_trip(legs, meals, policies.example()).map(day => day.allowance.paid.text()).join(" ")
+  for_trip(legs, meals, Set(), policies.example()).map(day => day.allowance.paid.text()).join(" ")
 }
 
 fn london_and_denver() -> List<Leg> {
@@ -74,7 +74,8 @@ test "on a trip that ends at home, leaving out any of the clock changes changes 
     if is_left_out { others[at].clock_change = 0 }
   }
 
-  expect for_trip(others, Map(), policies.example()) == for_trip(legs, Map(), policies.example())
+  expect for_trip(others, Map(), Set(), policies.example())
+    == for_trip(legs, Map(), Set(), policies.example())
 }
 
 fn cities(legs: [Leg]) -> Text {

@@ -225,3 +225,11 @@ pub fn App.toggle_meal(edit self, meal: Meal) {
   sheet.set_meals(day.travel.date, provided)
   @set_sheet(sheet)
 }
+
+// Marks the selected day as personal, or clears the mark.
+pub fn App.toggle_personal(edit self) {
+  day = @statement.days[@row]
+  var sheet = @sheet
+  sheet.set_personal(day.travel.date, not day.allowance.is_personal)
+  @set_sheet(sheet)
+}

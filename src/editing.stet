@@ -37,9 +37,16 @@ pub spec fn changes_only(subject: Subject, was: Sheet, now: Sheet) -> Bool {
     })
     :leg(at) =>
       identical(now, Sheet { ..was, legs: now.legs }) and keeps_others(was.legs, now.legs, at)
-    :day(date) => identical(now, Sheet { ..was, meals: now.meals }) and every other: Date {
-      other == date or now.meals.get(other) == was.meals.get(other)
-    }
+    :day(date) => identical(now, Sheet {
+      ..was,
+      meals: now.meals,
+      personal_marks: now.personal_marks,
+    })
+      and every other: Date {
+        other == date
+          or (now.meals.get(other) == was.meals.get(other)
+            and now.personal_marks.has(other) == was.personal_marks.has(other))
+      }
     :receipt(at) => identical(now, Sheet { ..was, receipts: now.receipts })
       and keeps_others(was.receipts, now.receipts, at)
     :drive(at) => identical(now, Sheet { ..was, drives: now.drives })
@@ -61,7 +68,7 @@ pub fn apply(take sheet: Sheet, subject: Subject, form: Form) -> Sheet {
   match subject {
     :trip => trip_forms.read_trip(edit sheet, form)
     :leg(at) => put(edit sheet.legs, at, trip_forms.read_leg(form))
-    :day(date) => sheet.set_meals(date, trip_forms.read_meals(form))
+    :day(date) => trip_forms.read_day(edit sheet, date, form)
     :receipt(at) => {
       receipt = expense_forms.read_receipt(form, sheet.policy.currency)
       put(edit sheet.receipts, at, receipt)

@@ -24,7 +24,8 @@ test "accepting a form as it opened changes nothing" {
 
 test "any leg, meal or receipt reads back from its form" (trip: Trip) {
   sheet = trip.sheet()
-  var subjects: List<Subject> = sheet.meals.keys().map(date => :day(date))
+  var subjects: List<Subject> =
+    (sheet.meals.keys() + sheet.personal_marks.keys()).map(date => :day(date))
   for at in 0..sheet.legs.size { subjects.push(:leg(at)) }
   for at in 0..sheet.receipts.size { subjects.push(:receipt(at)) }
   for subject in subjects {

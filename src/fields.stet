@@ -27,6 +27,7 @@ pub table Field       | label: Str              | placeholder: Str | hint: Str {
   breakfast           | "Breakfast provided"    | ""               | "By a host, a hotel or an airline."
   lunch               | "Lunch provided"        | ""               | "By a host, a hotel or an airline."
   dinner              | "Dinner provided"       | ""               | "By a host, a hotel or an airline."
+  personal_day        | "Personal day"          | ""               | "A day that you took for yourself earns nothing."
   date                | "Date"                  | "YYYY-MM-DD"     | "As YYYY-MM-DD."
   description         | "Description"           | ""               | "Who was paid, or what for."
   category            | "Category"              | ""               | "The policy has a limit for each."

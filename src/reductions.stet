@@ -9,7 +9,12 @@ import ./sheets { Sheet }
 import ./words
 
 // Each case holds the position of a day or of a receipt.
-pub type Cause = partial_day(Size) | provided_meal(Size, Meal) | personal(Size) | over_limit(Size)
+pub type Cause =
+  | personal_day(Size)
+  | partial_day(Size)
+  | provided_meal(Size, Meal)
+  | personal(Size)
+  | over_limit(Size)
 
 pub data Reduction { cause: Cause, amount: Amount }
 
@@ -22,6 +27,8 @@ pub spec fn count_lines(found: [Reduction], cause: Cause) -> Int {
 // The cents that this cause took off one of the days.
 pub spec fn taken_from_days(cause: Cause, days: [Day]) -> Int {
   match cause {
+    :personal_day(at) if at < days.size and days[at].allowance.is_personal =>
+      days[at].allowance.rate.units
     :partial_day(at) if at < days.size => days[at].allowance.length_cut.units
     :provided_meal(at, meal) if at < days.size => days[at].allowance.meal_cuts.at(meal).units
     else => 0
@@ -50,6 +57,7 @@ pub fn of_days(days: [Day]) -> List<Reduction> {
 
   var found = List<Reduction>()
   for at, day in days {
+    note(edit found, :personal_day(at), day.allowance.personal_cut())
     note(edit found, :partial_day(at), day.allowance.length_cut)
     note(edit found, :provided_meal(at, :breakfast), day.allowance.meal_cuts.breakfast)
     note(edit found, :provided_meal(at, :lunch), day.allowance.meal_cuts.lunch)
@@ -103,6 +111,9 @@ pub data Explanation { title: Text, reason: Text, entry: Target, rule: Field? = 
 // Whether this is the field that caused the reduction, on the form of its own leg, day or receipt.
 pub spec fn is_entry_for(target: Target, cause: Cause, sheet: Sheet, days: [Day]) -> Bool {
   match cause {
+    :personal_day(at) => at < days.size
+      and target.subject == :day(days[at].travel.date)
+      and target.field == :personal_day
     :partial_day(at) => at < days.size and target.subject is :leg(leg) and match target.field {
       :departure_time => itinerary.cuts_short(sheet.legs, :departure(leg), days[at].travel.date)
       :arrival_time => itinerary.cuts_short(sheet.legs, :arrival(leg), days[at].travel.date)
@@ -148,6 +159,7 @@ pub fn explain(cause: Cause, sheet: Sheet, days: [Day]) -> Explanation {
   claim result.rule == rule_for(cause, sheet, days)
 
   match cause {
+    :personal_day(at) => explain_personal_day(days[at], sheet.policy)
     :partial_day(at) => explain_partial_day(days[at], sheet)
     :provided_meal(at, meal) => explain_meal(days[at], meal, sheet.policy)
     :personal(at) => explain_personal(sheet.receipts[at], at)
@@ -158,6 +170,14 @@ pub fn explain(cause: Cause, sheet: Sheet, days: [Day]) -> Explanation {
 fn rate_text(day: Day, policy: Policy) -> Text {
   name: Str = if day.city_rate is some(at) { policy.city_rates[at].city } else { "standard" }
   "the {name} rate of {format(day.allowance.rate)}"
+}
+
+fn explain_personal_day(day: Day, policy: Policy) -> Explanation {
+  Explanation {
+    title: "{words.day(day.travel.date)}: personal day",
+    reason: "That takes off all of {rate_text(day, policy)}.",
+    entry: Target(:day(day.travel.date), :personal_day),
+  }
 }
 
 // The day ends by the clock at home, which a trip that stops abroad doesn't otherwise show.

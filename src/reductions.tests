@@ -82,6 +82,7 @@ test "a line's title names what's on the form that it opens" (trip: Trip) {
         expect title == "{form.title}: {field.name} was provided"
         expect form.text(field) == "Yes"
       }
+      :personal_day => expect title == "{form.title}: personal day" and form.text(field) == "Yes"
       else => expect title.starts_with("{form.title}, {form.text(:description)}: ")
     }
   }

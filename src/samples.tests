@@ -90,6 +90,21 @@ pub fn boston_and_back() -> List<Leg> {
   ]
 }
 
+// From Wednesday the 3rd to Tuesday the 9th, with these days of March marked personal.
+pub fn week_in_london(personal: [Int], take entered: List<Receipt> = []) -> Sheet {
+  Sheet {
+    traveler: "Ada",
+    legs: [
+      sample_leg("Chicago", (3, 1730), "London", (4, 720), 360),
+      sample_leg("London", (9, 1000), "Chicago", (9, 1230), -360),
+    ],
+    personal_marks: Set.of(personal.map(day => march(day))),
+    receipts: entered,
+  }
+}
+
+pub const weekend = [6, 7]
+
 // With so few cities, a generated trip often passes through home, which is Chicago.
 pub type City = chicago | london | denver
 
@@ -126,14 +141,20 @@ type Cents = Int where 0 <= it <= 50_000
 
 pub data Purchase { category: Category, payer: Payer, business: Cents, personal: Cents }
 
-// Enough to draw a claim that has every kind of reduction. `meals` begins on the first of March.
-pub data Trip { hops: List<Hop>, meals: List<PerMeal<Bool>>, purchases: List<Purchase> }
-  where hops.size <= 5 and meals.size <= 5 and purchases.size <= 4
+// Enough to draw a claim that has every kind of reduction. `meals` and `marks` begin on the first
+// of March.
+pub data Trip {
+  hops: List<Hop>,
+  meals: List<PerMeal<Bool>>,
+  marks: List<Bool>,
+  purchases: List<Purchase>,
+} where hops.size <= 5 and meals.size <= 5 and marks.size <= 8 and purchases.size <= 4
 
 // Each receipt has its own description, so that a test can tell them apart.
 pub fn Trip.sheet(self) -> Sheet {
   var sheet = Sheet { traveler: "Ada Quill", legs: legs_of(@hops) }
   for at, provided in @meals { sheet.set_meals(march(at + 1), provided) }
+  for at, is_marked in @marks { sheet.set_personal(march(at + 1), is_marked) }
   for at, purchase in @purchases {
     amount = Thousandths.units((purchase.business + purchase.personal) * 10)
     sheet.receipts.push(Receipt {

@@ -15,6 +15,8 @@ pub data Sheet {
   legs: List<Leg> = [],
   // A date that's no longer in the trip keeps its meals, in case the legs were mistyped.
   meals: Map<Date, Provided> = Map(),
+  // The dates that are marked personal. These too are kept if they're no longer in the trip.
+  personal_marks: Set<Date> = Set(),
   receipts: List<Receipt> = [],
   drives: List<Drive> = [],
   policy: Policy = policies.example(),
@@ -29,4 +31,8 @@ pub fn Sheet.set_meals(edit self, date: Date, provided: Provided) {
   } else {
     @meals[date] = provided
   }
+}
+
+pub fn Sheet.set_personal(edit self, date: Date, is_personal: Bool) {
+  if is_personal { @personal_marks.add(date) } else { @personal_marks.swap_remove(date) }
 }

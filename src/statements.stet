@@ -53,14 +53,16 @@ fn owed_for(receipt: Receipt, policy: Policy) -> Money {
 
 pub spec fn taken_for(cause: Cause, sheet: Sheet, days: [Day]) -> Int {
   match cause {
-    :partial_day(_) | :provided_meal(_, _) => reductions.taken_from_days(cause, days)
+    :personal_day(_) | :partial_day(_) | :provided_meal(_, _) =>
+      reductions.taken_from_days(cause, days)
     :personal(_) | :over_limit(_) =>
       reductions.taken_from_receipts(cause, sheet.receipts, sheet.policy)
   }
 }
 
 pub fn work_out(sheet: Sheet) -> Statement {
-  claim result.days == allowances.for_trip(sheet.legs, sheet.meals, sheet.policy)
+  claim result.days
+    == allowances.for_trip(sheet.legs, sheet.meals, sheet.personal_marks, sheet.policy)
   claim allowances.has_each_date_once(result.days)
   claim result.totals.allowances == result.days.sum(day => day.allowance.paid)
   claim result.totals.mileage == sheet.drives.sum(drive => drive.earns(sheet.policy))
@@ -100,7 +102,7 @@ pub fn work_out(sheet: Sheet) -> Statement {
       == Int(taken_for(cause, sheet, result.days) > 0)
   }
 
-  days = allowances.for_trip(sheet.legs, sheet.meals, sheet.policy)
+  days = allowances.for_trip(sheet.legs, sheet.meals, sheet.personal_marks, sheet.policy)
   totals = Totals {
     allowances: days.sum(day => day.allowance.paid),
     mileage: sheet.drives.sum(drive => drive.earns(sheet.policy)),

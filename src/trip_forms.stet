@@ -1,7 +1,7 @@
 // The forms for the trip and its itinerary, each with the function that reads it.
 import time { Date }
-import ./allowances { Provided }
-import ./fields
+import ./allowances
+import ./fields { Field }
 import ./forms { Form, Input, Invalid }
 import ./itinerary { Leg }
 import ./policies { Meal }
@@ -73,20 +73,21 @@ pub fn read_leg(form: Form) -> Leg {
 }
 
 pub fn day(sheet: Sheet, date: Date) -> Form {
-  var form = Form.blank(words.day(date), Meal.all.map(meal => fields.provided(meal)))
-  for meal in Meal.all {
-    form.offer(fields.provided(meal), ["No", "Yes"])
-    form.fill(fields.provided(meal), if sheet.meals_on(date).at(meal) { "Yes" } else { "No" })
-  }
-
-  form
+  var inputs = Meal.all.map(meal => yes_or_no(fields.provided(meal), sheet.meals_on(date).at(meal)))
+  inputs.push(yes_or_no(:personal_day, sheet.personal_marks.has(date)))
+  Form { title: words.day(date), inputs }
 }
 
-pub fn read_meals(form: Form) -> Provided {
+fn yes_or_no(field: Field, is_yes: Bool) -> Input {
+  Input { field, text: if is_yes { "Yes" } else { "No" }, choices: ["No", "Yes"] }
+}
+
+pub fn read_day(edit sheet: Sheet, date: Date, form: Form) {
   var provided = allowances.no_meals
   for meal in Meal.all {
     provided.at(meal) = form.text(fields.provided(meal)) == "Yes"
   }
 
-  provided
+  sheet.set_meals(date, provided)
+  sheet.set_personal(date, form.text(:personal_day) == "Yes")
 }

@@ -41,7 +41,7 @@ pub fn show(edit app: App) {
   ui.separator()
   totals_bar(app)
   if ui.is_pressed(:left) { app.turn_by(-1) }
-  if ui.is_pressed(:right, help: "next page") { app.turn_by(1) }
+  if ui.is_pressed(:right, help: "next") { app.turn_by(1) }
   if ui.is_pressed(:char('q'), help: "quit") { ui.quit() }
   ui.column(padding: (1, 0), () => ui.key_help())
 

@@ -9,7 +9,10 @@ import ./policies { Policy }
 import ./policy_files
 import ./receipts
 import ./reductions
-import ./samples { Trip, boston_and_back, london_and_paris, london_trip, march, sample_lodging }
+import ./samples {
+  Trip, boston_and_back, london_and_paris, london_trip, march, sample_lodging, week_in_london,
+  weekend,
+}
 import ./sheets { Sheet }
 import ./statements
 
@@ -223,6 +226,61 @@ test "one key marks a meal as provided, and the same key takes that back" {
 test "a day's meals can also be chosen in a form" {
   var user = User(london_trip())
   expect user.press("3\r{down} \r").contains("· L ·")
+}
+
+fn User.daily_allowances(self) -> Text {
+  @app.statement.days.map(day => day.allowance.paid.text()).join(" ")
+}
+
+// Expects the review page to have just these lines, each with its words and where Enter leads.
+fn User.expect_review(edit self, lines: [(Str, Target)]) {
+  expect @app.findings.size + @app.statement.reductions.size == lines.size
+  _ = @press("17")
+  for (words, target) in lines {
+    expect has_line(ui.highlighted_text(@frame()), words)
+    @expect_jump("\r", target)
+    _ = @press(down)
+  }
+}
+
+test "a personal day earns nothing, and its line leads to its mark" {
+  var user = User(week_in_london([]))
+  expect user.press("3").contains("650.00 USD")
+  expect user.daily_allowances() == "75.00 100.00 100.00 100.00 100.00 100.00 75.00"
+
+  screen = user.press("{down.repeat(3)}p{down}p")
+  expect user.app.sheet == week_in_london(weekend) and screen.contains("450.00 USD")
+  expect user.daily_allowances() == "75.00 100.00 100.00 0.00 0.00 100.00 75.00"
+  expect has_line(screen, "Sat 6 Mar London 24h 100.00 Personal · · · 0.00")
+  expect has_line(screen, "b breakfast l lunch d dinner p personal enter edit right next q quit")
+  user.expect_review([
+    ("Wed 3 Mar: partial day, left at 17:30 -25.00", Target(:leg(0), :departure_time)),
+    ("Sat 6 Mar: personal day -100.00", Target(:day(march(6)), :personal_day)),
+    ("Sun 7 Mar: personal day -100.00", Target(:day(march(7)), :personal_day)),
+    ("Tue 9 Mar: partial day, arrived at 12:30 -25.00", Target(:leg(1), :arrival_time)),
+  ])
+}
+
+test "a personal day has no line for being partial or for meals, which count again without the mark" {
+  var user = User(week_in_london([]))
+  unmarked = "Tue 9 Mar London 12h 30m 100.00 -25.00 B · · -20.00 55.00"
+  expect has_line(user.press("3{down.repeat(6)}b"), unmarked)
+
+  screen = user.press("p")
+  expect has_line(screen, "Tue 9 Mar London 12h 30m 100.00 Personal B · · 0.00")
+  expect screen.contains("575.00 USD")
+  user.expect_review([
+    ("Wed 3 Mar: partial day, left at 17:30 -25.00", Target(:leg(0), :departure_time)),
+    ("Tue 9 Mar: personal day -100.00", Target(:day(march(9)), :personal_day)),
+  ])
+  expect has_line(user.press("3{down.repeat(6)}p"), unmarked)
+}
+
+test "a day can also be marked personal in its form, and clearing that leaves a claim saved" {
+  var user = User(week_in_london([]))
+  expect user.press("7s3\r{down.repeat(3)} \r").contains("Draft")
+  expect user.app.sheet == week_in_london([3])
+  expect user.press("\r{down.repeat(3)} \r").contains("Saved")
 }
 
 test "meals that a corrected date leaves behind get a warning, which leads to them" {
