@@ -1,8 +1,8 @@
 // Finds what's wrong with a sheet as a whole, which no one form can see.
 import time { Date }
 import ./allowances
-import ./fields { Subject, Target }
-import ./itinerary { Leg }
+import ./fields { Field, Subject, Target }
+import ./itinerary { Leg, TimeAway }
 import ./money
 import ./policies { Meal, Policy }
 import ./receipts { Receipt }
@@ -38,10 +38,21 @@ pub spec fn are_all(found: [Finding], severity: Severity) -> Bool {
 // line.
 pub spec fn accounts_for_meals(sheet: Sheet, date: Date, found: [Finding]) -> Bool {
   if sheet.meals.get(date) is some(provided) and provided != allowances.no_meals {
-    itinerary.minutes_away_on(sheet.legs, date.day_number()) > 0
-      or any finding in found { finding.target.subject == :day(date) }
+    itinerary.minutes_away_on(sheet.legs, date.day_number()) > 0 or any finding in found {
+      finding.target.subject == :day(date) and finding.target.field is :breakfast | :lunch | :dinner
+    }
   } else {
     true
+  }
+}
+
+pub spec fn is_stray_mark(sheet: Sheet, date: Date) -> Bool {
+  sheet.personal_marks.has(date) and itinerary.minutes_away_on(sheet.legs, date.day_number()) == 0
+}
+
+pub spec fn leads_to(found: [Finding], subject: Subject, field: Field) -> Bool {
+  any finding in found {
+    finding.target.subject == subject and finding.target.field == field
   }
 }
 
@@ -71,6 +82,11 @@ pub fn findings(sheet: Sheet) -> List<Finding> {
   // A provided meal is never dropped in silence.
   claim every date: Date { accounts_for_meals(sheet, date, result) }
 
+  // A mark has a line just if it's on a date outside the trip.
+  claim every date: Date {
+    leads_to(result, :day(date), :personal_day) == is_stray_mark(sheet, date)
+  }
+
   // Lodging for more nights than the trip has is always warned of, once, and nothing else is.
   claim lines_on_nights(result) == Int(outlast_trip(sheet.receipts, sheet.legs))
   claim every finding in result {
@@ -81,6 +97,7 @@ pub fn findings(sheet: Sheet) -> List<Finding> {
     + doubtful_legs(sheet.legs)
     + unfinished_trip(sheet.legs)
     + stray_meals(sheet)
+    + stray_marks(sheet)
     + too_many_nights(sheet)
     + duplicates(sheet)
 }
@@ -198,6 +215,7 @@ fn stray_meals(sheet: Sheet) -> List<Finding> {
   claim are_all(result, :warning) and lines_on_nights(result) == 0
   claim every date: Date { accounts_for_meals(sheet, date, result) }
 
+  away = TimeAway(sheet.legs)
   dates = sheet.meals.keys()
   var found = List<Finding>()
   for at, date in dates {
@@ -205,10 +223,29 @@ fn stray_meals(sheet: Sheet) -> List<Finding> {
 
     provided = sheet.meals_on(date)
     meal = Meal.all.first_where(meal => provided.at(meal)) else continue
-    if not itinerary.is_travel_day(sheet.legs, date) {
+    if not away.has_day(date) {
       title = "Meals are marked on {date}, which isn't a day of the trip"
       advice = "They take nothing off. Mark them on the right day, and clear them here."
       found.push(warning(Target(:day(date), fields.provided(meal)), title, advice))
+    }
+  }
+
+  found
+}
+
+fn stray_marks(sheet: Sheet) -> List<Finding> {
+  claim are_all(result, :warning) and lines_on_nights(result) == 0
+  claim every date: Date {
+    leads_to(result, :day(date), :personal_day) == is_stray_mark(sheet, date)
+  }
+
+  away = TimeAway(sheet.legs)
+  var found = List<Finding>()
+  for date in sheet.personal_marks.keys().sorted() {
+    if not away.has_day(date) {
+      title = "{date} is marked personal, but isn't a day of the trip"
+      advice = "It takes nothing off. Mark the right day, and clear this one here."
+      found.push(warning(Target(:day(date), :personal_day), title, advice))
     }
   }
 

@@ -206,14 +206,26 @@ fn minutes_covered(away: [Absence], from: Int, to: Int) -> Int {
   total
 }
 
+// A trip's absences, which are found once so that many dates can be looked up.
+pub type TimeAway { pub readonly legs: [Leg], away: List<Absence> }
+  claim has_each_absence(@legs, @away)
+  claim every later in 0..@away.size {
+    every earlier in 0..later { @away[earlier].start <= @away[later].start }
+  }
+
+pub fn TimeAway.new(legs: [Leg]) -> TimeAway {
+  claim identical(result.legs, legs)
+
+  TimeAway { legs, away: absences(legs).sorted_by(absence => absence.start) }
+}
+
 // Whether any of this date, on the clock at home, was spent away.
-pub fn is_travel_day(legs: [Leg], date: Date) -> Bool {
-  claim result == (minutes_away_on(legs, date.day_number()) > 0)
+pub fn TimeAway.has_day(self, date: Date) -> Bool {
+  claim result == (minutes_away_on(@legs, date.day_number()) > 0)
 
   midnight = date.day_number() * minutes_per_day
-  away = absences(legs).sorted_by(absence => absence.start)
-  proof count_is_time_away(legs, away, date.day_number())
-  minutes_covered(away, midnight, midnight + minutes_per_day) > 0
+  proof count_is_time_away(@legs, @away, date.day_number())
+  minutes_covered(@away, midnight, midnight + minutes_per_day) > 0
 }
 
 // This walks the calendar, so a night counts once even if absences overlap.

@@ -283,6 +283,26 @@ test "a day can also be marked personal in its form, and clearing that leaves a 
   expect user.press("\r{down.repeat(3)} \r").contains("Saved")
 }
 
+test "a mark that a corrected date leaves behind gets a warning, which leads to it" {
+  var user = User(week_in_london(weekend))
+  _ = user.press("2{down}\r\t{clear}2027-03-05\r")
+  expect user.daily_allowances() == "75.00 100.00 75.00"
+  user.expect_review([
+    (
+      "2027-03-06 is marked personal, but isn't a day of the trip Check",
+      Target(:day(march(6)), :personal_day),
+    ),
+    (
+      "2027-03-07 is marked personal, but isn't a day of the trip Check",
+      Target(:day(march(7)), :personal_day),
+    ),
+    ("Wed 3 Mar: partial day, left at 17:30 -25.00", Target(:leg(0), :departure_time)),
+    ("Fri 5 Mar: partial day, arrived at 12:30 -25.00", Target(:leg(1), :arrival_time)),
+  ])
+  _ = user.press("17\r \r")
+  expect user.app.sheet.personal_marks.keys() == [march(7)] and user.app.findings.size == 1
+}
+
 test "meals that a corrected date leaves behind get a warning, which leads to them" {
   var user = User(london_trip())
   _ = user.press("2{down}\r\t{clear}2027-03-02\r")
