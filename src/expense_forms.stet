@@ -90,7 +90,7 @@ pub fn conversion(form: Form, policy: Policy) -> Text? {
   entered = read_receipt(form, policy.currency) catch Invalid(_) { return none }
   if entered.currency == policy.currency { return none }
   printed = money.short_text(entered.amount).with_commas()
-  converted = money.format(entered.split(policy).total)
+  converted = money.format(entered.total())
   "{printed} {entered.currency} comes to {converted} {policy.currency}."
 }
 

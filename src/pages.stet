@@ -188,7 +188,7 @@ pub fn receipts(edit app: App) {
   if_empty = "No receipts yet. Press a to add one, including those on the company card."
   app.row = text_table(columns, count, app.row, if_empty, at => {
     receipt = app.sheet.receipts[at]
-    split = receipt.split(app.sheet.policy)
+    split = receipt.split(app.sheet.policy, app.statement.personal_days)
     [
       "{at + 1}",
       receipt.description,

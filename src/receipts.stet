@@ -1,6 +1,7 @@
 // Converts a receipt to the policy's currency, and divides it into what's allowed and what isn't.
 import time { Date }
 import ./money { Amount, Currency, Money, Printed, Rate }
+import ./personal_days { PersonalDays }
 import ./policies { Category, Policy }
 
 // Cash from an advance counts as the traveler's, since the whole advance is owed back.
@@ -37,14 +38,19 @@ pub type Split {
   pub readonly total: Amount,
   pub readonly allowed: Amount,
   pub readonly personal: Amount,
+  pub readonly on_personal_days: Amount,
   pub readonly over_limit: Amount,
 }
-  claim @allowed + @personal + @over_limit == @total
+  claim @allowed + @personal + @on_personal_days + @over_limit == @total
 
 pub fn Split.disallowed(self) -> Money {
   claim @allowed + result == @total
 
-  @personal + @over_limit
+  @personal + @on_personal_days + @over_limit
+}
+
+pub fn Receipt.total(self) -> Amount {
+  money.convert(@amount, @rate) else panic("a Receipt's total can be converted")
 }
 
 // The most that the policy allows on this receipt.
@@ -61,10 +67,18 @@ pub fn Receipt.limit(self, policy: Policy) -> Money? {
   if @category == :lodging { limit * @nights } else { limit }
 }
 
-pub fn Receipt.split(self, policy: Policy) -> Split {
+pub fn Receipt.split(self, policy: Policy, personal_days: PersonalDays) -> Split {
   claim never panics
   claim result.total.units == money.nearest_cents(@amount, @rate)
   claim result.personal.units == money.nearest_cents(@personal, @rate)
+
+  // Personal days take all that's left of a taxi, and nothing from any other receipt.
+  claim result.on_personal_days
+    == if @category == :ground and personal_days.has(@date) {
+      result.total - result.personal
+    } else {
+      0
+    }
 
   // No more than the limit is allowed, and no business spending under it is refused.
   claim if @limit(policy) is some(most) { result.allowed <= most }
@@ -74,9 +88,16 @@ pub fn Receipt.split(self, policy: Policy) -> Split {
   claim if @category is :meal | :personal or @personal == @amount { result.allowed == 0 }
 
   // The business part is what's left over. If it were converted by itself, it could be a cent off.
-  total = money.convert(@amount, @rate) else panic("a Receipt's total can be converted")
+  total = @total()
   personal = money.convert(@personal, @rate) else panic("a part is no more than the total")
-  business = total - personal
+  rest = total - personal
+  on_personal_days: Amount = if @category == :ground and personal_days.has(@date) {
+    rest
+  } else {
+    0
+  }
+
+  business = rest - on_personal_days
   allowed = min(business, @limit(policy) else business)
-  Split { total, allowed, personal, over_limit: business - allowed }
+  Split { total, allowed, personal, on_personal_days, over_limit: business - allowed }
 }

@@ -1,7 +1,7 @@
 import ./samples { sample_receipt }
 
 fn parts(receipt: Receipt) -> Text {
-  split = receipt.split(policies.example())
+  split = receipt.split(policies.example(), PersonalDays([], Set()))
   "{split.total} = {split.allowed} + {split.personal} personal + {split.over_limit} over"
 }
 

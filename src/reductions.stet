@@ -3,6 +3,7 @@ import ./allowances { Day }
 import ./fields { Field, Target }
 import ./itinerary { Leg }
 import ./money { Amount, format }
+import ./personal_days { PersonalDays }
 import ./policies { Meal, Policy }
 import ./receipts { Receipt }
 import ./sheets { Sheet }
@@ -14,6 +15,7 @@ pub type Cause =
   | partial_day(Size)
   | provided_meal(Size, Meal)
   | personal(Size)
+  | on_personal_days(Size)
   | over_limit(Size)
 
 pub data Reduction { cause: Cause, amount: Amount }
@@ -36,10 +38,18 @@ pub spec fn taken_from_days(cause: Cause, days: [Day]) -> Int {
 }
 
 // The cents that this cause took off one of the receipts.
-pub spec fn taken_from_receipts(cause: Cause, entered: [Receipt], policy: Policy) -> Int {
+pub spec fn taken_from_receipts(
+  cause: Cause,
+  entered: [Receipt],
+  policy: Policy,
+  personal_days: PersonalDays,
+) -> Int {
   match cause {
-    :personal(at) if at < entered.size => entered[at].split(policy).personal.units
-    :over_limit(at) if at < entered.size => entered[at].split(policy).over_limit.units
+    :personal(at) if at < entered.size => entered[at].split(policy, personal_days).personal.units
+    :on_personal_days(at) if at < entered.size =>
+      entered[at].split(policy, personal_days).on_personal_days.units
+    :over_limit(at) if at < entered.size =>
+      entered[at].split(policy, personal_days).over_limit.units
     else => 0
   }
 }
@@ -67,25 +77,34 @@ pub fn of_days(days: [Day]) -> List<Reduction> {
   found
 }
 
-pub fn of_receipts(entered: [Receipt], policy: Policy) -> List<Reduction> {
+pub fn of_receipts(
+  entered: [Receipt],
+  policy: Policy,
+  personal_days: PersonalDays,
+) -> List<Reduction> {
   claim every line in result {
-    line.amount > 0 and line.amount.units == taken_from_receipts(line.cause, entered, policy)
+    line.amount > 0
+      and line.amount.units == taken_from_receipts(line.cause, entered, policy, personal_days)
   }
 
   claim every cause: Cause {
-    count_lines(result, cause) == Int(taken_from_receipts(cause, entered, policy) > 0)
+    count_lines(result, cause)
+      == Int(taken_from_receipts(cause, entered, policy, personal_days) > 0)
   }
 
-  claim total(result) == entered.sum(receipt => receipt.split(policy).disallowed().units)
+  claim total(result)
+    == entered.sum(receipt => receipt.split(policy, personal_days).disallowed().units)
 
   var found = List<Reduction>()
   for at, receipt in entered {
     invariant every cause: Cause {
-      count_lines(found, cause) == Int(taken_from_receipts(cause, entered[..at], policy) > 0)
+      count_lines(found, cause)
+        == Int(taken_from_receipts(cause, entered[..at], policy, personal_days) > 0)
     }
 
-    split = receipt.split(policy)
+    split = receipt.split(policy, personal_days)
     note(edit found, :personal(at), split.personal)
+    note(edit found, :on_personal_days(at), split.on_personal_days)
     note(edit found, :over_limit(at), split.over_limit)
   }
 
@@ -123,6 +142,7 @@ pub spec fn is_entry_for(target: Target, cause: Cause, sheet: Sheet, days: [Day]
       and target.subject == :day(days[at].travel.date)
       and (meal, target.field) is (:breakfast, :breakfast) | (:lunch, :lunch) | (:dinner, :dinner)
     :personal(at) => target.subject == :receipt(at) and target.field == :personal
+    :on_personal_days(at) => target.subject == :receipt(at) and target.field == :date
     :over_limit(at) => at < sheet.receipts.size
       and target.subject == :receipt(at)
       and match sheet.receipts[at].category {
@@ -154,7 +174,12 @@ pub spec fn rule_for(cause: Cause, sheet: Sheet, days: [Day]) -> Field? {
   }
 }
 
-pub fn explain(cause: Cause, sheet: Sheet, days: [Day]) -> Explanation {
+pub fn explain(
+  cause: Cause,
+  sheet: Sheet,
+  days: [Day],
+  personal_days: PersonalDays,
+) -> Explanation {
   claim is_entry_for(result.entry, cause, sheet, days)
   claim result.rule == rule_for(cause, sheet, days)
 
@@ -163,7 +188,8 @@ pub fn explain(cause: Cause, sheet: Sheet, days: [Day]) -> Explanation {
     :partial_day(at) => explain_partial_day(days[at], sheet)
     :provided_meal(at, meal) => explain_meal(days[at], meal, sheet.policy)
     :personal(at) => explain_personal(sheet.receipts[at], at)
-    :over_limit(at) => explain_limit(sheet.receipts[at], at, sheet.policy)
+    :on_personal_days(at) => explain_personal_taxi(sheet.receipts[at], at)
+    :over_limit(at) => explain_limit(sheet.receipts[at], at, sheet.policy, personal_days)
   }
 }
 
@@ -238,7 +264,20 @@ fn explain_personal(receipt: Receipt, at: Size) -> Explanation {
   }
 }
 
-fn explain_limit(receipt: Receipt, at: Size, policy: Policy) -> Explanation {
+fn explain_personal_taxi(receipt: Receipt, at: Size) -> Explanation {
+  Explanation {
+    title: "Receipt {at + 1}, {receipt.description}: on a personal day",
+    reason: "Taxi or parking isn't allowed on {words.day(receipt.date)}. {consequence(receipt)}",
+    entry: Target(:receipt(at), :date),
+  }
+}
+
+fn explain_limit(
+  receipt: Receipt,
+  at: Size,
+  policy: Policy,
+  personal_days: PersonalDays,
+) -> Explanation {
   name = "Receipt {at + 1}, {receipt.description}"
   rule = fields.limit(receipt.category) else {
     why = if receipt.category == :meal {
@@ -254,7 +293,7 @@ fn explain_limit(receipt: Receipt, at: Size, policy: Policy) -> Explanation {
     }
   }
 
-  split = receipt.split(policy)
+  split = receipt.split(policy, personal_days)
   limit = policy.limit(receipt.category) else panic("a receipt that's over a limit has one")
   span = if receipt.category == :lodging {
     "a night for {receipt.nights.with_noun("night", "nights")}"
@@ -264,7 +303,7 @@ fn explain_limit(receipt: Receipt, at: Size, policy: Policy) -> Explanation {
 
   Explanation {
     title: "{name}: over the limit",
-    reason: "{receipt.category.title} came to {format(split.total - split.personal)}, and the limit is "
+    reason: "{receipt.category.title} came to {format(split.allowed + split.over_limit)}, and the limit is "
       + "{format(limit)} {span}. {consequence(receipt)}",
     entry: Target(:receipt(at), :amount),
     rule,

@@ -5,7 +5,9 @@ import ./statements
 
 fn explanations(sheet: Sheet) -> List<Explanation> {
   statement = statements.work_out(sheet)
-  statement.reductions.map(reduction => explain(reduction.cause, sheet, statement.days))
+  statement.reductions.map(
+    reduction => explain(reduction.cause, sheet, statement.days, statement.personal_days)
+  )
 }
 
 fn report(sheet: Sheet) -> Text {

@@ -28,7 +28,9 @@ fn item_at(app: App, at: Size) -> Item {
 
   reduction = app.statement.reductions[at - app.findings.size]
   Item {
-    explanation: reductions.explain(reduction.cause, app.sheet, app.statement.days),
+    explanation: reductions.explain(
+      reduction.cause, app.sheet, app.statement.days, app.statement.personal_days,
+    ),
     tag: money.format(-reduction.amount),
     style: styles.strong,
   }

@@ -44,6 +44,10 @@ pub fn sample_receipt(category: Category, amount: Printed, payer: Payer = :trave
   }
 }
 
+pub fn sample_on(day: Int, category: Category, amount: Printed) -> Receipt {
+  Receipt { ..sample_receipt(category, amount), date: march(day) }
+}
+
 pub fn sample_lodging(amount: Printed, nights: Nights, payer: Payer = :traveler) -> Receipt {
   Receipt { ..sample_receipt(:lodging, amount, payer), nights }
 }
@@ -139,7 +143,15 @@ pub fn legs_of(hops: [Hop]) -> List<Leg> {
 
 type Cents = Int where 0 <= it <= 50_000
 
-pub data Purchase { category: Category, payer: Payer, business: Cents, personal: Cents }
+pub type EarlyMarch = Int where 1 <= it <= 8
+
+pub data Purchase {
+  day: EarlyMarch,
+  category: Category,
+  payer: Payer,
+  business: Cents,
+  personal: Cents,
+}
 
 // Enough to draw a claim that has every kind of reduction. `meals` and `marks` begin on the first
 // of March.
@@ -159,6 +171,7 @@ pub fn Trip.sheet(self) -> Sheet {
     amount = Thousandths.units((purchase.business + purchase.personal) * 10)
     sheet.receipts.push(Receipt {
       ..sample_receipt(purchase.category, amount, purchase.payer),
+      date: march(purchase.day),
       description: "Shop {at + 1}",
       personal: Thousandths.units(purchase.personal * 10),
     })

@@ -4,6 +4,7 @@ import ./allowances { Provided }
 import ./itinerary { Leg }
 import ./mileage { Drive }
 import ./money { Amount }
+import ./personal_days { PersonalDays }
 import ./policies { Policy }
 import ./receipts { Receipt }
 
@@ -36,3 +37,5 @@ pub fn Sheet.set_meals(edit self, date: Date, provided: Provided) {
 pub fn Sheet.set_personal(edit self, date: Date, is_personal: Bool) {
   if is_personal { @personal_marks.add(date) } else { @personal_marks.swap_remove(date) }
 }
+
+pub fn Sheet.personal_days(self) -> PersonalDays { PersonalDays(@legs, @personal_marks) }

@@ -1,6 +1,7 @@
 // Works out what the employer repays, and what the traveler owes.
 import ./allowances { Day }
 import ./money { Money }
+import ./personal_days { PersonalDays }
 import ./policies { Policy }
 import ./receipts { Receipt }
 import ./reductions { Cause, Reduction }
@@ -35,34 +36,40 @@ pub fn Totals.due_to_traveler(self) -> Money {
   @employer_repays() - @traveler_owes()
 }
 
-pub data Statement { days: List<Day>, reductions: List<Reduction>, totals: Totals }
+pub data Statement {
+  days: List<Day>,
+  personal_days: PersonalDays,
+  reductions: List<Reduction>,
+  totals: Totals,
+}
 
-fn repaid_for(receipt: Receipt, policy: Policy) -> Money {
+fn repaid_for(receipt: Receipt, policy: Policy, personal_days: PersonalDays) -> Money {
   match receipt.payer {
-    :traveler => receipt.split(policy).allowed
+    :traveler => receipt.split(policy, personal_days).allowed
     :company_card => 0
   }
 }
 
-fn owed_for(receipt: Receipt, policy: Policy) -> Money {
+fn owed_for(receipt: Receipt, policy: Policy, personal_days: PersonalDays) -> Money {
   match receipt.payer {
     :traveler => 0
-    :company_card => receipt.split(policy).disallowed()
+    :company_card => receipt.split(policy, personal_days).disallowed()
   }
 }
 
-pub spec fn taken_for(cause: Cause, sheet: Sheet, days: [Day]) -> Int {
+pub spec fn taken_for(cause: Cause, sheet: Sheet, days: [Day], personal_days: PersonalDays) -> Int {
   match cause {
     :personal_day(_) | :partial_day(_) | :provided_meal(_, _) =>
       reductions.taken_from_days(cause, days)
-    :personal(_) | :over_limit(_) =>
-      reductions.taken_from_receipts(cause, sheet.receipts, sheet.policy)
+    :personal(_) | :on_personal_days(_) | :over_limit(_) =>
+      reductions.taken_from_receipts(cause, sheet.receipts, sheet.policy, personal_days)
   }
 }
 
 pub fn work_out(sheet: Sheet) -> Statement {
   claim result.days
     == allowances.for_trip(sheet.legs, sheet.meals, sheet.personal_marks, sheet.policy)
+  claim result.personal_days == sheet.personal_days()
   claim allowances.has_each_date_once(result.days)
   claim result.totals.allowances == result.days.sum(day => day.allowance.paid)
   claim result.totals.mileage == sheet.drives.sum(drive => drive.earns(sheet.policy))
@@ -81,38 +88,47 @@ pub fn work_out(sheet: Sheet) -> Statement {
   claim result.totals.own_receipts_allowed
     == sheet.receipts
       .filter(receipt => receipt.payer == :traveler)
-      .sum(receipt => receipt.split(sheet.policy).allowed)
+      .sum(receipt => receipt.split(sheet.policy, result.personal_days).allowed)
   claim result.totals.traveler_owes()
     == sheet.advance + sheet.receipts
       .filter(receipt => receipt.payer == :company_card)
-      .sum(receipt => receipt.split(sheet.policy).disallowed())
+      .sum(receipt => receipt.split(sheet.policy, result.personal_days).disallowed())
 
   // No cent goes missing without a line that says why.
   claim reductions.total(result.reductions)
     == result.days.sum(day => day.allowance.rate.units - day.allowance.paid.units)
-      + sheet.receipts.sum(receipt => receipt.split(sheet.policy).disallowed().units)
+      + sheet.receipts.sum(
+        receipt => receipt.split(sheet.policy, result.personal_days).disallowed().units
+      )
 
   // Each cause that took something off has one line, with its own amount, and there are no others.
   claim every line in result.reductions {
-    line.amount > 0 and line.amount.units == taken_for(line.cause, sheet, result.days)
+    line.amount > 0
+      and line.amount.units == taken_for(line.cause, sheet, result.days, result.personal_days)
   }
 
   claim every cause: Cause {
     reductions.count_lines(result.reductions, cause)
-      == Int(taken_for(cause, sheet, result.days) > 0)
+      == Int(taken_for(cause, sheet, result.days, result.personal_days) > 0)
   }
 
   days = allowances.for_trip(sheet.legs, sheet.meals, sheet.personal_marks, sheet.policy)
+  personal_days = sheet.personal_days()
   totals = Totals {
     allowances: days.sum(day => day.allowance.paid),
     mileage: sheet.drives.sum(drive => drive.earns(sheet.policy)),
-    own_receipts_allowed: sheet.receipts.sum(receipt => repaid_for(receipt, sheet.policy)),
+    own_receipts_allowed: sheet.receipts.sum(
+      receipt => repaid_for(receipt, sheet.policy, personal_days)
+    ),
     advance: sheet.advance,
-    card_receipts_disallowed: sheet.receipts.sum(receipt => owed_for(receipt, sheet.policy)),
+    card_receipts_disallowed: sheet.receipts.sum(
+      receipt => owed_for(receipt, sheet.policy, personal_days)
+    ),
   }
 
-  cuts = reductions.of_days(days) + reductions.of_receipts(sheet.receipts, sheet.policy)
-  Statement { days, reductions: cuts, totals }
+  cuts =
+    reductions.of_days(days) + reductions.of_receipts(sheet.receipts, sheet.policy, personal_days)
+  Statement { days, personal_days, reductions: cuts, totals }
 }
 
 // Wherever a company card's receipt is put in a sheet, the employer repays the same, and the

@@ -1,4 +1,4 @@
-import ./samples { london_trip, sample_receipt }
+import ./samples { london_trip, sample_on, sample_receipt, week_in_london, weekend }
 
 expect work_out(Sheet {}).totals.due_to_traveler() == 0
 
@@ -32,4 +32,10 @@ test "what's disallowed is owed only if the company paid for it" {
 test "an advance that wasn't spent is paid back" {
   sheet = Sheet { advance: 100, receipts: [sample_receipt(:other, 30)] }
   expect work_out(sheet).totals.due_to_traveler() == -70
+}
+
+test "a taxi on a personal day is owed if it went on the company card" {
+  taxi = Receipt { ..sample_on(6, :ground, 95), personal: 5, payer: :company_card }
+  totals = work_out(week_in_london(weekend, [taxi])).totals
+  expect totals.employer_repays() == 450 and totals.traveler_owes() == 95
 }

@@ -10,8 +10,8 @@ import ./policy_files
 import ./receipts
 import ./reductions
 import ./samples {
-  Trip, boston_and_back, london_and_paris, london_trip, march, sample_lodging, week_in_london,
-  weekend,
+  Trip, boston_and_back, london_and_paris, london_trip, march, sample_lodging, sample_on,
+  week_in_london, weekend,
 }
 import ./sheets { Sheet }
 import ./statements
@@ -181,7 +181,7 @@ test "whatever the size of the amounts, the selected line's name and figures are
 
   _ = user.press("4")
   for receipt in sheet.receipts {
-    split = receipt.split(sheet.policy)
+    split = receipt.split(sheet.policy, sheet.personal_days())
     user.expect_whole(receipt.description, [split.total, split.allowed, split.disallowed()])
   }
 
@@ -303,6 +303,16 @@ test "a mark that a corrected date leaves behind gets a warning, which leads to 
   expect user.app.sheet.personal_marks.keys() == [march(7)] and user.app.findings.size == 1
 }
 
+test "a taxi on a personal day isn't allowed, but only while the legs cover that day" {
+  var user = User(week_in_london(weekend, [sample_on(6, :ground, 30)]))
+  expect user.press("").contains("450.00 USD")
+  expect user.press("2{down}\r\t{clear}2027-03-05\r").contains("280.00 USD")
+  expect user.app.statement.totals.allowances == 250 and user.app.findings.size == 2
+  expect user.press("7s").contains("The claim is saved.")
+  expect user.press("2{down}\r\t{clear}2027-03-09\r").contains("450.00 USD")
+  expect user.app.findings.is_empty()
+}
+
 test "meals that a corrected date leaves behind get a warning, which leads to them" {
   var user = User(london_trip())
   _ = user.press("2{down}\r\t{clear}2027-03-02\r")
@@ -404,7 +414,8 @@ test "each line of the review page shows its own amount, and opens its own field
 
   statement = statements.work_out(sheet)
   for reduction in statement.reductions {
-    explanation = reductions.explain(reduction.cause, sheet, statement.days)
+    explanation =
+      reductions.explain(reduction.cause, sheet, statement.days, statement.personal_days)
     selected = ui.highlighted_text(user.frame())
     expect selected.contains(explanation.title)
     expect selected.contains(" -{money.format(reduction.amount)}")
