@@ -223,7 +223,7 @@ pub fn mileage(edit app: App) {
       drive.route,
       "{drive.distance} {policy.distance_unit.name}",
       "{policy.mileage_rate}",
-      money.format(drive.earns(policy)),
+      money.format(drive.earns(policy, app.statement.personal_days)),
     ]
   })
 

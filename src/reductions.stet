@@ -2,6 +2,7 @@
 import ./allowances { Day }
 import ./fields { Field, Target }
 import ./itinerary { Leg }
+import ./mileage { Drive }
 import ./money { Amount, format }
 import ./personal_days { PersonalDays }
 import ./policies { Meal, Policy }
@@ -9,7 +10,7 @@ import ./receipts { Receipt }
 import ./sheets { Sheet }
 import ./words
 
-// Each case holds the position of a day or of a receipt.
+// Each case holds the position of a day, a receipt or a drive.
 pub type Cause =
   | personal_day(Size)
   | partial_day(Size)
@@ -17,6 +18,7 @@ pub type Cause =
   | personal(Size)
   | on_personal_days(Size)
   | over_limit(Size)
+  | personal_drive(Size)
 
 pub data Reduction { cause: Cause, amount: Amount }
 
@@ -50,6 +52,20 @@ pub spec fn taken_from_receipts(
       entered[at].split(policy, personal_days).on_personal_days.units
     :over_limit(at) if at < entered.size =>
       entered[at].split(policy, personal_days).over_limit.units
+    else => 0
+  }
+}
+
+// The cents that this cause took off one of the drives.
+pub spec fn taken_from_drives(
+  cause: Cause,
+  drives: [Drive],
+  policy: Policy,
+  personal_days: PersonalDays,
+) -> Int {
+  match cause {
+    :personal_drive(at) if at < drives.size and personal_days.has(drives[at].date) =>
+      drives[at].worth(policy).units
     else => 0
   }
 }
@@ -111,6 +127,27 @@ pub fn of_receipts(
   found
 }
 
+pub fn of_drives(drives: [Drive], policy: Policy, personal_days: PersonalDays) -> List<Reduction> {
+  claim every line in result {
+    line.amount > 0
+      and line.amount.units == taken_from_drives(line.cause, drives, policy, personal_days)
+  }
+
+  claim every cause: Cause {
+    count_lines(result, cause) == Int(taken_from_drives(cause, drives, policy, personal_days) > 0)
+  }
+
+  claim total(result)
+    == drives.sum(drive => drive.worth(policy).units - drive.earns(policy, personal_days).units)
+
+  var found = List<Reduction>()
+  for at, drive in drives {
+    note(edit found, :personal_drive(at), drive.worth(policy) - drive.earns(policy, personal_days))
+  }
+
+  found
+}
+
 fn note(edit found: List<Reduction>, cause: Cause, amount: Amount) {
   claim total(found) == total(old found) + amount.units
   claim every other: Cause {
@@ -127,7 +164,8 @@ fn note(edit found: List<Reduction>, cause: Cause, amount: Amount) {
 // `entry` is the field of the claim that's behind a reduction, and `rule` is the policy's.
 pub data Explanation { title: Text, reason: Text, entry: Target, rule: Field? = none }
 
-// Whether this is the field that caused the reduction, on the form of its own leg, day or receipt.
+// Whether this is the field that caused the reduction, on the form of its own leg, day, receipt or
+// drive.
 pub spec fn is_entry_for(target: Target, cause: Cause, sheet: Sheet, days: [Day]) -> Bool {
   match cause {
     :personal_day(at) => at < days.size
@@ -149,6 +187,7 @@ pub spec fn is_entry_for(target: Target, cause: Cause, sheet: Sheet, days: [Day]
         :meal | :personal => target.field == :category
         else => target.field == :amount
       }
+    :personal_drive(at) => target.subject == :drive(at) and target.field == :date
   }
 }
 
@@ -190,6 +229,7 @@ pub fn explain(
     :personal(at) => explain_personal(sheet.receipts[at], at)
     :on_personal_days(at) => explain_personal_taxi(sheet.receipts[at], at)
     :over_limit(at) => explain_limit(sheet.receipts[at], at, sheet.policy, personal_days)
+    :personal_drive(at) => explain_personal_drive(sheet.drives[at], at)
   }
 }
 
@@ -307,6 +347,14 @@ fn explain_limit(
       + "{format(limit)} {span}. {consequence(receipt)}",
     entry: Target(:receipt(at), :amount),
     rule,
+  }
+}
+
+fn explain_personal_drive(drive: Drive, at: Size) -> Explanation {
+  Explanation {
+    title: "Drive {at + 1}, {drive.route}: on a personal day",
+    reason: "A drive on {words.day(drive.date)} earns nothing.",
+    entry: Target(:drive(at), :date),
   }
 }
 

@@ -85,6 +85,8 @@ test "a line's title names what's on the form that it opens" (trip: Trip) {
         expect form.text(field) == "Yes"
       }
       :personal_day => expect title == "{form.title}: personal day" and form.text(field) == "Yes"
+      :date if explanation.entry.subject is :drive(at) =>
+        expect title == "Drive {at + 1}, {form.text(:route)}: on a personal day"
       else => expect title.starts_with("{form.title}, {form.text(:description)}: ")
     }
   }

@@ -1,7 +1,7 @@
 // Short ways to write the values that several modules' tests need.
 import time { Date }
 import ./itinerary { ClockChange, Leg, LocalTime }
-import ./mileage { Drive }
+import ./mileage { Drive, Tenths }
 import ./money { Printed, Thousandths }
 import ./policies { Category, PerMeal }
 import ./receipts { Nights, Payer, Receipt }
@@ -50,6 +50,10 @@ pub fn sample_on(day: Int, category: Category, amount: Printed) -> Receipt {
 
 pub fn sample_lodging(amount: Printed, nights: Nights, payer: Payer = :traveler) -> Receipt {
   Receipt { ..sample_receipt(:lodging, amount, payer), nights }
+}
+
+pub fn sample_drive(day: Int, miles: Int) -> Drive {
+  Drive { date: march(day), route: "Tour", distance: Tenths.units(miles * 10) }
 }
 
 // A trip that has one of everything.
@@ -143,6 +147,7 @@ pub fn legs_of(hops: [Hop]) -> List<Leg> {
 
 type Cents = Int where 0 <= it <= 50_000
 
+type Miles = Int where 0 <= it <= 500
 pub type EarlyMarch = Int where 1 <= it <= 8
 
 pub data Purchase {
@@ -160,7 +165,13 @@ pub data Trip {
   meals: List<PerMeal<Bool>>,
   marks: List<Bool>,
   purchases: List<Purchase>,
-} where hops.size <= 5 and meals.size <= 5 and marks.size <= 8 and purchases.size <= 4
+  drives: List<(EarlyMarch, Miles)>,
+}
+  where hops.size <= 5
+    and meals.size <= 5
+    and marks.size <= 8
+    and purchases.size <= 4
+    and drives.size <= 2
 
 // Each receipt has its own description, so that a test can tell them apart.
 pub fn Trip.sheet(self) -> Sheet {
@@ -177,5 +188,6 @@ pub fn Trip.sheet(self) -> Sheet {
     })
   }
 
+  sheet.drives = @drives.map(((day, miles)) => sample_drive(day, miles))
   sheet
 }

@@ -63,6 +63,8 @@ pub spec fn taken_for(cause: Cause, sheet: Sheet, days: [Day], personal_days: Pe
       reductions.taken_from_days(cause, days)
     :personal(_) | :on_personal_days(_) | :over_limit(_) =>
       reductions.taken_from_receipts(cause, sheet.receipts, sheet.policy, personal_days)
+    :personal_drive(_) =>
+      reductions.taken_from_drives(cause, sheet.drives, sheet.policy, personal_days)
   }
 }
 
@@ -72,7 +74,8 @@ pub fn work_out(sheet: Sheet) -> Statement {
   claim result.personal_days == sheet.personal_days()
   claim allowances.has_each_date_once(result.days)
   claim result.totals.allowances == result.days.sum(day => day.allowance.paid)
-  claim result.totals.mileage == sheet.drives.sum(drive => drive.earns(sheet.policy))
+  claim result.totals.mileage
+    == sheet.drives.sum(drive => drive.earns(sheet.policy, result.personal_days))
   claim result.totals.advance == sheet.advance
 
   // The employer never repays more for receipts than came out of the traveler's own pocket.
@@ -100,6 +103,10 @@ pub fn work_out(sheet: Sheet) -> Statement {
       + sheet.receipts.sum(
         receipt => receipt.split(sheet.policy, result.personal_days).disallowed().units
       )
+      + sheet.drives.sum(
+        drive => drive.worth(sheet.policy).units
+          - drive.earns(sheet.policy, result.personal_days).units
+      )
 
   // Each cause that took something off has one line, with its own amount, and there are no others.
   claim every line in result.reductions {
@@ -116,7 +123,7 @@ pub fn work_out(sheet: Sheet) -> Statement {
   personal_days = sheet.personal_days()
   totals = Totals {
     allowances: days.sum(day => day.allowance.paid),
-    mileage: sheet.drives.sum(drive => drive.earns(sheet.policy)),
+    mileage: sheet.drives.sum(drive => drive.earns(sheet.policy, personal_days)),
     own_receipts_allowed: sheet.receipts.sum(
       receipt => repaid_for(receipt, sheet.policy, personal_days)
     ),
@@ -126,8 +133,9 @@ pub fn work_out(sheet: Sheet) -> Statement {
     ),
   }
 
-  cuts =
-    reductions.of_days(days) + reductions.of_receipts(sheet.receipts, sheet.policy, personal_days)
+  cuts = reductions.of_days(days)
+    + reductions.of_receipts(sheet.receipts, sheet.policy, personal_days)
+    + reductions.of_drives(sheet.drives, sheet.policy, personal_days)
   Statement { days, personal_days, reductions: cuts, totals }
 }
 

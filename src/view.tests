@@ -10,8 +10,8 @@ import ./policy_files
 import ./receipts
 import ./reductions
 import ./samples {
-  Trip, boston_and_back, london_and_paris, london_trip, march, sample_lodging, sample_on,
-  week_in_london, weekend,
+  Trip, boston_and_back, london_and_paris, london_trip, march, sample_drive, sample_lodging,
+  sample_on, week_in_london, weekend,
 }
 import ./sheets { Sheet }
 import ./statements
@@ -186,7 +186,9 @@ test "whatever the size of the amounts, the selected line's name and figures are
   }
 
   _ = user.press("5")
-  user.expect_whole(sheet.drives[0].route, [sheet.drives[0].earns(sheet.policy)])
+  user.expect_whole(sheet.drives[0].route, [
+    sheet.drives[0].earns(sheet.policy, sheet.personal_days()),
+  ])
 }
 
 test "Enter and x act on the selected line" {
@@ -311,6 +313,14 @@ test "a taxi on a personal day isn't allowed, but only while the legs cover that
   expect user.press("7s").contains("The claim is saved.")
   expect user.press("2{down}\r\t{clear}2027-03-09\r").contains("450.00 USD")
   expect user.app.findings.is_empty()
+}
+
+test "a drive on a personal day earns nothing" {
+  var user =
+    User(Sheet { ..week_in_london(weekend), drives: [sample_drive(5, 20), sample_drive(6, 20)] })
+  screen = user.press("5")
+  expect has_line(screen, "1 2027-03-05 Tour 20.0 mi 0.725 14.50")
+  expect has_line(screen, "2 2027-03-06 Tour 20.0 mi 0.725 0.00") and screen.contains("464.50 USD")
 }
 
 test "meals that a corrected date leaves behind get a warning, which leads to them" {
