@@ -4,9 +4,11 @@ import ./allowances
 import ./fields { Field, Subject, Target }
 import ./itinerary { Leg, TimeAway }
 import ./money
+import ./personal_days { PersonalDays }
 import ./policies { Meal, Policy }
 import ./receipts { Receipt }
 import ./sheets { Sheet }
+import ./words
 
 // A slip in a date's month moves it by at least this much.
 const doubtful_days = 28
@@ -50,6 +52,11 @@ pub spec fn is_stray_mark(sheet: Sheet, date: Date) -> Bool {
   sheet.personal_marks.has(date) and itinerary.minutes_away_on(sheet.legs, date.day_number()) == 0
 }
 
+// Whether this is a fare or other business receipt that's dated on a personal day.
+pub spec fn is_doubtful_spending(receipt: Receipt, personal_days: PersonalDays) -> Bool {
+  receipt.category is :fare | :other and personal_days.day_numbers.has(receipt.date.day_number())
+}
+
 pub spec fn leads_to(found: [Finding], subject: Subject, field: Field) -> Bool {
   any finding in found {
     finding.target.subject == subject and finding.target.field == field
@@ -87,6 +94,10 @@ pub fn findings(sheet: Sheet) -> List<Finding> {
     leads_to(result, :day(date), :personal_day) == is_stray_mark(sheet, date)
   }
 
+  claim every at, receipt in sheet.receipts {
+    leads_to(result, :receipt(at), :date) == is_doubtful_spending(receipt, sheet.personal_days())
+  }
+
   // Lodging for more nights than the trip has is always warned of, once, and nothing else is.
   claim lines_on_nights(result) == Int(outlast_trip(sheet.receipts, sheet.legs))
   claim every finding in result {
@@ -98,6 +109,7 @@ pub fn findings(sheet: Sheet) -> List<Finding> {
     + unfinished_trip(sheet.legs)
     + stray_meals(sheet)
     + stray_marks(sheet)
+    + doubtful_spending(sheet.receipts, sheet.personal_days())
     + too_many_nights(sheet)
     + duplicates(sheet)
 }
@@ -246,6 +258,25 @@ fn stray_marks(sheet: Sheet) -> List<Finding> {
       title = "{date} is marked personal, but isn't a day of the trip"
       advice = "It takes nothing off. Mark the right day, and clear this one here."
       found.push(warning(Target(:day(date), :personal_day), title, advice))
+    }
+  }
+
+  found
+}
+
+// Fares and other business spending are billed on any day, so this is only a warning.
+fn doubtful_spending(entered: [Receipt], personal_days: PersonalDays) -> List<Finding> {
+  claim are_all(result, :warning) and lines_on_nights(result) == 0
+  claim every at, receipt in entered {
+    leads_to(result, :receipt(at), :date) == is_doubtful_spending(receipt, personal_days)
+  }
+
+  var found = List<Finding>()
+  for at, receipt in entered {
+    if receipt.category is :fare | :other and personal_days.has(receipt.date) {
+      title = "Receipt {at + 1} is dated {words.day(receipt.date)}, a personal day"
+      advice = "It's allowed as on any day. Check that it was for business."
+      found.push(warning(Target(:receipt(at), :date), title, advice))
     }
   }
 

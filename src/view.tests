@@ -323,6 +323,30 @@ test "a drive on a personal day earns nothing" {
   expect has_line(screen, "2 2027-03-06 Tour 20.0 mi 0.725 0.00") and screen.contains("464.50 USD")
 }
 
+test "each kind of spending on a personal day has its own lines" {
+  var sheet = week_in_london(weekend, [
+    receipts.Receipt { ..sample_on(6, :ground, 95), personal: 5 },
+    sample_on(6, :fare, 120),
+    sample_on(6, :other, 40),
+    sample_on(6, :meal, 25),
+  ])
+  sheet.drives = [sample_drive(6, 20)]
+  var user = User(sheet)
+  user.expect_review([
+    ("Receipt 2 is dated Sat 6 Mar, a personal day Check", Target(:receipt(1), :date)),
+    ("Receipt 3 is dated Sat 6 Mar, a personal day Check", Target(:receipt(2), :date)),
+    ("Wed 3 Mar: partial day, left at 17:30 -25.00", Target(:leg(0), :departure_time)),
+    ("Sat 6 Mar: personal day -100.00", Target(:day(march(6)), :personal_day)),
+    ("Sun 7 Mar: personal day -100.00", Target(:day(march(7)), :personal_day)),
+    ("Tue 9 Mar: partial day, arrived at 12:30 -25.00", Target(:leg(1), :arrival_time)),
+    ("Receipt 1, Taxi or parking: personal part -5.00", Target(:receipt(0), :personal)),
+    ("Receipt 1, Taxi or parking: on a personal day -90.00", Target(:receipt(0), :date)),
+    ("Receipt 4, Own meal: not allowed -25.00", Target(:receipt(3), :category)),
+    ("Drive 1, Tour: on a personal day -14.50", Target(:drive(0), :date)),
+  ])
+  expect has_line(user.press("s"), "610.00 USD 0.00 USD 610.00 USD") and saved_sheet() == sheet
+}
+
 test "meals that a corrected date leaves behind get a warning, which leads to them" {
   var user = User(london_trip())
   _ = user.press("2{down}\r\t{clear}2027-03-02\r")
