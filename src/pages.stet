@@ -1,8 +1,10 @@
 // The pages on which a claim is entered.
+import time { Date }
 import unicode
 import extra/term_ui as ui { TableColumn }
 import ./app { App, Page }
 import ./fields { Field, Subject, Target }
+import ./itinerary { Leg }
 import ./money { Money }
 import ./policies { Meal }
 import ./policy_forms
@@ -177,6 +179,7 @@ fn cut_text(cut: Money) -> Text {
 pub fn receipts(edit app: App) {
   columns = [
     number_column("#"),
+    text_column("Date"),
     text_column("Description", :fill),
     text_column("Paid with", :fixed(12)),
     number_column("Amount"),
@@ -191,6 +194,7 @@ pub fn receipts(edit app: App) {
     split = receipt.split(app.sheet.policy, app.statement.personal_days)
     [
       "{at + 1}",
+      receipt_date(receipt.date, app.sheet.legs),
       receipt.description,
       receipt.payer.title,
       "{money.short_text(receipt.amount).with_commas()} {receipt.currency}",
@@ -201,6 +205,11 @@ pub fn receipts(edit app: App) {
   })
 
   list_keys(edit app, count, :date, at => :receipt(at))
+}
+
+// On 80 columns the year would crowd out the description, so it's left out if it's the trip's.
+fn receipt_date(date: Date, legs: [Leg]) -> Text {
+  if legs.first()?.departs.date.year == date.year { words.day_and_month(date) } else { "{date}" }
 }
 
 pub fn mileage(edit app: App) {

@@ -123,8 +123,8 @@ test "each figure is shown under its own heading" {
   expect has_line(days, "Wed 3 Mar London 24h 100.00 B L · -50.00 50.00")
 
   receipts = user.press("4")
-  expect has_line(receipts, "# Description Paid with Amount Converted Allowed Disallowed")
-  expect has_line(receipts, "1 Lodging Company card 360.00 GBP 457.20 400.00 57.20")
+  expect has_line(receipts, "# Date Description Paid with Amount Converted Allowed Disallowed")
+  expect has_line(receipts, "1 2 Mar Lodging Company card 360.00 GBP 457.20 400.00 57.20")
   expect has_line(user.press("5"), "1 2027-03-01 To the airport and back 37.0 mi 0.725 26.83")
 
   review = user.press("7")
@@ -143,11 +143,20 @@ test "a receipt in rupiah can be read on 80 columns" {
   expect screen.contains("Flight") and screen.contains("12,000,000.00")
 }
 
+test "a receipt's date shows its year if that isn't the one in which the trip starts" {
+  var sheet = week_in_london([], [sample_on(6, :fare, 120), sample_on(6, :fare, 120)])
+  sheet.receipts[1].date.year = 2026
+  var user = User(sheet)
+  screen = user.press("4")
+  expect has_line(screen, "1 6 Mar Fare Own money 120.00 USD 120.00 120.00 0.00")
+  expect has_line(screen, "2 2026-03-06 Fare Own money 120.00 USD 120.00 120.00 0.00")
+}
+
 test "a very long description leaves room for the table" {
   var sheet = london_trip()
   sheet.receipts[0].description = "word ".repeat(1000)
   var user = User(sheet)
-  expect has_line(user.press("4"), "3 Fare Company card 840.00 USD 840.00 840.00 0.00")
+  expect has_line(user.press("4"), "3 2 Mar Fare Company card 840.00 USD 840.00 840.00 0.00")
 }
 
 // Expects the page to show these, apart from the totals below it, and then selects the next line.
@@ -208,7 +217,7 @@ test "Enter and x act on the selected line" {
 test "a receipt that's moved to the company card is no longer repaid" {
   var user = User(london_trip())
   screen = user.press("4{down}\r{down.repeat(4)}{left}\r")
-  expect has_line(screen, "2 Taxi or parking Company card 95.00 USD 95.00 80.00 15.00")
+  expect has_line(screen, "2 2 Mar Taxi or parking Company card 95.00 USD 95.00 80.00 15.00")
   expect has_line(screen, "326.83 USD 272.20 USD 54.63 USD")
 }
 

@@ -3,9 +3,10 @@ import time { Date }
 
 const weekdays = ["Mon", "Tue", "Wed", "Thu", "Fri", "Sat", "Sun"]
 
-pub fn day(date: Date) -> Text {
-  month = time.month_names[date.month - 1].first_bytes(3)
-  "{weekdays[date.weekday() - 1]} {date.day} {month}"
+pub fn day(date: Date) -> Text { "{weekdays[date.weekday() - 1]} {day_and_month(date)}" }
+
+pub fn day_and_month(date: Date) -> Text {
+  "{date.day} {time.month_names[date.month - 1].first_bytes(3)}"
 }
 
 // `minutes` counts from midnight.
