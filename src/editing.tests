@@ -40,6 +40,7 @@ test "any number or date reads back from its form" (
   amount: Printed,
   rate: Rate,
   nights: Nights,
+  first_night: Date?,
 ) {
   var sheet = Sheet { ..london_trip(), advance }
   (sheet.drives[0].distance, sheet.drives[0].date) = (distance, date)
@@ -51,6 +52,7 @@ test "any number or date reads back from its form" (
       personal: amount,
       rate,
       nights,
+      first_night,
     }
   }
 

@@ -1,4 +1,5 @@
 // The forms for receipts and mileage, each with the function that reads it.
+import time { Date }
 import ./forms { Form, Invalid }
 import ./mileage { Drive, Tenths }
 import ./money { Currency, Rate, Ratio, Thousandths }
@@ -12,6 +13,7 @@ pub fn receipt(sheet: Sheet, at: Size) -> Form {
     :description,
     :category,
     :nights,
+    :first_night,
     :payer,
     :amount,
     :personal,
@@ -33,6 +35,7 @@ pub fn receipt(sheet: Sheet, at: Size) -> Form {
   form.fill(:description, current.description)
   form.fill(:category, current.category.title)
   if current.category == :lodging { form.fill(:nights, "{current.nights}") }
+  if current.first_night is some(first_night) { form.fill(:first_night, "{first_night}") }
   form.fill(:payer, current.payer.title)
   form.fill(:amount, money.short_text(current.amount))
   if current.personal > 0 { form.fill(:personal, money.short_text(current.personal)) }
@@ -51,6 +54,8 @@ pub fn read_receipt(form: Form, rate_into: Currency) -> Receipt {
   description = form.required_text(:description)
   category = Category.all[form.choice(:category)]
   nights = if category == :lodging { form.whole_number(:nights, 1, receipts.max_nights) } else { 1 }
+  has_first_night = category == :lodging and not form.is_blank(:first_night)
+  first_night: Date? = if has_first_night { form.date(:first_night) } else { none }
   payer = Payer.all[form.choice(:payer)]
   amount = form.number<Thousandths>(:amount, money.max_printed)
   personal: Thousandths = if form.is_blank(:personal) { 0 } else { form.number(:personal, amount) }
@@ -76,6 +81,7 @@ pub fn read_receipt(form: Form, rate_into: Currency) -> Receipt {
     description,
     category,
     nights,
+    first_night,
     payer,
     amount,
     personal,

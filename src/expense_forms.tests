@@ -1,5 +1,5 @@
 import ./fields { Field }
-import ./samples { london_trip }
+import ./samples { london_trip, march }
 
 // Reads the form for a hotel's bill of 360 pounds, with one field retyped.
 fn hotel_with(field: Field, text: Str) -> Receipt {
@@ -30,4 +30,14 @@ test "the personal part is at most the whole" {
 
 test "lodging needs its nights" {
   expect hotel_with(:nights, each("", "0", "1.5")) fails Invalid { field: :nights, .. }
+}
+
+test "a first night is a date or blank, and is only kept for lodging" {
+  expect hotel_with(:first_night, "2027-03-02").first_night == march(2)
+  expect hotel_with(:first_night, " ").first_night is none
+  expect hotel_with(:first_night, each("2", "2027-02-29")) fails Invalid { field: :first_night, .. }
+
+  var taxi = receipt(london_trip(), 1)
+  taxi.fill(:first_night, "2027-03-02")
+  expect read_receipt(taxi, "USD").first_night is none
 }

@@ -32,6 +32,7 @@ pub table Field       | label: Str              | placeholder: Str | hint: Str {
   description         | "Description"           | ""               | "Who was paid, or what for."
   category            | "Category"              | ""               | "The policy has a limit for each."
   nights              | "Nights"                | "for lodging"    | "The limit on lodging is for each night."
+  first_night         | "First night"           | "for lodging"    | "The date that you checked in, as YYYY-MM-DD."
   payer               | "Paid with"             | ""               | "Cash from an advance is your own money."
   amount              | "Amount"                | ""               | "The total, in the receipt's currency."
   personal            | "Personal part"         | "none"           | "How much of that wasn't for business."

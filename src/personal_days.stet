@@ -28,6 +28,17 @@ pub fn PersonalDays.has(self, date: Date) -> Bool {
   @day_numbers.get(@count_before(date.day_number())) == date.day_number()
 }
 
+// How many of these days in a row are personal.
+pub spec fn PersonalDays.among(self, first_day: Int, days: Int) -> Int {
+  range_list(first_day, first_day + days).count(number => @day_numbers.any(each => each == number))
+}
+
+pub fn PersonalDays.count_from(self, first: Date, days: Size) -> Size {
+  claim result == @among(first.day_number(), days) and result <= days
+
+  @count_before(first.day_number() + days) - @count_before(first.day_number())
+}
+
 fn PersonalDays.count_before(self, day_number: Int) -> Size {
   @day_numbers.partition_point(number => number < day_number)
 }

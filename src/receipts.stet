@@ -18,8 +18,9 @@ pub data Receipt {
   date: Date,
   description: Text,
   category: Category,
-  // This only matters for lodging.
+  // These two only matter for lodging, whose `date` may be that of the checkout or of the booking.
   nights: Nights = 1,
+  first_night: Date? = none,
   payer: Payer,
   amount: Printed,
   // The part of `amount` that wasn't for business, such as a film on a hotel's bill.
@@ -53,18 +54,33 @@ pub fn Receipt.total(self) -> Amount {
   money.convert(@amount, @rate) else panic("a Receipt's total can be converted")
 }
 
+// A night is personal if it begins on a personal day. None is until the first night is entered.
+pub fn Receipt.personal_nights(self, personal_days: PersonalDays) -> Size {
+  claim result <= @nights
+  claim result
+    == if @first_night is some(first) {
+      personal_days.among(first.day_number(), @nights)
+    } else {
+      0
+    }
+
+  if @first_night is some(first) { personal_days.count_from(first, @nights) } else { 0 }
+}
+
 // The most that the policy allows on this receipt.
-pub fn Receipt.limit(self, policy: Policy) -> Money? {
+pub fn Receipt.limit(self, policy: Policy, personal_days: PersonalDays) -> Money? {
   claim match @category {
     :fare => result == policy.limits.fare
     :ground => result == policy.limits.ground
     :other => result == policy.limits.other
-    :lodging => result?.units == policy.limits.lodging.map(nightly => nightly.units * @nights)
+    :lodging => result?.units == policy.limits.lodging.map(
+      nightly => nightly.units * (@nights - @personal_nights(personal_days))
+    )
     :meal | :personal => result == 0
   }
 
   limit = try policy.limit(@category)
-  if @category == :lodging { limit * @nights } else { limit }
+  if @category == :lodging { limit * (@nights - @personal_nights(personal_days)) } else { limit }
 }
 
 pub fn Receipt.split(self, policy: Policy, personal_days: PersonalDays) -> Split {
@@ -72,17 +88,19 @@ pub fn Receipt.split(self, policy: Policy, personal_days: PersonalDays) -> Split
   claim result.total.units == money.nearest_cents(@amount, @rate)
   claim result.personal.units == money.nearest_cents(@personal, @rate)
 
-  // Personal days take all that's left of a taxi, and nothing from any other receipt.
-  claim result.on_personal_days
-    == if @category == :ground and personal_days.has(@date) {
-      result.total - result.personal
-    } else {
-      0
-    }
+  // Personal days take their share of what's left of a stay, and all that's left of a taxi.
+  spec rest_cents = money.nearest_cents(@amount, @rate) - money.nearest_cents(@personal, @rate)
+  claim result.on_personal_days.units == match @category {
+    :lodging => (2 * rest_cents * @personal_nights(personal_days) + @nights) / (2 * @nights)
+    :ground if personal_days.day_numbers.has(@date.day_number()) => rest_cents
+    else => 0
+  }
 
   // No more than the limit is allowed, and no business spending under it is refused.
-  claim if @limit(policy) is some(most) { result.allowed <= most }
-  claim if result.over_limit > 0 { @limit(policy) is some(most) and result.allowed == most }
+  claim if @limit(policy, personal_days) is some(most) { result.allowed <= most }
+  claim if result.over_limit > 0 {
+    @limit(policy, personal_days) is some(most) and result.allowed == most
+  }
 
   // The employer pays for no meal twice, and for nothing personal.
   claim if @category is :meal | :personal or @personal == @amount { result.allowed == 0 }
@@ -91,13 +109,13 @@ pub fn Receipt.split(self, policy: Policy, personal_days: PersonalDays) -> Split
   total = @total()
   personal = money.convert(@personal, @rate) else panic("a part is no more than the total")
   rest = total - personal
-  on_personal_days: Amount = if @category == :ground and personal_days.has(@date) {
-    rest
-  } else {
-    0
+  on_personal_days: Amount = match @category {
+    :lodging => rest.mul_div(@personal_nights(personal_days), @nights, :half_up) else never
+    :ground if personal_days.has(@date) => rest
+    else => 0
   }
 
   business = rest - on_personal_days
-  allowed = min(business, @limit(policy) else business)
+  allowed = min(business, @limit(policy, personal_days) else business)
   Split { total, allowed, personal, on_personal_days, over_limit: business - allowed }
 }

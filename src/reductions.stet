@@ -180,7 +180,12 @@ pub spec fn is_entry_for(target: Target, cause: Cause, sheet: Sheet, days: [Day]
       and target.subject == :day(days[at].travel.date)
       and (meal, target.field) is (:breakfast, :breakfast) | (:lunch, :lunch) | (:dinner, :dinner)
     :personal(at) => target.subject == :receipt(at) and target.field == :personal
-    :on_personal_days(at) => target.subject == :receipt(at) and target.field == :date
+    :on_personal_days(at) => at < sheet.receipts.size
+      and target.subject == :receipt(at)
+      and match sheet.receipts[at].category {
+        :lodging => target.field == :first_night
+        else => target.field == :date
+      }
     :over_limit(at) => at < sheet.receipts.size
       and target.subject == :receipt(at)
       and match sheet.receipts[at].category {
@@ -227,6 +232,8 @@ pub fn explain(
     :partial_day(at) => explain_partial_day(days[at], sheet)
     :provided_meal(at, meal) => explain_meal(days[at], meal, sheet.policy)
     :personal(at) => explain_personal(sheet.receipts[at], at)
+    :on_personal_days(at) if sheet.receipts[at].category == :lodging =>
+      explain_personal_nights(sheet.receipts[at], at, sheet.policy, personal_days)
     :on_personal_days(at) => explain_personal_taxi(sheet.receipts[at], at)
     :over_limit(at) => explain_limit(sheet.receipts[at], at, sheet.policy, personal_days)
     :personal_drive(at) => explain_personal_drive(sheet.drives[at], at)
@@ -304,6 +311,22 @@ fn explain_personal(receipt: Receipt, at: Size) -> Explanation {
   }
 }
 
+fn explain_personal_nights(
+  receipt: Receipt,
+  at: Size,
+  policy: Policy,
+  personal_days: PersonalDays,
+) -> Explanation {
+  split = receipt.split(policy, personal_days)
+  count = receipt.personal_nights(personal_days).with_noun("personal night", "personal nights")
+  Explanation {
+    title: "Receipt {at + 1}, {receipt.description}: {count} of {receipt.nights.with_commas()}",
+    reason: "Lodging came to {format(split.total - split.personal)} for {receipt.nights.with_noun("night", "nights")}, "
+      + "and this is the share for {count}. {consequence(receipt)}",
+    entry: Target(:receipt(at), :first_night),
+  }
+}
+
 fn explain_personal_taxi(receipt: Receipt, at: Size) -> Explanation {
   Explanation {
     title: "Receipt {at + 1}, {receipt.description}: on a personal day",
@@ -336,7 +359,9 @@ fn explain_limit(
   split = receipt.split(policy, personal_days)
   limit = policy.limit(receipt.category) else panic("a receipt that's over a limit has one")
   span = if receipt.category == :lodging {
-    "a night for {receipt.nights.with_noun("night", "nights")}"
+    business_nights = receipt.nights - receipt.personal_nights(personal_days)
+    kind = if business_nights < receipt.nights { "business " } else { "" }
+    "a night for {business_nights.with_noun("{kind}night", "{kind}nights")}"
   } else {
     "a receipt"
   }

@@ -1,6 +1,9 @@
 import ./editing
 import ./policies { PerMeal }
-import ./samples { Hop, Trip, legs_of, london_trip, march, sample_leg, sample_receipt }
+import ./samples {
+  Hop, Trip, hotel_bill, legs_of, london_trip, march, sample_drive, sample_leg, sample_on,
+  sample_receipt, week_in_london,
+}
 import ./statements
 
 fn explanations(sheet: Sheet) -> List<Explanation> {
@@ -51,6 +54,32 @@ test "a short day, a meal that takes the rest of it, and a receipt for another m
     That takes off 30% of the standard rate of 60.00, but only 15.00 was left.
     Receipt 1, Own meal: not allowed [category, no rule]
     The daily allowance pays for your own meals. This much isn't repaid.
+    """
+}
+
+test "each thing that personal days take off says why" {
+  var sheet =
+    week_in_london([3, 6, 7, 9], [hotel_bill(4, :company_card), sample_on(6, :ground, 95)])
+  sheet.drives = [sample_drive(7, 20)]
+  expect report(sheet) == """
+    Wed 3 Mar: personal day [personal_day, no rule]
+    That takes off all of the London rate of 100.00.
+    Sat 6 Mar: personal day [personal_day, no rule]
+    That takes off all of the London rate of 100.00.
+    Sun 7 Mar: personal day [personal_day, no rule]
+    That takes off all of the London rate of 100.00.
+    Tue 9 Mar: personal day [personal_day, no rule]
+    That takes off all of the London rate of 100.00.
+    Receipt 1, Hotel: personal part [personal, no rule]
+    30.00 GBP wasn't for business, at a rate of 1.27. It was on the company card, so you owe this much.
+    Receipt 1, Hotel: 2 personal nights of 5 [first_night, no rule]
+    Lodging came to 1,104.90 for 5 nights, and this is the share for 2 personal nights. It was on the company card, so you owe this much.
+    Receipt 1, Hotel: over the limit [amount, lodging_limit]
+    Lodging came to 662.94, and the limit is 200.00 a night for 3 business nights. It was on the company card, so you owe this much.
+    Receipt 2, Taxi or parking: on a personal day [date, no rule]
+    Taxi or parking isn't allowed on Sat 6 Mar. This much isn't repaid.
+    Drive 1, Tour: on a personal day [date, no rule]
+    A drive on Sun 7 Mar earns nothing.
     """
 }
 

@@ -113,6 +113,19 @@ pub fn week_in_london(personal: [Int], take entered: List<Receipt> = []) -> Shee
 
 pub const weekend = [6, 7]
 
+// Five nights in London, dated at the checkout.
+pub fn hotel_bill(first_night: Int?, payer: Payer = :traveler) -> Receipt {
+  Receipt {
+    ..sample_lodging(900, 5, payer),
+    date: march(9),
+    description: "Hotel",
+    first_night: first_night.map(day => march(day)),
+    personal: 30,
+    currency: "GBP",
+    rate: 1.27,
+  }
+}
+
 // With so few cities, a generated trip often passes through home, which is Chicago.
 pub type City = chicago | london | denver
 
@@ -147,11 +160,14 @@ pub fn legs_of(hops: [Hop]) -> List<Leg> {
 
 type Cents = Int where 0 <= it <= 50_000
 
+type FewNights = Int where 1 <= it <= 7
 type Miles = Int where 0 <= it <= 500
 pub type EarlyMarch = Int where 1 <= it <= 8
 
 pub data Purchase {
   day: EarlyMarch,
+  first_night: EarlyMarch,
+  nights: FewNights,
   category: Category,
   payer: Payer,
   business: Cents,
@@ -180,9 +196,12 @@ pub fn Trip.sheet(self) -> Sheet {
   for at, is_marked in @marks { sheet.set_personal(march(at + 1), is_marked) }
   for at, purchase in @purchases {
     amount = Thousandths.units((purchase.business + purchase.personal) * 10)
+    is_lodging = purchase.category == :lodging
     sheet.receipts.push(Receipt {
       ..sample_receipt(purchase.category, amount, purchase.payer),
       date: march(purchase.day),
+      nights: if is_lodging { purchase.nights } else { 1 },
+      first_night: if is_lodging { march(purchase.first_night) } else { none },
       description: "Shop {at + 1}",
       personal: Thousandths.units(purchase.personal * 10),
     })

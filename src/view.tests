@@ -10,8 +10,8 @@ import ./policy_files
 import ./receipts
 import ./reductions
 import ./samples {
-  Trip, boston_and_back, london_and_paris, london_trip, march, sample_drive, sample_lodging,
-  sample_on, week_in_london, weekend,
+  Trip, boston_and_back, hotel_bill, london_and_paris, london_trip, march, sample_drive,
+  sample_lodging, sample_on, week_in_london, weekend,
 }
 import ./sheets { Sheet }
 import ./statements
@@ -73,7 +73,7 @@ test "an invalid field gets the focus, and nothing changes until it's corrected"
 test "a point between thousands isn't taken for a decimal point" {
   var user = User()
   keys =
-    each("\r\t\t1.250\r", "4a2027-03-04\tTrain\t \t\t \t1.250\r", "5a2027-03-01\tTour\t1.200\r")
+    each("\r\t\t1.250\r", "4a2027-03-04\tTrain\t \t\t\t \t1.250\r", "5a2027-03-01\tTour\t1.200\r")
   expect user.press(keys).contains("decimal place") and user.app.sheet == Sheet {}
 }
 
@@ -139,7 +139,7 @@ test "each figure is shown under its own heading" {
 test "a receipt in rupiah can be read on 80 columns" {
   var user = User()
   _ = user.press("6\r{clear}IDR\r")
-  screen = user.press("4a2027-03-04\tFlight\t \t\t \t25000000\t12000000\r")
+  screen = user.press("4a2027-03-04\tFlight\t \t\t\t \t25000000\t12000000\r")
   expect screen.contains("Flight") and screen.contains("12,000,000.00")
 }
 
@@ -216,7 +216,7 @@ test "Enter and x act on the selected line" {
 
 test "a receipt that's moved to the company card is no longer repaid" {
   var user = User(london_trip())
-  screen = user.press("4{down}\r{down.repeat(4)}{left}\r")
+  screen = user.press("4{down}\r{down.repeat(5)}{left}\r")
   expect has_line(screen, "2 2 Mar Taxi or parking Company card 95.00 USD 95.00 80.00 15.00")
   expect has_line(screen, "326.83 USD 272.20 USD 54.63 USD")
 }
@@ -341,19 +341,63 @@ test "each kind of spending on a personal day has its own lines" {
   ])
   sheet.drives = [sample_drive(6, 20)]
   var user = User(sheet)
-  user.expect_review([
-    ("Receipt 2 is dated Sat 6 Mar, a personal day Check", Target(:receipt(1), :date)),
-    ("Receipt 3 is dated Sat 6 Mar, a personal day Check", Target(:receipt(2), :date)),
+  user.expect_weekend_review(
+    [
+      ("Receipt 2 is dated Sat 6 Mar, a personal day Check", Target(:receipt(1), :date)),
+      ("Receipt 3 is dated Sat 6 Mar, a personal day Check", Target(:receipt(2), :date)),
+    ],
+    [
+      ("Receipt 1, Taxi or parking: personal part -5.00", Target(:receipt(0), :personal)),
+      ("Receipt 1, Taxi or parking: on a personal day -90.00", Target(:receipt(0), :date)),
+      ("Receipt 4, Own meal: not allowed -25.00", Target(:receipt(3), :category)),
+      ("Drive 1, Tour: on a personal day -14.50", Target(:drive(0), :date)),
+    ],
+  )
+  expect has_line(user.press("s"), "610.00 USD 0.00 USD 610.00 USD") and saved_sheet() == sheet
+}
+
+// Expects the review of the week in London, with its weekend marked, to have these lines too.
+fn User.expect_weekend_review(edit self, findings: [(Str, Target)], cuts: [(Str, Target)]) {
+  days: List<(Str, Target)> = [
     ("Wed 3 Mar: partial day, left at 17:30 -25.00", Target(:leg(0), :departure_time)),
     ("Sat 6 Mar: personal day -100.00", Target(:day(march(6)), :personal_day)),
     ("Sun 7 Mar: personal day -100.00", Target(:day(march(7)), :personal_day)),
     ("Tue 9 Mar: partial day, arrived at 12:30 -25.00", Target(:leg(1), :arrival_time)),
-    ("Receipt 1, Taxi or parking: personal part -5.00", Target(:receipt(0), :personal)),
-    ("Receipt 1, Taxi or parking: on a personal day -90.00", Target(:receipt(0), :date)),
-    ("Receipt 4, Own meal: not allowed -25.00", Target(:receipt(3), :category)),
-    ("Drive 1, Tour: on a personal day -14.50", Target(:drive(0), :date)),
-  ])
-  expect has_line(user.press("s"), "610.00 USD 0.00 USD 610.00 USD") and saved_sheet() == sheet
+  ]
+  @expect_review(findings + days + cuts)
+}
+
+test "personal nights come off a bill after its personal part, and before its limit" {
+  (payer, totals) = each(
+    (receipts.Payer.traveler, "1,050.00 USD 0.00 USD 1,050.00 USD"),
+    (receipts.Payer.company_card, "450.00 USD 543.00 USD 93.00 USD"),
+  )
+  var user = User(week_in_london(weekend, [hotel_bill(4, payer)]))
+  screen = user.press("4")
+  expect has_line(screen, "1 9 Mar Hotel {payer.title} 900.00 GBP 1,143.00 600.00 543.00")
+  expect has_line(screen, totals)
+  user.expect_weekend_review(
+    [],
+    [
+      ("Receipt 1, Hotel: personal part -38.10", Target(:receipt(0), :personal)),
+      ("Receipt 1, Hotel: 2 personal nights of 5 -441.96", Target(:receipt(0), :first_night)),
+      ("Receipt 1, Hotel: over the limit -62.94", Target(:receipt(0), :amount)),
+    ],
+  )
+}
+
+test "half a cent of the personal nights' share goes up, and a stay of only those has one line" {
+  (first, line, figures) = each(
+    (5, "1 personal night of 2 -150.03", "150.02 150.03"),
+    (6, "2 personal nights of 2 -300.05", "0.00 300.05"),
+  )
+  bill = receipts.Receipt { ..sample_lodging(300.05, 2), first_night: march(first) }
+  var user = User(week_in_london(weekend, [bill]))
+  expect has_line(user.press("4"), "1 2 Mar Lodging Own money 300.05 USD 300.05 {figures}")
+  user.expect_weekend_review(
+    [],
+    [("Receipt 1, Lodging: {line}", Target(:receipt(0), :first_night))],
+  )
 }
 
 test "meals that a corrected date leaves behind get a warning, which leads to them" {
@@ -372,7 +416,7 @@ test "a bill for more nights than the trip has gets a warning, and can still be 
   expect user.press("s").contains("The claim is saved.")
   expect claim_files.open("trip.json").0.saved?.employer_repays == 3090
 
-  _ = user.press("\r{clear}1\t\t{clear}150\r")
+  _ = user.press("\r{clear}1\t\t\t{clear}150\r")
   expect user.app.sheet.receipts == [sample_lodging(150, 1)] and user.app.findings.is_empty()
 }
 
@@ -387,7 +431,7 @@ test "the nights of all bills add up, whoever paid, and the warning leads to the
 
 test "a foreign receipt is converted and split" {
   var user = User()
-  screen = user.press("4a2027-03-04\tHotel\t  \t2\t  \t360\t20\t{clear}gbp\t1.27\r")
+  screen = user.press("4a2027-03-04\tHotel\t  \t2\t\t  \t360\t20\t{clear}gbp\t1.27\r")
   expect ["Company card", "360.00 GBP", "457.20", "400.00", "57.20 USD"].all(
     text => screen.contains(text)
   )
@@ -396,12 +440,12 @@ test "a foreign receipt is converted and split" {
 test "a receipt's form shows the conversion as the rate is typed" {
   var user = User(london_trip())
   expect user.press("4\r").contains("360.00 GBP comes to 457.20 USD.")
-  expect user.press("{down.repeat(8)}{clear}0.79").contains("comes to 284.40 USD.")
+  expect user.press("{down.repeat(9)}{clear}0.79").contains("comes to 284.40 USD.")
 }
 
 test "a receipt isn't accepted until it says who paid" {
   var user = User()
-  expect user.press("4a2027-03-04\tTrain\t \t\t\t45\r").contains("Choose one")
+  expect user.press("4a2027-03-04\tTrain\t \t\t\t\t45\r").contains("Choose one")
   expect user.session.focused_name() == "payer" and user.app.sheet.receipts.is_empty()
   expect user.press(" \r").contains("45.00 USD")
 }
