@@ -30,6 +30,21 @@ pub spec fn is_fit_to_save(sheet: Sheet) -> Bool {
     and sheet.legs.size > 0
     and is_in_order(sheet.legs)
     and every receipt in sheet.receipts { receipt.rate_into == sheet.policy.currency }
+    and every receipt in sheet.receipts { not lacks_first_night(receipt, sheet.personal_days()) }
+}
+
+pub spec fn lacks_first_night(receipt: Receipt, personal_days: PersonalDays) -> Bool {
+  receipt.category == :lodging
+    and receipt.first_night is none
+    and personal_days.day_numbers.size > 0
+}
+
+// Whether this is lodging for a night that isn't one of the trip's.
+pub spec fn has_stray_night(receipt: Receipt, legs: [Leg]) -> Bool {
+  legs.size > 0
+    and receipt.category == :lodging
+    and receipt.first_night is some(first)
+    and not itinerary.are_nights_away(legs, first.day_number(), receipt.nights)
 }
 
 pub spec fn are_all(found: [Finding], severity: Severity) -> Bool {
@@ -98,6 +113,11 @@ pub fn findings(sheet: Sheet) -> List<Finding> {
     leads_to(result, :receipt(at), :date) == is_doubtful_spending(receipt, sheet.personal_days())
   }
 
+  claim every at, receipt in sheet.receipts {
+    leads_to(result, :receipt(at), :first_night)
+      == (lacks_first_night(receipt, sheet.personal_days()) or has_stray_night(receipt, sheet.legs))
+  }
+
   // Lodging for more nights than the trip has is always warned of, once, and nothing else is.
   claim lines_on_nights(result) == Int(outlast_trip(sheet.receipts, sheet.legs))
   claim every finding in result {
@@ -110,6 +130,7 @@ pub fn findings(sheet: Sheet) -> List<Finding> {
     + stray_meals(sheet)
     + stray_marks(sheet)
     + doubtful_spending(sheet.receipts, sheet.personal_days())
+    + stray_nights(sheet)
     + too_many_nights(sheet)
     + duplicates(sheet)
 }
@@ -133,7 +154,10 @@ pub fn mistakes(sheet: Sheet) -> List<Finding> {
     )
   }
 
-  found + legs_out_of_order(sheet.legs) + stale_rates(sheet)
+  found
+    + legs_out_of_order(sheet.legs)
+    + stale_rates(sheet)
+    + blank_first_nights(sheet.receipts, sheet.personal_days())
 }
 
 fn mistake(target: Target, title: Str, advice: Str) -> Finding {
@@ -178,6 +202,25 @@ fn stale_rates(sheet: Sheet) -> List<Finding> {
       title = "Receipt {at + 1} isn't converted to {sheet.policy.currency}"
       advice = "It was entered when the policy's currency was {receipt.rate_into}. The totals are wrong until its form is accepted again."
       found.push(mistake(Target(:receipt(at), :rate), title, advice))
+    }
+  }
+
+  found
+}
+
+// Without its first night, a bill would be repaid for its personal nights too.
+fn blank_first_nights(entered: [Receipt], personal_days: PersonalDays) -> List<Finding> {
+  claim are_all(result, :mistake) and lines_on_nights(result) == 0
+  claim result.is_empty()
+    == every receipt in entered { not lacks_first_night(receipt, personal_days) }
+
+  if personal_days.day_numbers.is_empty() { return [] }
+  var found = List<Finding>()
+  for at, receipt in entered {
+    if receipt.category == :lodging and receipt.first_night is none {
+      title = "Receipt {at + 1} has no first night"
+      advice = "The trip has a personal day, so enter the date that this stay began."
+      found.push(mistake(Target(:receipt(at), :first_night), title, advice))
     }
   }
 
@@ -277,6 +320,25 @@ fn doubtful_spending(entered: [Receipt], personal_days: PersonalDays) -> List<Fi
       title = "Receipt {at + 1} is dated {words.day(receipt.date)}, a personal day"
       advice = "It's allowed as on any day. Check that it was for business."
       found.push(warning(Target(:receipt(at), :date), title, advice))
+    }
+  }
+
+  found
+}
+
+// A first night that's mistyped could keep a bill clear of the personal days.
+fn stray_nights(sheet: Sheet) -> List<Finding> {
+  claim are_all(result, :warning) and lines_on_nights(result) == 0
+
+  if sheet.legs.is_empty() { return [] }
+  away = TimeAway(sheet.legs)
+  var found = List<Finding>()
+  for at, receipt in sheet.receipts {
+    first = receipt.first_night else continue
+    if receipt.category == :lodging and not away.has_nights(first, receipt.nights) {
+      title = "Receipt {at + 1} has a night that isn't one of the trip's"
+      advice = "It's for {receipt.nights.with_noun("night", "nights")} from {first}. Check that, and the legs' dates."
+      found.push(warning(Target(:receipt(at), :first_night), title, advice))
     }
   }
 

@@ -1,4 +1,7 @@
-import ./samples { Hop, legs_of, london_trip, march_at, sample_leg, sample_lodging, sample_receipt }
+import ./samples {
+  Hop, hotel_bill, legs_of, london_trip, march, march_at, sample_leg, sample_lodging,
+  sample_receipt, week_in_london, weekend,
+}
 
 fn titles(sheet: Sheet) -> Text {
   findings(sheet).map(finding => "{finding.severity.name}: {finding.title}").join("; ")
@@ -139,4 +142,63 @@ test "the bill that first pays for a night that wasn't spent away gets the only 
   } else {
     expect warnings_of_nights(sheet).is_empty()
   }
+}
+
+test "each blank first night is a mistake, unless every mark is outside the trip" {
+  bills: List<Receipt> = [sample_lodging(100, 1), sample_receipt(:other, 5), sample_lodging(200, 1)]
+  expect titles(week_in_london([3], bills))
+    == "mistake: Receipt 1 has no first night; mistake: Receipt 3 has no first night"
+  expect titles(week_in_london([2], bills))
+    == "warning: 2027-03-02 is marked personal, but isn't a day of the trip"
+}
+
+test "personal nights count on both sides of the warning about too many nights" {
+  expect titles(week_in_london(weekend, [Receipt { ..hotel_bill(3), nights: 6 }])) == ""
+  expect titles(week_in_london(weekend, [Receipt { ..hotel_bill(3), nights: 7 }]))
+    == "warning: Receipt 1 has a night that isn't one of the trip's; "
+      + "warning: Lodging is claimed for 7 nights on a trip of 6"
+}
+
+fn warnings_of_first_nights(sheet: Sheet) -> List<Subject> {
+  findings(sheet)
+    .filter(finding => finding.target.field == :first_night)
+    .map(finding => finding.target.subject)
+}
+
+expect warnings_of_first_nights(Sheet { receipts: [hotel_bill(4)] }).is_empty()
+
+test "a stay may run past the end of the calendar" {
+  last_date = Date { year: 9999, month: 12, day: 31 }
+  var sheet = week_in_london(weekend, [
+    Receipt { ..hotel_bill(none), first_night: last_date, nights: 99_999 },
+  ])
+  sheet.legs[1].arrives.date = last_date
+  expect warnings_of_first_nights(sheet) == [:receipt(0)]
+}
+
+test "a bill gets one warning just if one of its midnights wasn't spent away" (
+  first: Hop,
+  rest: List<Hop>,
+  stays: List<(samples.EarlyMarch, FewNights)>,
+) {
+  // Time is in quarter hours at home, so the night that begins on the nth of March has 96 n in it.
+  hops = [first] + rest
+  var now = 0, left = 0, moments_away = Set<Int>()
+  for at, hop in hops {
+    if at == 0 or hops[at - 1].to == :chicago { left = now + hop.wait }
+    now += hop.wait + hop.length
+    if hop.to == :chicago or at == hops.size - 1 {
+      for moment in left + 1..now { moments_away.add(moment) }
+    }
+  }
+
+  var sheet = Sheet { legs: legs_of(hops) }, expected = List<Subject>()
+  for at, (day, nights) in stays {
+    sheet.receipts.push(Receipt { ..sample_lodging(90, nights), first_night: march(day) })
+    var is_inside = true
+    for night in day..day + nights { is_inside = is_inside and moments_away.has(night * 96) }
+    if not is_inside { expected.push(:receipt(at)) }
+  }
+
+  expect warnings_of_first_nights(sheet) == expected
 }

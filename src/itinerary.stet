@@ -228,6 +228,26 @@ pub fn TimeAway.has_day(self, date: Date) -> Bool {
   minutes_covered(@away, midnight, midnight + minutes_per_day) > 0
 }
 
+// Whether each of these nights in a row is one of the trip's.
+pub spec fn are_nights_away(legs: [Leg], first_day: Int, nights: Int) -> Bool {
+  first_day + nights <= calendar_end
+    and every number in first_day..first_day + nights { is_night_away(legs, number) }
+}
+
+pub fn TimeAway.has_nights(self, first: Date, nights: Size) -> Bool {
+  claim result == are_nights_away(@legs, first.day_number(), nights)
+
+  // `next` is the day that begins the first night that hasn't been found in an absence.
+  var next: Int = first.day_number()
+  for absence in @away {
+    if absence.start < (next + 1) * minutes_per_day < absence.end {
+      next = absence.end.ceil_div(minutes_per_day) - 1
+    }
+  }
+
+  first.day_number() + nights <= min(next, calendar_end)
+}
+
 // This walks the calendar, so a night counts once even if absences overlap.
 pub fn count_nights(legs: [Leg]) -> Int {
   claim result == nights_away(legs)

@@ -400,6 +400,27 @@ test "half a cent of the personal nights' share goes up, and a stay of only thos
   )
 }
 
+test "with a personal day, a blank first night stops a save, and one outside the trip doesn't" {
+  var user = User(week_in_london(weekend, [hotel_bill(none)]))
+  first_night = Target(:receipt(0), :first_night)
+  row = "1 9 Mar Hotel Own money 900.00 GBP 1,143.00 1,000.00 143.00"
+  cuts: List<(Str, Target)> = [
+    ("Receipt 1, Hotel: personal part -38.10", Target(:receipt(0), :personal)),
+    ("Receipt 1, Hotel: over the limit -104.90", Target(:receipt(0), :amount)),
+  ]
+  expect has_line(user.press("4"), row)
+  user.expect_weekend_review([("Receipt 1 has no first night Must fix", first_night)], cuts)
+  expect user.press("s").contains("isn't saved") and saved_sheet() is none
+
+  expect has_line(user.press("\r2027-03-09\r4"), row)
+  user.expect_weekend_review(
+    [("Receipt 1 has a night that isn't one of the trip's Check", first_night)],
+    cuts,
+  )
+  expect user.press("s").contains("The claim is saved.")
+  expect saved_sheet() == week_in_london(weekend, [hotel_bill(9)])
+}
+
 test "meals that a corrected date leaves behind get a warning, which leads to them" {
   var user = User(london_trip())
   _ = user.press("2{down}\r\t{clear}2027-03-02\r")
