@@ -629,6 +629,46 @@ test "a claim that was saved under earlier rules keeps its figures until it's sa
   expect claim_files.open("trip.json").0.saved?.employer_repays == 380
 }
 
+// As it was saved before there were personal days, apart from its layout.
+const claim_without_marks = `{"saved": {"employer_repays": 1650.00, "traveler_owes": 0.00,`
+  + `"due_to_traveler": 1650.00, "totals": {"allowances": 650.00, "mileage": 0.00,`
+  + `"own_receipts_allowed": 1000.00, "advance": 0.00, "card_receipts_disallowed": 0.00},`
+  + `"sheet": {"traveler": "Ada", "purpose": "", "advance": 0.00, "legs": [`
+  + `{"from": "Chicago", "departs": {"date": "2027-03-03", "hour": 17, "minute": 30},`
+  + `"to": "London", "arrives": {"date": "2027-03-04", "hour": 7, "minute": 20},`
+  + `"clock_change": 360},`
+  + `{"from": "London", "departs": {"date": "2027-03-09", "hour": 10, "minute": 0},`
+  + `"to": "Chicago", "arrives": {"date": "2027-03-09", "hour": 12, "minute": 30},`
+  + `"clock_change": -360}], "meals": {}, "receipts": [`
+  + `{"date": "2027-03-09", "description": "Hotel", "category": "lodging", "nights": 5,`
+  + `"payer": "traveler", "amount": 900.000, "personal": 30.000, "currency": "GBP",`
+  + `"rate": 1.27000000, "rate_into": "USD"}], "drives": [],`
+  + `"policy": {"currency": "USD", "daily_rate": 60.00, "city_rates": [`
+  + `{"city": "London", "rate": 100.00}, {"city": "New York", "rate": 90.00}],`
+  + `"partial_day_percent": 75, "short_day_hours": 6, "short_day_percent": 25,`
+  + `"meal_percents": {"breakfast": 20, "lunch": 30, "dinner": 50},`
+  + `"limits": {"lodging": 200.00, "ground": 80.00}, "distance_unit": "mi",`
+  + `"mileage_rate": 0.725}}}}`
+
+test "a claim from before personal days opens as saved, and marks on it are a draft until a save" {
+  io.save("trip.json", claim_without_marks)
+  var user = User { app: App.start("trip.json", "policy.json"), session: ui.Session.new((80, 24)) }
+  screen = user.press("")
+  expect screen.contains("Saved") and screen.contains("1,650.00 USD")
+  expect user.app.sheet == week_in_london([], [hotel_bill(none)])
+  expect user.app.findings.is_empty() and user.app.notice?.is_error != true
+
+  _ = user.press("3{down.repeat(3)}p{down}p7\r2027-03-04\rq")
+  expect user.session.has_quit()
+  user = User { app: App.start("trip.json", "policy.json"), session: ui.Session.new((80, 24)) }
+  reopened = user.press("")
+  expect reopened.contains("Draft") and reopened.contains("1,050.00 USD")
+  expect user.app.sheet == week_in_london(weekend, [hotel_bill(4)])
+  expect claim_files.open("trip.json").0.saved?.employer_repays == 1650
+  expect user.press("7s").contains("Saved")
+  expect claim_files.open("trip.json").0.saved?.employer_repays == 1050
+}
+
 test "a full disk is never shown as a save" {
   var user = User(london_trip())
   Fs.free_bytes = 0
@@ -694,6 +734,22 @@ test "a file that isn't a policy is neither used nor replaced" {
   Fs.files["policy.json"] = copy "shopping list".bytes
   expect user.press("6wy").contains("Can't write") and Fs.files["policy.json"] == "shopping list"
   expect App.start("trip.json", "policy.json") fails app.CannotStart { .. }
+}
+
+test "every page and form fits 80 by 24" {
+  var sheet = week_in_london(weekend, [hotel_bill(4, :company_card), sample_on(6, :ground, 95)])
+  sheet.drives = [sample_drive(6, 20)]
+  var user = User(sheet)
+  for page in Page.all {
+    screen = user.press("{page.key}")
+    expect not screen.contains("…") and screen.lines()[23].contains("q quit")
+
+    form = user.press("\r")
+    editor = user.app.editor else panic("Enter opens a form on each of these pages")
+    expect editor.form.inputs.all(input => form.contains(input.field.label))
+    expect not form.contains("…") and form.contains("Esc cancel")
+    _ = user.press(escape)
+  }
 }
 
 test "every page and form can be drawn on a tiny screen" {
