@@ -1,4 +1,7 @@
-import ./samples { london_trip, sample_on, sample_receipt, week_in_london, weekend }
+import time { Date }
+import ./samples {
+  EarlyMarch, Trip, london_trip, march, sample_on, sample_receipt, week_in_london, weekend,
+}
 
 expect work_out(Sheet {}).totals.due_to_traveler() == 0
 
@@ -38,4 +41,66 @@ test "a taxi on a personal day is owed if it went on the company card" {
   taxi = Receipt { ..sample_on(6, :ground, 95), personal: 5, payer: :company_card }
   totals = work_out(week_in_london(weekend, [taxi])).totals
   expect totals.employer_repays() == 450 and totals.traveler_owes() == 95
+}
+
+// Works out what's allowed, in cents, a night at a time and under the example policy.
+fn allowed_by_hand(receipt: Receipt, personal: [Date]) -> Int {
+  rest = (receipt.amount.units - receipt.personal.units) / 10
+  match receipt.category {
+    :fare | :other => rest
+    :meal | :personal => 0
+    :ground => if personal.has(receipt.date) { 0 } else { min(rest, 80_00) }
+    :lodging => {
+      first = receipt.first_night else panic("a drawn stay has a first night")
+      var taken = 0, limit = 0
+      for night in 0..receipt.nights {
+        if personal.has(march(first.day + night)) { taken += rest } else { limit += 200_00 }
+      }
+
+      rounding = Int(taken % receipt.nights * 2 >= receipt.nights)
+      min(rest - (taken / receipt.nights + rounding), limit)
+    }
+  }
+}
+
+test "a drawn claim with personal days comes to what's worked out by hand" (trip: Trip) {
+  sheet = trip.sheet()
+  var personal = List<Date>(), repays = 0, owes = 0
+  for day in work_out(Sheet { ..sheet, personal_marks: Set() }).days {
+    if sheet.personal_marks.has(day.travel.date) {
+      personal.push(day.travel.date)
+    } else {
+      repays += day.allowance.paid.units
+    }
+  }
+
+  for receipt in sheet.receipts {
+    allowed = allowed_by_hand(receipt, personal)
+    if receipt.payer == :traveler {
+      repays += allowed
+    } else {
+      owes += receipt.amount.units / 10 - allowed
+    }
+  }
+
+  for (day, miles) in trip.drives {
+    if not personal.has(march(day)) { repays += (miles * 725 + 5) / 10 }
+  }
+
+  totals = work_out(sheet).totals
+  expect totals.employer_repays().units == repays and totals.traveler_owes().units == owes
+}
+
+test "what a mark costs the traveler is never negative, and is what the lines gain" (
+  trip: Trip,
+  day: EarlyMarch,
+) {
+  var sheet = trip.sheet()
+  before = work_out(sheet)
+  sheet.set_personal(march(day), true)
+  after = work_out(sheet)
+  cost = before.totals.due_to_traveler() - after.totals.due_to_traveler()
+  expect cost >= 0
+  expect cost
+    == after.reductions.sum(line => line.amount) - before.reductions.sum(line => line.amount)
 }

@@ -53,6 +53,20 @@ fn largest_claim() -> Text {
   `{"draft":{"traveler":"Ada","legs":[` + leg + `],"receipts":[` + receipts + `]}}`
 }
 
+// The first 28 days of each month of a century.
+fn many_dates() -> Text {
+  var dates = List<Text>()
+  for year in 2000..2100 {
+    for month in 1..=12 {
+      for day in 1..=28 {
+        dates.push("\"{year}-{month.zero_pad(2)}-{day.zero_pad(2)}\"")
+      }
+    }
+  }
+
+  dates.join(",")
+}
+
 fn main() {
   play([
     ("\rAda\t\t20\r", "20.00 USD"),
@@ -78,4 +92,10 @@ fn main() {
   // Each receipt is now for the most nights. The trip's first and last midnights don't count.
   io.save("trip.json", largest_claim().replace(`"fare"`, `"lodging","nights":99999`))
   play([("7", "499,995,000 nights on a trip of 3,652,423")])
+
+  // Each of the stays now has 33,600 personal nights, and 66,399 that are allowed at 200.00.
+  stays = `"lodging","nights":99999,"first_night":"2000-01-01"`
+  marks = `"personal_marks":[` + many_dates() + `],"legs"`
+  io.save("trip.json", largest_claim().replace(`"fare"`, stays).replace(`"legs"`, marks))
+  play([("7", "66,399,000,000.00"), ("s", "The claim is saved.")])
 }
