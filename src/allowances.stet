@@ -224,3 +224,27 @@ pub proof fn clock_changes_change_no_allowance(
     itinerary.clock_changes_move_no_day(legs, others, date)
   }
 }
+
+pub proof fn marks_raise_no_allowance(
+  legs: [Leg],
+  meals: Map<Date, Provided>,
+  fewer: Set<Date>,
+  more: Set<Date>,
+  policy: Policy,
+) {
+  require every date: Date {
+    if fewer.has(date) { more.has(date) }
+  }
+
+  claim if for_trip(legs, meals, fewer, policy) returns before {
+    if for_trip(legs, meals, more, policy) returns after {
+      after.sum(day => day.allowance.paid.units) <= before.sum(day => day.allowance.paid.units)
+    }
+  }
+
+  if for_trip(legs, meals, fewer, policy) returns before
+      and for_trip(legs, meals, more, policy) returns after {
+    prove after.size == before.size
+    prove every at in 0..before.size { after[at].allowance.paid <= before[at].allowance.paid }
+  }
+}

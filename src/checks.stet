@@ -72,6 +72,17 @@ pub spec fn is_doubtful_spending(receipt: Receipt, personal_days: PersonalDays) 
   receipt.category is :fare | :other and personal_days.day_numbers.has(receipt.date.day_number())
 }
 
+pub spec fn are_all_on(found: [Finding], field: Field) -> Bool {
+  every finding in found { finding.target.field == field }
+}
+
+// Whether none of these leads to a field that decides what personal days take off.
+pub spec fn has_none_on_personal_days(found: [Finding]) -> Bool {
+  every finding in found {
+    finding.target.field is not :personal_day | :date | :first_night
+  }
+}
+
 pub spec fn leads_to(found: [Finding], subject: Subject, field: Field) -> Bool {
   any finding in found {
     finding.target.subject == subject and finding.target.field == field
@@ -124,19 +135,51 @@ pub fn findings(sheet: Sheet) -> List<Finding> {
     if finding.target.field == :nights { is_first_to_outlast(sheet, finding.target.subject) }
   }
 
-  mistakes(sheet)
-    + doubtful_legs(sheet.legs)
+  mistakes(sheet) + general_warnings(sheet) + personal_day_warnings(sheet)
+}
+
+fn general_warnings(sheet: Sheet) -> List<Finding> {
+  claim are_all(result, :warning) and has_none_on_personal_days(result)
+  claim every date: Date { accounts_for_meals(sheet, date, result) }
+  claim lines_on_nights(result) == Int(outlast_trip(sheet.receipts, sheet.legs))
+  claim every finding in result {
+    if finding.target.field == :nights { is_first_to_outlast(sheet, finding.target.subject) }
+  }
+
+  doubtful_legs(sheet.legs)
     + unfinished_trip(sheet.legs)
     + stray_meals(sheet)
-    + stray_marks(sheet)
-    + doubtful_spending(sheet.receipts, sheet.personal_days())
-    + stray_nights(sheet)
     + too_many_nights(sheet)
     + duplicates(sheet)
 }
 
+fn personal_day_warnings(sheet: Sheet) -> List<Finding> {
+  claim are_all(result, :warning) and lines_on_nights(result) == 0
+  claim every date: Date {
+    leads_to(result, :day(date), :personal_day) == is_stray_mark(sheet, date)
+  }
+
+  claim every at, receipt in sheet.receipts {
+    leads_to(result, :receipt(at), :date) == is_doubtful_spending(receipt, sheet.personal_days())
+  }
+
+  claim every at, receipt in sheet.receipts {
+    leads_to(result, :receipt(at), :first_night) == has_stray_night(receipt, sheet.legs)
+  }
+
+  stray_marks(sheet)
+    + doubtful_spending(sheet.receipts, sheet.personal_days())
+    + stray_nights(sheet)
+}
+
 pub fn mistakes(sheet: Sheet) -> List<Finding> {
   claim result.is_empty() == is_fit_to_save(sheet) and are_all(result, :mistake)
+  claim every finding in result { finding.target.field is not :personal_day | :date }
+  claim every at, receipt in sheet.receipts {
+    leads_to(result, :receipt(at), :first_night)
+      == lacks_first_night(receipt, sheet.personal_days())
+  }
+
   claim lines_on_nights(result) == 0
 
   var found = List<Finding>()
@@ -171,6 +214,7 @@ fn warning(target: Target, title: Str, advice: Str) -> Finding {
 // A leg starts where the one before it ended, so those two times are on the same clock.
 fn legs_out_of_order(legs: [Leg]) -> List<Finding> {
   claim result.is_empty() == is_in_order(legs) and are_all(result, :mistake)
+  claim has_none_on_personal_days(result)
   claim lines_on_nights(result) == 0
 
   var found = List<Finding>()
@@ -193,6 +237,7 @@ fn legs_out_of_order(legs: [Leg]) -> List<Finding> {
 
 fn stale_rates(sheet: Sheet) -> List<Finding> {
   claim are_all(result, :mistake) and lines_on_nights(result) == 0
+  claim has_none_on_personal_days(result)
   claim result.is_empty()
     == every receipt in sheet.receipts { receipt.rate_into == sheet.policy.currency }
 
@@ -211,6 +256,11 @@ fn stale_rates(sheet: Sheet) -> List<Finding> {
 // Without its first night, a bill would be repaid for its personal nights too.
 fn blank_first_nights(entered: [Receipt], personal_days: PersonalDays) -> List<Finding> {
   claim are_all(result, :mistake) and lines_on_nights(result) == 0
+  claim are_all_on(result, :first_night)
+  claim every at, receipt in entered {
+    leads_to(result, :receipt(at), :first_night) == lacks_first_night(receipt, personal_days)
+  }
+
   claim result.is_empty()
     == every receipt in entered { not lacks_first_night(receipt, personal_days) }
 
@@ -230,6 +280,7 @@ fn blank_first_nights(entered: [Receipt], personal_days: PersonalDays) -> List<F
 // A leg that's left out, or a mistyped month or year, would earn days that weren't spent away.
 fn doubtful_legs(legs: [Leg]) -> List<Finding> {
   claim are_all(result, :warning) and lines_on_nights(result) == 0
+  claim has_none_on_personal_days(result)
 
   var found = List<Finding>()
   for at, leg in legs {
@@ -259,6 +310,7 @@ fn doubtful_legs(legs: [Leg]) -> List<Finding> {
 
 fn unfinished_trip(legs: [Leg]) -> List<Finding> {
   claim are_all(result, :warning) and lines_on_nights(result) == 0
+  claim has_none_on_personal_days(result)
 
   if legs.is_empty() or itinerary.ends_at_home(legs, legs.size - 1) { return [] }
   title = "The last leg doesn't go back to {legs[0].from}"
@@ -268,6 +320,7 @@ fn unfinished_trip(legs: [Leg]) -> List<Finding> {
 // Correcting a leg's date can leave a day's meals behind, where no other page shows them.
 fn stray_meals(sheet: Sheet) -> List<Finding> {
   claim are_all(result, :warning) and lines_on_nights(result) == 0
+  claim has_none_on_personal_days(result)
   claim every date: Date { accounts_for_meals(sheet, date, result) }
 
   away = TimeAway(sheet.legs)
@@ -290,13 +343,23 @@ fn stray_meals(sheet: Sheet) -> List<Finding> {
 
 fn stray_marks(sheet: Sheet) -> List<Finding> {
   claim are_all(result, :warning) and lines_on_nights(result) == 0
+  claim are_all_on(result, :personal_day)
   claim every date: Date {
     leads_to(result, :day(date), :personal_day) == is_stray_mark(sheet, date)
   }
 
   away = TimeAway(sheet.legs)
+  dates = sheet.personal_marks.keys()
   var found = List<Finding>()
-  for date in sheet.personal_marks.keys().sorted() {
+  for at, date in dates {
+    invariant every finding in found {
+      finding.target.subject is :day(day) and is_stray_mark(sheet, day)
+    }
+
+    invariant every earlier in dates[..at] {
+      if is_stray_mark(sheet, earlier) { leads_to(found, :day(earlier), :personal_day) }
+    }
+
     if not away.has_day(date) {
       title = "{date} is marked personal, but isn't a day of the trip"
       advice = "It takes nothing off. Mark the right day, and clear this one here."
@@ -310,6 +373,7 @@ fn stray_marks(sheet: Sheet) -> List<Finding> {
 // Fares and other business spending are billed on any day, so this is only a warning.
 fn doubtful_spending(entered: [Receipt], personal_days: PersonalDays) -> List<Finding> {
   claim are_all(result, :warning) and lines_on_nights(result) == 0
+  claim are_all_on(result, :date)
   claim every at, receipt in entered {
     leads_to(result, :receipt(at), :date) == is_doubtful_spending(receipt, personal_days)
   }
@@ -329,11 +393,21 @@ fn doubtful_spending(entered: [Receipt], personal_days: PersonalDays) -> List<Fi
 // A first night that's mistyped could keep a bill clear of the personal days.
 fn stray_nights(sheet: Sheet) -> List<Finding> {
   claim are_all(result, :warning) and lines_on_nights(result) == 0
+  claim are_all_on(result, :first_night)
+  claim every at, receipt in sheet.receipts {
+    leads_to(result, :receipt(at), :first_night) == has_stray_night(receipt, sheet.legs)
+  }
 
   if sheet.legs.is_empty() { return [] }
   away = TimeAway(sheet.legs)
   var found = List<Finding>()
   for at, receipt in sheet.receipts {
+    invariant every finding in found {
+      finding.target.subject is :receipt(earlier)
+        and earlier < at
+        and has_stray_night(sheet.receipts[earlier], sheet.legs)
+    }
+
     first = receipt.first_night else continue
     if receipt.category == :lodging and not away.has_nights(first, receipt.nights) {
       title = "Receipt {at + 1} has a night that isn't one of the trip's"
@@ -349,6 +423,7 @@ fn stray_nights(sheet: Sheet) -> List<Finding> {
 // booked for the night before an early arrival, so this is only a warning.
 fn too_many_nights(sheet: Sheet) -> List<Finding> {
   claim are_all(result, :warning) and result.size == Int(outlast_trip(sheet.receipts, sheet.legs))
+  claim has_none_on_personal_days(result)
   claim every finding in result {
     finding.target.field == :nights and is_first_to_outlast(sheet, finding.target.subject)
   }
@@ -378,6 +453,7 @@ fn nights_billed(receipt: Receipt) -> Int {
 // one day are common, so this is only a warning.
 fn duplicates(sheet: Sheet) -> List<Finding> {
   claim are_all(result, :warning) and lines_on_nights(result) == 0
+  claim has_none_on_personal_days(result)
 
   var found = List<Finding>(), first_seen = Map<(Date, Text, Int), Size>()
   for at, receipt in sheet.receipts {

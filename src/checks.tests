@@ -155,8 +155,8 @@ test "each blank first night is a mistake, unless every mark is outside the trip
 test "personal nights count on both sides of the warning about too many nights" {
   expect titles(week_in_london(weekend, [Receipt { ..hotel_bill(3), nights: 6 }])) == ""
   expect titles(week_in_london(weekend, [Receipt { ..hotel_bill(3), nights: 7 }]))
-    == "warning: Receipt 1 has a night that isn't one of the trip's; "
-      + "warning: Lodging is claimed for 7 nights on a trip of 6"
+    == "warning: Lodging is claimed for 7 nights on a trip of 6; "
+      + "warning: Receipt 1 has a night that isn't one of the trip's"
 }
 
 fn warnings_of_first_nights(sheet: Sheet) -> List<Subject> {

@@ -239,12 +239,17 @@ pub fn TimeAway.has_nights(self, first: Date, nights: Size) -> Bool {
 
   // `next` is the day that begins the first night that hasn't been found in an absence.
   var next: Int = first.day_number()
-  for absence in @away {
+  for at, absence in @away {
+    invariant next >= first.day_number()
+    invariant every number in first.day_number()..next { is_night_away(@legs, number) }
+    invariant every seen in @away[..at] { not seen.start < (next + 1) * 1440 < seen.end }
+
     if absence.start < (next + 1) * minutes_per_day < absence.end {
       next = absence.end.ceil_div(minutes_per_day) - 1
     }
   }
 
+  prove not is_night_away(@legs, next)
   first.day_number() + nights <= min(next, calendar_end)
 }
 

@@ -15,8 +15,17 @@ pub fn PersonalDays.new(legs: [Leg], marks: Set<Date>) -> PersonalDays {
   }
 
   away = TimeAway(legs)
-  var day_numbers: List<DayNumber> =
-    marks.keys().filter(date => away.has_day(date)).map(date => date.day_number())
+  dates = marks.keys()
+  var day_numbers = List<DayNumber>()
+  for at, marked in dates {
+    invariant every date: Date {
+      day_numbers.has(date.day_number())
+        == (dates[..at].has(date) and itinerary.minutes_away_on(legs, date.day_number()) > 0)
+    }
+
+    if away.has_day(marked) { day_numbers.push(marked.day_number()) }
+  }
+
   day_numbers.sort()
   day_numbers.dedup()
   PersonalDays { day_numbers }
@@ -36,9 +45,35 @@ pub spec fn PersonalDays.among(self, first_day: Int, days: Int) -> Int {
 pub fn PersonalDays.count_from(self, first: Date, days: Size) -> Size {
   claim result == @among(first.day_number(), days) and result <= days
 
-  @count_before(first.day_number() + days) - @count_before(first.day_number())
+  (start, end) = (@count_before(first.day_number()), @count_before(first.day_number() + days))
+  proof count_between(self, first.day_number(), days, start, end)
+  end - start
+}
+
+// Whether just the first `count` of the days are before this one.
+spec fn PersonalDays.has_before(self, day_number: Int, count: Int) -> Bool {
+  0 <= count <= @day_numbers.size
+    and every at, number in @day_numbers { (number < day_number) == (at < count) }
+}
+
+proof fn count_between(personal: PersonalDays, first_day: Int, days: Int, start: Int, end: Int) {
+  require days >= 0
+  require personal.has_before(first_day, start) and personal.has_before(first_day + days, end)
+  decreases days
+
+  claim personal.among(first_day, days) == end - start
+
+  if days > 0 {
+    is_last_personal = end > 0 and personal.day_numbers[end - 1] == first_day + days - 1
+    count_between(personal, first_day, days - 1, start, end - Int(is_last_personal))
+  } else {
+    prove start == personal.day_numbers.size or personal.day_numbers[start] >= first_day
+    prove end == personal.day_numbers.size or personal.day_numbers[end] >= first_day
+  }
 }
 
 fn PersonalDays.count_before(self, day_number: Int) -> Size {
+  claim @has_before(day_number, result)
+
   @day_numbers.partition_point(number => number < day_number)
 }

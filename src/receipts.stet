@@ -96,6 +96,12 @@ pub fn Receipt.split(self, policy: Policy, personal_days: PersonalDays) -> Split
     else => 0
   }
 
+  // What's allowed of a stay is less than half a cent above its business nights' share.
+  claim if @category == :lodging {
+    2 * result.allowed.units * @nights
+      < 2 * rest_cents * (@nights - @personal_nights(personal_days)) + @nights
+  }
+
   // No more than the limit is allowed, and no business spending under it is refused.
   claim if @limit(policy, personal_days) is some(most) { result.allowed <= most }
   claim if result.over_limit > 0 {
@@ -118,4 +124,20 @@ pub fn Receipt.split(self, policy: Policy, personal_days: PersonalDays) -> Split
   business = rest - on_personal_days
   allowed = min(business, @limit(policy, personal_days) else business)
   Split { total, allowed, personal, on_personal_days, over_limit: business - allowed }
+}
+
+pub proof fn personal_days_allow_no_more(
+  receipt: Receipt,
+  policy: Policy,
+  fewer: PersonalDays,
+  more: PersonalDays,
+) {
+  require every number in fewer.day_numbers { more.day_numbers.has(number) }
+
+  claim receipt.split(policy, more).allowed <= receipt.split(policy, fewer).allowed
+  claim receipt.split(policy, more).disallowed() >= receipt.split(policy, fewer).disallowed()
+
+  prove receipt.personal_nights(fewer) <= receipt.personal_nights(more)
+  prove receipt.split(policy, fewer).on_personal_days
+    <= receipt.split(policy, more).on_personal_days
 }

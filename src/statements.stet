@@ -1,5 +1,8 @@
 // Works out what the employer repays, and what the traveler owes.
+import time { Date }
 import ./allowances { Day }
+import ./checks
+import ./itinerary
 import ./money { Money }
 import ./personal_days { PersonalDays }
 import ./policies { Policy }
@@ -156,5 +159,84 @@ pub proof fn card_spending_is_never_repaid(
       after.totals.employer_repays() == before.totals.employer_repays()
         and after.totals.due_to_traveler() <= before.totals.due_to_traveler()
     }
+  }
+}
+
+// Whichever days are marked besides, the employer repays no more and the traveler owes no less.
+pub proof fn marking_a_day_never_pays(sheet: Sheet, marked: Sheet) {
+  require identical(marked, Sheet { ..sheet, personal_marks: marked.personal_marks })
+  require every date: Date {
+    if sheet.personal_marks.has(date) { marked.personal_marks.has(date) }
+  }
+
+  claim if work_out(sheet) returns before {
+    if work_out(marked) returns after {
+      after.totals.employer_repays() <= before.totals.employer_repays()
+        and after.totals.traveler_owes() >= before.totals.traveler_owes()
+    }
+  }
+
+  if work_out(sheet) returns before and work_out(marked) returns after {
+    (fewer, more, policy) = (before.personal_days, after.personal_days, sheet.policy)
+    prove every number in fewer.day_numbers { more.day_numbers.has(number) } by {
+      prove Date.from_day_number(number).day_number() == number
+    }
+
+    prove every receipt in sheet.receipts {
+      repaid_for(receipt, policy, more) <= repaid_for(receipt, policy, fewer)
+        and owed_for(receipt, policy, more) >= owed_for(receipt, policy, fewer)
+    } by {
+      receipts.personal_days_allow_no_more(receipt, policy, fewer, more)
+    }
+
+    allowances.marks_raise_no_allowance(
+      sheet.legs, sheet.meals, sheet.personal_marks, marked.personal_marks, policy,
+    )
+    prove after.totals.allowances <= before.totals.allowances
+    sum_le(
+      sheet.drives,
+      drive => drive.earns(policy, more).units,
+      drive => drive.earns(policy, fewer).units,
+    )
+    sum_le(
+      sheet.receipts,
+      receipt => repaid_for(receipt, policy, more).units,
+      receipt => repaid_for(receipt, policy, fewer).units,
+    )
+    sum_le(
+      sheet.receipts,
+      receipt => owed_for(receipt, policy, fewer).units,
+      receipt => owed_for(receipt, policy, more).units,
+    )
+    prove after.totals.mileage <= before.totals.mileage
+    prove after.totals.own_receipts_allowed <= before.totals.own_receipts_allowed
+    prove after.totals.card_receipts_disallowed >= before.totals.card_receipts_disallowed
+  }
+}
+
+// On a claim that can be saved, nothing for a personal day is left for the employer to bear.
+pub proof fn employer_bears_no_personal_day(sheet: Sheet, date: Date) {
+  require checks.is_fit_to_save(sheet)
+  require sheet.personal_marks.has(date)
+  require itinerary.minutes_away_on(sheet.legs, date.day_number()) > 0
+
+  claim if work_out(sheet) returns statement {
+    (every day in statement.days { day.travel.date != date or day.allowance.paid == 0 })
+      and (every drive in sheet.drives {
+        drive.date != date or drive.earns(sheet.policy, statement.personal_days) == 0
+      })
+      and every receipt in sheet.receipts {
+        split = receipt.split(sheet.policy, statement.personal_days)
+        match receipt.category {
+          :ground => receipt.date != date or split.allowed == 0
+          // What's allowed is less than half a cent above the other nights' share of the bill.
+          :lodging => receipt.first_night is some(first)
+            and 2 * split.allowed.units * receipt.nights
+              < 2 * (split.total.units - split.personal.units) * (
+                receipt.nights - statement.personal_days.among(first.day_number(), receipt.nights)
+              ) + receipt.nights
+          else => true
+        }
+      }
   }
 }
