@@ -352,10 +352,6 @@ fn stray_marks(sheet: Sheet) -> List<Finding> {
   dates = sheet.personal_marks.keys()
   var found = List<Finding>()
   for at, date in dates {
-    invariant every finding in found {
-      finding.target.subject is :day(day) and is_stray_mark(sheet, day)
-    }
-
     invariant every earlier in dates[..at] {
       if is_stray_mark(sheet, earlier) { leads_to(found, :day(earlier), :personal_day) }
     }

@@ -249,6 +249,7 @@ pub fn TimeAway.has_nights(self, first: Date, nights: Size) -> Bool {
     }
   }
 
+  // The absences are in order of their starts, so none that was passed can hold that night.
   prove not is_night_away(@legs, next)
   first.day_number() + nights <= min(next, calendar_end)
 }

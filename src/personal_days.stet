@@ -66,9 +66,6 @@ proof fn count_between(personal: PersonalDays, first_day: Int, days: Int, start:
   if days > 0 {
     is_last_personal = end > 0 and personal.day_numbers[end - 1] == first_day + days - 1
     count_between(personal, first_day, days - 1, start, end - Int(is_last_personal))
-  } else {
-    prove start == personal.day_numbers.size or personal.day_numbers[start] >= first_day
-    prove end == personal.day_numbers.size or personal.day_numbers[end] >= first_day
   }
 }
 

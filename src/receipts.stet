@@ -138,6 +138,4 @@ pub proof fn personal_days_allow_no_more(
   claim receipt.split(policy, more).disallowed() >= receipt.split(policy, fewer).disallowed()
 
   prove receipt.personal_nights(fewer) <= receipt.personal_nights(more)
-  prove receipt.split(policy, fewer).on_personal_days
-    <= receipt.split(policy, more).on_personal_days
 }
