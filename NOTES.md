@@ -34,6 +34,7 @@ None.
 - Each share, conversion and drive is rounded by itself, and half a cent goes up.
 - A receipt's personal part comes off first. Then personal days take their share of the rest, which for lodging goes by the number of nights and is rounded once. Its category's limit applies last, and is for one receipt, or for one night of lodging that isn't personal. Whatever takes nothing off has no line.
 - A receipt for the traveler's own meal is never allowed, since the allowance pays for that meal. On the company card, the traveler owes it.
+- The Receipts page shows each receipt's date, and leaves out the year if it's the one in which the first leg starts. A first night is only shown on its receipt's form.
 - A new receipt has no payer until one is chosen. Cash from an advance counts as the traveler's own money.
 - Receipts and drives may be dated outside the trip, since fares are often paid ahead. A refund is entered by lowering its receipt.
 - Whoever fills in the form may edit the policy, and the built-in one is a made-up example. A saved claim holds the policy that it was worked out under.

@@ -15,8 +15,8 @@ That opens the claim in trip.json, or starts one. A new claim takes a copy of th
 |-|-|-|
 | 1 Trip | The traveler, the purpose and any cash advance | |
 | 2 Legs | Each leg's cities and local times | `a` adds, `x` removes, `u` moves up |
-| 3 Days | Each day's allowance | `b`, `l` and `d` mark a meal as provided |
-| 4 Receipts | Who paid, the exchange rate and any personal part | `a` adds, `x` removes |
+| 3 Days | Each day's allowance | `b`, `l` and `d` mark a meal as provided, `p` marks the day as personal |
+| 4 Receipts | Each one's date, who paid, the exchange rate and any personal part | `a` adds, `x` removes |
 | 5 Mileage | Drives in the traveler's own car | `a` adds, `x` removes |
 | 6 Policy | Rates, reductions and limits | `a` adds a city, `x` removes one, `w` makes this the company's policy, `l` loads the company's |
 | 7 Review | Mistakes, warnings and the reason for each reduction | Enter jumps to the field behind a line, `p` to the policy's rule, `s` saves, `r` goes back to the last save |
@@ -27,31 +27,44 @@ A day earns the rate of the destination of the last leg, in the order entered, w
 
 The times can't tell a short visit from a connection. So a visit of under 4 hours on the way home doesn't earn its city's rate, and a wait of 4 hours or more between planes does.
 
+A personal day is one that you took for yourself, and the Days page says Personal on its line. It earns no allowance, a taxi or parking receipt that's dated on it isn't allowed, and a drive on it earns nothing. A fare or other business receipt on it is allowed, with a warning. On the company card, you owe whatever personal days take off.
+
+If the trip has a personal day, each lodging receipt needs its first night, since a bill may be dated at checkout or paid ahead. The personal part comes off the bill first, then the share of the nights that begin on a personal day, and then what's over the limit for the other nights.
+
+The form can't know what a longer stay added to a fare. Enter that as the fare's personal part.
+
 Each accepted change is kept in the file as a `draft`, so you can quit at any time. The file's `saved` claim, which has the totals, changes only when you press `s`.
 
 ## What's proved
 The proofs start from what's been entered, and end at the figures and at the text that's handed to the disk.
 
 **Days**
-- Each date that's spent away earns exactly one allowance, and no other date earns any. Its time away is the number of its minutes, on the clock at home, between leaving and coming back or the last arrival. That holds for any legs, even ones that overlap, and finding the dates never panics.
+- Each date that's spent away earns exactly one allowance, which is nothing if the date is marked personal, and no other date earns any. Its time away is the number of its minutes, on the clock at home, between leaving and coming back or the last arrival. That holds for any legs, even ones that overlap, and finding the dates never panics.
 - A day's rate is the policy's for the destination of the last leg whose departure date is that day or earlier, not counting the way home, or the standard rate if that city has none.
 - On a trip that ends at home, each day earns the same whichever clock changes are entered.
-- A day is full, partial or short by its time away, and earns that share of the rate to the nearest cent. A provided meal takes off its share of the full rate, or all that's left. A meal that wasn't provided takes nothing.
-- These claims, and the one about nights below, share two helpers with the code, which are only tested: whether two spellings are the same city, and turning a date and a time into minutes.
+- A day is full, partial or short by its time away. Unless it's personal, it earns that share of the rate to the nearest cent. A provided meal takes off its share of the full rate, or all that's left. A meal that wasn't provided takes nothing.
+- These claims, and those about nights and personal days below, share two helpers with the code, which are only tested: whether two spellings are the same city, and turning a date and a time into minutes.
 
 **Receipts, mileage and totals**
-- A receipt's converted total is its amount times its rate, to the nearest cent, and its allowed and disallowed parts add up to that exactly. Its business part is allowed up to its category's limit, which for lodging is for each night. Nothing is allowed on a personal receipt or the traveler's own meal.
-- A drive earns its distance times the mileage rate, to the nearest cent.
+- A receipt's converted total is its amount times its rate, to the nearest cent, and its allowed and disallowed parts add up to that exactly. What's left after its personal part and personal days is allowed up to its category's limit, which for lodging is for each night that isn't personal. Nothing is allowed on a personal receipt or the traveler's own meal.
+- A drive earns its distance times the mileage rate, to the nearest cent, or nothing on a personal day.
 - The employer repays exactly the days' allowances, what the drives earn and the allowed parts of the traveler's own receipts. The traveler owes exactly the advance and the card's disallowed parts, and the balance is the difference.
 - Adding a receipt on the company card never changes what the employer repays, and never leaves the traveler better off.
 - The days, totals, reductions and findings that the pages draw from are always those of the claim as it now stands.
 
+**Personal days**
+- A date is a personal day just if it's marked and some of it was spent away.
+- After a receipt's personal part, personal days take all the rest of a taxi or parking receipt that's dated on one, and the personal nights' share of the rest of a lodging receipt, to the nearest cent. They take nothing from any other receipt, or from lodging with no first night.
+- Marking more days never raises what the employer repays, or lowers what the traveler owes.
+- On a claim that can be saved, a personal day has no allowance, mileage, taxi or parking allowed, whoever paid. If there's such a day, each lodging receipt has a first night, and what's allowed of it is less than half a cent above the share of its nights that aren't personal. That goes by the dates as they were entered.
+
 **The review page**
-- Each partial day, provided meal, personal part and excess over a limit that took something off has one line, with that amount. There are no other reductions, and they add up to all that was taken off.
-- A reduction's explanation points to the field behind it, on its own leg, day or receipt, and to the policy's rule if it has one. Its wording, and that Enter and `p` open those fields, are only tested.
-- A mistake is listed just if there's no traveler, there are no legs, the legs' times are out of order, or a receipt's rate leads to a currency other than the policy's. Which mistake is named is only tested.
-- A provided meal is either on a day that earns an allowance, or has a line that leads to it.
-- A claim with legs gets one line about nights just if its lodging receipts add up to more nights than the trip has midnights away. That line is a warning, and points to the nights of the first receipt that goes over. The numbers in its wording, and the other warnings, are only tested.
+- Each personal day, partial day, provided meal, personal part, receipt's share for personal days, drive on a personal day and excess over a limit that took something off has one line, with that amount. There are no other reductions, and they add up to all that was taken off.
+- A reduction's explanation points to the field behind it, on its own leg, day, receipt or drive, and to the policy's rule if it has one. Its wording, and that Enter and `p` open those fields, are only tested.
+- A mistake is listed just if there's no traveler, there are no legs, the legs' times are out of order, a receipt's rate leads to a currency other than the policy's, or the trip has a personal day and a lodging receipt has no first night. Which mistake is named is only tested.
+- A provided meal is either on a day of the trip, or has a line that leads to that day's meals.
+- A mistake or a warning leads to a mark just if it's on a date outside the trip, and to a receipt's date just if it's a fare or other business on a personal day. One leads to a first night just if that's blank on a trip with a personal day, or the claim has legs and one of that stay's nights isn't the trip's. That there's only one for each is only tested.
+- A claim with legs gets one line about too many nights just if its lodging receipts add up to more nights than the trip has midnights away. That line is a warning, and points to the nights of the first receipt that goes over. The numbers in its wording, and the other warnings, are only tested.
 
 **Editing and saving**
 - Reading a form into the claim changes only that form's part. That it puts the typed values there, that Enter keeps the result, and removing an item, are only tested.
@@ -60,17 +73,17 @@ The proofs start from what's been entered, and end at the figures and at the tex
 - Opening a claim shows an error just if its saved figures aren't what the claim that was saved comes to.
 - Nothing writes to a file but a save, a draft and the writing of the company's policy.
 
-The claims about the totals, and those that rest on them, assume that adding them up doesn't overflow. So does the claim that the findings are never stale, of the nights. A test runs the longest trip at the highest rate, with 5,000 of the largest receipts, and again with the most nights on each.
+The claims about the totals, and those that rest on them, assume that adding them up doesn't overflow. So does the claim that the findings are never stale, of the nights. A test runs the longest trip at the highest rate, with 5,000 of the largest receipts, again with the most nights on each, and again with 33,600 personal days.
 
 ## What's only tested
-Besides what's named above: reading typed text, the keys and all that's drawn, that every change is kept as a draft, the company's policy file, reading a claim's file, what reaches the disk, and that another window's changes aren't overwritten. The tests include drawn trips across time zones against a diary, every line of the review page on drawn claims, a failing disk, a power cut, a kill and two windows on one claim.
+Besides what's named above: reading typed text, the keys and all that's drawn, that every change is kept as a draft, the company's policy file, reading a claim's file, what reaches the disk, and that another window's changes aren't overwritten. The tests include drawn trips across time zones against a diary, drawn personal days against sums by hand, every line of the review page on drawn claims, a failing disk, a power cut, a kill and two windows on one claim.
 
 The limits on amounts, rates and dates are checked at run time, as a form or a file is read.
 
 ## The code
 | In src/ | What they have |
 |-|-|
-| money, policies, itinerary, allowances, receipts, mileage, sheets, statements | What's entered, and the arithmetic |
+| money, policies, itinerary, allowances, personal_days, receipts, mileage, sheets, statements | What's entered, and the arithmetic |
 | proofs/itinerary | The lemmas for counting time and nights away, and for clock changes |
 | reductions, checks | What the review page says |
 | fields, forms, trip_forms, expense_forms, policy_forms, editing | From typed text to checked values |

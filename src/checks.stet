@@ -51,8 +51,7 @@ pub spec fn are_all(found: [Finding], severity: Severity) -> Bool {
   every finding in found { finding.severity == severity }
 }
 
-// Whether any meals provided on this date are on a day that earns an allowance, or else have a
-// line.
+// Whether any meals provided on this date are on a day of the trip, or else have a line.
 pub spec fn accounts_for_meals(sheet: Sheet, date: Date, found: [Finding]) -> Bool {
   if sheet.meals.get(date) is some(provided) and provided != allowances.no_meals {
     itinerary.minutes_away_on(sheet.legs, date.day_number()) > 0 or any finding in found {
@@ -120,6 +119,7 @@ pub fn findings(sheet: Sheet) -> List<Finding> {
     leads_to(result, :day(date), :personal_day) == is_stray_mark(sheet, date)
   }
 
+  // A receipt's date and its first night have a line just if they're in doubt.
   claim every at, receipt in sheet.receipts {
     leads_to(result, :receipt(at), :date) == is_doubtful_spending(receipt, sheet.personal_days())
   }

@@ -162,7 +162,7 @@ pub proof fn card_spending_is_never_repaid(
   }
 }
 
-// Whichever days are marked besides, the employer repays no more and the traveler owes no less.
+// If more days are marked, the employer repays no more and the traveler owes no less.
 pub proof fn marking_a_day_never_pays(sheet: Sheet, marked: Sheet) {
   require identical(marked, Sheet { ..sheet, personal_marks: marked.personal_marks })
   require every date: Date {
