@@ -2,38 +2,21 @@
 import extra/term_ui as ui
 import extra/tui { Style }
 import ./app { App }
+import ./checks { Severity }
 import ./fields { Target }
-import ./money { Money }
-import ./reductions { Explanation }
+import ./money
+import ./review { Figure, Item }
 import ./statements { Totals }
 import ./styles
 
-// `tag` is shown to the right of the title.
-data Item { explanation: Explanation, tag: Text, style: Style }
-
-// The findings come first, and then the reductions.
 fn item_at(app: App, at: Size) -> Item {
-  if app.findings.get(at) is some(finding) {
-    explanation = Explanation {
-      title: finding.title,
-      reason: finding.advice,
-      entry: finding.target,
-    }
+  review.item_at(app.sheet, app.statement, app.findings, at)
+}
 
-    return match finding.severity {
-      :mistake => Item { explanation, tag: "Must fix", style: styles.bad }
-      :warning => Item { explanation, tag: "Check", style: styles.caution }
-    }
-  }
-
-  reduction = app.statement.reductions[at - app.findings.size]
-  Item {
-    explanation: reductions.explain(
-      reduction.cause, app.sheet, app.statement.days, app.statement.personal_days,
-    ),
-    tag: money.format(-reduction.amount),
-    style: styles.strong,
-  }
+table item_style(severity: Severity?) -> Style {
+  some(:mistake) => styles.bad
+  some(:warning) => styles.caution
+  none           => styles.strong
 }
 
 pub fn show(edit app: App) {
@@ -52,24 +35,21 @@ fn breakdown(totals: Totals) {
   ui.row(gap: 4, () => {
     ui.column(width: :fill, () => {
       ui.label("The employer repays", style: styles.accent)
-      figure("Meal allowances", totals.allowances)
-      figure("Receipts, own money", totals.own_receipts_allowed)
-      figure("Mileage", totals.mileage)
+      for figure in review.repaid(totals) { figure_row(figure) }
     })
 
     ui.column(width: :fill, () => {
       ui.label("The traveler owes", style: styles.accent)
-      figure("Cash advance", totals.advance)
-      figure("Disallowed on the card", totals.card_receipts_disallowed)
+      for figure in review.owed(totals) { figure_row(figure) }
       ui.label("Card spending is never repaid.", style: styles.muted)
     })
   })
 }
 
-fn figure(title: Str, amount: Money) {
+fn figure_row(figure: Figure) {
   ui.row(gap: 1, () => {
-    ui.label(title, width: :fill)
-    ui.label(money.format(amount))
+    ui.label(figure.title, width: :fill)
+    ui.label(money.format(figure.amount))
   })
 }
 
@@ -78,7 +58,7 @@ fn item_list(edit app: App) {
   if count == 0 { return ui.text("Nothing has been taken off this claim.") }
   app.row = ui.list("items", count, app.row, at => {
     item = item_at(app, at)
-    ui.row(gap: 1, style: item.style, () => {
+    ui.row(gap: 1, style: item_style(item.severity), () => {
       ui.label(item.explanation.title, width: :fill)
       ui.label(item.tag)
     })

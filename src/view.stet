@@ -5,6 +5,7 @@ import ./app { App, Page }
 import ./dialogs
 import ./money { Money }
 import ./pages
+import ./review
 import ./review_page
 import ./styles
 
@@ -69,16 +70,13 @@ fn file_status(app: App) {
 
 fn totals_bar(app: App) {
   totals = app.statement.totals
-  due = totals.due_to_traveler()
+  balance = review.balance(totals)
+  balance_style = if totals.due_to_traveler() >= 0 { styles.good } else { styles.bad }
   currency = app.sheet.policy.currency
   ui.row(padding: (1, 0), () => {
     total("Employer repays", totals.employer_repays(), currency, styles.strong)
     total("Traveler owes", totals.traveler_owes(), currency, styles.strong)
-    if due >= 0 {
-      total("Balance due to traveler", due, currency, styles.good)
-    } else {
-      total("Balance due to employer", -due, currency, styles.bad)
-    }
+    total(balance.title, balance.amount, currency, balance_style)
   })
 }
 
