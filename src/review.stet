@@ -7,7 +7,7 @@ import ./statements { Statement, Totals }
 
 pub data Figure { title: Text, amount: Money }
 
-fn Figure.new(title: Str, amount: Money) -> Figure { Figure { title, amount } }
+pub fn Figure.new(title: Str, amount: Money) -> Figure { Figure { title, amount } }
 
 // The parts of what the employer repays.
 pub fn repaid(totals: Totals) -> List<Figure> {

@@ -126,6 +126,16 @@ pub fn hotel_bill(first_night: Int?, payer: Payer = :traveler) -> Receipt {
   }
 }
 
+// The week in London with its weekend marked, an advance, a bill on the card, a taxi and a drive.
+pub fn client_visit() -> Sheet {
+  Sheet {
+    ..week_in_london(weekend, [hotel_bill(4, :company_card), sample_on(8, :ground, 30)]),
+    purpose: "Client visit",
+    advance: 300,
+    drives: [sample_drive(3, 20)],
+  }
+}
+
 // With so few cities, a generated trip often passes through home, which is Chicago.
 pub type City = chicago | london | denver
 
