@@ -2,7 +2,9 @@
 //
 // It's pasted into emails, whose width and font are unknown. So each line names its own figures,
 // and nothing is wrapped or lined up in columns.
-import ./money
+import ./allowances { Day }
+import ./mileage { Drive }
+import ./money { format }
 import ./review { Figure }
 import ./sheets { Sheet }
 import ./statements { Statement, Totals }
@@ -24,7 +26,11 @@ fn on_one_line(text: Str) -> Text {
 }
 
 fn lines(sheet: Sheet, statement: Statement, is_saved: Bool) -> List<Text> {
-  heading(sheet, is_saved) + figures(statement.totals, sheet.policy.currency)
+  heading(sheet, is_saved)
+    + figures(statement.totals, sheet.policy.currency)
+    + section("DAILY ALLOWANCES", statement.days.map(day => day_line(day, sheet)))
+    + section("RECEIPTS", receipt_lines(sheet, statement))
+    + section("MILEAGE", sheet.drives.map(drive => drive_line(drive, sheet, statement)))
 }
 
 fn heading(sheet: Sheet, is_saved: Bool) -> List<Text> {
@@ -48,10 +54,27 @@ fn figures(totals: Totals, currency: Str) -> List<Text> {
 }
 
 fn figure_lines(listed: [Figure], currency: Str) -> List<Text> {
-  listed.map(figure => "{figure.title}: {money.format(figure.amount)} {currency}")
+  listed.map(figure => "{figure.title}: {format(figure.amount)} {currency}")
+}
+
+fn day_line(day: Day, sheet: Sheet) -> Text {
+  "{day.travel.date}, {sheet.legs[day.travel.leg].to}: {format(day.allowance.paid)}"
+}
+
+fn receipt_lines(sheet: Sheet, statement: Statement) -> List<Text> {
+  List.filled_by(sheet.receipts.size, at => {
+    receipt = sheet.receipts[at]
+    split = receipt.split(sheet.policy, statement.personal_days)
+    "Receipt {at + 1}, {receipt.date}, {receipt.description} ({receipt.payer.title}): "
+      + "total {format(split.total)}, allowed {format(split.allowed)}"
+  })
+}
+
+fn drive_line(drive: Drive, sheet: Sheet, statement: Statement) -> Text {
+  "{drive.date}, {drive.route}: {format(drive.earns(sheet.policy, statement.personal_days))}"
 }
 
 fn section(title: Str, take body: List<Text>) -> List<Text> {
   top: List<Text> = ["", title]
-  top + body
+  if body.is_empty() { top + ["None"] } else { top + body }
 }

@@ -25,6 +25,22 @@ test "a statement has all of its parts, in order" {
     Traveler owes: 843.00 USD
     Balance due to employer: 348.50 USD
 
+    DAILY ALLOWANCES
+    2027-03-03, London: 75.00
+    2027-03-04, London: 100.00
+    2027-03-05, London: 100.00
+    2027-03-06, London: 0.00
+    2027-03-07, London: 0.00
+    2027-03-08, London: 100.00
+    2027-03-09, London: 75.00
+
+    RECEIPTS
+    Receipt 1, 2027-03-09, Hotel (Company card): total 1,143.00, allowed 600.00
+    Receipt 2, 2027-03-08, Taxi or parking (Own money): total 30.00, allowed 30.00
+
+    MILEAGE
+    2027-03-03, Tour: 14.50
+
     """
 }
 
@@ -39,9 +55,25 @@ test "the balance is in the policy's currency, and says to whom it's due" {
   expect text_of(sheet).lines().has(line)
 }
 
+test "each day has its own city, and a drive on a personal day earns nothing" {
+  sheet = Sheet {
+    legs: samples.london_and_paris(),
+    personal_marks: Set.of([samples.march(2)]),
+    drives: [samples.sample_drive(2, 20)],
+  }
+
+  text = text_of(sheet)
+  expect text.contains("2027-03-03, London: 100.00\n2027-03-04, Paris: 60.00\n")
+  expect text.contains("RECEIPTS\nNone\n\nMILEAGE\n2027-03-02, Tour: 0.00\n")
+}
+
 test "what's entered can't add a line that says Saved" {
   forged = "Ada{each("\n", "\r", "\u{2028}", "\u{85}", "\x1b", "\u{202e}")}Status: Saved"
-  text = text_of(Sheet { ..client_visit(), traveler: forged, purpose: forged })
+  var sheet = Sheet { ..client_visit(), traveler: forged, purpose: forged }
+  sheet.legs[0].to = forged
+  sheet.receipts[0].description = forged
+  sheet.drives[0].route = forged
+  text = text_of(sheet)
   expect text.lines().filter(line => line.starts_with("Status")) == ["Status: Draft"]
   expect text.lines().has("Traveler: Ada Status: Saved")
 }
