@@ -3,15 +3,16 @@
 // It's pasted into emails, whose width and font are unknown. So each line names its own figures,
 // and nothing is wrapped or lined up in columns.
 import ./allowances { Day }
+import ./checks { Finding }
 import ./mileage { Drive }
 import ./money { format }
 import ./review { Figure }
 import ./sheets { Sheet }
 import ./statements { Statement, Totals }
 
-pub fn compose(sheet: Sheet, statement: Statement, is_saved: Bool) -> Text {
+pub fn compose(sheet: Sheet, statement: Statement, findings: [Finding], is_saved: Bool) -> Text {
   var text = ""
-  for line in lines(sheet, statement, is_saved) { text.add("{on_one_line(line)}\n") }
+  for line in lines(sheet, statement, findings, is_saved) { text.add("{on_one_line(line)}\n") }
   text
 }
 
@@ -25,12 +26,13 @@ fn on_one_line(text: Str) -> Text {
   line
 }
 
-fn lines(sheet: Sheet, statement: Statement, is_saved: Bool) -> List<Text> {
+fn lines(sheet: Sheet, statement: Statement, findings: [Finding], is_saved: Bool) -> List<Text> {
   heading(sheet, is_saved)
     + figures(statement.totals, sheet.policy.currency)
     + section("DAILY ALLOWANCES", statement.days.map(day => day_line(day, sheet)))
     + section("RECEIPTS", receipt_lines(sheet, statement))
     + section("MILEAGE", sheet.drives.map(drive => drive_line(drive, sheet, statement)))
+    + section("MISTAKES, WARNINGS AND REDUCTIONS", review_lines(sheet, statement, findings))
 }
 
 fn heading(sheet: Sheet, is_saved: Bool) -> List<Text> {
@@ -72,6 +74,17 @@ fn receipt_lines(sheet: Sheet, statement: Statement) -> List<Text> {
 
 fn drive_line(drive: Drive, sheet: Sheet, statement: Statement) -> Text {
   "{drive.date}, {drive.route}: {format(drive.earns(sheet.policy, statement.personal_days))}"
+}
+
+fn review_lines(sheet: Sheet, statement: Statement, findings: [Finding]) -> List<Text> {
+  var written = List<Text>()
+  for at in 0..findings.size + statement.reductions.size {
+    item = review.item_at(sheet, statement, findings, at)
+    written.push("{item.explanation.title} ({item.tag})")
+    written.push("  {item.explanation.reason}")
+  }
+
+  written
 }
 
 fn section(title: Str, take body: List<Text>) -> List<Text> {

@@ -1,7 +1,7 @@
 import ./samples { client_visit }
 
 fn text_of(sheet: Sheet, is_saved: Bool = false) -> Text {
-  compose(sheet, statements.work_out(sheet), is_saved)
+  compose(sheet, statements.work_out(sheet), checks.findings(sheet), is_saved)
 }
 
 test "a statement has all of its parts, in order" {
@@ -41,6 +41,22 @@ test "a statement has all of its parts, in order" {
     MILEAGE
     2027-03-03, Tour: 14.50
 
+    MISTAKES, WARNINGS AND REDUCTIONS
+    Wed 3 Mar: partial day, left at 17:30 (-25.00)
+      Away 6h 30m. Under 24 hours pays 75% of the London rate of 100.00.
+    Sat 6 Mar: personal day (-100.00)
+      That takes off all of the London rate of 100.00.
+    Sun 7 Mar: personal day (-100.00)
+      That takes off all of the London rate of 100.00.
+    Tue 9 Mar: partial day, arrived at 12:30 (-25.00)
+      Away 12h 30m. Under 24 hours pays 75% of the London rate of 100.00.
+    Receipt 1, Hotel: personal part (-38.10)
+      30.00 GBP wasn't for business, at a rate of 1.27. It was on the company card, so you owe this much.
+    Receipt 1, Hotel: 2 personal nights of 5 (-441.96)
+      Lodging came to 1,104.90 for 5 nights, and this is the share for 2 personal nights. It was on the company card, so you owe this much.
+    Receipt 1, Hotel: over the limit (-62.94)
+      Lodging came to 662.94, and the limit is 200.00 a night for 3 business nights. It was on the company card, so you owe this much.
+
     """
 }
 
@@ -65,6 +81,19 @@ test "each day has its own city, and a drive on a personal day earns nothing" {
   text = text_of(sheet)
   expect text.contains("2027-03-03, London: 100.00\n2027-03-04, Paris: 60.00\n")
   expect text.contains("RECEIPTS\nNone\n\nMILEAGE\n2027-03-02, Tour: 0.00\n")
+}
+
+test "mistakes and warnings come before the reductions, each with its advice" {
+  var sheet = Sheet { ..client_visit(), traveler: "" }
+  sheet.receipts.push(samples.sample_on(6, :fare, 120))
+  expect text_of(sheet).contains("""
+    MISTAKES, WARNINGS AND REDUCTIONS
+    The claim has no traveler (Must fix)
+      Enter your name.
+    Receipt 3 is dated Sat 6 Mar, a personal day (Check)
+      It's allowed as on any day. Check that it was for business.
+    Wed 3 Mar: partial day, left at 17:30 (-25.00)
+    """)
 }
 
 test "what's entered can't add a line that says Saved" {
