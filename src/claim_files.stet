@@ -73,6 +73,11 @@ pub fn open(path: Path) -> (ClaimFile, Sheet?) {
   (file, contents.draft else contents.saved?.sheet)
 }
 
+pub fn is_claim(bytes: [u8]) -> Bool {
+  contents = json.decode_saved<Contents>(bytes) catch _ { return false }
+  contents.saved is not none or contents.draft is not none
+}
+
 pub fn ClaimFile.save(edit self, sheet: Sheet) {
   claim if not checks.is_fit_to_save(sheet) { fails and io.update never called }
 

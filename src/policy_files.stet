@@ -16,3 +16,8 @@ pub fn save(path: Path, policy: Policy) {
     concat([json.pretty(json.encode(policy)), "\n"])
   })
 }
+
+pub fn is_policy(bytes: [u8]) -> Bool {
+  _ = json.decode_saved<Policy>(bytes) catch _ { return false }
+  true
+}
