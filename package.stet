@@ -2,4 +2,6 @@ stet 55 sha384:26ddffcae810c9e652173bd82c143449b901fbec22662ef3d37be99e9c436ea6b
 
 // All that this program may access. If its code needs more, stet check says what to add.
 limits src/main.stet
-  may edit args, travel-policy.json
+  // It only uses the claim, the policy and the statement. But the statement is beside the claim,
+  // in any folder, and no narrower line can name that. src/main.stet has claims on what's written.
+  may edit anything

@@ -1,4 +1,5 @@
 // The state of the interface, and what the user can do to it. Nothing here draws.
+import system { Setting }
 import ./checks { Finding }
 import ./claim_files { ClaimFile }
 import ./editing
@@ -7,6 +8,8 @@ import ./forms { Form, Invalid }
 import ./policies { Meal }
 import ./policy_files
 import ./sheets { Sheet }
+import ./statement_files
+import ./statement_text
 import ./statements { Statement }
 
 pub table Page | title: Str | key: Char {
@@ -61,14 +64,14 @@ pub fn App.new(take file: ClaimFile, take sheet: Sheet, take policy_path: Path) 
 }
 
 // Opens a claim, or starts one under the company's policy.
-pub fn App.start(claim_path: Path, policy_path: Path) -> App {
+pub fn App.start(claim_name: Setting, policy_path: Path) -> App {
   // The traveler is told just if the figures that would be paid are wrong.
   claim if succeeds {
     (result.notice is some(notice) and notice.is_error)
       == (result.file.saved is some(saved) and not claim_files.adds_up(saved))
   }
 
-  (file, entered) = claim_files.open(claim_path) catch e {
+  (file, entered) = claim_files.open(claim_name) catch e {
     fail CannotStart { message: "can't read the claim: {e}" }
   }
 
@@ -130,9 +133,13 @@ fn App.report_unconverted(edit self, changed: Sheet) {
   if checks.unconverted(changed, was: @sheet.policy) is some(text) { @report_error(text) }
 }
 
-// The file's figures may have been edited by hand, or worked out by an earlier version.
+// Whether the screen and the statement say Saved. The file's figures may have been edited by hand,
+// or worked out by an earlier version.
 pub fn App.is_saved(self) -> Bool {
-  @file.has_saved(@sheet) and @file.saved is some(saved) and saved.has_figures(@statement.totals)
+  not @has_unwritten_changes
+    and @file.has_saved(@sheet)
+    and @file.saved is some(saved)
+    and saved.has_figures(@statement.totals)
 }
 
 pub fn App.save(edit self) {
@@ -150,6 +157,15 @@ pub fn App.save(edit self) {
 
   @has_unwritten_changes = false
   @report("The claim is saved.")
+}
+
+pub fn App.write_statement(edit self) {
+  text = statement_text.compose(@sheet, @statement, @findings, @is_saved())
+  path = statement_files.save(@file.name, @policy_path, text) catch e {
+    return @report_error("Can't write the statement: {e}.")
+  }
+
+  @report("The statement is in {path}.")
 }
 
 pub fn App.turn_to(edit self, page: Page) {

@@ -2,6 +2,7 @@
 import io
 import json { Json }
 import sha256
+import system { Setting }
 import ./checks
 import ./money { Money }
 import ./sheets { Sheet }
@@ -55,7 +56,8 @@ pub SaveRefused is Shown {
 }
 
 pub type ClaimFile {
-  path: Path,
+  // The path as it was typed, from which the statement's is made.
+  pub readonly name: Setting,
   pub readonly saved: SavedClaim?,
   // Hashes of what the file may hold if nobody else has changed it. A failed write may still have
   // happened, so there can be several of these.
@@ -63,13 +65,13 @@ pub type ClaimFile {
 }
 
 // Also returns the sheet to carry on with, which is none for a new file.
-pub fn open(path: Path) -> (ClaimFile, Sheet?) {
-  bytes = io.read(path) catch io.Error { reason: :missing, .. } {
-    return (ClaimFile { path, saved: none, versions: [] }, none)
+pub fn open(name: Setting) -> (ClaimFile, Sheet?) {
+  bytes = io.read("{name}") catch io.Error { reason: :missing, .. } {
+    return (ClaimFile { name, saved: none, versions: [] }, none)
   }
 
   contents = json.decode_saved<Contents>(bytes)
-  file = ClaimFile { path, saved: contents.saved, versions: [sha256.sha256(bytes)] }
+  file = ClaimFile { name, saved: contents.saved, versions: [sha256.sha256(bytes)] }
   (file, contents.draft else contents.saved?.sheet)
 }
 
@@ -148,7 +150,7 @@ fn encode(contents: Contents) -> Text {
 fn ClaimFile.write(edit self, text: Str) {
   bytes = concat([text, "\n"])
   version = sha256.sha256(bytes)
-  io.update(@path, wait: 2s, found => {
+  io.update("{@name}", wait: 2s, found => {
     if found is some(current) and current != bytes and not @versions.has(sha256.sha256(current)) {
       fail SaveRefused.changed_elsewhere
     }

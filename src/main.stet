@@ -9,6 +9,7 @@ import extra/term_ui as ui
 import ./app { App }
 import ./claim_files { ClaimFile }
 import ./policy_files
+import ./statement_files
 import ./view
 
 // A claim is only saved by App.save, whose callers have to be on the review page.
@@ -16,7 +17,7 @@ claim never uses ClaimFile.save except [App.save]
 
 // Nothing else writes to a claim's file but a draft, which leaves the saved claim alone.
 claim never uses ClaimFile.write except [ClaimFile.save, ClaimFile.keep_draft]
-claim never uses files except [files.read, ClaimFile.write, policy_files.save]
+claim never uses files except [files.read, ClaimFile.write, policy_files.save, statement_files.save]
 
 // Fills in a travel expense claim, which is kept in FILE.
 data Options {
@@ -45,7 +46,7 @@ fn run_on_screen(edit app: App) -> ui.Ending {
 pub fn main() -> u8 {
   options = cli.read<Options>("tripclaim") catch e { return cli.report(e) }
   policy_path: Path = options.policy?.path() else "travel-policy.json"
-  var app = App.start(options.file.path(), policy_path) catch e {
+  var app = App.start(options.file.setting(), policy_path) catch e {
     return io.report(1, "tripclaim: {e.message}")
   }
 

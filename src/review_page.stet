@@ -27,6 +27,7 @@ pub fn show(edit app: App) {
   item_list(edit app)
 
   if ui.is_pressed(:char('s'), help: "save") { app.save() }
+  if ui.is_pressed(:char('t'), help: "statement") { app.write_statement() }
   can_revert = app.file.saved is not none and not app.file.has_saved(app.sheet)
   if can_revert and ui.is_pressed(:char('r'), help: "revert") { app.question = :revert }
 }

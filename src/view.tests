@@ -10,8 +10,8 @@ import ./policy_files
 import ./receipts
 import ./reductions
 import ./samples {
-  Trip, boston_and_back, hotel_bill, london_and_paris, london_trip, march, sample_drive,
-  sample_lodging, sample_on, week_in_london, weekend,
+  Trip, boston_and_back, client_visit, hotel_bill, london_and_paris, london_trip, march,
+  sample_drive, sample_lodging, sample_on, week_in_london, weekend,
 }
 import ./sheets { Sheet }
 import ./statements
@@ -734,6 +734,121 @@ test "a file that isn't a policy is neither used nor replaced" {
   Fs.files["policy.json"] = copy "shopping list".bytes
   expect user.press("6wy").contains("Can't write") and Fs.files["policy.json"] == "shopping list"
   expect App.start("trip.json", "policy.json") fails app.CannotStart { .. }
+}
+
+fn statement() -> Text { io.read_text("trip.txt") }
+
+fn expect_in_statement(lines: [Str]) {
+  written = statement().lines().map(line => copy line)
+  for line in lines { expect written.has(line) }
+}
+
+// The amounts of the statement's reductions, in order.
+fn stated_reductions() -> List<Text> {
+  statement().lines().filter_map(line => copy try (try line.cut_text(" (-").1).strip_suffix(")"))
+}
+
+test "t writes a statement of the saved claim, and the page names it" {
+  var user = User(client_visit())
+  expect user.press("7st").contains("The statement is in trip.txt.")
+  expect_in_statement([
+    "Status: Saved",
+    "Balance due to employer: 348.50 USD",
+    "Receipt 1, 2027-03-09, Hotel (Company card): total 1,143.00, allowed 600.00",
+  ])
+  expect stated_reductions().join(" ") == "25.00 100.00 100.00 25.00 38.10 441.96 62.94"
+}
+
+test "a statement stays as it was until t is pressed again, which doesn't save the claim" {
+  var user = User(client_visit())
+  _ = user.press("7st")
+  first = statement()
+  screen = user.press("3{down.repeat(6)}b7")
+  expect has_line(
+    screen,
+    "enter to field p to policy s save t statement r revert right next q quit",
+  )
+  expect statement() == first
+
+  claim_text = io.read_text("trip.json")
+  expect user.press("t").contains("Draft") and io.read_text("trip.json") == claim_text
+  expect_in_statement([
+    "Status: Draft",
+    "2027-03-09, London: 55.00",
+    "Balance due to employer: 368.50 USD",
+  ])
+  expect stated_reductions().size == 8 and not statement().contains("Saved")
+}
+
+test "a claim with a mistake has a statement, which is a draft" {
+  var sheet = client_visit()
+  sheet.receipts[0].first_night = none
+  var user = User(sheet)
+  _ = user.press("7st")
+  expect_in_statement(["Status: Draft", "Balance due to traveler: 51.50 USD"])
+  expect statement().contains("REDUCTIONS\nReceipt 1 has no first night (Must fix)\n")
+}
+
+test "a statement has every line whole, whatever the screen has room for" {
+  var sheet = client_visit()
+  sheet.receipts.append(List.filled(40, sample_on(8, :ground, 81)))
+  description = "Zürich{" taxi".repeat(38)} end"
+  expect description.char_count() == 200
+  sheet.receipts[20].description = description
+  var user = User(sheet)
+  user.session.resize(each((80, 24), (20, 5)))
+  _ = user.press("7t")
+  expect_in_statement([
+    "Employer repays: 3,694.50 USD",
+    "Receipt 21, 2027-03-08, {description} (Own money): total 81.00, allowed 80.00",
+    "Receipt 21, {description}: over the limit (-1.00)",
+  ])
+  expect statement().count("): total ") == 42 and statement().count("(Check)") == 39
+  expect stated_reductions().size == 47
+}
+
+test "a statement that can't be written is reported, and the claim can still be saved" {
+  io.make_folders("trip.txt")
+  var user = User(client_visit())
+  expect user.press("7t").contains(`Can't write the statement: "trip.txt": it's a folder.`)
+  expect user.press("s").contains("The claim is saved.") and saved_sheet() == client_visit()
+}
+
+test "a claim that's named like its statement is told so, and isn't replaced" {
+  var user = User { app: App.start("trip.txt", "policy.json"), session: ui.Session.new((80, 24)) }
+  expect user.press("7t").contains("Can't write the statement: trip.txt is a claim")
+  _ = user.press("1\rAda\r7t")
+  expect claim_files.open("trip.txt").1?.traveler == "Ada"
+}
+
+test "only the review page writes a statement, even of a new claim" {
+  var user = User()
+  _ = user.press("1t2t3t4t5t6t7\rt{escape}")
+  expect Fs.files.is_empty()
+
+  _ = user.press("t")
+  expect_in_statement([
+    "Status: Draft",
+    "The claim has no traveler (Must fix)",
+    "The trip has no legs (Must fix)",
+  ])
+  expect statement().count(" USD") == 8 and statement().count(": 0.00 USD") == 8
+  expect Fs.files.keys() == ["trip.txt"]
+}
+
+test "a statement says Draft when the screen says Not on disk, or the saved figures are wrong" {
+  var user = User(client_visit())
+  _ = user.press("7s")
+  Fs.denied = ["trip.json"]
+  _ = user.press("3bb")
+  Fs.denied = []
+  expect user.press("7t").contains("Not on disk")
+  expect_in_statement(["Status: Draft"])
+
+  io.save("trip.json", earlier_claim)
+  user = User { app: App.start("trip.json", "policy.json"), session: ui.Session.new((80, 24)) }
+  _ = user.press("7t")
+  expect_in_statement(["Status: Draft", "Employer repays: 380.00 USD"])
 }
 
 test "every page and form fits 80 by 24" {
