@@ -851,6 +851,60 @@ test "a statement says Draft when the screen says Not on disk, or the saved figu
   expect_in_statement(["Status: Draft", "Employer repays: 380.00 USD"])
 }
 
+fn single_spaced(text: Str) -> Text { text.words().list().join(" ") }
+
+// The statement's lines from this heading up to the next one.
+fn stated_under(heading: Str) -> List<Text> {
+  text = statement()
+  rest = text.cut_text("\n{heading}\n").1 else panic("it has each heading")
+  rest.cut_text("\n\n").0.lines().filter(line => line != "None").map(line => single_spaced(line))
+}
+
+// The word that's `back` words from the end of the line, where the last is 1.
+fn word_from_end(line: Str, back: Size) -> Text {
+  words = line.words().list()
+  words[words.size - back]
+}
+
+// The screen's lines from this one up to the next that's blank.
+fn rows_from(screen: Str, first: Size) -> List<Text> {
+  rows = screen.lines()[first..].map(line => single_spaced(line))
+  copy rows[..rows.find("") else panic("the screen is taller than the page")]
+}
+
+test "a statement has the status, the figures and the lines that the screen has" (
+  trip: Trip,
+  is_saving: Bool,
+) {
+  var user = User(trip.sheet())
+  user.session.resize((200, 150))
+  screen = user.press(if is_saving { "7st" } else { "7t" })
+  expect_in_statement(["Status: {word_from_end(screen.lines()[0], 1)}"])
+
+  repaid =
+    stated_under("THE EMPLOYER REPAYS").map(line => line.replace(":", "").replace(" USD", ""))
+  owed = stated_under("THE TRAVELER OWES").map(line => line.replace(":", "").replace(" USD", ""))
+  expect has_line(screen, "{repaid[0]} {owed[0]}") and has_line(screen, "{repaid[1]} {owed[1]}")
+  expect has_line(screen, "{repaid[2]} Card spending is never repaid.")
+
+  totals = stated_under("TOTALS")
+  expect has_line(screen, totals.map(line => line.cut(':').0).join(" "))
+  expect has_line(screen, totals.map(line => "{word_from_end(line, 2)} USD").join(" "))
+
+  items = stated_under("MISTAKES, WARNINGS AND REDUCTIONS")
+  shown = rows_from(screen, 7).filter(row => row != "Nothing has been taken off this claim.")
+  expect items.join("\n").replace("(", "").replace(")", "")
+    == shown.join("\n").replace("(", "").replace(")", "")
+
+  for (page, heading) in [("3", "DAILY ALLOWANCES"), ("5", "MILEAGE")] {
+    expect stated_under(heading).map(line => word_from_end(line, 1))
+      == rows_from(user.press(page), 3).map(row => word_from_end(row, 1))
+  }
+
+  expect stated_under("RECEIPTS").map(line => "{word_from_end(line, 3)} {word_from_end(line, 1)}")
+    == rows_from(user.press("4"), 3).map(row => "{word_from_end(row, 3)}, {word_from_end(row, 2)}")
+}
+
 test "every page and form fits 80 by 24" {
   var sheet = week_in_london(weekend, [hotel_bill(4, :company_card), sample_on(6, :ground, 95)])
   sheet.drives = [sample_drive(6, 20)]

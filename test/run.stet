@@ -16,8 +16,8 @@ fn wait_for(terminal: net.Conn, edit screen: tui.Pane, text: Str) {
   }
 }
 
-// Opens trip.json, types each step's keys and waits for its text, and then quits.
-fn play(steps: [(Str, Str)]) {
+// Opens the claim, types each step's keys and waits for its text, and then quits.
+fn play(steps: [(Str, Str)], claim_name: Str = "trip.json") {
   program = settings.program("PROGRAM") else panic("PROGRAM isn't set")
   options = exec.Start {
     input: :terminal,
@@ -27,7 +27,8 @@ fn play(steps: [(Str, Str)]) {
     input_permit: exec.any_input(),
   }
 
-  :started(child) = exec.start("{program} trip.json", options) else panic("it didn't start")
+  :started(child) =
+    exec.start("{program} {exec.any_argument(claim_name)}", options) else panic("it didn't start")
   terminal = Exec.stream(child, :input) else panic("it has no terminal")
   var screen = tui.Pane.new(80, 24, 0)
   wait_for(terminal, edit screen, "Traveler")
@@ -67,6 +68,28 @@ fn many_dates() -> Text {
   dates.join(",")
 }
 
+fn expect_in(path: Path, text: Str) {
+  if not io.read_text(path).contains(text) { panic("{path} doesn't have {text}") }
+}
+
+// Only the built program is held to the limits in package.stet.
+fn write_statements() {
+  play([("7t", "The statement is in trip.txt.")])
+  expect_in("trip.txt", "Status: Saved")
+
+  io.make_folders("claims")
+  play([("7t", "is in claims/rome.2027.txt.")], "claims/rome.2027.json")
+  expect_in("claims/rome.2027.txt", "Status: Draft")
+
+  io.with_temp_folder(elsewhere => {
+    play([("7t", "The statement is in")], "{elsewhere.display()}/trip")
+    expect_in("{elsewhere}/trip.txt", "Status: Draft")
+  })
+
+  io.make_folders("folder.txt")
+  play([("7t", "it's a folder")], "folder.json")
+}
+
 fn main() {
   play([
     ("\rAda\t\t20\r", "20.00 USD"),
@@ -78,13 +101,16 @@ fn main() {
   ])
   play([("", "Saved"), ("7", "lunch was provided")])
   if not io.exists("travel-policy.json") { panic("the company's policy wasn't written") }
+  write_statements()
 
   // That's 3,652,424 days at 9,999,999,999.99, and 5,000 receipts at 9,999,999,999.00.
   io.save("trip.json", largest_claim())
   play([
     ("6\x1b[B\r\x159999999999.99\r7", "36,524,239,999,963,475.76"),
     ("s", "The claim is saved."),
+    ("t", "The statement is in"),
   ])
+  expect_in("trip.txt", "Employer repays: 36,574,239,999,958,475.76 USD")
   if not io.read_text("trip.json").contains(`"employer_repays": 36574239999958475.76`) {
     panic("the largest claim has the wrong total")
   }
@@ -97,5 +123,6 @@ fn main() {
   stays = `"lodging","nights":99999,"first_night":"2000-01-01"`
   marks = `"personal_marks":[` + many_dates() + `],"legs"`
   io.save("trip.json", largest_claim().replace(`"fare"`, stays).replace(`"legs"`, marks))
-  play([("7", "66,399,000,000.00"), ("s", "The claim is saved.")])
+  play([("7", "66,399,000,000.00"), ("s", "The claim is saved."), ("t", "The statement is in")])
+  expect_in("trip.txt", "Receipt 5000, Jet: 33,600 personal nights of 99,999")
 }
