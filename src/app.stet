@@ -136,6 +136,16 @@ fn App.report_unconverted(edit self, changed: Sheet) {
 // Whether the screen and the statement say Saved. The file's figures may have been edited by hand,
 // or worked out by an earlier version.
 pub fn App.is_saved(self) -> Bool {
+  spec totals = statements.work_out(@sheet).totals
+  claim result
+    == (not @has_unwritten_changes
+      and @file.saved is some(saved)
+      and saved.sheet == @sheet
+      and saved.totals == totals
+      and saved.employer_repays == totals.employer_repays()
+      and saved.traveler_owes == totals.traveler_owes()
+      and saved.due_to_traveler == totals.due_to_traveler())
+
   not @has_unwritten_changes
     and @file.has_saved(@sheet)
     and @file.saved is some(saved)
@@ -160,6 +170,26 @@ pub fn App.save(edit self) {
 }
 
 pub fn App.write_statement(edit self) {
+  proved require @page == :review
+
+  // It's of the claim as it stands, whatever its mistakes, and has the screen's figures and status.
+  claim before statement_text.compose(sheet, statement, findings, is_saved) {
+    identical(sheet, old @sheet)
+      and statement == statements.work_out(sheet)
+      and findings == checks.findings(sheet)
+      and is_saved == (old self).is_saved()
+  }
+
+  claim before statement_files.save(_, _, text) {
+    last statement_text.compose returned composed and text == composed
+  }
+
+  claim statement_files.save called
+
+  // It doesn't save the claim, or change it.
+  claim never uses ClaimFile.write
+  claim identical(self, App { ..old self, notice: @notice })
+
   text = statement_text.compose(@sheet, @statement, @findings, @is_saved())
   path = statement_files.save(@file.name, @policy_path, text) catch e {
     return @report_error("Can't write the statement: {e}.")

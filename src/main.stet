@@ -19,6 +19,9 @@ claim never uses ClaimFile.save except [App.save]
 claim never uses ClaimFile.write except [ClaimFile.save, ClaimFile.keep_draft]
 claim never uses files except [files.read, ClaimFile.write, policy_files.save, statement_files.save]
 
+// A statement is only written by App.write_statement, whose callers have to be on the review page.
+claim never uses statement_files.save except [App.write_statement]
+
 // Fills in a travel expense claim, which is kept in FILE.
 data Options {
   file: cli.File,

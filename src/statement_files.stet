@@ -16,10 +16,19 @@ pub Refused is Shown {
   }
 }
 
+fn path_for(claim_name: Setting) -> Path? {
+  name = try claim_name.with_extension("txt")
+  "{name}"
+}
+
 // Returns the path that it wrote. It replaces anything there but a claim or a policy.
 pub fn save(claim_name: Setting, policy_path: Path, text: Str) -> Path {
-  name = claim_name.with_extension("txt") else fail Refused.no_name
-  path: Path = "{name}"
+  // The limits allow any file, so these say which one it writes.
+  claim never uses files except [files.read, io.update]
+  claim before io.update(written, _, _, _) { identical(path_for(claim_name), some(written)) }
+  claim if succeeds { io.update returned _ }
+
+  path = path_for(claim_name) else fail Refused.no_name
 
   // Unlike is_same_file, this also protects a claim or a policy that hasn't been written yet.
   if io.is_within(path, "{claim_name}") { fail Refused.is_claim(path.display()) }

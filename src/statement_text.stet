@@ -5,12 +5,15 @@
 import ./allowances { Day }
 import ./checks { Finding }
 import ./mileage { Drive }
-import ./money { format }
+import ./money { Money, format }
 import ./review { Figure }
 import ./sheets { Sheet }
 import ./statements { Statement, Totals }
 
 pub fn compose(sheet: Sheet, statement: Statement, findings: [Finding], is_saved: Bool) -> Text {
+  claim result.bytes == lines(sheet, statement, findings, is_saved)
+    .flat_map(line => on_one_line(line).bytes + ['\n'])
+
   var text = ""
   for line in lines(sheet, statement, findings, is_saved) { text.add("{on_one_line(line)}\n") }
   text
@@ -18,15 +21,66 @@ pub fn compose(sheet: Sheet, statement: Statement, findings: [Finding], is_saved
 
 // A file that was edited by hand may have a line break in any text, which could forge a line.
 fn on_one_line(text: Str) -> Text {
+  claim every char in result.chars { not char.is_unsafe_to_print() }
+  claim if every char in text.chars { not char.is_unsafe_to_print() } { result == text }
+
   var line = ""
   for char in text.chars {
+    invariant if every entered in text.chars { not entered.is_unsafe_to_print() } {
+      line + _rest == text
+    }
+
     line.push_char(if char.is_unsafe_to_print() { ' ' } else { char })
   }
 
   line
 }
 
+spec fn stated(title: Str, amount: Money, sheet: Sheet) -> Text {
+  "{title}: {format(amount)} {sheet.policy.currency}"
+}
+
 fn lines(sheet: Sheet, statement: Statement, findings: [Finding], is_saved: Bool) -> List<Text> {
+  // The status and the totals come before any list, so each has a fixed line.
+  claim result[3] == if is_saved { "Status: Saved" } else { "Status: Draft" }
+
+  spec totals = statement.totals
+  claim result[6] == stated("Meal allowances", totals.allowances, sheet)
+  claim result[7] == stated("Receipts, own money", totals.own_receipts_allowed, sheet)
+  claim result[8] == stated("Mileage", totals.mileage, sheet)
+  claim result[11] == stated("Cash advance", totals.advance, sheet)
+  claim result[12] == stated("Disallowed on the card", totals.card_receipts_disallowed, sheet)
+  claim result[15] == stated("Employer repays", totals.employer_repays(), sheet)
+  claim result[16] == stated("Traveler owes", totals.traveler_owes(), sheet)
+  claim result[17]
+    == if totals.traveler_owes() > totals.employer_repays() {
+      stated("Balance due to employer", totals.traveler_owes() - totals.employer_repays(), sheet)
+    } else {
+      stated("Balance due to traveler", totals.employer_repays() - totals.traveler_owes(), sheet)
+    }
+
+  // Each day, receipt and drive has a line, in order, that ends with its amounts. A list is at
+  // least one line long, and has a blank line and a title above it.
+  spec first_day = 20
+  spec first_receipt = first_day + max(statement.days.size, 1) + 2
+  spec first_drive = first_receipt + max(sheet.receipts.size, 1) + 2
+  claim every at, day in statement.days {
+    result[first_day + at].ends_with(": {format(day.allowance.paid)}")
+  }
+
+  claim every at, receipt in sheet.receipts {
+    split = receipt.split(sheet.policy, statement.personal_days)
+    result[first_receipt + at].ends_with(
+      "total {format(split.total)}, allowed {format(split.allowed)}"
+    )
+  }
+
+  claim every at, drive in sheet.drives {
+    result[first_drive + at].ends_with(
+      ": {format(drive.earns(sheet.policy, statement.personal_days))}"
+    )
+  }
+
   heading(sheet, is_saved)
     + figures(statement.totals, sheet.policy.currency)
     + section("DAILY ALLOWANCES", statement.days.map(day => day_line(day, sheet)))
