@@ -19,7 +19,7 @@ That opens the claim in trip.json, or starts one. A new claim takes a copy of th
 | 4 Receipts | Each one's date, who paid, the exchange rate and any personal part | `a` adds, `x` removes |
 | 5 Mileage | Drives in the traveler's own car | `a` adds, `x` removes |
 | 6 Policy | Rates, reductions and limits | `a` adds a city, `x` removes one, `w` makes this the company's policy, `l` loads the company's |
-| 7 Review | Mistakes, warnings and the reason for each reduction | Enter jumps to the field behind a line, `p` to the policy's rule, `s` saves, `r` goes back to the last save |
+| 7 Review | Mistakes, warnings and the reason for each reduction | Enter jumps to the field behind a line, `p` to the policy's rule, `s` saves, `t` writes a statement, `r` goes back to the last save |
 
 The employer repays the allowances, the mileage and the allowed part of what the traveler paid. The traveler owes the advance and the disallowed part of what went on the company card.
 
@@ -34,6 +34,8 @@ If the trip has a personal day, each lodging receipt needs its first night, sinc
 The form can't know what a longer stay added to a fare. Enter that as the fare's personal part.
 
 Each accepted change is kept in the file as a `draft`, so you can quit at any time. The file's `saved` claim, which has the totals, changes only when you press `s`.
+
+For an approver, `t` on the review page writes a statement in plain text beside the claim, so trip.json gives trip.txt. It says Saved or Draft, and has the figures, each day, receipt and drive, and all of the page's mistakes, warnings and reductions. It doesn't save the claim or follow later changes, so press `t` again after a correction or a save. It replaces what's there without asking, unless that's a claim or a policy. So a claim that's itself named trip.txt has to be renamed first.
 
 ## What's proved
 The proofs start from what's been entered, and end at the figures and at the text that's handed to the disk.
@@ -66,17 +68,23 @@ The proofs start from what's been entered, and end at the figures and at the tex
 - A mistake or a warning leads to a mark just if it's on a date outside the trip, and to a receipt's date just if it's a fare or other business on a personal day. One leads to a first night just if that's blank on a trip with a personal day, or the claim has legs and one of that stay's nights isn't the trip's. That there's only one for each is only tested.
 - A claim with legs gets one line about too many nights just if its lodging receipts add up to more nights than the trip has midnights away. That line is a warning, and points to the nights of the first receipt that goes over. The numbers in its wording, and the other warnings, are only tested.
 
+**The statement**
+- Only the review page can write a statement. It's of the claim as it now stands, whatever its mistakes, and writing it neither saves nor changes the claim.
+- Its status line says Saved just if the claim and its figures are those last saved, and no change is waiting to be written. Otherwise it says Draft. No line break or other control character in what was entered reaches the text.
+- Its five figures, what the employer repays, what the traveler owes and the balance are those that the pages draw from, each under its own name, with the currency and to whom the balance is due. Each day, receipt and drive has a line, in order, that ends with its allowance, its converted total and allowed part, or what it earns.
+- Those claims share with the code how an amount is written and which characters are control characters, and that's only tested. So are the rest of each line, the mistakes, warnings and reductions, and that the screen draws the same.
+
 **Editing and saving**
 - Reading a form into the claim changes only that form's part. That it puts the typed values there, that Enter keeps the result, and removing an item, are only tested.
 - Only the review page can save. A save with a mistake is refused and writes nothing, and any other is attempted.
 - A save writes the claim as it stands, with the figures that it comes to. A draft is written beside the saved claim as the program last read or saved it. The text that's made for either reads back the same.
 - Opening a claim shows an error just if its saved figures aren't what the claim that was saved comes to.
-- Nothing writes to a file but a save, a draft and the writing of the company's policy.
+- Nothing writes to a file but a save, a draft, a statement and the writing of the company's policy. A statement only writes to the one path that's worked out from the claim's. That this is the right name, and that it never replaces a claim or a policy, are only tested.
 
 The claims about the totals, and those that rest on them, assume that adding them up doesn't overflow. So does the claim that the findings are never stale, of the nights. A test runs the longest trip at the highest rate, with 5,000 of the largest receipts, again with the most nights on each, and again with 33,600 personal days.
 
 ## What's only tested
-Besides what's named above: reading typed text, the keys and all that's drawn, that every change is kept as a draft, the company's policy file, reading a claim's file, what reaches the disk, and that another window's changes aren't overwritten. The tests include drawn trips across time zones against a diary, drawn personal days against sums by hand, every line of the review page on drawn claims, a failing disk, a power cut, a kill and two windows on one claim.
+Besides what's named above: reading typed text, the keys and all that's drawn, that every change is kept as a draft, the company's policy file, reading a claim's file, what reaches the disk, and that another window's changes aren't overwritten. The tests include drawn trips across time zones against a diary, drawn personal days against sums by hand, every line of the review page on drawn claims, their statements against the screen, a failing disk, a power cut, a kill and two windows on one claim.
 
 The limits on amounts, rates and dates are checked at run time, as a form or a file is read.
 
@@ -85,7 +93,8 @@ The limits on amounts, rates and dates are checked at run time, as a form or a f
 |-|-|
 | money, policies, itinerary, allowances, personal_days, receipts, mileage, sheets, statements | What's entered, and the arithmetic |
 | proofs/itinerary | The lemmas for counting time and nights away, and for clock changes |
-| reductions, checks | What the review page says |
+| reductions, checks, review | What the review page says |
+| statement_text | The statement for the approver |
 | fields, forms, trip_forms, expense_forms, policy_forms, editing | From typed text to checked values |
-| claim_files, policy_files | Reading and writing |
+| claim_files, policy_files, statement_files | Reading and writing |
 | app, view, pages, review_page, dialogs, styles, words, main | The state, the screen and the keys |
