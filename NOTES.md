@@ -51,5 +51,5 @@
 - A damaged claim or policy file stops the program from starting, and is left alone. If two people write the company's policy, the later one wins.
 - A statement is of the claim as it stands, even with mistakes, and is only written when `t` is pressed on the review page. That doesn't save the claim. It says Saved just if the screen does, so it says Draft where the screen says Not on disk.
 - A statement's name is the claim's, with .txt in place of whatever follows the last dot. A name with no ending, such as trip or .trip, gains one. So trip and trip.json share a statement, and the later one wins.
-- A statement replaces what's there with no question, and follows a link as a claim's file does. But it's refused if its name is that of the open claim or the company's policy, even before they're written, or if the file there holds any claim or policy.
+- A statement replaces what's there with no question, and follows a link as a claim's file does. But it's refused if its name is that of the open claim or the company's policy, even before they're written, or if the file there holds any claim or policy that the program can read.
 - Nothing in a statement is cut short, wrapped or lined up in columns, since an email may have any width and font. A line break, or any other control character or direction mark in what was entered, is written as a space.
