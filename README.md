@@ -35,53 +35,60 @@ The form can't know what a longer stay added to a fare. Enter that as the fare's
 
 Each accepted change is kept in the file as a `draft`, so you can quit at any time. The file's `saved` claim, which has the totals, changes only when you press `s`.
 
-For an approver, `t` on the review page writes a statement in plain text beside the claim, so trip.json gives trip.txt. It says Saved or Draft, and has the figures, each day, receipt and drive, and all of the page's mistakes, warnings and reductions. It doesn't save the claim or follow later changes, so press `t` again after a correction or a save. It replaces what's there without asking, unless that's a claim or a policy. So a claim that's itself named trip.txt has to be renamed first.
+For an approver, `t` on the review page writes a statement in plain text beside the claim, so trip.json gives trip.txt. It says Saved or Draft, and has the figures, each day, receipt and drive, and all of the page's mistakes, warnings and reductions. It doesn't save the claim or follow later changes, so press `t` again after a correction or a save. It replaces what's there without asking, unless that's a claim or a policy that the program can read. So a claim that's itself named trip.txt has to be renamed first.
 
 ## What's proved
-The proofs start from what's been entered, and end at the figures and at the text that's handed to the disk.
+The proofs start from what's been entered, and end at the figures and at the text that's made for a file. Putting that text in the file is only tested.
+
+They rely on four helpers that are only tested: whether two spellings are the same city, turning a date and a time into minutes, how an amount is written, and which characters are control characters.
+
+"The saved claim" below is the one that this window last opened or saved. If something else has since changed or deleted the file, the screen and the statement can still say Saved (see REVIEWS.md).
 
 **Days**
 - Each date that's spent away earns exactly one allowance, which is nothing if the date is marked personal, and no other date earns any. Its time away is the number of its minutes, on the clock at home, between leaving and coming back or the last arrival. That holds for any legs, even ones that overlap, and finding the dates never panics.
 - A day's rate is the policy's for the destination of the last leg whose departure date is that day or earlier, not counting the way home, or the standard rate if that city has none.
 - On a trip that ends at home, each day earns the same whichever clock changes are entered.
 - A day is full, partial or short by its time away. Unless it's personal, it earns that share of the rate to the nearest cent. A provided meal takes off its share of the full rate, or all that's left. A meal that wasn't provided takes nothing.
-- These claims, and those about nights and personal days below, share two helpers with the code, which are only tested: whether two spellings are the same city, and turning a date and a time into minutes.
 
 **Receipts, mileage and totals**
 - A receipt's converted total is its amount times its rate, to the nearest cent, and its allowed and disallowed parts add up to that exactly. What's left after its personal part and personal days is allowed up to its category's limit, which for lodging is for each night that isn't personal. Nothing is allowed on a personal receipt or the traveler's own meal.
 - A drive earns its distance times the mileage rate, to the nearest cent, or nothing on a personal day.
 - The employer repays exactly the days' allowances, what the drives earn and the allowed parts of the traveler's own receipts. The traveler owes exactly the advance and the card's disallowed parts, and the balance is the difference.
 - Adding a receipt on the company card never changes what the employer repays, and never leaves the traveler better off.
-- The days, totals, reductions and findings that the pages draw from are always those of the claim as it now stands.
+- The days, totals, reductions, mistakes and warnings that the pages draw from are always those of the claim as it now stands.
 
 **Personal days**
-- A date is a personal day just if it's marked and some of it was spent away.
+- A date is a personal day exactly when it's marked and some of it was spent away.
 - After a receipt's personal part, personal days take all the rest of a taxi or parking receipt that's dated on one, and the personal nights' share of the rest of a lodging receipt, to the nearest cent. They take nothing from any other receipt, or from lodging with no first night.
 - Marking more days never raises what the employer repays, or lowers what the traveler owes.
-- On a claim that can be saved, a personal day has no allowance, mileage, taxi or parking allowed, whoever paid. If there's such a day, each lodging receipt has a first night, and what's allowed of it is less than half a cent above the share of its nights that aren't personal. That goes by the dates as they were entered.
+- On a claim that can be saved, a personal day has no allowance, mileage, taxi or parking allowed, whoever paid. If there's such a day, each lodging receipt has a first night, and no more of it is allowed than the business nights' share, to the nearest cent. Receipts and drives go by their dates as entered, with no clock change.
 
 **The review page**
-- Each personal day, partial day, provided meal, personal part, receipt's share for personal days, drive on a personal day and excess over a limit that took something off has one line, with that amount. There are no other reductions, and they add up to all that was taken off.
+- Whatever takes something off has one line, with that amount, and the lines add up to all that was taken off. The only causes are a personal day, a partial or short day, a provided meal, a receipt's personal part, and spending that's over a limit or never allowed.
 - A reduction's explanation points to the field behind it, on its own leg, day, receipt or drive, and to the policy's rule if it has one. Its wording, and that Enter and `p` open those fields, are only tested.
-- A mistake is listed just if there's no traveler, there are no legs, the legs' times are out of order, a receipt's rate leads to a currency other than the policy's, or the trip has a personal day and a lodging receipt has no first night. Which mistake is named is only tested.
+- A mistake is listed exactly when there's no traveler, there are no legs, the legs' times are out of order, a receipt's rate leads to a currency other than the policy's, or the trip has a personal day and a lodging receipt has no first night. Which mistake is named is only tested.
 - A provided meal is either on a day of the trip, or has a line that leads to that day's meals.
-- A mistake or a warning leads to a mark just if it's on a date outside the trip, and to a receipt's date just if it's a fare or other business on a personal day. One leads to a first night just if that's blank on a trip with a personal day, or the claim has legs and one of that stay's nights isn't the trip's. That there's only one for each is only tested.
-- A claim with legs gets one line about too many nights just if its lodging receipts add up to more nights than the trip has midnights away. That line is a warning, and points to the nights of the first receipt that goes over. The numbers in its wording, and the other warnings, are only tested.
+- A mistake or a warning points to each of these, and to no other personal mark, receipt's date or first night. That each gets only one line is only tested.
+  - A personal mark on a date outside the trip.
+  - The date of a fare or other business receipt on a personal day.
+  - A stay's first night, if it's blank and the trip has a personal day.
+  - A stay's first night, if the claim has legs and the stay has a night outside the trip.
+- A claim with legs gets one line about too many nights exactly when its lodging receipts add up to more nights than the trip has midnights away. That line is a warning, and points to the nights of the first receipt that goes over. The numbers in its wording, and the other warnings, are only tested.
 
 **The statement**
 - Only the review page can write a statement. It's of the claim as it now stands, whatever its mistakes, and writing it neither saves nor changes the claim.
-- Its status line says Saved just if the claim and its figures are those last saved, and no change is waiting to be written. Otherwise it says Draft. No line break or other control character in what was entered reaches the text.
+- Its status line says Saved exactly when the claim and its figures match the saved claim, and no change is waiting to be written. Otherwise it says Draft. No line break or other control character in what was entered reaches the text.
 - Its five figures, what the employer repays, what the traveler owes and the balance are those that the pages draw from, each under its own name, with the currency and to whom the balance is due. Each day, receipt and drive has a line, in order, that ends with its allowance, its converted total and allowed part, or what it earns.
-- Those claims share with the code how an amount is written and which characters are control characters, and that's only tested. So are the rest of each line, the mistakes, warnings and reductions, and that the screen draws the same.
+- The rest of each line, the list of mistakes, warnings and reductions, and that the screen draws the same, are only tested.
 
 **Editing and saving**
 - Reading a form into the claim changes only that form's part. That it puts the typed values there, that Enter keeps the result, and removing an item, are only tested.
 - Only the review page can save. A save with a mistake is refused and writes nothing, and any other is attempted.
-- A save writes the claim as it stands, with the figures that it comes to. A draft is written beside the saved claim as the program last read or saved it. The text that's made for either reads back the same.
-- Opening a claim shows an error just if its saved figures aren't what the claim that was saved comes to.
-- Nothing writes to a file but a save, a draft, a statement and the writing of the company's policy. A statement only writes to the one path that's worked out from the claim's. That this is the right name, and that it never replaces a claim or a policy, are only tested.
+- A save writes the claim as it stands, with the figures that it comes to. A draft is written beside the saved claim, which it leaves as it was. The text that's made for either reads back the same.
+- A claim that opens shows an error exactly when its saved figures aren't what its saved entries come to.
+- Nothing writes to a file but a save, a draft, a statement and the writing of the company's policy. A statement only writes to the one path that's worked out from the claim's. That this is the right name, and that it never replaces a readable claim or policy, are only tested.
 
-The claims about the totals, and those that rest on them, assume that adding them up doesn't overflow. So does the claim that the findings are never stale, of the nights. A test runs the longest trip at the highest rate, with 5,000 of the largest receipts, again with the most nights on each, and again with 33,600 personal days.
+The proofs assume that adding up the amounts and the nights doesn't overflow. A test runs the longest trip at the highest rate, with 5,000 of the largest receipts, again with the most nights on each, and again with 33,600 personal days.
 
 ## What's only tested
 Besides what's named above: reading typed text, the keys and all that's drawn, that every change is kept as a draft, the company's policy file, reading a claim's file, what reaches the disk, and that another window's changes aren't overwritten. The tests include drawn trips across time zones against a diary, drawn personal days against sums by hand, every line of the review page on drawn claims, their statements against the screen, a failing disk, a power cut, a kill and two windows on one claim.
