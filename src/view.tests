@@ -851,6 +851,84 @@ test "a statement says Draft when the screen says Not on disk, or the saved figu
   expect_in_statement(["Status: Draft", "Employer repays: 380.00 USD"])
 }
 
+fn open_window() -> User {
+  User { app: App.start("trip.json", "policy.json"), session: ui.Session.new((80, 24)) }
+}
+
+// What the top line says after the last page's name.
+fn User.status(edit self) -> Text {
+  screen = @press("")
+  (screen.lines()[0].cut_text("Review").1 else panic("each page has a tab")).trim()
+}
+
+fn saved_week() -> User {
+  var user = User(week_in_london([]))
+  expect user.press("7s").contains("The claim is saved.")
+  user
+}
+
+test "once another window has saved other figures, neither t nor s leaves this one saying Saved" {
+  var first = saved_week(), second = open_window()
+  expect second.press("3{down.repeat(3)}p7s").contains("550.00 USD")
+  theirs = io.read_text("trip.json")
+
+  (key, reason) = each(
+    ("t", "The statement is in trip.txt. The claim's file has changed"),
+    ("s", "The claim isn't saved: something else has changed the file"),
+  )
+  expect first.press(key).contains(reason) and first.status() == "Draft"
+  _ = first.press("t")
+  expect_in_statement(["Status: Draft", "Employer repays: 650.00 USD"])
+  expect io.read_text("trip.json") == theirs
+}
+
+test "another window's draft leaves the claim saved, even after it has stopped a save" {
+  var first = saved_week(), second = open_window()
+  _ = second.press("3{down.repeat(3)}p")
+  if each(false, true) {
+    expect first.press("s").contains("something else has changed the file")
+  }
+
+  _ = first.press("t")
+  expect first.app.notice == app.Notice { text: "The statement is in trip.txt." }
+  expect first.status() == "Saved"
+  expect_in_statement(["Status: Saved", "Employer repays: 650.00 USD"])
+}
+
+test "a claim whose file was deleted is a draft until it's saved again" {
+  var user = saved_week()
+  io.remove("trip.json")
+  expect user.press("t").contains("The claim's file is missing") and not io.exists("trip.json")
+  expect_in_statement(["Status: Draft"])
+
+  if each(false, true) { _ = user.press("3bb7") }
+  expect user.status() == "Draft"
+  _ = user.press("st")
+  expect user.status() == "Saved"
+  expect_in_statement(["Status: Saved"])
+}
+
+test "a claim whose file was replaced or cut short is a draft, and t leaves that file alone" {
+  var user = saved_week()
+  whole = io.read_text("trip.json")
+  (text, reason) = each(
+    (claim_files.open("new.json").0.text_with_draft(week_in_london([])), "has changed"),
+    (Text(whole.first_bytes(200)), "can't be read"),
+  )
+  io.save("trip.json", text)
+  expect user.press("t").contains("The claim's file {reason}") and user.status() == "Draft"
+  expect_in_statement(["Status: Draft"])
+  expect io.read_text("trip.json") == text
+}
+
+test "a claim's file that can't be read is reported, even if the statement can't be written" {
+  var user = saved_week()
+  Fs.denied = ["trip.json", "trip.txt"]
+  page = single_spaced(user.press("t"))
+  expect page.contains("Can't write the statement") and page.contains("file can't be read")
+  expect user.status() == "Draft"
+}
+
 fn single_spaced(text: Str) -> Text { text.words().list().join(" ") }
 
 // The statement's lines from this heading up to the next one.
