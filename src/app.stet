@@ -180,6 +180,17 @@ pub fn App.write_statement(edit self) {
       and is_saved == (old self).is_saved()
   }
 
+  // It only says Saved if the file has just been read, and has this sheet saved with these figures.
+  claim before statement_text.compose(sheet, statement, _, is_saved) {
+    if is_saved {
+      last claim_files.open(name) returned (found, _)
+        and identical(name, old @file.name)
+        and found.saved is some(saved)
+        and saved.sheet == sheet
+        and saved.has_figures(statement.totals)
+    }
+  }
+
   claim before statement_files.save(_, _, text) {
     last statement_text.compose returned composed and text == composed
   }

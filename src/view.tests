@@ -929,6 +929,76 @@ test "a claim's file that can't be read is reported, even if the statement can't
   expect user.status() == "Draft"
 }
 
+table Move    | keys: Str {
+  toggle_meal | "3b"
+  save        | "7s"
+  write       | "7t"
+}
+
+type Mishap = delete | cut_short | change_figure | put_back
+type Event = first(Move) | second(Move) | reopen_second | outside(Mishap)
+type Events = List<Event> where it.size <= 20
+
+fn Mishap.happen(self, original: Str) {
+  match self {
+    :delete => io.remove("trip.json")
+    :cut_short => io.save("trip.json", original.first_bytes(200))
+    :change_figure => io.save("trip.json", original.replace("650.00", "999.00"))
+    :put_back => io.save("trip.json", original)
+  }
+}
+
+fn claim_text() -> Text? {
+  io.read_text("trip.json") catch io.Error { reason: :missing, .. } { none }
+}
+
+// Whether someone who paid from the file would be paying for this sheet.
+fn is_saved_on_disk(sheet: Sheet) -> Bool {
+  (file, _) = claim_files.open("trip.json") catch _ { return false }
+  file.saved is some(saved) and saved.sheet == sheet and saved.has_right_figures()
+}
+
+// `was_found_unsaved` is whether a t or an s has done so since this window's last save.
+fn User.expect_true_status(edit self, move: Move, edit was_found_unsaved: Bool) {
+  (said_saved, text_before) = (@status() == "Saved", claim_text())
+  screen = @press(move.keys)
+  is_on_disk = is_saved_on_disk(@app.sheet)
+  if move != :toggle_meal and said_saved {
+    was_found_unsaved = not is_on_disk
+    expect (@status() == "Saved") == is_on_disk
+  }
+
+  if screen.contains("The claim is saved.") {
+    was_found_unsaved = false
+    expect @status() == "Saved"
+  }
+
+  if @status() == "Saved" { expect is_on_disk and not was_found_unsaved }
+  if move == :write {
+    expect statement().contains("Status: Saved") == (said_saved and is_on_disk)
+    expect screen.contains("The claim's file") == (said_saved and not is_on_disk)
+    expect claim_text() == text_before
+  }
+}
+
+test "whatever happens to the file, a statement only says Saved of the claim that's saved in it" (
+  events: Events,
+) {
+  var first = saved_week(), second = open_window(), was_found_unsaved = [false, false]
+  original = io.read_text("trip.json")
+  for event in events + [:first(:write), :second(:write)] {
+    match event {
+      :first(move) => first.expect_true_status(move, edit was_found_unsaved[0])
+      :second(move) => second.expect_true_status(move, edit was_found_unsaved[1])
+      :reopen_second => {
+        second = open_window() catch app.CannotStart(_) { continue }
+        was_found_unsaved[1] = false
+      }
+      :outside(mishap) => mishap.happen(original)
+    }
+  }
+}
+
 fn single_spaced(text: Str) -> Text { text.words().list().join(" ") }
 
 // The statement's lines from this heading up to the next one.
