@@ -18,6 +18,7 @@
 12. Every cent that personal days take off is explained once on the review page.
 13. The statement's figures are those on the screen, to the cent.
 14. A statement never passes a draft off as saved.
+15. A statement says Saved only of the claim that's saved on disk as it's written.
 
 ## Other rules
 - Home is the city where the first leg starts. Cities are compared without regard to case, or to the number and kind of spaces between their words. Other names for a city aren't matched: "Zurich" isn't "Zürich", and gets the standard rate with no warning, and a return to "Chicago O'Hare" isn't a return to "Chicago".
@@ -49,7 +50,8 @@
 - A claim's file that something else has changed since it was opened isn't overwritten. A write that the disk reports as failed may still have happened, so a file that holds exactly that write counts as unchanged. Changes that still can't be written when the program ends are printed, and it exits with 1.
 - A saved claim whose figures aren't what its sheet comes to, as after an edit by hand or a change in these rules, is reported and shown as a draft. Its figures stay as they are until it's saved again.
 - A damaged claim or policy file stops the program from starting, and is left alone. If two people write the company's policy, the later one wins.
-- A statement is of the claim as it stands, even with mistakes, and is only written when `t` is pressed on the review page. That doesn't save the claim. It says Saved just if the screen does, so it says Draft where the screen says Not on disk.
+- A statement is of the claim as it stands, even with mistakes, and is only written when `t` is pressed on the review page. That doesn't save the claim. It says Saved just if the screen then does, so it says Draft where the screen says Not on disk.
+- While the screen says Saved, `t` reads the claim's file before it writes the statement, and so does an `s` that fails. If the file is missing, can't be read, or doesn't have this sheet saved with these figures, the screen says Draft until a save succeeds, even if the file is put back. The `t` that finds this says why, even if it can't write the statement. Another window's draft doesn't count, and no other key looks.
 - A statement's name is the claim's, with .txt in place of whatever follows the last dot. A name with no ending, such as trip or .trip, gains one. So trip and trip.json share a statement, and the later one wins.
 - A statement replaces what's there with no question, and follows a link as a claim's file does. But it's refused if its name is that of the open claim or the company's policy, even before they're written, or if the file there holds any claim or policy that the program can read.
 - Nothing in a statement is cut short, wrapped or lined up in columns, since an email may have any width and font. A line break, or any other control character or direction mark in what was entered, is written as a space.

@@ -35,14 +35,16 @@ The form can't know what a longer stay added to a fare. Enter that as the fare's
 
 Each accepted change is kept in the file as a `draft`, so you can quit at any time. The file's `saved` claim, which has the totals, changes only when you press `s`.
 
-For an approver, `t` on the review page writes a statement in plain text beside the claim, so trip.json gives trip.txt. It says Saved or Draft, and has the figures, each day, receipt and drive, and all of the page's mistakes, warnings and reductions. It doesn't save the claim or follow later changes, so press `t` again after a correction or a save. It replaces what's there without asking, unless that's a claim or a policy that the program can read. So a claim that's itself named trip.txt has to be renamed first.
+For an approver, `t` on the review page writes a statement in plain text beside the claim, so trip.json gives trip.txt. It says Saved or Draft, and has the figures, each day, receipt and drive, and all of the page's mistakes, warnings and reductions. It doesn't save the claim or follow later changes, so press `t` again after a correction or a save. It only says Saved if this very claim is saved in the file when you press `t`. If the screen said Saved but the file has changed, is missing or can't be read, the page says so, and the screen and the statement say Draft until a save succeeds.
+
+A statement replaces what's there without asking, unless that's a claim or a policy that the program can read. So a claim that's itself named trip.txt has to be renamed first.
 
 ## What's proved
 The proofs start from what's been entered, and end at the figures and at the text that's made for a file. Putting that text in the file is only tested.
 
 They rely on four helpers that are only tested: whether two spellings are the same city, turning a date and a time into minutes, how an amount is written, and which characters are control characters.
 
-"The saved claim" below is the one that this window last opened or saved. If something else has since changed or deleted the file, the screen and the statement can still say Saved (see REVIEWS.md).
+"The saved claim" below is the one that this window last opened or saved. If something else has since changed or deleted the file, the screen can say Saved until `t` or `s` is pressed.
 
 **Days**
 - Each date that's spent away earns exactly one allowance, which is nothing if the date is marked personal, and no other date earns any. Its time away is the number of its minutes, on the clock at home, between leaving and coming back or the last arrival. That holds for any legs, even ones that overlap, and finding the dates never panics.
@@ -77,13 +79,14 @@ They rely on four helpers that are only tested: whether two spellings are the sa
 
 **The statement**
 - Only the review page can write a statement. It's of the claim as it now stands, whatever its mistakes, and writing it neither saves nor changes the claim.
-- Its status line says Saved exactly when the claim and its figures match the saved claim, and no change is waiting to be written. Otherwise it says Draft. No line break or other control character in what was entered reaches the text.
+- Its status line says Saved exactly when the claim and its figures match the saved claim, no change is waiting to be written, the file has just been read and still has that saved claim, and it isn't marked as having been found without it. Otherwise it says Draft. The status that the screen draws from then agrees with it. That only a save clears the mark is only tested.
+- No line break or other control character in what was entered reaches the text.
 - Its five figures, what the employer repays, what the traveler owes and the balance are those that the pages draw from, each under its own name, with the currency and to whom the balance is due. Each day, receipt and drive has a line, in order, that ends with its allowance, its converted total and allowed part, or what it earns.
 - The rest of each line, the list of mistakes, warnings and reductions, and that the screen draws the same, are only tested.
 
 **Editing and saving**
 - Reading a form into the claim changes only that form's part. That it puts the typed values there, that Enter keeps the result, and removing an item, are only tested.
-- Only the review page can save. A save with a mistake is refused and writes nothing, and any other is attempted.
+- Only the review page can save. A save with a mistake is refused and writes nothing, and any other is attempted. After one that fails, the claim only stays Saved if the file still has it.
 - A save writes the claim as it stands, with the figures that it comes to. A draft is written beside the saved claim, which it leaves as it was. The text that's made for either reads back the same.
 - A claim that opens shows an error exactly when its saved figures aren't what its saved entries come to.
 - Nothing writes to a file but a save, a draft, a statement and the writing of the company's policy. A statement only writes to the one path that's worked out from the claim's. That this is the right name, and that it never replaces a readable claim or policy, are only tested.

@@ -1,7 +1,7 @@
 // The state of the interface, and what the user can do to it. Nothing here draws.
 import system { Setting }
 import ./checks { Finding }
-import ./claim_files { ClaimFile }
+import ./claim_files { ClaimFile, Loss }
 import ./editing
 import ./fields { Field, Subject, Target }
 import ./forms { Form, Invalid }
@@ -37,6 +37,8 @@ pub type App {
   pub readonly file: ClaimFile,
   policy_path: Path,
   pub readonly has_unwritten_changes: Bool = false,
+  // Whether the file has been found without the saved claim, since this window last saved it.
+  is_save_lost: Bool = false,
   pub readonly sheet: Sheet,
   // These two are shared, since the App is copied for each key.
   pub readonly statement: Frozen<Statement>,
@@ -139,6 +141,7 @@ pub fn App.is_saved(self) -> Bool {
   spec totals = statements.work_out(@sheet).totals
   claim result
     == (not @has_unwritten_changes
+      and not @is_save_lost
       and @file.saved is some(saved)
       and saved.sheet == @sheet
       and saved.totals == totals
@@ -147,9 +150,18 @@ pub fn App.is_saved(self) -> Bool {
       and saved.due_to_traveler == totals.due_to_traveler())
 
   not @has_unwritten_changes
+    and not @is_save_lost
     and @file.has_saved(@sheet)
     and @file.saved is some(saved)
     and saved.has_figures(@statement.totals)
+}
+
+// If the screen says Saved and the file doesn't bear that out, stops it and returns the reason.
+fn App.recheck_saved(edit self) -> Loss? {
+  if not @is_saved() { return none }
+  loss = @file.find_loss()
+  @is_save_lost = loss is not none
+  loss
 }
 
 pub fn App.save(edit self) {
@@ -160,25 +172,37 @@ pub fn App.save(edit self) {
   claim ClaimFile.save called
   claim ClaimFile.save returned _ or @has_unwritten_changes == old @has_unwritten_changes
 
+  // After a save that failed, the screen only goes on saying Saved if the file bears that out.
+  claim ClaimFile.save returned _
+    or @is_saved() == ((old self).is_saved() and ClaimFile.find_loss returned none)
+
   @file.save(@sheet) catch e {
     if e is claim_files.SaveRefused(:has_mistakes) { @row = 0 }  // They're listed first.
+    _ = @recheck_saved()
     return @report_error("The claim isn't saved: {e}.")
   }
 
   @has_unwritten_changes = false
+  @is_save_lost = false
   @report("The claim is saved.")
 }
 
 pub fn App.write_statement(edit self) {
   proved require @page == :review
 
-  // It's of the claim as it stands, whatever its mistakes, and has the screen's figures and status.
-  claim before statement_text.compose(sheet, statement, findings, is_saved) {
+  // It's of the claim as it stands, whatever its mistakes, and has the screen's figures.
+  claim before statement_text.compose(sheet, statement, findings, _) {
     identical(sheet, old @sheet)
       and statement == statements.work_out(sheet)
       and findings == checks.findings(sheet)
-      and is_saved == (old self).is_saved()
   }
+
+  // It has the screen's status unless the file belies that, and then the screen follows it.
+  claim before statement_text.compose(_, _, _, is_saved) {
+    is_saved == ((old self).is_saved() and not ClaimFile.find_loss returned some(_))
+  }
+
+  claim every statement_text.compose(_, _, _, is_saved) returned _ { is_saved == @is_saved() }
 
   // It only says Saved if the file has just been read, and has this sheet saved with these figures.
   claim before statement_text.compose(sheet, statement, _, is_saved) {
@@ -199,14 +223,18 @@ pub fn App.write_statement(edit self) {
 
   // It doesn't save the claim, or change it.
   claim never uses ClaimFile.write
-  claim identical(self, App { ..old self, notice: @notice })
+  claim identical(self, App { ..old self, notice: @notice, is_save_lost: @is_save_lost })
 
+  warning = if @recheck_saved() is some(loss) { " {loss}, so this is now a draft." } else { "" }
   text = statement_text.compose(@sheet, @statement, @findings, @is_saved())
   path = statement_files.save(@file.name, @policy_path, text) catch e {
-    return @report_error("Can't write the statement: {e}.")
+    return @report_error("Can't write the statement: {e}.{warning}")
   }
 
-  @report("The statement is in {path}.")
+  @notice = Notice {
+    text: "The statement is in {path}.{warning}",
+    is_error: not warning.is_empty(),
+  }
 }
 
 pub fn App.turn_to(edit self, page: Page) {

@@ -55,6 +55,19 @@ pub SaveRefused is Shown {
   }
 }
 
+// Why a claim that was saved can no longer be taken as saved.
+pub type Loss = missing | changed | unreadable(Text)
+
+pub Loss is Shown {
+  fn text(self) -> Text {
+    match self {
+      :missing => "The claim's file is missing"
+      :changed => "The claim's file has changed"
+      :unreadable(reason) => "The claim's file can't be read ({reason})"
+    }
+  }
+}
+
 pub type ClaimFile {
   // The path as it was typed, from which the statement's is made.
   pub readonly name: Setting,
@@ -139,6 +152,17 @@ pub fn ClaimFile.text_with_draft(self, sheet: Sheet) -> Text {
 
 pub fn ClaimFile.has_saved(self, sheet: Sheet) -> Bool {
   @saved is some(saved) and saved.sheet == sheet
+}
+
+// Reads the file again, and returns none if it still has this saved claim, whatever its draft is.
+pub fn ClaimFile.find_loss(self) -> Loss? {
+  claim never uses files except [files.read]
+  claim (result is none)
+    == (last open(name) returned (found, _) and identical(name, @name) and found.saved == @saved)
+
+  (current, _) = open(@name) catch e { return :unreadable("{e}") }
+  if current.saved == @saved { return none }
+  if current.versions.is_empty() { :missing } else { :changed }
 }
 
 fn encode(contents: Contents) -> Text {
