@@ -40,6 +40,21 @@ test "two spellings are one city just if they have the same words" (
     == (one.map(part => part.0) == other.map(part => part.0))
 }
 
+test "no invisible character makes another city, even beside a space or before an accent" {
+  city = " Sa\u{303}o  Paulo "
+  for (first, last) in samples.invisible_ranges {
+    for code in first..=last {
+      for at in 0..=city.char_count() {
+        expect city_key(samples.with_character(city, at, code)) == "são paulo"
+      }
+    }
+  }
+}
+
+test "a character that's drawn does make another city" {
+  expect city_key("Lon{each("-", ".", "1", "\u{303}", "\u{600}", "京")}don") != city_key("London")
+}
+
 test "the first and last days are partial, and the way home keeps the last city" {
   legs = [
     sample_leg("Chicago", (1, 1800), "London", (2, 800), 360),

@@ -220,3 +220,31 @@ pub fn Trip.sheet(self) -> Sheet {
   sheet.drives = @drives.map(((day, miles)) => sample_drive(day, miles))
   sheet
 }
+
+// The first and last of each run of Unicode's default-ignorable characters.
+pub const invisible_ranges = [
+  (0xad, 0xad),
+  (0x34f, 0x34f),
+  (0x61c, 0x61c),
+  (0x115f, 0x1160),
+  (0x17b4, 0x17b5),
+  (0x180b, 0x180f),
+  (0x200b, 0x200f),
+  (0x202a, 0x202e),
+  (0x2060, 0x206f),
+  (0x3164, 0x3164),
+  (0xfe00, 0xfe0f),
+  (0xfeff, 0xfeff),
+  (0xffa0, 0xffa0),
+  (0xfff0, 0xfff8),
+  (0x1bca0, 0x1bca3),
+  (0x1d173, 0x1d17a),
+  (0xe0000, 0xe0fff),
+]
+
+// `at` counts characters.
+pub fn with_character(text: Str, at: Size, code: Int) -> Text {
+  var chars = text.char_list()
+  chars.insert(at, Char.of(u32(code)) else panic("it's a character's code"))
+  chars.map(char => "{char}").join("")
+}

@@ -1,3 +1,4 @@
+import sim
 import time { Date }
 import ./samples {
   EarlyMarch, Trip, london_trip, march, sample_on, sample_receipt, week_in_london, weekend,
@@ -103,4 +104,26 @@ test "what a mark costs the traveler is never negative, and is what the lines ga
   expect cost >= 0
   expect cost
     == after.reductions.sum(line => line.amount) - before.reductions.sum(line => line.amount)
+}
+
+// Half the time, this puts an invisible character somewhere in the name.
+fn as_pasted(city: Str) -> Text {
+  if Sim.below(2) == 0 { return city }
+  (first, last) = samples.invisible_ranges[Sim.below(samples.invisible_ranges.size)]
+  code = first + Sim.below(last - first + 1)
+  samples.with_character(city, Sim.below(city.char_count() + 1), code)
+}
+
+test "invisible characters in any of the cities change no figure and no warning" (trip: Trip) {
+  typed = trip.sheet()
+  var pasted = copy typed
+  for edit leg in pasted.legs {
+    (leg.from, leg.to) = (as_pasted(leg.from), as_pasted(leg.to))
+  }
+
+  for edit entry in pasted.policy.city_rates { entry.city = as_pasted(entry.city) }
+
+  expect work_out(pasted) == work_out(typed)
+  expect checks.findings(pasted).map(finding => finding.target)
+    == checks.findings(typed).map(finding => finding.target)
 }
