@@ -19,9 +19,11 @@
 13. The statement's figures are those on the screen, to the cent.
 14. A statement never passes a draft off as saved.
 15. A statement says Saved only of the claim that's saved on disk as it's written.
+16. An invisible character in a city never changes what's paid.
 
 ## Other rules
-- Home is the city where the first leg starts. Cities are compared without regard to case, or to the number and kind of spaces between their words. Other names for a city aren't matched: "Zurich" isn't "Zürich", and gets the standard rate with no warning, and a return to "Chicago O'Hare" isn't a return to "Chicago".
+- Home is the city where the first leg starts. Cities are compared without regard to case, to the number and kind of spaces between their words, or to characters that aren't drawn (Unicode's default-ignorable ones). Those are kept as entered, and a zero-width space doesn't part two words. Other names for a city aren't matched: "Zurich" isn't "Zürich", and gets the standard rate with no warning, and a return to "Chicago O'Hare" isn't a return to "Chicago".
+- The form refuses a rate for a city that already has one. If a file's policy has a city twice, the first rate counts, and the second can only be renamed or removed.
 - A day is a calendar date on the clock at home, and meals are marked on those dates. Time at home between legs earns nothing, time that overlapping legs share counts once, and if the last leg doesn't lead home, allowances stop when it arrives.
 - A day earns the rate of the destination of the last leg, in the order entered, whose departure date as entered is that day or earlier, not counting the way home. That holds even if the leg is from a later time away, as it can be across the date line.
 - A stop is the time from one leg's arrival to the next leg's departure, both as entered. The way home is every leg after the last stop of 4 hours or more away from home, or if there was none, just the leg that arrives home. Each time away is judged by itself. One that doesn't come home has no way home, and nor has a single leg from home to home, which earns home's rate.

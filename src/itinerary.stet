@@ -44,9 +44,17 @@ pub spec fn differ_only_in_clock_changes(legs: [Leg], others: [Leg]) -> Bool {
 
 pub fn Leg.minutes_taken(self) -> Int { @arrives.minutes() - @departs.minutes() - @clock_change }
 
-// Two spellings of a city have the same key if they differ only in case, or in the spaces around
-// their words.
-pub fn city_key(city: Str) -> Text { unicode.name_key(unicode.words(city).join(" ")) }
+// Two spellings of a city have the same key if they differ only in case, in the spaces around their
+// words, or in characters that aren't drawn.
+pub fn city_key(city: Str) -> Text {
+  // These go first, since one may be between two spaces, or between a letter and its accent.
+  var visible = ""
+  for char in city.chars {
+    if not unicode.is_default_ignorable(char) { visible.push_char(char) }
+  }
+
+  unicode.name_key(unicode.words(visible).join(" "))
+}
 
 pub spec fn is_same_city(one: Str, other: Str) -> Bool {
   city_key(one) returns _ and city_key(other) returns _ and city_key(one) == city_key(other)
