@@ -450,6 +450,48 @@ test "the nights of all bills add up, whoever paid, and the warning leads to the
   expect user.app.findings.is_empty()
 }
 
+// A fare and a stay that are on the card, and are each entered again as the traveler's own.
+fn entered_twice(second_first_night: Int) -> Sheet {
+  week_in_london(
+    [],
+    [
+      receipts.Receipt { ..sample_on(8, :fare, 127), payer: :company_card },
+      receipts.Receipt { ..sample_on(8, :fare, 100), currency: "GBP", rate: 1.27 },
+      receipts.Receipt {
+        ..sample_lodging(400, 2, :company_card),
+        date: march(8),
+        first_night: march(4),
+      },
+      receipts.Receipt {
+        ..sample_lodging(400, 2),
+        date: march(4),
+        first_night: march(second_first_night),
+      },
+    ],
+  )
+}
+
+test "a fare in two currencies and a stay under two dates get warnings, and can still be saved" {
+  (first_night, is_shared) = each((4, true), (5, true), (6, false))
+  fare = "Receipt 2 has the same date and amount as receipt 1"
+  stay = "Receipt 4 shares a night with receipt 3"
+  var lines: List<(Str, Target)> = [
+    ("Wed 3 Mar: partial day, left at 17:30 -25.00", Target(:leg(0), :departure_time)),
+    ("Tue 9 Mar: partial day, arrived at 12:30 -25.00", Target(:leg(1), :arrival_time)),
+  ]
+  (fare_line, stay_line) = ("{fare} Check", "{stay} Check")
+  lines.insert(0, (fare_line, Target(:receipt(1), :amount)))
+  if is_shared {
+    lines.insert(1, (stay_line, Target(:receipt(3), :first_night)))
+  }
+
+  var user = User(entered_twice(first_night))
+  user.expect_review(lines)
+  _ = user.press("st")
+  expect_in_statement(["Status: Saved", "Employer repays: 1,177.00 USD", "{fare} (Check)"])
+  expect statement().contains("{stay} (Check)") == is_shared
+}
+
 test "a foreign receipt is converted and split" {
   var user = User()
   screen = user.press("4a2027-03-04\tHotel\t  \t2\t\t  \t360\t20\t{clear}gbp\t1.27\r")
