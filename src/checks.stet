@@ -47,6 +47,32 @@ pub spec fn has_stray_night(receipt: Receipt, legs: [Leg]) -> Bool {
     and not itinerary.are_nights_away(legs, first.day_number(), receipt.nights)
 }
 
+// Whether this is lodging for the night that begins on this day.
+pub spec fn is_for_night(receipt: Receipt, day_number: Int) -> Bool {
+  receipt.category == :lodging
+    and receipt.first_night is some(first)
+    and first.day_number() <= day_number < first.day_number() + receipt.nights
+}
+
+pub spec fn have_common_night(one: Receipt, other: Receipt) -> Bool {
+  any night: Int { is_for_night(one, night) and is_for_night(other, night) }
+}
+
+pub spec fn repeats_night(entered: [Receipt], at: Int) -> Bool {
+  at < entered.size and any earlier in 0..at { have_common_night(entered[earlier], entered[at]) }
+}
+
+// Whether they have the same date, and the same amount either as printed or as converted.
+pub spec fn may_be_one_payment(one: Receipt, other: Receipt) -> Bool {
+  one.date == other.date
+    and ((one.currency == other.currency and one.amount == other.amount)
+      or money.nearest_cents(one.amount, one.rate) == money.nearest_cents(other.amount, other.rate))
+}
+
+pub spec fn repeats_payment(entered: [Receipt], at: Int) -> Bool {
+  at < entered.size and any earlier in 0..at { may_be_one_payment(entered[earlier], entered[at]) }
+}
+
 pub spec fn are_all(found: [Finding], severity: Severity) -> Bool {
   every finding in found { finding.severity == severity }
 }
@@ -88,6 +114,12 @@ pub spec fn leads_to(found: [Finding], subject: Subject, field: Field) -> Bool {
   }
 }
 
+pub spec fn lines_on_first_night(found: [Finding], at: Size) -> Int {
+  found.count(
+    finding => finding.target.subject == :receipt(at) and finding.target.field == :first_night
+  )
+}
+
 // Whether these receipts have more nights of lodging than the trip does.
 pub spec fn outlast_trip(entered: [Receipt], legs: [Leg]) -> Bool {
   legs.size > 0
@@ -119,14 +151,21 @@ pub fn findings(sheet: Sheet) -> List<Finding> {
     leads_to(result, :day(date), :personal_day) == is_stray_mark(sheet, date)
   }
 
-  // A receipt's date and its first night have a line just if they're in doubt.
+  // A receipt's date and its amount have a line just if they're in doubt.
   claim every at, receipt in sheet.receipts {
     leads_to(result, :receipt(at), :date) == is_doubtful_spending(receipt, sheet.personal_days())
   }
 
+  claim every at, _ in sheet.receipts {
+    leads_to(result, :receipt(at), :amount) == repeats_payment(sheet.receipts, at)
+  }
+
+  // Its first night has a line for each doubt about it, so that none hides another.
   claim every at, receipt in sheet.receipts {
-    leads_to(result, :receipt(at), :first_night)
-      == (lacks_first_night(receipt, sheet.personal_days()) or has_stray_night(receipt, sheet.legs))
+    lines_on_first_night(result, at)
+      == Int(lacks_first_night(receipt, sheet.personal_days()))
+        + Int(has_stray_night(receipt, sheet.legs))
+        + Int(repeats_night(sheet.receipts, at))
   }
 
   // Lodging for more nights than the trip has is always warned of, once, and nothing else is.

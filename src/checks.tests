@@ -202,3 +202,74 @@ test "a bill gets one warning just if one of its midnights wasn't spent away" (
 
   expect warnings_of_first_nights(sheet) == expected
 }
+
+// Some of these match as printed, some as converted, and some both ways or only in their number.
+table Price     | amount: money.Printed | currency: Str | rate: money.Rate | cents: Int {
+  dollars       | 127                   | "USD"         | 1                | 12_700
+  fewer_dollars | 100                   | "USD"         | 1                | 10_000
+  more_dollars  | 130                   | "USD"         | 1                | 13_000
+  pounds        | 100                   | "GBP"         | 1.27             | 12_700
+  dearer_pounds | 100                   | "GBP"         | 1.3              | 13_000
+  rounded_euros | 115.45                | "EUR"         | 1.1              | 12_700
+  a_cent_more   | 115.46                | "EUR"         | 1.1              | 12_701
+}
+
+data Payment { is_next_day: Bool, price: Price, bill: Bill, first_night: samples.EarlyMarch? }
+
+fn Payment.receipt(self) -> Receipt {
+  Receipt {
+    ..sample_receipt(if @bill.is_lodging { :lodging } else { :fare }, @price.amount, @bill.payer),
+    date: march(4 + Int(@is_next_day)),
+    nights: @bill.nights,
+    first_night: @first_night.map(day => march(day)),
+    currency: money.Currency.of(@price.currency) else panic("it's a currency"),
+    rate: @price.rate,
+  }
+}
+
+fn warnings_that_say(words_in_title: Str, sheet: Sheet) -> List<(Target, Text)> {
+  findings(sheet)
+    .filter(finding => finding.severity == :warning and finding.title.contains(words_in_title))
+    .map(finding => (finding.target, finding.title))
+}
+
+test "a receipt gets one warning, of the first that matches it either way" (
+  payments: List<Payment>,
+) {
+  var expected = List<(Target, Text)>()
+  for at, payment in payments {
+    price = payment.price
+    first = payments[..at].find_where(
+      earlier => earlier.is_next_day == payment.is_next_day
+        and (earlier.price.cents == price.cents
+          or (earlier.price.amount == price.amount and earlier.price.currency == price.currency))
+    ) else continue
+    title = "Receipt {at + 1} has the same date and amount as receipt {first + 1}"
+    expected.push((Target(:receipt(at), :amount), title))
+  }
+
+  sheet = week_in_london([], payments.map(payment => payment.receipt()))
+  expect warnings_that_say("same date and amount", sheet) == expected
+}
+
+test "a stay gets one warning, of the first that paid for any of its nights" (
+  payments: List<Payment>,
+  hops: List<Hop>,
+) {
+  // Each night is written in a calendar, with the first receipt that paid for it.
+  var calendar = Map<Int, Size>(), expected = List<(Target, Text)>()
+  for at, payment in payments {
+    if not payment.bill.is_lodging { continue }
+    day = payment.first_night else continue
+    var first = at
+    for night in day..day + payment.bill.nights {
+      first = min(first, calendar.get_or_insert(night, at))
+    }
+
+    title = "Receipt {at + 1} shares a night with receipt {first + 1}"
+    if first < at { expected.push((Target(:receipt(at), :first_night), title)) }
+  }
+
+  sheet = Sheet { legs: legs_of(hops), receipts: payments.map(payment => payment.receipt()) }
+  expect warnings_that_say("shares a night", sheet) == expected
+}
