@@ -44,7 +44,9 @@
 - Receipts and drives may be dated outside the trip, since fares are often paid ahead. A refund is entered by lowering its receipt.
 - Whoever fills in the form may edit the policy, and the built-in one is a made-up example. A saved claim holds the policy that it was worked out under.
 - Changing the policy's currency or distance unit converts no number. If there's an advance or a drive whose meaning changes, the program says so once, and that doesn't stop a save. After a change of currency, each receipt has to be accepted again before the claim can be saved.
-- These get a warning, and don't stop a save: two receipts with the same date and amount, a leg that doesn't start where the last one ended, a leg or a stay of 28 days or more, a trip that doesn't end at home, meals or a personal mark on a date outside the trip, a fare or other business receipt on a personal day, lodging for a night that isn't one of the trip's, and lodging for more nights than the trip has.
+- These get a warning, and don't stop a save: two receipts with the same date and amount, two lodging receipts that share a night, a leg that doesn't start where the last one ended, a leg or a stay of 28 days or more, a trip that doesn't end at home, meals or a personal mark on a date outside the trip, a fare or other business receipt on a personal day, lodging for a night that isn't one of the trip's, and lodging for more nights than the trip has.
+- Two receipts have the same amount if they have the same printed amount and currency, or the same converted total, whatever their payers, categories and personal parts. The later one gets one warning, which names the first receipt of its date that matches either way, and leads to its own amount.
+- A lodging receipt that shares a night with earlier ones gets one warning, which names the first of them and leads to its own first night. That holds whoever paid, beside any other warning, and even for a night outside the trip. One with no first night shares none.
 - The trip's nights are the midnights, on the clock at home, after leaving home and before coming back, or before the last arrival if it doesn't come home. A midnight at home between two times away isn't one. The nights of all lodging receipts are added up in the order entered, whoever paid, and only the first receipt that takes the sum past the trip's gets the warning. It gives both totals, leads to that receipt's nights and changes no figure. A claim with no legs doesn't get it. Personal nights count on both sides.
 - On a claim with legs, a lodging receipt that has a first night gets one warning if any of its nights isn't one of the trip's. It leads to the first night, and changes no figure.
 - Numbers are typed with a point, no commas and no more decimal places than the field has, even zeros, so an advance of 1.250 is refused. A foreign amount may have three places, so there 1.250 is one and a quarter. So that totals can't overflow, an amount is under ten billion, before and after it's converted, an exchange rate is under ten million, and nights, a distance and a mileage rate are at most 99,999.

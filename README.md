@@ -31,6 +31,8 @@ A personal day is one that you took for yourself, and the Days page says Persona
 
 If the trip has a personal day, each lodging receipt needs its first night, since a bill may be dated at checkout or paid ahead. The personal part comes off the bill first, then the share of the nights that begin on a personal day, and then what's over the limit for the other nights.
 
+A card payment that you enter again as your own would be repaid. So a receipt gets a warning if an earlier one has the same date and the same amount, as printed or as converted, and lodging gets one if it shares a night with an earlier stay. A stay with no first night shares none. Neither warning changes a figure or stops a save.
+
 The form can't know what a longer stay added to a fare. Enter that as the fare's personal part.
 
 Each accepted change is kept in the file as a `draft`, so you can quit at any time. The file's `saved` claim, which has the totals, changes only when you press `s`.
@@ -70,11 +72,13 @@ They rely on four helpers that are only tested: whether two spellings are the sa
 - A reduction's explanation points to the field behind it, on its own leg, day, receipt or drive, and to the policy's rule if it has one. Its wording, and that Enter and `p` open those fields, are only tested.
 - A mistake is listed exactly when there's no traveler, there are no legs, the legs' times are out of order, a receipt's rate leads to a currency other than the policy's, or the trip has a personal day and a lodging receipt has no first night. Which mistake is named is only tested.
 - A provided meal is either on a day of the trip, or has a line that leads to that day's meals.
-- A mistake or a warning points to each of these, and to no other personal mark, receipt's date or first night. That each gets only one line is only tested.
+- A mistake or a warning points to each of these, and to no other personal mark, or receipt's date, amount or first night. A first night has one line for each reason that applies. That the others get only one line, and which earlier receipt a warning names, are only tested.
   - A personal mark on a date outside the trip.
   - The date of a fare or other business receipt on a personal day.
+  - A receipt's amount, if an earlier one has its date and either its amount and currency or its converted total.
   - A stay's first night, if it's blank and the trip has a personal day.
   - A stay's first night, if the claim has legs and the stay has a night outside the trip.
+  - A stay's first night, if an earlier stay has any of its nights.
 - A claim with legs gets one line about too many nights exactly when its lodging receipts add up to more nights than the trip has midnights away. That line is a warning, and points to the nights of the first receipt that goes over. The numbers in its wording, and the other warnings, are only tested.
 
 **The statement**

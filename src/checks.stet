@@ -55,6 +55,8 @@ pub spec fn is_for_night(receipt: Receipt, day_number: Int) -> Bool {
 }
 
 pub spec fn have_common_night(one: Receipt, other: Receipt) -> Bool {
+  opaque
+
   any night: Int { is_for_night(one, night) and is_for_night(other, night) }
 }
 
@@ -101,10 +103,10 @@ pub spec fn are_all_on(found: [Finding], field: Field) -> Bool {
   every finding in found { finding.target.field == field }
 }
 
-// Whether none of these leads to a field that decides what personal days take off.
-pub spec fn has_none_on_personal_days(found: [Finding]) -> Bool {
+// Whether none of these leads to a personal mark, or to a receipt's date, first night or amount.
+pub spec fn has_none_on_marks_or_spending(found: [Finding]) -> Bool {
   every finding in found {
-    finding.target.field is not :personal_day | :date | :first_night
+    finding.target.field is not :personal_day | :date | :first_night | :amount
   }
 }
 
@@ -174,11 +176,16 @@ pub fn findings(sheet: Sheet) -> List<Finding> {
     if finding.target.field == :nights { is_first_to_outlast(sheet, finding.target.subject) }
   }
 
-  mistakes(sheet) + general_warnings(sheet) + personal_day_warnings(sheet)
+  mistakes(sheet)
+    + general_warnings(sheet)
+    + duplicates(sheet.receipts)
+    + shared_nights(sheet.receipts)
+    + personal_day_warnings(sheet)
 }
 
 fn general_warnings(sheet: Sheet) -> List<Finding> {
-  claim are_all(result, :warning) and has_none_on_personal_days(result)
+  claim are_all(result, :warning) and has_none_on_marks_or_spending(result)
+  claim every at, _ in sheet.receipts { lines_on_first_night(result, at) == 0 }
   claim every date: Date { accounts_for_meals(sheet, date, result) }
   claim lines_on_nights(result) == Int(outlast_trip(sheet.receipts, sheet.legs))
   claim every finding in result {
@@ -189,7 +196,6 @@ fn general_warnings(sheet: Sheet) -> List<Finding> {
     + unfinished_trip(sheet.legs)
     + stray_meals(sheet)
     + too_many_nights(sheet)
-    + duplicates(sheet)
 }
 
 fn personal_day_warnings(sheet: Sheet) -> List<Finding> {
@@ -203,8 +209,10 @@ fn personal_day_warnings(sheet: Sheet) -> List<Finding> {
   }
 
   claim every at, receipt in sheet.receipts {
-    leads_to(result, :receipt(at), :first_night) == has_stray_night(receipt, sheet.legs)
+    lines_on_first_night(result, at) == Int(has_stray_night(receipt, sheet.legs))
   }
+
+  claim every finding in result { finding.target.field != :amount }
 
   stray_marks(sheet)
     + doubtful_spending(sheet.receipts, sheet.personal_days())
@@ -213,10 +221,9 @@ fn personal_day_warnings(sheet: Sheet) -> List<Finding> {
 
 pub fn mistakes(sheet: Sheet) -> List<Finding> {
   claim result.is_empty() == is_fit_to_save(sheet) and are_all(result, :mistake)
-  claim every finding in result { finding.target.field is not :personal_day | :date }
+  claim every finding in result { finding.target.field is not :personal_day | :date | :amount }
   claim every at, receipt in sheet.receipts {
-    leads_to(result, :receipt(at), :first_night)
-      == lacks_first_night(receipt, sheet.personal_days())
+    lines_on_first_night(result, at) == Int(lacks_first_night(receipt, sheet.personal_days()))
   }
 
   claim lines_on_nights(result) == 0
@@ -253,7 +260,7 @@ fn warning(target: Target, title: Str, advice: Str) -> Finding {
 // A leg starts where the one before it ended, so those two times are on the same clock.
 fn legs_out_of_order(legs: [Leg]) -> List<Finding> {
   claim result.is_empty() == is_in_order(legs) and are_all(result, :mistake)
-  claim has_none_on_personal_days(result)
+  claim has_none_on_marks_or_spending(result)
   claim lines_on_nights(result) == 0
 
   var found = List<Finding>()
@@ -276,7 +283,7 @@ fn legs_out_of_order(legs: [Leg]) -> List<Finding> {
 
 fn stale_rates(sheet: Sheet) -> List<Finding> {
   claim are_all(result, :mistake) and lines_on_nights(result) == 0
-  claim has_none_on_personal_days(result)
+  claim has_none_on_marks_or_spending(result)
   claim result.is_empty()
     == every receipt in sheet.receipts { receipt.rate_into == sheet.policy.currency }
 
@@ -297,7 +304,7 @@ fn blank_first_nights(entered: [Receipt], personal_days: PersonalDays) -> List<F
   claim are_all(result, :mistake) and lines_on_nights(result) == 0
   claim are_all_on(result, :first_night)
   claim every at, receipt in entered {
-    leads_to(result, :receipt(at), :first_night) == lacks_first_night(receipt, personal_days)
+    lines_on_first_night(result, at) == Int(lacks_first_night(receipt, personal_days))
   }
 
   claim result.is_empty()
@@ -306,6 +313,11 @@ fn blank_first_nights(entered: [Receipt], personal_days: PersonalDays) -> List<F
   if personal_days.day_numbers.is_empty() { return [] }
   var found = List<Finding>()
   for at, receipt in entered {
+    invariant every other, seen in entered {
+      lines_on_first_night(found, other)
+        == Int(other < at and lacks_first_night(seen, personal_days))
+    }
+
     if receipt.category == :lodging and receipt.first_night is none {
       title = "Receipt {at + 1} has no first night"
       advice = "The trip has a personal day, so enter the date that this stay began."
@@ -319,7 +331,7 @@ fn blank_first_nights(entered: [Receipt], personal_days: PersonalDays) -> List<F
 // A leg that's left out, or a mistyped month or year, would earn days that weren't spent away.
 fn doubtful_legs(legs: [Leg]) -> List<Finding> {
   claim are_all(result, :warning) and lines_on_nights(result) == 0
-  claim has_none_on_personal_days(result)
+  claim has_none_on_marks_or_spending(result)
 
   var found = List<Finding>()
   for at, leg in legs {
@@ -349,7 +361,7 @@ fn doubtful_legs(legs: [Leg]) -> List<Finding> {
 
 fn unfinished_trip(legs: [Leg]) -> List<Finding> {
   claim are_all(result, :warning) and lines_on_nights(result) == 0
-  claim has_none_on_personal_days(result)
+  claim has_none_on_marks_or_spending(result)
 
   if legs.is_empty() or itinerary.ends_at_home(legs, legs.size - 1) { return [] }
   title = "The last leg doesn't go back to {legs[0].from}"
@@ -359,7 +371,7 @@ fn unfinished_trip(legs: [Leg]) -> List<Finding> {
 // Correcting a leg's date can leave a day's meals behind, where no other page shows them.
 fn stray_meals(sheet: Sheet) -> List<Finding> {
   claim are_all(result, :warning) and lines_on_nights(result) == 0
-  claim has_none_on_personal_days(result)
+  claim has_none_on_marks_or_spending(result)
   claim every date: Date { accounts_for_meals(sheet, date, result) }
 
   away = TimeAway(sheet.legs)
@@ -430,7 +442,7 @@ fn stray_nights(sheet: Sheet) -> List<Finding> {
   claim are_all(result, :warning) and lines_on_nights(result) == 0
   claim are_all_on(result, :first_night)
   claim every at, receipt in sheet.receipts {
-    leads_to(result, :receipt(at), :first_night) == has_stray_night(receipt, sheet.legs)
+    lines_on_first_night(result, at) == Int(has_stray_night(receipt, sheet.legs))
   }
 
   if sheet.legs.is_empty() { return [] }
@@ -458,7 +470,7 @@ fn stray_nights(sheet: Sheet) -> List<Finding> {
 // booked for the night before an early arrival, so this is only a warning.
 fn too_many_nights(sheet: Sheet) -> List<Finding> {
   claim are_all(result, :warning) and result.size == Int(outlast_trip(sheet.receipts, sheet.legs))
-  claim has_none_on_personal_days(result)
+  claim has_none_on_marks_or_spending(result)
   claim every finding in result {
     finding.target.field == :nights and is_first_to_outlast(sheet, finding.target.subject)
   }
@@ -486,13 +498,30 @@ fn nights_billed(receipt: Receipt) -> Int {
 
 // A card payment that's entered again as the traveler's own would be repaid. But two equal fares in
 // one day are common, so this is only a warning.
-fn duplicates(sheet: Sheet) -> List<Finding> {
+fn duplicates(entered: [Receipt]) -> List<Finding> {
   claim are_all(result, :warning) and lines_on_nights(result) == 0
-  claim has_none_on_personal_days(result)
+  claim are_all_on(result, :amount)
+  claim every at, _ in entered { lines_on_first_night(result, at) == 0 }
+  claim every at, _ in entered {
+    leads_to(result, :receipt(at), :amount) == repeats_payment(entered, at)
+  }
 
-  var found = List<Finding>(), first_seen = Map<(Date, Text, Int), Size>()
-  for at, receipt in sheet.receipts {
-    first = first_seen.get_or_insert((receipt.date, receipt.currency, receipt.amount.units), at)
+  var found = List<Finding>()
+  var first_printed = Map<(Date, Text, Int), Size>(), first_converted = Map<(Date, Int), Size>()
+  for at, receipt in entered {
+    invariant every key, seen in first_printed { seen < at and key == as_printed(entered[seen]) }
+    invariant every key, seen in first_converted {
+      seen < at and key == as_converted(entered[seen])
+    }
+
+    invariant every seen in entered[..at] {
+      first_printed.has(as_printed(seen)) and first_converted.has(as_converted(seen))
+    }
+
+    first = min(
+      first_printed.get_or_insert(as_printed(receipt), at),
+      first_converted.get_or_insert(as_converted(receipt), at),
+    )
     if first != at {
       title = "Receipt {at + 1} has the same date and amount as receipt {first + 1}"
       found.push(
@@ -502,6 +531,70 @@ fn duplicates(sheet: Sheet) -> List<Finding> {
   }
 
   found
+}
+
+fn as_printed(receipt: Receipt) -> (Date, Text, Int) {
+  (receipt.date, receipt.currency, receipt.amount.units)
+}
+
+fn as_converted(receipt: Receipt) -> (Date, Int) { (receipt.date, receipt.total().units) }
+
+// A stay may be entered once from its booking and again from its bill, under another date. But a
+// second room is possible, so this is only a warning.
+fn shared_nights(entered: [Receipt]) -> List<Finding> {
+  claim are_all(result, :warning) and lines_on_nights(result) == 0
+  claim are_all_on(result, :first_night)
+  claim every at, _ in entered {
+    lines_on_first_night(result, at) == Int(repeats_night(entered, at))
+  }
+
+  stays = entered.map(receipt => stay_of(receipt))
+  var found = List<Finding>()
+  for at in 0..stays.size {
+    invariant every other, _ in entered {
+      lines_on_first_night(found, other) == Int(other < at and repeats_night(entered, other))
+    }
+
+    stay = stays[at] else continue
+    prove every earlier in 0..at {
+      stay.overlaps(stays[earlier]) == have_common_night(entered[earlier], entered[at])
+    } by {
+      overlap_is_common_night(entered[earlier], entered[at])
+    }
+
+    first = stays[..at].find_where(earlier => stay.overlaps(earlier)) else continue
+    prove repeats_night(entered, at)
+    title = "Receipt {at + 1} shares a night with receipt {first + 1}"
+    advice = "If they're one stay, remove one of them. Otherwise check their nights."
+    found.push(warning(Target(:receipt(at), :first_night), title, advice))
+  }
+
+  found
+}
+
+// These are the numbers of the days.
+data Stay { check_in: Int, check_out: Int }
+
+fn stay_of(receipt: Receipt) -> Stay? {
+  if receipt.category != :lodging { return none }
+  check_in: Int = (try receipt.first_night).day_number()
+  Stay { check_in, check_out: check_in + receipt.nights }
+}
+
+fn Stay.overlaps(self, other: Stay?) -> Bool {
+  other is some(stay) and max(@check_in, stay.check_in) < min(@check_out, stay.check_out)
+}
+
+// If two stays have any night in common, they have the later of their first nights.
+proof fn overlap_is_common_night(one: Receipt, other: Receipt) {
+  claim if stay_of(other) is some(stay) {
+    stay.overlaps(stay_of(one)) == have_common_night(one, other)
+  }
+
+  if stay_of(one) is some(first) and stay_of(other) is some(second) and second.overlaps(first) {
+    night = max(first.check_in, second.check_in)
+    prove is_for_night(one, night) and is_for_night(other, night)
+  }
 }
 
 // A receipt records the currency that its rate leads to. The advance and the drives record no unit,

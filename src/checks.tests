@@ -159,13 +159,16 @@ test "personal nights count on both sides of the warning about too many nights" 
       + "warning: Receipt 1 has a night that isn't one of the trip's"
 }
 
-fn warnings_of_first_nights(sheet: Sheet) -> List<Subject> {
+fn warnings_of_stray_nights(sheet: Sheet) -> List<Subject> {
   findings(sheet)
-    .filter(finding => finding.target.field == :first_night)
+    .filter(
+      finding => finding.target.field == :first_night
+        and not finding.title.contains("shares a night")
+    )
     .map(finding => finding.target.subject)
 }
 
-expect warnings_of_first_nights(Sheet { receipts: [hotel_bill(4)] }).is_empty()
+expect warnings_of_stray_nights(Sheet { receipts: [hotel_bill(4)] }).is_empty()
 
 test "a stay may run past the end of the calendar" {
   last_date = Date { year: 9999, month: 12, day: 31 }
@@ -173,7 +176,7 @@ test "a stay may run past the end of the calendar" {
     Receipt { ..hotel_bill(none), first_night: last_date, nights: 99_999 },
   ])
   sheet.legs[1].arrives.date = last_date
-  expect warnings_of_first_nights(sheet) == [:receipt(0)]
+  expect warnings_of_stray_nights(sheet) == [:receipt(0)]
 }
 
 test "a bill gets one warning just if one of its midnights wasn't spent away" (
@@ -200,7 +203,7 @@ test "a bill gets one warning just if one of its midnights wasn't spent away" (
     if not is_inside { expected.push(:receipt(at)) }
   }
 
-  expect warnings_of_first_nights(sheet) == expected
+  expect warnings_of_stray_nights(sheet) == expected
 }
 
 // Some of these match as printed, some as converted, and some both ways or only in their number.
