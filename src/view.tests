@@ -1,4 +1,5 @@
 // These tests type into the view, with no terminal.
+import file_details
 import io
 import system { FakeDisk }
 import ./checks
@@ -916,6 +917,42 @@ test "a claim that's named like its statement is told so, and isn't replaced" {
   expect user.press("7t").contains("Can't write the statement: trip.txt is a claim")
   _ = user.press("1\rAda\r7t")
   expect claim_files.open("trip.txt").1?.traveler == "Ada"
+}
+
+test "t is refused if a link would put the statement where the claim or the policy will be" {
+  (link, target, reason) = each(
+    ("trip.txt", "trip.json", "a claim"),
+    ("trip.json", "trip.txt", "a claim"),
+    ("trip.txt", "policy.json", "a company policy"),
+    ("policy.json", "trip.txt", "a company policy"),
+  )
+  file_details.make_symlink(system.any_path(target), system.any_path(link))
+  var user = open_window()
+  expect user.press("7t").contains("Can't write the statement: trip.txt is {reason}")
+  expect Fs.files.is_empty()
+
+  _ = user.press("1\rAda\r")
+  expect open_window().app.sheet.traveler == "Ada"
+}
+
+test "t doesn't replace a claim or a policy that's cut short" {
+  var user = saved_week()
+  _ = user.press("6wy")
+  damaged = each(
+    Text(io.read_text("trip.json").trim().trim_suffix("}")),
+    Text(io.read_text("policy.json").first_bytes(200)),
+  )
+  io.save("trip.txt", damaged)
+  expect user.press("7t").contains("Can't write the statement: trip.txt begins with \{")
+  expect statement() == damaged
+}
+
+test "t replaces an empty file, a note or an earlier statement" {
+  var user = User(week_in_london([]))
+  _ = user.press("7t")
+  io.save("trip.txt", each(statement(), "", "Call the hotel"))
+  expect user.press("st").contains("The statement is in trip.txt.")
+  expect_in_statement(["Status: Saved"])
 }
 
 test "only the review page writes a statement, even of a new claim" {
