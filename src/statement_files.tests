@@ -4,6 +4,7 @@ import system { FakeDisk }
 import tasks
 import ./policies
 import ./samples { client_visit }
+import ./sheets { Sheet }
 
 with Fs, Disk, FileInfo, FileControl = FakeDisk.new()
 
@@ -47,6 +48,73 @@ test "a statement never replaces a policy" {
   policy_files.save("trip.txt", policies.example())
   expect save("trip.json", "policy.json", "Figures") fails Refused.is_policy("trip.txt")
   expect policy_files.load("trip.txt") == policies.example()
+}
+
+test "a statement never replaces a claim or a policy, wherever it was cut short" {
+  var file = claim_files.open("other.json").0
+  file.keep_draft(Sheet { traveler: "Zoë" })
+  policy_files.save("policy.json", policies.example())
+  whole = each(io.read("other.json"), io.read("policy.json"))
+  space = each("", " \t\r\n", "\u{a0}\u{3000}")
+  for size in 1..=whole.size {
+    damaged = concat([space, whole[..size]])
+    Fs.files["trip.txt"] = damaged
+    expect save("trip.json", "policy.json", "Figures") fails Refused(_)
+    expect Fs.files["trip.txt"] == damaged
+  }
+}
+
+table Place       | path: Str {
+  statement       | "trip.txt"
+  open_claim      | "trip.json"
+  policy          | "other/policy.json"
+  spare           | "spare"
+  other_statement | "other/trip.txt"
+  other_claim     | "other/trip.json"
+}
+
+// How a link's target is written. `again` is a link to the working folder.
+type Route = relative | absolute | up_and_down | through_link
+
+fn make_link(from: Place, to: Place, route: Route) {
+  up = if from.path.has('/') { "../" } else { "" }
+  target = match route {
+    :relative => "{up}{to.path}"
+    :absolute => "/here/{to.path}"
+    :up_and_down => "{up}other/../{to.path}"
+    :through_link => "{up}again/{to.path}"
+  }
+
+  file_details.make_symlink(system.any_path(target), system.any_path(from.path))
+}
+
+test "whatever the links, a statement is refused just if it would be the claim or the policy" (
+  links: List<(Place, Place, Route)>,
+) {
+  io.make_folders("other")
+  file_details.make_symlink("/here", "again")
+
+  // This says where each name leads in the end. A name is only linked once, and never in a circle.
+  var ends = Map.of(Place.all, place => (place, place))
+  for (from, to, route) in links {
+    end = copy ends[to]
+    if ends[from] != from or end == from { continue }
+    make_link(from, to, route)
+    for place in Place.all {
+      if ends[place] == from { ends[place] = end }
+    }
+  }
+
+  if ends[:statement] == ends[:open_claim] {
+    expect save("trip.json", "other/policy.json", "Figures") fails Refused.is_claim("trip.txt")
+  } else if ends[:statement] == ends[:policy] {
+    expect save("trip.json", "other/policy.json", "Figures") fails Refused.is_policy("trip.txt")
+  } else {
+    _ = save("trip.json", "other/policy.json", "Figures")
+    expect io.read_text("trip.txt") == "Figures"
+  }
+
+  expect claim_files.open("trip.json").1 is none and policy_files.load("other/policy.json") is none
 }
 
 test "whatever fails, the statement is the old one or the new, and one that was written stays" {
