@@ -1,7 +1,7 @@
 # Notes
 
 ## Open questions
-- What should a claim that's itself named trip.txt call its statement? The usual name would overwrite the claim, against rule 7, so for now it gets none, and `t` says why.
+None.
 
 ## Rules that must always hold
 1. A day earns one allowance at most, however many cities it touches.
@@ -20,6 +20,7 @@
 14. A statement never passes a draft off as saved.
 15. A statement says Saved only of the claim that's saved on disk as it's written.
 16. An invisible character in a city never changes what's paid.
+17. Writing a statement never costs me a claim or a policy.
 
 ## Other rules
 - Home is the city where the first leg starts. Cities are compared without regard to case, to the number and kind of spaces between their words, or to characters that aren't drawn (Unicode's default-ignorable ones). Those are kept as entered, and a zero-width space doesn't part two words. Other names for a city aren't matched: "Zurich" isn't "Zürich", and gets the standard rate with no warning, and a return to "Chicago O'Hare" isn't a return to "Chicago".
@@ -57,5 +58,5 @@
 - A statement is of the claim as it stands, even with mistakes, and is only written when `t` is pressed on the review page. That doesn't save the claim. It says Saved just if the screen then does, so it says Draft where the screen says Not on disk.
 - While the screen says Saved, `t` reads the claim's file before it writes the statement, and so does an `s` that fails. If the file is missing, can't be read, or doesn't have this sheet saved with these figures, the screen says Draft until a save succeeds, even if the file is put back. The `t` that finds this says why, even if it can't write the statement. Another window's draft doesn't count, and no other key looks.
 - A statement's name is the claim's, with .txt in place of whatever follows the last dot. A name with no ending, such as trip or .trip, gains one. So trip and trip.json share a statement, and the later one wins.
-- A statement replaces what's there with no question, and follows a link as a claim's file does. But it's refused if its name is that of the open claim or the company's policy, even before they're written, or if the file there holds any claim or policy that the program can read.
+- A statement replaces what's there with no question, and follows a link as a claim's file does. But it's refused if it would land where the open claim or the company's policy is or would be written, by any chain of links from either side. It's also refused if the file there begins with `{`, after any byte-order mark and any of Unicode's white space.
 - Nothing in a statement is cut short, wrapped or lined up in columns, since an email may have any width and font. A line break, or any other control character or direction mark in what was entered, is written as a space.

@@ -39,7 +39,7 @@ Each accepted change is kept in the file as a `draft`, so you can quit at any ti
 
 For an approver, `t` on the review page writes a statement in plain text beside the claim, so trip.json gives trip.txt. It says Saved or Draft, and has the figures, each day, receipt and drive, and all of the page's mistakes, warnings and reductions. It doesn't save the claim or follow later changes, so press `t` again after a correction or a save. It only says Saved if this very claim is saved in the file when you press `t`. If the screen said Saved but the file has changed, is missing or can't be read, the page says so, and the screen and the statement say Draft until a save succeeds.
 
-A statement replaces what's there without asking, unless that's a claim or a policy that the program can read. So a claim that's itself named trip.txt has to be renamed first.
+A statement replaces what's there without asking, with two exceptions. It's refused if it would land where the open claim or the company's policy is or would be written, even through links, so a claim that's itself named trip.txt has to be renamed first. And it never replaces a file whose first character, after any white space, is `{`. That's the only way that it can tell a damaged claim or policy, so one that has lost its opening brace is replaced, and any other file that begins with one is kept.
 
 ## What's proved
 The proofs start from what's been entered, and end at the figures and at the text that's made for a file. Putting that text in the file is only tested.
@@ -93,7 +93,7 @@ They rely on four helpers that are only tested: whether two spellings are the sa
 - Only the review page can save. A save with a mistake is refused and writes nothing, and any other is attempted. After one that fails, the claim only stays Saved if the file still has it.
 - A save writes the claim as it stands, with the figures that it comes to. A draft is written beside the saved claim, which it leaves as it was. The text that's made for either reads back the same.
 - A claim that opens shows an error exactly when its saved figures aren't what its saved entries come to.
-- Nothing writes to a file but a save, a draft, a statement and the writing of the company's policy. A statement only writes to the one path that's worked out from the claim's. That this is the right name, and that it never replaces a readable claim or policy, are only tested.
+- Nothing writes to a file but a save, a draft, a statement and the writing of the company's policy. A statement only writes to the one path that's worked out from the claim's. That this is the right name, and that it never takes the place of a claim or a policy, are only tested.
 
 The proofs assume that adding up the amounts and the nights doesn't overflow. A test runs the longest trip at the highest rate, with 5,000 of the largest receipts, again with the most nights on each, and again with 33,600 personal days.
 

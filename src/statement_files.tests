@@ -25,8 +25,18 @@ test "a statement has its claim's name, with .txt for its ending" {
 }
 
 test "a statement replaces what's there" {
-  io.save("trip.txt", each("", "A longer statement than the new one", "\{}", `{"name": "Ada"}`))
+  io.save(
+    "trip.txt",
+    each("", "A longer statement than the new one", " \n", "[\{}]", "Call \{the hotel}"),
+  )
   expect_name("trip.json", "trip.txt")
+}
+
+test "a statement doesn't replace any file that begins with a brace" {
+  text = each("\{}", `{"name": "Ada"}`)
+  io.save("trip.txt", text)
+  expect save("trip.json", "policy.json", "Figures") fails Refused.may_be_damaged("trip.txt")
+  expect io.read_text("trip.txt") == text
 }
 
 test "a statement doesn't take the name of the claim or the policy, even before they're written" {
@@ -55,7 +65,7 @@ test "a statement never replaces a claim or a policy, wherever it was cut short"
   file.keep_draft(Sheet { traveler: "Zoë" })
   policy_files.save("policy.json", policies.example())
   whole = each(io.read("other.json"), io.read("policy.json"))
-  space = each("", " \t\r\n", "\u{a0}\u{3000}")
+  space = each("", " \t\r\n", "\u{a0}\u{3000}", "\u{feff}")
   for size in 1..=whole.size {
     damaged = concat([space, whole[..size]])
     Fs.files["trip.txt"] = damaged
@@ -115,6 +125,12 @@ test "whatever the links, a statement is refused just if it would be the claim o
   }
 
   expect claim_files.open("trip.json").1 is none and policy_files.load("other/policy.json") is none
+}
+
+test "a claim or a policy whose link leads nowhere doesn't stop a statement" {
+  link = each("trip.json", "policy.json")
+  file_details.make_symlink(system.any_path(each(link, "gone/file.json")), system.any_path(link))
+  expect_name("trip.json", "trip.txt")
 }
 
 test "whatever fails, the statement is the old one or the new, and one that was written stays" {

@@ -2,6 +2,7 @@
 //
 // It covers real files and the largest claim. src/view.tests covers the screens.
 import exec
+import file_details
 import io
 import net
 import settings
@@ -88,6 +89,10 @@ fn write_statements() {
 
   io.make_folders("folder.txt")
   play([("7t", "it's a folder")], "folder.json")
+
+  file_details.make_symlink("linked.json", "linked.txt")
+  play([("7t", "linked.txt is a claim"), ("1\rAda\r", "Ada")], "linked.json")
+  expect_in("linked.json", `"traveler": "Ada"`)
 }
 
 fn main() {
