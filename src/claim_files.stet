@@ -160,7 +160,17 @@ pub fn ClaimFile.find_loss(self) -> Loss? {
   claim (result is none)
     == (last open(name) returned (found, _) and identical(name, @name) and found.saved == @saved)
 
-  (current, _) = open(@name) catch e { return :unreadable("{e}") }
+  (current, _) = {
+    // Reading a pipe would wait for a writer, with the screen frozen.
+    if io.stat("{@name}") is some(stat) and stat.kind != :file {
+      return :unreadable("it's no longer a regular file")
+    }
+
+    open(@name)
+  } catch e {
+    return :unreadable("{e}")
+  }
+
   if current.saved == @saved { return none }
   if current.versions.is_empty() { :missing } else { :changed }
 }

@@ -1055,6 +1055,15 @@ test "a claim whose file was replaced or cut short is a draft, and t leaves that
   expect io.read_text("trip.json") == text
 }
 
+test "a claim whose file may not be read is a draft, even once it can be read again" {
+  var user = saved_week()
+  Fs.denied = ["trip.json"]
+  expect user.press("t").contains("The statement is in trip.txt. The claim's file can't be read")
+  Fs.denied = []
+  _ = user.press("t")
+  expect_in_statement(["Status: Draft"])
+}
+
 test "a claim's file that can't be read is reported, even if the statement can't be written" {
   var user = saved_week()
   Fs.denied = ["trip.json", "trip.txt"]

@@ -17,8 +17,14 @@ fn wait_for(terminal: net.Conn, edit screen: tui.Pane, text: Str) {
   }
 }
 
+fn do_nothing() fails io.Error {}
+
 // Opens the claim, types each step's keys and waits for its text, and then quits.
-fn play(steps: [(Str, Str)], claim_name: Str = "trip.json") {
+fn play(
+  steps: [(Str, Str)],
+  claim_name: Str = "trip.json",
+  once_open: fn() fails io.Error = do_nothing,
+) {
   program = settings.program("PROGRAM") else panic("PROGRAM isn't set")
   options = exec.Start {
     input: :terminal,
@@ -33,6 +39,7 @@ fn play(steps: [(Str, Str)], claim_name: Str = "trip.json") {
   terminal = Exec.stream(child, :input) else panic("it has no terminal")
   var screen = tui.Pane.new(80, 24, 0)
   wait_for(terminal, edit screen, "Traveler")
+  once_open()
   for (keys, text) in steps {
     terminal.add(keys.bytes)
     wait_for(terminal, edit screen, text)
@@ -93,6 +100,15 @@ fn write_statements() {
   file_details.make_symlink("linked.json", "linked.txt")
   play([("7t", "linked.txt is a claim"), ("1\rAda\r", "Ada")], "linked.json")
   expect_in("linked.json", `"traveler": "Ada"`)
+
+  // Reading this would wait forever.
+  io.copy_file("trip.json", "pipe.json")
+  play([("7t", "The claim's file can't be read")], "pipe.json", () => {
+    io.remove("pipe.json")
+    file_details.make_pipe("pipe.json", 0o600)
+  })
+
+  expect_in("pipe.txt", "Status: Draft")
 }
 
 fn main() {
