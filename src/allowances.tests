@@ -82,6 +82,21 @@ fn cities(legs: [Leg]) -> Text {
   itinerary.travel_days(legs).map(day => legs[day.leg].to).join(", ")
 }
 
+test "the next day's flights across the date line leave a day its own rate" {
+  var policy = policies.example()
+  policy.city_rates.push(policies.CityRate { city: "Wellington", rate: 100 })
+  legs = [
+    sample_leg("Auckland", (1, 800), "Wellington", (1, 900)),
+    sample_leg("Wellington", (1, 1700), "Auckland", (1, 1800)),
+    sample_leg("Auckland", (2, 1000), "Honolulu", (1, 2000), -23 * 60),
+    sample_leg("Honolulu", (1, 2200), "Hilo", (1, 2300)),
+    sample_leg("Hilo", (4, 900), "Auckland", (5, 1800), 23 * 60),
+  ]
+  days = for_trip(legs, Map(), Set(), policy)
+  expect cities(legs) == "Wellington, Hilo, Hilo, Hilo, Hilo"
+  expect days.map(day => day.allowance.paid.text()).join(" ") == "75.00 45.00 60.00 60.00 45.00"
+}
+
 test "changing planes on the way home doesn't change the day's rate" {
   expect cities(boston_and_back()) == "Boston, Boston" and paid(boston_and_back()) == "45.00 45.00"
 }

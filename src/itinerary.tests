@@ -104,14 +104,14 @@ test "a trip that doesn't come home ends when it arrives, on the clock at home" 
   expect summary([westward]) == [(1, 60, "Auckland"), (2, 480, "Auckland")]
 }
 
-test "across the date line, a later trip's ticket can bear an earlier day, and sets its rate" {
+test "a day doesn't get the city of a later trip that crosses the date line" {
   legs = [
     sample_leg("Auckland", (1, 800), "Wellington", (1, 900)),
     sample_leg("Wellington", (1, 1700), "Auckland", (1, 1800)),
     sample_leg("Auckland", (2, 1000), "Honolulu", (1, 2000), -23 * 60),
     sample_leg("Honolulu", (1, 2200), "Hilo", (1, 2300)),
   ]
-  expect summary(legs) == [(1, 600, "Hilo"), (2, 720, "Hilo")]
+  expect summary(legs) == [(1, 600, "Wellington"), (2, 720, "Hilo")]
 }
 
 test "a trip that runs past the calendar's end at home stops there" {
