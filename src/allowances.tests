@@ -97,6 +97,23 @@ test "the next day's flights across the date line leave a day its own rate" {
   expect days.map(day => day.allowance.paid.text()).join(" ") == "75.00 45.00 60.00 60.00 45.00"
 }
 
+test "adding later trips changes no day before they begin" (
+  earlier: List<Hop>,
+  back: Hop,
+  later: List<Hop>,
+) {
+  // A ticket only bears an earlier date after a quick journey, so these take 5 hours or less.
+  first = earlier + [Hop { ..back, to: :chicago }]
+  second = later.map(hop => Hop { ..hop, wait: hop.wait % 21, length: hop.length % 21 })
+  legs = legs_of(first + second)
+  begins = legs.get(first.size)?.departs.date else return
+
+  alone = for_trip(legs[..first.size], Map(), Set(), policies.example())
+  together = for_trip(legs, Map(), Set(), policies.example())
+  expect together.filter(day => day.travel.date < begins)
+    == alone.filter(day => day.travel.date < begins)
+}
+
 test "changing planes on the way home doesn't change the day's rate" {
   expect cities(boston_and_back()) == "Boston, Boston" and paid(boston_and_back()) == "45.00 45.00"
 }

@@ -446,6 +446,12 @@ pub fn travel_days(legs: [Leg]) -> List<TravelDay> {
   }
 
   claim every day in result { sets_rate(legs, day.leg, day.date) }
+
+  // No day gets its rate from a time away that hadn't begun by that date.
+  claim every day in result {
+    legs[left_home_on(legs, day.leg)].departs.date.day_number() <= day.date.day_number()
+  }
+
   claim never panics
 
   away = absences(legs).sorted_by(absence => absence.start)
