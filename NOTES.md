@@ -26,7 +26,7 @@ None.
 - Home is the city where the first leg starts. Cities are compared without regard to case, to the number and kind of spaces between their words, or to characters that aren't drawn (Unicode's default-ignorable ones). Those are kept as entered, and a zero-width space doesn't part two words. Other names for a city aren't matched: "Zurich" isn't "Zürich", and gets the standard rate with no warning, and a return to "Chicago O'Hare" isn't a return to "Chicago".
 - The form refuses a rate for a city that already has one. If a file's policy has a city twice, the first rate counts, and the second can only be renamed or removed.
 - A day is a calendar date on the clock at home, and meals are marked on those dates. Time at home between legs earns nothing, time that overlapping legs share counts once, and if the last leg doesn't lead home, allowances stop when it arrives.
-- A day earns the rate of the destination of the last leg, in the order entered, whose departure date as entered is that day or earlier, not counting the way home. That holds even if the leg is from a later time away, as it can be across the date line.
+- A day earns the rate of the destination of the last leg, in the order entered, whose departure date as entered is that day or earlier, not counting the way home. But a leg sets no rate before its own time away began, which is the departure date entered for that time away's first leg.
 - A stop is the time from one leg's arrival to the next leg's departure, both as entered. The way home is every leg after the last stop of 4 hours or more away from home, or if there was none, just the leg that arrives home. Each time away is judged by itself. One that doesn't come home has no way home, and nor has a single leg from home to home, which earns home's rate.
 - Legs stay in the order they were entered. A leg's clock change says how long it took, and lets it arrive at an earlier local time than it left. It may be left out, with no warning, and the clocks there are then taken to be the same as where the leg started. That can move the end of a trip that doesn't come home.
 - A time away from home is put on the clock at home by the clock changes since leaving. A time at home is taken as it was entered, so a clock change that's left out can't alter how long a round trip was. No day after 9999-12-31 counts.

@@ -23,7 +23,7 @@ That opens the claim in trip.json, or starts one. A new claim takes a copy of th
 
 The employer repays the allowances, the mileage and the allowed part of what the traveler paid. The traveler owes the advance and the disallowed part of what went on the company card.
 
-A day earns the rate of the destination of the last leg, in the order entered, whose departure date is that day or earlier, not counting the way home. The way home is every leg after the last stop of 4 hours or more away from home. If there was no stop that long, it's just the leg that arrives home. Each time away from home is judged by itself, and one that doesn't come home has no way home.
+A day earns the rate of the destination of the last leg, in the order entered, whose departure date is that day or earlier, not counting the way home. A leg sets no rate before the date on which its own time away began, even if it bears an earlier one across the date line. The way home is every leg after the last stop of 4 hours or more away from home. If there was no stop that long, it's just the leg that arrives home. Each time away from home is judged by itself, and one that doesn't come home has no way home.
 
 The times can't tell a short visit from a connection. So a visit of under 4 hours on the way home doesn't earn its city's rate, and a wait of 4 hours or more between planes does.
 
@@ -50,7 +50,7 @@ They rely on four helpers that are only tested: whether two spellings are the sa
 
 **Days**
 - Each date that's spent away earns exactly one allowance, which is nothing if the date is marked personal, and no other date earns any. Its time away is the number of its minutes, on the clock at home, between leaving and coming back or the last arrival. That holds for any legs, even ones that overlap, and finding the dates never panics.
-- A day's rate is the policy's for the destination of the last leg whose departure date is that day or earlier, not counting the way home, or the standard rate if that city has none.
+- A day's rate is the policy's for the destination of the last leg whose departure date is that day or earlier, not counting the way home or any time away that began on a later date. If that city has none, it's the standard rate.
 - On a trip that ends at home, each day earns the same whichever clock changes are entered.
 - A day is full, partial or short by its time away. Unless it's personal, it earns that share of the rate to the nearest cent. A provided meal takes off its share of the full rate, or all that's left. A meal that wasn't provided takes nothing.
 

@@ -367,13 +367,37 @@ pub spec fn is_outward(legs: [Leg], at: Int) -> Bool {
   0 <= at < legs.size and not is_way_home(legs, at)
 }
 
-// Whether this is the last outward leg whose departure date, as entered, is this date or earlier.
+// The number of the first day whose rate this leg may set. Across the date line, a leg can bear an
+// earlier date than the one on which its own time away began.
+pub spec fn first_rate_day(legs: [Leg], at: Int) -> Int {
+  opaque
+
+  if not 0 <= at < legs.size { return 0 }
+  max(legs[at].departs.date.day_number(), legs[left_home_on(legs, at)].departs.date.day_number())
+}
+
+// Whether this is the last outward leg that may set this date's rate.
 pub spec fn sets_rate(legs: [Leg], at: Int, date: Date) -> Bool {
   is_outward(legs, at)
-    and legs[at].departs.date.day_number() <= date.day_number()
+    and first_rate_day(legs, at) <= date.day_number()
     and every later in at + 1..legs.size {
-      if is_outward(legs, later) { legs[later].departs.date.day_number() > date.day_number() }
+      if is_outward(legs, later) { first_rate_day(legs, later) > date.day_number() }
     }
+}
+
+fn first_rate_days(legs: [Leg]) -> List<Int> {
+  claim result.size == legs.size
+  claim every at, day_number in result { day_number == first_rate_day(legs, at) }
+
+  var days = List<Int>(), first = 0
+  for at, leg in legs {
+    invariant first == left_home_on(legs, at)
+
+    days.push(max(leg.departs.date.day_number(), legs[first].departs.date.day_number()))
+    if ends_at_home(legs, at) { first = at + 1 }
+  }
+
+  days
 }
 
 fn outward_legs(legs: [Leg]) -> List<Size> {
@@ -457,7 +481,6 @@ pub fn travel_days(legs: [Leg]) -> List<TravelDay> {
   away = absences(legs).sorted_by(absence => absence.start)
   start = away.map(absence => absence.start).min() else return []
   end = away.map(absence => absence.end).max() else return []
-  outward = outward_legs(legs)
   first_day = start.floor_div(minutes_per_day)
   end_day = min(end.ceil_div(minutes_per_day), calendar_end)
 
@@ -473,9 +496,16 @@ pub fn travel_days(legs: [Leg]) -> List<TravelDay> {
     clocks_ahead(legs, absence.first_leg) == 0 and absence.start >= calendar_start * 1440
   }
 
+  outward = outward_legs(legs)
+  rate_days = first_rate_days(legs)
   var days = List<TravelDay>()
   for day_number in first_day..end_day {
     invariant every day in days { day.date.day_number() < day_number }
+    invariant every day in days { sets_rate(legs, day.leg, day.date) }
+    invariant every day in days {
+      legs[left_home_on(legs, day.leg)].departs.date.day_number() <= day.date.day_number()
+    }
+
     invariant every earlier in first_day..day_number {
       if minutes_away_on(legs, earlier) > 0 {
         any day in days { day.date.day_number() == earlier }
@@ -490,11 +520,14 @@ pub fn travel_days(legs: [Leg]) -> List<TravelDay> {
 
     // Some absence has begun by this date, and each begins with an outward leg.
     prove every absence in away {
-      outward.has(absence.first_leg) and legs[absence.first_leg].departs.minutes() == absence.start
+      outward.has(absence.first_leg) and rate_days[absence.first_leg] * 1440 <= absence.start
+    } by {
+      first_leg_sets_a_rate(legs, absence)
     }
 
-    leg = outward.last_where(at => legs[at].departs.date <= date)
+    leg = outward.last_where(at => rate_days[at] <= day_number)
       else panic("a day away follows a departure")
+    prove legs[left_home_on(legs, leg)].departs.date.day_number() <= day_number
     days.push(TravelDay { date, minutes_away, leg })
   }
 

@@ -149,12 +149,13 @@ test "the days match a diary that's kept by the quarter hour" (drawn: List<(Hop,
   legs = legs_of(hops)
 
   // Each entry says whether the traveler was away. She keeps every ticket but those for the way
-  // home.
-  var diary = List<Bool>(), tickets = List<Leg>(), is_out = false
+  // home, and notes on each the date that she left home.
+  var diary = List<Bool>(), tickets = List<(Leg, Date)>(), is_out = false, left_home = march(1)
   for at, hop in hops {
     diary.grow_by(hop.wait, is_out)
     diary.grow_by(hop.length, true)
-    if not is_out or not is_on_way_home(hops, at) { tickets.push(legs[at]) }
+    if not is_out { left_home = legs[at].departs.date }
+    if not is_out or not is_on_way_home(hops, at) { tickets.push((legs[at], left_home)) }
     is_out = hop.to != :chicago
   }
 
@@ -163,7 +164,8 @@ test "the days match a diary that's kept by the quarter hour" (drawn: List<(Hop,
     minutes = entries.count(was_away => was_away) * 15
     if minutes == 0 { continue }
     date = march(1).plus_days(offset) else panic("a generated trip is short")
-    ticket = tickets.last_where(leg => leg.departs.date <= date) else panic("she left on a ticket")
+    (ticket, _) = tickets.last_where(((leg, began)) => leg.departs.date <= date and began <= date)
+      else panic("she left on a ticket")
     expected.push((date, minutes, ticket.to))
   }
 

@@ -16,6 +16,13 @@ spec fn has_each_absence(legs: [Leg], away: [Absence]) -> Bool {
   }
 }
 
+proof fn first_leg_sets_a_rate(legs: [Leg], absence: Absence) {
+  require is_absence(legs, absence)
+
+  claim is_outward(legs, absence.first_leg)
+  claim first_rate_day(legs, absence.first_leg) * 1440 <= absence.start
+}
+
 spec fn covers(away: [Absence], minute: Int) -> Bool {
   any absence in away { absence.start <= minute < absence.end }
 }
