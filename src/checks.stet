@@ -514,6 +514,7 @@ fn duplicates(entered: [Receipt]) -> List<Finding> {
       seen < at and key == as_converted(entered[seen])
     }
 
+    // No earlier receipt is missed, since each is in both maps.
     invariant every seen in entered[..at] {
       first_printed.has(as_printed(seen)) and first_converted.has(as_converted(seen))
     }
