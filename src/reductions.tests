@@ -88,6 +88,17 @@ test "an arrival abroad that ends a day also gives the time at home" {
   expect explanations(sheet)[1].title == "Tue 2 Mar: short day, arrived at 08:00 (02:00 at home)"
 }
 
+test "a day that two times away cut short leads to the one that was entered first" {
+  sheet = Sheet {
+    legs: [
+      sample_leg("Chicago", (2, 1500), "Chicago", (2, 1800)),
+      sample_leg("Chicago", (1, 0), "Chicago", (2, 900)),
+    ],
+  }
+
+  expect explanations(sheet).map(each => each.title) == ["Tue 2 Mar: partial day, left at 15:00"]
+}
+
 test "every reduction leads to a field that's on its form" (
   hops: List<Hop>,
   is_reversed: Bool,

@@ -21,6 +21,8 @@ with Fs, Disk, FileInfo, FileControl = FakeDisk.new()
 
 const down = "\x1b[B"
 const left = "\x1b[D"
+const right = "\x1b[C"
+const delete = "\x1b[3~"
 const escape = "\x1b"
 const clear = "\x15"
 
@@ -109,6 +111,29 @@ test "a leg is moved up, and is only removed after a yes" {
   _ = user.press("xy")
   expect user.app.sheet.legs == london_trip().legs[..1]
   expect user.press("xyx\r").contains("No legs yet")
+}
+
+test "the first leg can't move up, and Esc keeps a leg that Delete asked about" {
+  var user = User(week_in_london([]))
+  legs_page = user.press("2")
+  expect user.press("u") == legs_page
+  expect user.press(delete).contains("Leg 1: remove it?")
+  expect user.press(escape) == legs_page and user.app.sheet == week_in_london([])
+}
+
+test "Left and Right turn from the first page to the last, and back" {
+  var user = User(week_in_london([]))
+  _ = user.press(left)
+  expect user.app.page == :review
+  _ = user.press(right)
+  expect user.app.page == :trip
+}
+
+test "a single leg from home to home shows home, and earns its rate with no warning" {
+  leg = sample_leg("New York", (1, 800), "New York", (1, 1800))
+  var user = User(Sheet { traveler: "Ada", legs: [leg] })
+  expect has_line(user.press("3"), "Mon 1 Mar New York 10h 90.00 -22.50 · · · 67.50")
+  expect user.app.findings.is_empty()
 }
 
 // Whether the screen has a line with just these words, however they're spaced.
@@ -493,6 +518,69 @@ test "a fare in two currencies and a stay under two dates get warnings, and can 
   expect statement().contains("{stay} (Check)") == is_shared
 }
 
+test "mistakes and warnings keep their order, on the page and in the statement" {
+  var sheet = week_in_london(
+    [6, 12],
+    [
+      receipts.Receipt { ..sample_lodging(400, 4), date: march(9), first_night: march(4) },
+      receipts.Receipt { ..sample_lodging(300, 3), date: march(10), first_night: march(7) },
+      sample_on(6, :fare, 50),
+      sample_on(6, :fare, 50),
+    ],
+  )
+  (sheet.traveler, sheet.legs[1].from, sheet.legs[1].to) = ("", "Paris", "Detroit")
+  sheet.set_meals(march(11), policies.PerMeal { breakfast: false, lunch: true, dinner: false })
+  lines: List<(Str, Target)> = [
+    ("The claim has no traveler Must fix", Target(:trip, :traveler)),
+    ("Leg 2 doesn't start in London, where leg 1 ended Check", Target(:leg(1), :origin)),
+    ("The last leg doesn't go back to Chicago Check", Target(:leg(1), :destination)),
+    (
+      "Meals are marked on 2027-03-11, which isn't a day of the trip Check",
+      Target(:day(march(11)), :lunch),
+    ),
+    ("Lodging is claimed for 7 nights on a trip of 6 Check", Target(:receipt(1), :nights)),
+    ("Receipt 4 has the same date and amount as receipt 3 Check", Target(:receipt(3), :amount)),
+    ("Receipt 2 shares a night with receipt 1 Check", Target(:receipt(1), :first_night)),
+    (
+      "2027-03-12 is marked personal, but isn't a day of the trip Check",
+      Target(:day(march(12)), :personal_day),
+    ),
+    ("Receipt 3 is dated Sat 6 Mar, a personal day Check", Target(:receipt(2), :date)),
+    ("Receipt 4 is dated Sat 6 Mar, a personal day Check", Target(:receipt(3), :date)),
+    ("Receipt 2 has a night that isn't one of the trip's Check", Target(:receipt(1), :first_night)),
+    ("Wed 3 Mar: partial day, left at 17:30 -25.00", Target(:leg(0), :departure_time)),
+    ("Sat 6 Mar: personal day -100.00", Target(:day(march(6)), :personal_day)),
+    ("Tue 9 Mar: partial day, arrived at 12:30 -15.00", Target(:leg(1), :arrival_time)),
+    ("Receipt 1, Lodging: 1 personal night of 4 -100.00", Target(:receipt(0), :first_night)),
+  ]
+
+  var user = User(sheet)
+  user.expect_review(lines)
+  expect has_line(user.press("t"), "1,220.00 USD 0.00 USD 1,220.00 USD")
+  titles = stated_under("MISTAKES, WARNINGS AND REDUCTIONS").filter(line => line.ends_with(")"))
+  expect titles.map(line => line.replace("(", "").replace(")", ""))
+    == lines.map(line => Text(line.0))
+}
+
+test "personal spending is never allowed, and on the company card it's owed" {
+  theater = receipts.Receipt {
+    ..sample_on(8, :personal, 40),
+    description: "Theater",
+    payer: :company_card,
+    currency: "GBP",
+    rate: 1.27,
+  }
+
+  var user = User(week_in_london([], [theater]))
+  screen = user.press("7")
+  expect has_line(screen, "Receipt 1, Theater: not allowed -50.80")
+  expect has_line(
+    screen,
+    "It's personal spending. It was on the company card, so you owe this much.",
+  )
+  expect has_line(screen, "650.00 USD 50.80 USD 599.20 USD")
+}
+
 test "a foreign receipt is converted and split" {
   var user = User()
   screen = user.press("4a2027-03-04\tHotel\t  \t2\t\t  \t360\t20\t{clear}gbp\t1.27\r")
@@ -517,6 +605,14 @@ test "a receipt isn't accepted until it says who paid" {
 test "mileage is paid at the policy's rate" {
   var user = User()
   expect user.press("5a2027-03-01\tAirport\t37\r").contains("26.83 USD")
+}
+
+test "a drive is in the policy's unit, and earns its rate" {
+  var user = User(week_in_london([]))
+  _ = user.press("6{down.repeat(12)}\r \t{clear}0.305\r")
+  screen = user.press("5a\tAirport\t45\r")
+  expect has_line(screen, "1 2027-03-03 Airport 45.0 km 0.305 13.73")
+  expect has_line(screen, "663.73 USD 0.00 USD 663.73 USD")
 }
 
 test "a change to the policy changes the totals" {
@@ -556,6 +652,18 @@ test "a policy that was written with one city twice still opens, and its first r
   file.keep_draft(sheet)
   var user = open_window()
   expect user.press(each("", "6ly")).contains(total) and user.app.sheet == sheet
+}
+
+test "a city's second rate can't be changed, and counts once the first is removed" {
+  var sheet = week_in_london([])
+  sheet.policy.city_rates.push(policies.CityRate { city: "LONDON", rate: 80 })
+  var file = claim_files.open("trip.json").0
+  file.save(sheet)
+  var user = open_window()
+  expect user.press("6").contains("650.00 USD")
+  expect user.press("{down.repeat(16)}\r{clear}85\r").contains("That city already has a rate.")
+  _ = user.press(escape)
+  expect user.press("16{down.repeat(14)}xy").contains("520.00 USD")
 }
 
 fn two_trips_to_new_york(between: Str) -> Sheet {
@@ -1037,6 +1145,23 @@ test "a claim whose file was deleted is a draft until it's saved again" {
 
   if each(false, true) { _ = user.press("3bb7") }
   expect user.status() == "Draft"
+  _ = user.press("st")
+  expect user.status() == "Saved"
+  expect_in_statement(["Status: Saved"])
+}
+
+test "neither putting a deleted file back nor dropping a change makes its claim Saved again" {
+  var user = saved_week()
+  original = io.read_text("trip.json")
+  io.remove("trip.json")
+  _ = user.press("t")
+  io.save("trip.json", original)
+
+  expect user.press("3b").contains("630.00 USD")
+  expect user.press("7ry").contains("650.00 USD") and user.status() == "Draft"
+  _ = user.press("t")
+  expect_in_statement(["Status: Draft"])
+
   _ = user.press("st")
   expect user.status() == "Saved"
   expect_in_statement(["Status: Saved"])
