@@ -5,7 +5,8 @@ import ./claim_files { ClaimFile, Loss }
 import ./editing
 import ./fields { Field, Subject, Target }
 import ./forms { Form, Invalid }
-import ./policies { Meal }
+import ./money
+import ./policies { Meal, Policy }
 import ./policy_files
 import ./sheets { Sheet }
 import ./statement_files
@@ -132,7 +133,25 @@ fn App.report_error(edit self, text: Str) {
 
 // Call this before setting a sheet whose policy may be in other units than its numbers.
 fn App.report_unconverted(edit self, changed: Sheet) {
-  if checks.unconverted(changed, was: @sheet.policy) is some(text) { @report_error(text) }
+  if unconverted_notice(changed, was: @sheet.policy) is some(text) { @report_error(text) }
+}
+
+// A receipt records the currency that its rate leads to. The advance and the drives record no unit,
+// so the only time to warn of them is when the policy changes from `was`.
+fn unconverted_notice(sheet: Sheet, was: Policy) -> Text? {
+  now = sheet.policy
+  var changes = ""
+  if now.currency != was.currency and sheet.advance > 0 {
+    advance = money.format(sheet.advance)
+    changes += "The advance of {advance} {was.currency} now counts as {advance} {now.currency}. "
+  }
+
+  if now.distance_unit != was.distance_unit and not sheet.drives.is_empty() {
+    changes += "Each drive's distance in {was.distance_unit.name} now counts as {now.distance_unit.name}. "
+  }
+
+  if changes.is_empty() { return none }
+  "{changes}Nothing was converted, so check what you entered."
 }
 
 // Whether the screen and the statement say Saved. The file's figures may have been edited by hand,

@@ -5,7 +5,7 @@ import ./fields { Field, Subject, Target }
 import ./itinerary { Leg, TimeAway }
 import ./money
 import ./personal_days { PersonalDays }
-import ./policies { Meal, Policy }
+import ./policies { Meal }
 import ./receipts { Receipt }
 import ./sheets { Sheet }
 import ./words
@@ -596,22 +596,4 @@ proof fn overlap_is_common_night(one: Receipt, other: Receipt) {
     night = max(first.check_in, second.check_in)
     prove is_for_night(one, night) and is_for_night(other, night)
   }
-}
-
-// A receipt records the currency that its rate leads to. The advance and the drives record no unit,
-// so the only time to warn of them is when the policy changes from `was`.
-pub fn unconverted(sheet: Sheet, was: Policy) -> Text? {
-  now = sheet.policy
-  var changes = ""
-  if now.currency != was.currency and sheet.advance > 0 {
-    advance = money.format(sheet.advance)
-    changes += "The advance of {advance} {was.currency} now counts as {advance} {now.currency}. "
-  }
-
-  if now.distance_unit != was.distance_unit and not sheet.drives.is_empty() {
-    changes += "Each drive's distance in {was.distance_unit.name} now counts as {now.distance_unit.name}. "
-  }
-
-  if changes.is_empty() { return none }
-  "{changes}Nothing was converted, so check what you entered."
 }
