@@ -79,6 +79,18 @@ pub spec fn are_all(found: [Finding], severity: Severity) -> Bool {
   every finding in found { finding.severity == severity }
 }
 
+// A check claims this of its own fields, and so needn't mention those of any other check.
+spec fn are_all_on(found: [Finding], severity: Severity, own_fields: [Field]) -> Bool {
+  are_all(found, severity) and every finding in found { own_fields.has(finding.target.field) }
+}
+
+// How many of these lead to this field.
+pub spec fn lines_on(found: [Finding], subject: Subject, field: Field) -> Int {
+  opaque
+
+  found.count(finding => finding.target.subject == subject and finding.target.field == field)
+}
+
 // Whether any meals provided on this date are on a day of the trip, or else have a line.
 pub spec fn accounts_for_meals(sheet: Sheet, date: Date, found: [Finding]) -> Bool {
   if sheet.meals.get(date) is some(provided) and provided != allowances.no_meals {
@@ -99,27 +111,25 @@ pub spec fn is_doubtful_spending(receipt: Receipt, personal_days: PersonalDays) 
   receipt.category is :fare | :other and personal_days.day_numbers.has(receipt.date.day_number())
 }
 
-pub spec fn are_all_on(found: [Finding], field: Field) -> Bool {
-  every finding in found { finding.target.field == field }
+proof fn lines_add_up(first: [Finding], second: [Finding], subject: Subject, field: Field) {
+  about lines_on(first + second, subject, field)
+
+  claim lines_on(first + second, subject, field)
+    == lines_on(first, subject, field) + lines_on(second, subject, field)
 }
 
-// Whether none of these leads to a personal mark, or to a receipt's date, first night or amount.
-pub spec fn has_none_on_marks_or_spending(found: [Finding]) -> Bool {
-  every finding in found {
-    finding.target.field is not :personal_day | :date | :first_night | :amount
+proof fn other_fields_have_no_line(
+  found: [Finding],
+  severity: Severity,
+  own_fields: [Field],
+  subject: Subject,
+  field: Field,
+) {
+  about are_all_on(found, severity, own_fields), lines_on(found, subject, field)
+
+  claim if are_all_on(found, severity, own_fields) and not own_fields.has(field) {
+    lines_on(found, subject, field) == 0
   }
-}
-
-pub spec fn leads_to(found: [Finding], subject: Subject, field: Field) -> Bool {
-  any finding in found {
-    finding.target.subject == subject and finding.target.field == field
-  }
-}
-
-pub spec fn lines_on_first_night(found: [Finding], at: Size) -> Int {
-  found.count(
-    finding => finding.target.subject == :receipt(at) and finding.target.field == :first_night
-  )
 }
 
 // Whether these receipts have more nights of lodging than the trip does.
@@ -137,10 +147,7 @@ pub spec fn is_first_to_outlast(sheet: Sheet, subject: Subject) -> Bool {
     and not outlast_trip(sheet.receipts[..at], sheet.legs)
 }
 
-pub spec fn lines_on_nights(found: [Finding]) -> Int {
-  found.count(finding => finding.target.field == :nights)
-}
-
+// In the order that the review page lists them.
 pub fn findings(sheet: Sheet) -> List<Finding> {
   // The page says Must fix just when a save would be refused.
   claim are_all(result, :warning) == is_fit_to_save(sheet)
@@ -150,103 +157,83 @@ pub fn findings(sheet: Sheet) -> List<Finding> {
 
   // A mark has a line just if it's on a date outside the trip.
   claim every date: Date {
-    leads_to(result, :day(date), :personal_day) == is_stray_mark(sheet, date)
+    lines_on(result, :day(date), :personal_day) == Int(is_stray_mark(sheet, date))
   }
 
   // A receipt's date and its amount have a line just if they're in doubt.
   claim every at, receipt in sheet.receipts {
-    leads_to(result, :receipt(at), :date) == is_doubtful_spending(receipt, sheet.personal_days())
+    lines_on(result, :receipt(at), :date)
+      == Int(is_doubtful_spending(receipt, sheet.personal_days()))
   }
 
   claim every at, _ in sheet.receipts {
-    leads_to(result, :receipt(at), :amount) == repeats_payment(sheet.receipts, at)
+    lines_on(result, :receipt(at), :amount) == Int(repeats_payment(sheet.receipts, at))
   }
 
   // Its first night has a line for each doubt about it, so that none hides another.
   claim every at, receipt in sheet.receipts {
-    lines_on_first_night(result, at)
+    lines_on(result, :receipt(at), :first_night)
       == Int(lacks_first_night(receipt, sheet.personal_days()))
         + Int(has_stray_night(receipt, sheet.legs))
         + Int(repeats_night(sheet.receipts, at))
   }
 
   // Lodging for more nights than the trip has is always warned of, once, and nothing else is.
-  claim lines_on_nights(result) == Int(outlast_trip(sheet.receipts, sheet.legs))
-  claim every finding in result {
-    if finding.target.field == :nights { is_first_to_outlast(sheet, finding.target.subject) }
+  claim every subject: Subject {
+    lines_on(result, subject, :nights) == Int(is_first_to_outlast(sheet, subject))
   }
 
-  mistakes(sheet)
-    + general_warnings(sheet)
-    + duplicates(sheet.receipts)
-    + shared_nights(sheet.receipts)
-    + personal_day_warnings(sheet)
-}
-
-fn general_warnings(sheet: Sheet) -> List<Finding> {
-  claim are_all(result, :warning) and has_none_on_marks_or_spending(result)
-  claim every at, _ in sheet.receipts { lines_on_first_night(result, at) == 0 }
-  claim every date: Date { accounts_for_meals(sheet, date, result) }
-  claim lines_on_nights(result) == Int(outlast_trip(sheet.receipts, sheet.legs))
-  claim every finding in result {
-    if finding.target.field == :nights { is_first_to_outlast(sheet, finding.target.subject) }
-  }
-
-  doubtful_legs(sheet.legs)
+  must_fix = mistakes(sheet)
+  to_check = doubtful_legs(sheet.legs)
     + unfinished_trip(sheet.legs)
     + stray_meals(sheet)
     + too_many_nights(sheet)
-}
-
-fn personal_day_warnings(sheet: Sheet) -> List<Finding> {
-  claim are_all(result, :warning) and lines_on_nights(result) == 0
-  claim every date: Date {
-    leads_to(result, :day(date), :personal_day) == is_stray_mark(sheet, date)
-  }
-
-  claim every at, receipt in sheet.receipts {
-    leads_to(result, :receipt(at), :date) == is_doubtful_spending(receipt, sheet.personal_days())
-  }
-
-  claim every at, receipt in sheet.receipts {
-    lines_on_first_night(result, at) == Int(has_stray_night(receipt, sheet.legs))
-  }
-
-  claim every finding in result { finding.target.field != :amount }
-
-  stray_marks(sheet)
+    + duplicates(sheet.receipts)
+    + shared_nights(sheet.receipts)
+    + stray_marks(sheet)
     + doubtful_spending(sheet.receipts, sheet.personal_days())
     + stray_nights(sheet)
+  prove are_all(to_check, :warning)
+  prove every date: Date { accounts_for_meals(sheet, date, to_check) }
+  must_fix + to_check
 }
 
 pub fn mistakes(sheet: Sheet) -> List<Finding> {
-  claim result.is_empty() == is_fit_to_save(sheet) and are_all(result, :mistake)
-  claim every finding in result { finding.target.field is not :personal_day | :date | :amount }
+  claim result.is_empty() == is_fit_to_save(sheet)
+  claim are_all_on(result, :mistake, [
+    :traveler,
+    :origin,
+    :departure_date,
+    :arrival_time,
+    :rate,
+    :first_night,
+  ])
   claim every at, receipt in sheet.receipts {
-    lines_on_first_night(result, at) == Int(lacks_first_night(receipt, sheet.personal_days()))
+    lines_on(result, :receipt(at), :first_night)
+      == Int(lacks_first_night(receipt, sheet.personal_days()))
   }
 
-  claim lines_on_nights(result) == 0
-
-  var found = List<Finding>()
-  if sheet.traveler.is_empty() {
-    found.push(mistake(Target(:trip, :traveler), "The claim has no traveler", "Enter your name."))
-  }
-
-  if sheet.legs.is_empty() {
-    found.push(
-      mistake(
-        Target(:leg(0), :origin),
-        "The trip has no legs",
-        "Begin with the one that left home.",
-      )
-    )
-  }
-
-  found
+  missing_traveler(sheet.traveler)
+    + missing_legs(sheet.legs)
     + legs_out_of_order(sheet.legs)
     + stale_rates(sheet)
     + blank_first_nights(sheet.receipts, sheet.personal_days())
+}
+
+fn missing_traveler(traveler: Str) -> List<Finding> {
+  claim are_all_on(result, :mistake, [:traveler])
+  claim result.is_empty() == (traveler.size > 0)
+
+  if not traveler.is_empty() { return [] }
+  [mistake(Target(:trip, :traveler), "The claim has no traveler", "Enter your name.")]
+}
+
+fn missing_legs(legs: [Leg]) -> List<Finding> {
+  claim are_all_on(result, :mistake, [:origin])
+  claim result.is_empty() == (legs.size > 0)
+
+  if not legs.is_empty() { return [] }
+  [mistake(Target(:leg(0), :origin), "The trip has no legs", "Begin with the one that left home.")]
 }
 
 fn mistake(target: Target, title: Str, advice: Str) -> Finding {
@@ -259,9 +246,8 @@ fn warning(target: Target, title: Str, advice: Str) -> Finding {
 
 // A leg starts where the one before it ended, so those two times are on the same clock.
 fn legs_out_of_order(legs: [Leg]) -> List<Finding> {
-  claim result.is_empty() == is_in_order(legs) and are_all(result, :mistake)
-  claim has_none_on_marks_or_spending(result)
-  claim lines_on_nights(result) == 0
+  claim are_all_on(result, :mistake, [:departure_date, :arrival_time])
+  claim result.is_empty() == is_in_order(legs)
 
   var found = List<Finding>()
   for at, leg in legs {
@@ -282,8 +268,7 @@ fn legs_out_of_order(legs: [Leg]) -> List<Finding> {
 }
 
 fn stale_rates(sheet: Sheet) -> List<Finding> {
-  claim are_all(result, :mistake) and lines_on_nights(result) == 0
-  claim has_none_on_marks_or_spending(result)
+  claim are_all_on(result, :mistake, [:rate])
   claim result.is_empty()
     == every receipt in sheet.receipts { receipt.rate_into == sheet.policy.currency }
 
@@ -301,10 +286,9 @@ fn stale_rates(sheet: Sheet) -> List<Finding> {
 
 // Without its first night, a bill would be repaid for its personal nights too.
 fn blank_first_nights(entered: [Receipt], personal_days: PersonalDays) -> List<Finding> {
-  claim are_all(result, :mistake) and lines_on_nights(result) == 0
-  claim are_all_on(result, :first_night)
+  claim are_all_on(result, :mistake, [:first_night])
   claim every at, receipt in entered {
-    lines_on_first_night(result, at) == Int(lacks_first_night(receipt, personal_days))
+    lines_on(result, :receipt(at), :first_night) == Int(lacks_first_night(receipt, personal_days))
   }
 
   claim result.is_empty()
@@ -314,7 +298,7 @@ fn blank_first_nights(entered: [Receipt], personal_days: PersonalDays) -> List<F
   var found = List<Finding>()
   for at, receipt in entered {
     invariant every other, seen in entered {
-      lines_on_first_night(found, other)
+      lines_on(found, :receipt(other), :first_night)
         == Int(other < at and lacks_first_night(seen, personal_days))
     }
 
@@ -330,8 +314,7 @@ fn blank_first_nights(entered: [Receipt], personal_days: PersonalDays) -> List<F
 
 // A leg that's left out, or a mistyped month or year, would earn days that weren't spent away.
 fn doubtful_legs(legs: [Leg]) -> List<Finding> {
-  claim are_all(result, :warning) and lines_on_nights(result) == 0
-  claim has_none_on_marks_or_spending(result)
+  claim are_all_on(result, :warning, [:origin, :departure_date, :arrival_date])
 
   var found = List<Finding>()
   for at, leg in legs {
@@ -360,8 +343,7 @@ fn doubtful_legs(legs: [Leg]) -> List<Finding> {
 }
 
 fn unfinished_trip(legs: [Leg]) -> List<Finding> {
-  claim are_all(result, :warning) and lines_on_nights(result) == 0
-  claim has_none_on_marks_or_spending(result)
+  claim are_all_on(result, :warning, [:destination])
 
   if legs.is_empty() or itinerary.ends_at_home(legs, legs.size - 1) { return [] }
   title = "The last leg doesn't go back to {legs[0].from}"
@@ -370,8 +352,7 @@ fn unfinished_trip(legs: [Leg]) -> List<Finding> {
 
 // Correcting a leg's date can leave a day's meals behind, where no other page shows them.
 fn stray_meals(sheet: Sheet) -> List<Finding> {
-  claim are_all(result, :warning) and lines_on_nights(result) == 0
-  claim has_none_on_marks_or_spending(result)
+  claim are_all_on(result, :warning, [:breakfast, :lunch, :dinner])
   claim every date: Date { accounts_for_meals(sheet, date, result) }
 
   away = TimeAway(sheet.legs)
@@ -393,18 +374,18 @@ fn stray_meals(sheet: Sheet) -> List<Finding> {
 }
 
 fn stray_marks(sheet: Sheet) -> List<Finding> {
-  claim are_all(result, :warning) and lines_on_nights(result) == 0
-  claim are_all_on(result, :personal_day)
+  claim are_all_on(result, :warning, [:personal_day])
   claim every date: Date {
-    leads_to(result, :day(date), :personal_day) == is_stray_mark(sheet, date)
+    lines_on(result, :day(date), :personal_day) == Int(is_stray_mark(sheet, date))
   }
 
   away = TimeAway(sheet.legs)
   dates = sheet.personal_marks.keys()
   var found = List<Finding>()
   for at, date in dates {
-    invariant every earlier in dates[..at] {
-      if is_stray_mark(sheet, earlier) { leads_to(found, :day(earlier), :personal_day) }
+    invariant every other: Date {
+      lines_on(found, :day(other), :personal_day)
+        == Int(dates[..at].has(other) and is_stray_mark(sheet, other))
     }
 
     if not away.has_day(date) {
@@ -419,14 +400,18 @@ fn stray_marks(sheet: Sheet) -> List<Finding> {
 
 // Fares and other business spending are billed on any day, so this is only a warning.
 fn doubtful_spending(entered: [Receipt], personal_days: PersonalDays) -> List<Finding> {
-  claim are_all(result, :warning) and lines_on_nights(result) == 0
-  claim are_all_on(result, :date)
+  claim are_all_on(result, :warning, [:date])
   claim every at, receipt in entered {
-    leads_to(result, :receipt(at), :date) == is_doubtful_spending(receipt, personal_days)
+    lines_on(result, :receipt(at), :date) == Int(is_doubtful_spending(receipt, personal_days))
   }
 
   var found = List<Finding>()
   for at, receipt in entered {
+    invariant every other, seen in entered {
+      lines_on(found, :receipt(other), :date)
+        == Int(other < at and is_doubtful_spending(seen, personal_days))
+    }
+
     if receipt.category is :fare | :other and personal_days.has(receipt.date) {
       title = "Receipt {at + 1} is dated {words.day(receipt.date)}, a personal day"
       advice = "It's allowed as on any day. Check that it was for business."
@@ -439,20 +424,18 @@ fn doubtful_spending(entered: [Receipt], personal_days: PersonalDays) -> List<Fi
 
 // A first night that's mistyped could keep a bill clear of the personal days.
 fn stray_nights(sheet: Sheet) -> List<Finding> {
-  claim are_all(result, :warning) and lines_on_nights(result) == 0
-  claim are_all_on(result, :first_night)
+  claim are_all_on(result, :warning, [:first_night])
   claim every at, receipt in sheet.receipts {
-    lines_on_first_night(result, at) == Int(has_stray_night(receipt, sheet.legs))
+    lines_on(result, :receipt(at), :first_night) == Int(has_stray_night(receipt, sheet.legs))
   }
 
   if sheet.legs.is_empty() { return [] }
   away = TimeAway(sheet.legs)
   var found = List<Finding>()
   for at, receipt in sheet.receipts {
-    invariant every finding in found {
-      finding.target.subject is :receipt(earlier)
-        and earlier < at
-        and has_stray_night(sheet.receipts[earlier], sheet.legs)
+    invariant every other, seen in sheet.receipts {
+      lines_on(found, :receipt(other), :first_night)
+        == Int(other < at and has_stray_night(seen, sheet.legs))
     }
 
     first = receipt.first_night else continue
@@ -469,10 +452,17 @@ fn stray_nights(sheet: Sheet) -> List<Finding> {
 // The limit on lodging is for each night, so extra nights would get round it. But a room may be
 // booked for the night before an early arrival, so this is only a warning.
 fn too_many_nights(sheet: Sheet) -> List<Finding> {
-  claim are_all(result, :warning) and result.size == Int(outlast_trip(sheet.receipts, sheet.legs))
-  claim has_none_on_marks_or_spending(result)
-  claim every finding in result {
-    finding.target.field == :nights and is_first_to_outlast(sheet, finding.target.subject)
+  claim are_all_on(result, :warning, [:nights])
+  claim every subject: Subject {
+    lines_on(result, subject, :nights) == Int(is_first_to_outlast(sheet, subject))
+  }
+
+  prove every count in 0..sheet.receipts.size + 1 {
+    every more in count..sheet.receipts.size + 1 {
+      if outlast_trip(sheet.receipts[..count], sheet.legs) {
+        outlast_trip(sheet.receipts[..more], sheet.legs)
+      }
+    }
   }
 
   claimed = sheet.receipts.sum(receipt => nights_billed(receipt))
@@ -481,8 +471,16 @@ fn too_many_nights(sheet: Sheet) -> List<Finding> {
   trip_nights = itinerary.count_nights(sheet.legs)
   var so_far = 0
   for at, receipt in sheet.receipts {
+    invariant so_far == sheet.receipts[..at].sum(seen => nights_billed(seen))
+    invariant not outlast_trip(sheet.receipts[..at], sheet.legs)
+
     so_far += nights_billed(receipt)
     if so_far > trip_nights {
+      prove is_first_to_outlast(sheet, :receipt(at))
+      prove every subject: Subject {
+        is_first_to_outlast(sheet, subject) == (subject == :receipt(at))
+      }
+
       title = "Lodging is claimed for {claimed.with_noun("night", "nights")} on a trip of {trip_nights.with_commas()}"
       advice = "Receipt {at + 1} is the first to go over. Check its nights, and the legs' dates."
       return [warning(Target(:receipt(at), :nights), title, advice)]
@@ -492,6 +490,23 @@ fn too_many_nights(sheet: Sheet) -> List<Finding> {
   []
 }
 
+// So the one warning is there just if the lodging as a whole has too many nights.
+pub proof fn one_receipt_is_first_to_outlast(sheet: Sheet) {
+  claim range_list(0, sheet.receipts.size).count(at => is_first_to_outlast(sheet, :receipt(at)))
+    == Int(outlast_trip(sheet.receipts, sheet.legs))
+
+  count_first_to_outlast(sheet, sheet.receipts.size)
+}
+
+proof fn count_first_to_outlast(sheet: Sheet, count: Int) {
+  require 0 <= count <= sheet.receipts.size
+
+  claim range_list(0, count).count(at => is_first_to_outlast(sheet, :receipt(at)))
+    == Int(outlast_trip(sheet.receipts[..count], sheet.legs))
+
+  if count > 0 { count_first_to_outlast(sheet, count - 1) }
+}
+
 fn nights_billed(receipt: Receipt) -> Int {
   if receipt.category == :lodging { receipt.nights } else { 0 }
 }
@@ -499,16 +514,19 @@ fn nights_billed(receipt: Receipt) -> Int {
 // A card payment that's entered again as the traveler's own would be repaid. But two equal fares in
 // one day are common, so this is only a warning.
 fn duplicates(entered: [Receipt]) -> List<Finding> {
-  claim are_all(result, :warning) and lines_on_nights(result) == 0
-  claim are_all_on(result, :amount)
-  claim every at, _ in entered { lines_on_first_night(result, at) == 0 }
+  claim are_all_on(result, :warning, [:amount])
   claim every at, _ in entered {
-    leads_to(result, :receipt(at), :amount) == repeats_payment(entered, at)
+    lines_on(result, :receipt(at), :amount) == Int(repeats_payment(entered, at))
   }
 
   var found = List<Finding>()
   var first_printed = Map<(Date, Text, Int), Size>(), first_converted = Map<(Date, Int), Size>()
   for at, receipt in entered {
+    invariant every other, _ in entered {
+      lines_on(found, :receipt(other), :amount)
+        == Int(other < at and repeats_payment(entered, other))
+    }
+
     invariant every key, seen in first_printed { seen < at and key == as_printed(entered[seen]) }
     invariant every key, seen in first_converted {
       seen < at and key == as_converted(entered[seen])
@@ -543,17 +561,17 @@ fn as_converted(receipt: Receipt) -> (Date, Int) { (receipt.date, receipt.total(
 // A stay may be entered once from its booking and again from its bill, under another date. But a
 // second room is possible, so this is only a warning.
 fn shared_nights(entered: [Receipt]) -> List<Finding> {
-  claim are_all(result, :warning) and lines_on_nights(result) == 0
-  claim are_all_on(result, :first_night)
+  claim are_all_on(result, :warning, [:first_night])
   claim every at, _ in entered {
-    lines_on_first_night(result, at) == Int(repeats_night(entered, at))
+    lines_on(result, :receipt(at), :first_night) == Int(repeats_night(entered, at))
   }
 
   stays = entered.map(receipt => stay_of(receipt))
   var found = List<Finding>()
   for at in 0..stays.size {
     invariant every other, _ in entered {
-      lines_on_first_night(found, other) == Int(other < at and repeats_night(entered, other))
+      lines_on(found, :receipt(other), :first_night)
+        == Int(other < at and repeats_night(entered, other))
     }
 
     stay = stays[at] else continue
