@@ -106,8 +106,8 @@ The limits on amounts, rates and dates are checked at run time, as a form or a f
 | In src/ | What they have |
 |-|-|
 | money, policies, itinerary, allowances, personal_days, receipts, mileage, sheets, statements | What's entered, and the arithmetic |
-| proofs/itinerary | The lemmas for counting time and nights away, and for clock changes |
-| reductions, checks, review | What the review page says |
+| proofs/ | The lemmas for itinerary and checks |
+| reductions, checks, checks/, review | What the review page says |
 | statement_text | The statement for the approver |
 | fields, forms, trip_forms, expense_forms, policy_forms, editing | From typed text to checked values |
 | claim_files, policy_files, statement_files | Reading and writing |
