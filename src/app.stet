@@ -1,5 +1,6 @@
 // The state of the interface, and what the user can do to it. Nothing here draws.
 import system { Setting }
+import ./calculations { Calculation }
 import ./checks { Finding }
 import ./claim_files { ClaimFile, Loss }
 import ./editing
@@ -11,7 +12,6 @@ import ./policy_files
 import ./sheets { Sheet }
 import ./statement_files
 import ./statement_text
-import ./statements { Statement }
 
 pub table Page | title: Str | key: Char {
   trip         | "Trip"     | '1'
@@ -42,7 +42,7 @@ pub type App {
   is_save_lost: Bool = false,
   pub readonly sheet: Sheet,
   // These two are shared, since the App is copied for each key.
-  pub readonly statement: Frozen<Statement>,
+  pub readonly calculation: Frozen<Calculation>,
   pub readonly findings: Frozen<List<Finding>>,
   pub readonly page: Page = :trip,
   pub row: Size = 0,
@@ -51,7 +51,7 @@ pub type App {
   pub notice: Notice? = none,
 }
   // What's shown is never stale.
-  claim @statement == statements.work_out(@sheet)
+  claim @calculation == calculations.work_out(@sheet)
   claim @findings == checks.findings(@sheet)
 
 pub fn App.new(take file: ClaimFile, take sheet: Sheet, take policy_path: Path) -> App {
@@ -60,7 +60,7 @@ pub fn App.new(take file: ClaimFile, take sheet: Sheet, take policy_path: Path) 
   App {
     file,
     policy_path,
-    statement: Frozen.of(statements.work_out(sheet)),
+    calculation: Frozen.of(calculations.work_out(sheet)),
     findings: Frozen.of(checks.findings(sheet)),
     sheet,
   }
@@ -105,7 +105,7 @@ fn App.set_sheet(edit self, take sheet: Sheet) {
   claim @has_unwritten_changes
     or any ClaimFile.keep_draft(_, kept) returned _ { identical(kept, @sheet) }
 
-  @statement = Frozen.of(statements.work_out(sheet))
+  @calculation = Frozen.of(calculations.work_out(sheet))
   @findings = Frozen.of(checks.findings(sheet))
   @sheet = sheet
   @has_unwritten_changes = true
@@ -157,7 +157,7 @@ fn unconverted_notice(sheet: Sheet, was: Policy) -> Text? {
 // Whether the screen and the statement say Saved. The file's figures may have been edited by hand,
 // or worked out by an earlier version.
 pub fn App.is_saved(self) -> Bool {
-  spec totals = statements.work_out(@sheet).totals
+  spec totals = calculations.work_out(@sheet).totals
   claim result
     == (not @has_unwritten_changes
       and not @is_save_lost
@@ -172,7 +172,7 @@ pub fn App.is_saved(self) -> Bool {
     and not @is_save_lost
     and @file.has_saved(@sheet)
     and @file.saved is some(saved)
-    and saved.has_figures(@statement.totals)
+    and saved.has_figures(@calculation.totals)
 }
 
 // If the screen says Saved and the file doesn't bear that out, stops it and returns the reason.
@@ -210,9 +210,9 @@ pub fn App.write_statement(edit self) {
   proved require @page == :review
 
   // It's of the claim as it stands, whatever its mistakes, and has the screen's figures.
-  claim before statement_text.compose(sheet, statement, findings, _) {
+  claim before statement_text.compose(sheet, calculation, findings, _) {
     identical(sheet, old @sheet)
-      and statement == statements.work_out(sheet)
+      and calculation == calculations.work_out(sheet)
       and findings == checks.findings(sheet)
   }
 
@@ -224,13 +224,13 @@ pub fn App.write_statement(edit self) {
   claim every statement_text.compose(_, _, _, is_saved) returned _ { is_saved == @is_saved() }
 
   // It only says Saved if the file has just been read, and has this sheet saved with these figures.
-  claim before statement_text.compose(sheet, statement, _, is_saved) {
+  claim before statement_text.compose(sheet, calculation, _, is_saved) {
     if is_saved {
       last claim_files.open(name) returned (found, _)
         and identical(name, old @file.name)
         and found.saved is some(saved)
         and saved.sheet == sheet
-        and saved.has_figures(statement.totals)
+        and saved.has_figures(calculation.totals)
     }
   }
 
@@ -245,7 +245,7 @@ pub fn App.write_statement(edit self) {
   claim identical(self, App { ..old self, notice: @notice, is_save_lost: @is_save_lost })
 
   warning = if @recheck_saved() is some(loss) { " {loss}, so this is now a draft." } else { "" }
-  text = statement_text.compose(@sheet, @statement, @findings, @is_saved())
+  text = statement_text.compose(@sheet, @calculation, @findings, @is_saved())
   path = statement_files.save(@file.name, @policy_path, text) catch e {
     return @report_error("Can't write the statement: {e}.{warning}")
   }
@@ -323,7 +323,7 @@ pub fn App.move_leg_up(edit self) {
 
 // Changes whether a meal was provided on the selected day.
 pub fn App.toggle_meal(edit self, meal: Meal) {
-  day = @statement.days[@row]
+  day = @calculation.days[@row]
   var sheet = @sheet, provided = copy day.provided
   provided.at(meal) = not provided.at(meal)
   sheet.set_meals(day.travel.date, provided)
@@ -332,7 +332,7 @@ pub fn App.toggle_meal(edit self, meal: Meal) {
 
 // Marks the selected day as personal, or clears the mark.
 pub fn App.toggle_personal(edit self) {
-  day = @statement.days[@row]
+  day = @calculation.days[@row]
   var sheet = @sheet
   sheet.set_personal(day.travel.date, not day.allowance.is_personal)
   @set_sheet(sheet)

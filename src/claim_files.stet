@@ -3,10 +3,10 @@ import io
 import json { Json }
 import sha256
 import system { Setting }
+import ./calculations { Totals }
 import ./checks
 import ./money { Money }
 import ./sheets { Sheet }
-import ./statements { Totals }
 
 // The figures are for whoever pays the claim. This program always works them out again.
 pub data SavedClaim {
@@ -27,8 +27,8 @@ pub fn SavedClaim.has_figures(self, totals: Totals) -> Bool {
 // Whether the figures are those that the sheet beside them comes to.
 pub spec fn adds_up(saved: SavedClaim) -> Bool {
   totals = saved.totals
-  statements.work_out(saved.sheet) returns _
-    and totals == statements.work_out(saved.sheet).totals
+  calculations.work_out(saved.sheet) returns _
+    and totals == calculations.work_out(saved.sheet).totals
     and saved.employer_repays.units
       == totals.allowances.units + totals.mileage.units + totals.own_receipts_allowed.units
     and saved.traveler_owes.units == totals.advance.units + totals.card_receipts_disallowed.units
@@ -38,7 +38,7 @@ pub spec fn adds_up(saved: SavedClaim) -> Bool {
 pub fn SavedClaim.has_right_figures(self) -> Bool {
   claim result == adds_up(self)
 
-  @has_figures(statements.work_out(@sheet).totals)
+  @has_figures(calculations.work_out(@sheet).totals)
 }
 
 data Contents { saved: SavedClaim?, draft: Sheet? }
@@ -118,7 +118,7 @@ pub fn ClaimFile.save(edit self, sheet: Sheet) {
   }
 
   if not checks.mistakes(sheet).is_empty() { fail SaveRefused.has_mistakes }
-  totals = statements.work_out(sheet).totals
+  totals = calculations.work_out(sheet).totals
   saved = SavedClaim {
     employer_repays: totals.employer_repays(),
     traveler_owes: totals.traveler_owes(),

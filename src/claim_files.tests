@@ -44,7 +44,7 @@ test "any claim is saved with its own figures, which a later draft leaves alone"
 
   claim_file.save(sheet)
   claim_file.keep_draft(draft.sheet())
-  totals = statements.work_out(sheet).totals
+  totals = calculations.work_out(sheet).totals
   repays = totals.allowances + totals.mileage + totals.own_receipts_allowed
   owes = totals.advance + totals.card_receipts_disallowed
   expect file().saved == SavedClaim {

@@ -140,11 +140,11 @@ pub fn days(edit app: App) {
     number_column("Meals"),
     number_column("Allowance"),
   ]
-  count = app.statement.days.size
+  count = app.calculation.days.size
   if_empty =
     "The days come from the legs on page {Page.legs.key}. Mark provided meals here afterward."
   app.row = text_table(columns, count, app.row, if_empty, at => {
-    day = app.statement.days[at]
+    day = app.calculation.days[at]
     [
       words.day(day.travel.date),
       app.sheet.legs[day.travel.leg].to,
@@ -164,7 +164,7 @@ pub fn days(edit app: App) {
 
   if ui.is_pressed(:char('p'), help: "personal") { app.toggle_personal() }
   if ui.is_pressed(:enter, help: "edit") {
-    app.open(Target(:day(app.statement.days[app.row].travel.date), :breakfast))
+    app.open(Target(:day(app.calculation.days[app.row].travel.date), :breakfast))
   }
 }
 
@@ -191,7 +191,7 @@ pub fn receipts(edit app: App) {
   if_empty = "No receipts yet. Press a to add one, including those on the company card."
   app.row = text_table(columns, count, app.row, if_empty, at => {
     receipt = app.sheet.receipts[at]
-    split = receipt.split(app.sheet.policy, app.statement.personal_days)
+    split = receipt.split(app.sheet.policy, app.calculation.personal_days)
     [
       "{at + 1}",
       receipt_date(receipt.date, app.sheet.legs),
@@ -232,7 +232,7 @@ pub fn mileage(edit app: App) {
       drive.route,
       "{drive.distance} {policy.distance_unit.name}",
       "{policy.mileage_rate}",
-      money.format(drive.earns(policy, app.statement.personal_days)),
+      money.format(drive.earns(policy, app.calculation.personal_days)),
     ]
   })
 

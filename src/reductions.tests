@@ -1,15 +1,15 @@
+import ./calculations
 import ./editing
 import ./policies { PerMeal }
 import ./samples {
   Hop, Trip, hotel_bill, legs_of, london_trip, march, sample_drive, sample_leg, sample_on,
   sample_receipt, week_in_london,
 }
-import ./statements
 
 fn explanations(sheet: Sheet) -> List<Explanation> {
-  statement = statements.work_out(sheet)
-  statement.reductions.map(
-    reduction => explain(reduction.cause, sheet, statement.days, statement.personal_days)
+  calculation = calculations.work_out(sheet)
+  calculation.reductions.map(
+    reduction => explain(reduction.cause, sheet, calculation.days, calculation.personal_days)
   )
 }
 

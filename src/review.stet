@@ -1,9 +1,9 @@
 // The figures and the lines of the review page, apart from how they're drawn.
+import ./calculations { Calculation, Totals }
 import ./checks { Finding, Severity }
 import ./money { Money }
 import ./reductions { Explanation }
 import ./sheets { Sheet }
-import ./statements { Statement, Totals }
 
 pub data Figure { title: Text, amount: Money }
 
@@ -40,7 +40,7 @@ pub fn balance(totals: Totals) -> Figure {
 pub data Item { explanation: Explanation, tag: Text, severity: Severity? = none }
 
 // The findings come first, and then the reductions.
-pub fn item_at(sheet: Sheet, statement: Statement, findings: [Finding], at: Size) -> Item {
+pub fn item_at(sheet: Sheet, calculation: Calculation, findings: [Finding], at: Size) -> Item {
   if findings.get(at) is some(finding) {
     return Item {
       explanation: Explanation {
@@ -56,10 +56,10 @@ pub fn item_at(sheet: Sheet, statement: Statement, findings: [Finding], at: Size
     }
   }
 
-  reduction = statement.reductions[at - findings.size]
+  reduction = calculation.reductions[at - findings.size]
   Item {
     explanation: reductions.explain(
-      reduction.cause, sheet, statement.days, statement.personal_days,
+      reduction.cause, sheet, calculation.days, calculation.personal_days,
     ),
     tag: money.format(-reduction.amount),
   }

@@ -2,15 +2,15 @@
 import extra/term_ui as ui
 import extra/tui { Style }
 import ./app { App }
+import ./calculations { Totals }
 import ./checks { Severity }
 import ./fields { Target }
 import ./money
 import ./review { Figure, Item }
-import ./statements { Totals }
 import ./styles
 
 fn item_at(app: App, at: Size) -> Item {
-  review.item_at(app.sheet, app.statement, app.findings, at)
+  review.item_at(app.sheet, app.calculation, app.findings, at)
 }
 
 table item_style(severity: Severity?) -> Style {
@@ -22,7 +22,7 @@ table item_style(severity: Severity?) -> Style {
 pub fn show(edit app: App) {
   proved require app.page == :review
 
-  breakdown(app.statement.totals)
+  breakdown(app.calculation.totals)
   ui.separator()
   item_list(edit app)
 
@@ -55,7 +55,7 @@ fn figure_row(figure: Figure) {
 }
 
 fn item_list(edit app: App) {
-  count = app.findings.size + app.statement.reductions.size
+  count = app.findings.size + app.calculation.reductions.size
   if count == 0 { return ui.text("Nothing has been taken off this claim.") }
   app.row = ui.list("items", count, app.row, at => {
     item = item_at(app, at)

@@ -3,19 +3,24 @@
 // It's pasted into emails, whose width and font are unknown. So each line names its own figures,
 // and nothing is wrapped or lined up in columns.
 import ./allowances { Day }
+import ./calculations { Calculation, Totals }
 import ./checks { Finding }
 import ./mileage { Drive }
 import ./money { Money, format }
 import ./review { Figure }
 import ./sheets { Sheet }
-import ./statements { Statement, Totals }
 
-pub fn compose(sheet: Sheet, statement: Statement, findings: [Finding], is_saved: Bool) -> Text {
-  claim result.bytes == lines(sheet, statement, findings, is_saved)
+pub fn compose(
+  sheet: Sheet,
+  calculation: Calculation,
+  findings: [Finding],
+  is_saved: Bool,
+) -> Text {
+  claim result.bytes == lines(sheet, calculation, findings, is_saved)
     .flat_map(line => on_one_line(line).bytes + ['\n'])
 
   var text = ""
-  for line in lines(sheet, statement, findings, is_saved) { text.add("{on_one_line(line)}\n") }
+  for line in lines(sheet, calculation, findings, is_saved) { text.add("{on_one_line(line)}\n") }
   text
 }
 
@@ -40,11 +45,16 @@ spec fn stated(title: Str, amount: Money, sheet: Sheet) -> Text {
   "{title}: {format(amount)} {sheet.policy.currency}"
 }
 
-fn lines(sheet: Sheet, statement: Statement, findings: [Finding], is_saved: Bool) -> List<Text> {
+fn lines(
+  sheet: Sheet,
+  calculation: Calculation,
+  findings: [Finding],
+  is_saved: Bool,
+) -> List<Text> {
   // The status and the totals come before any list, so each has a fixed line.
   claim result[3] == if is_saved { "Status: Saved" } else { "Status: Draft" }
 
-  spec totals = statement.totals
+  spec totals = calculation.totals
   claim result[6] == stated("Meal allowances", totals.allowances, sheet)
   claim result[7] == stated("Receipts, own money", totals.own_receipts_allowed, sheet)
   claim result[8] == stated("Mileage", totals.mileage, sheet)
@@ -62,14 +72,14 @@ fn lines(sheet: Sheet, statement: Statement, findings: [Finding], is_saved: Bool
   // Each day, receipt and drive has a line, in order, that ends with its amounts. A list is at
   // least one line long, and has a blank line and a title above it.
   spec first_day = 20
-  spec first_receipt = first_day + max(statement.days.size, 1) + 2
+  spec first_receipt = first_day + max(calculation.days.size, 1) + 2
   spec first_drive = first_receipt + max(sheet.receipts.size, 1) + 2
-  claim every at, day in statement.days {
+  claim every at, day in calculation.days {
     result[first_day + at].ends_with(": {format(day.allowance.paid)}")
   }
 
   claim every at, receipt in sheet.receipts {
-    split = receipt.split(sheet.policy, statement.personal_days)
+    split = receipt.split(sheet.policy, calculation.personal_days)
     result[first_receipt + at].ends_with(
       "total {format(split.total)}, allowed {format(split.allowed)}"
     )
@@ -77,16 +87,16 @@ fn lines(sheet: Sheet, statement: Statement, findings: [Finding], is_saved: Bool
 
   claim every at, drive in sheet.drives {
     result[first_drive + at].ends_with(
-      ": {format(drive.earns(sheet.policy, statement.personal_days))}"
+      ": {format(drive.earns(sheet.policy, calculation.personal_days))}"
     )
   }
 
   heading(sheet, is_saved)
-    + figures(statement.totals, sheet.policy.currency)
-    + section("DAILY ALLOWANCES", statement.days.map(day => day_line(day, sheet)))
-    + section("RECEIPTS", receipt_lines(sheet, statement))
-    + section("MILEAGE", sheet.drives.map(drive => drive_line(drive, sheet, statement)))
-    + section("MISTAKES, WARNINGS AND REDUCTIONS", review_lines(sheet, statement, findings))
+    + figures(calculation.totals, sheet.policy.currency)
+    + section("DAILY ALLOWANCES", calculation.days.map(day => day_line(day, sheet)))
+    + section("RECEIPTS", receipt_lines(sheet, calculation))
+    + section("MILEAGE", sheet.drives.map(drive => drive_line(drive, sheet, calculation)))
+    + section("MISTAKES, WARNINGS AND REDUCTIONS", review_lines(sheet, calculation, findings))
 }
 
 fn heading(sheet: Sheet, is_saved: Bool) -> List<Text> {
@@ -117,23 +127,23 @@ fn day_line(day: Day, sheet: Sheet) -> Text {
   "{day.travel.date}, {sheet.legs[day.travel.leg].to}: {format(day.allowance.paid)}"
 }
 
-fn receipt_lines(sheet: Sheet, statement: Statement) -> List<Text> {
+fn receipt_lines(sheet: Sheet, calculation: Calculation) -> List<Text> {
   List.filled_by(sheet.receipts.size, at => {
     receipt = sheet.receipts[at]
-    split = receipt.split(sheet.policy, statement.personal_days)
+    split = receipt.split(sheet.policy, calculation.personal_days)
     "Receipt {at + 1}, {receipt.date}, {receipt.description} ({receipt.payer.title}): "
       + "total {format(split.total)}, allowed {format(split.allowed)}"
   })
 }
 
-fn drive_line(drive: Drive, sheet: Sheet, statement: Statement) -> Text {
-  "{drive.date}, {drive.route}: {format(drive.earns(sheet.policy, statement.personal_days))}"
+fn drive_line(drive: Drive, sheet: Sheet, calculation: Calculation) -> Text {
+  "{drive.date}, {drive.route}: {format(drive.earns(sheet.policy, calculation.personal_days))}"
 }
 
-fn review_lines(sheet: Sheet, statement: Statement, findings: [Finding]) -> List<Text> {
+fn review_lines(sheet: Sheet, calculation: Calculation, findings: [Finding]) -> List<Text> {
   var written = List<Text>()
-  for at in 0..findings.size + statement.reductions.size {
-    item = review.item_at(sheet, statement, findings, at)
+  for at in 0..findings.size + calculation.reductions.size {
+    item = review.item_at(sheet, calculation, findings, at)
     written.push("{item.explanation.title} ({item.tag})")
     written.push("  {item.explanation.reason}")
   }

@@ -1,7 +1,7 @@
 import ./samples { client_visit }
 
 fn text_of(sheet: Sheet, is_saved: Bool = false) -> Text {
-  compose(sheet, statements.work_out(sheet), checks.findings(sheet), is_saved)
+  compose(sheet, calculations.work_out(sheet), checks.findings(sheet), is_saved)
 }
 
 test "a statement has all of its parts, in order" {

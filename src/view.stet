@@ -69,7 +69,7 @@ fn file_status(app: App) {
 }
 
 fn totals_bar(app: App) {
-  totals = app.statement.totals
+  totals = app.calculation.totals
   balance = review.balance(totals)
   balance_style = if totals.due_to_traveler() >= 0 { styles.good } else { styles.bad }
   currency = app.sheet.policy.currency

@@ -2,6 +2,7 @@
 import file_details
 import io
 import system { FakeDisk }
+import ./calculations
 import ./checks
 import ./claim_files
 import ./fields { Target }
@@ -15,7 +16,6 @@ import ./samples {
   sample_drive, sample_leg, sample_lodging, sample_on, week_in_london, weekend,
 }
 import ./sheets { Sheet }
-import ./statements
 
 with Fs, Disk, FileInfo, FileControl = FakeDisk.new()
 
@@ -204,7 +204,7 @@ test "whatever the size of the amounts, the selected line's name and figures are
   var user = User(sheet)
 
   _ = user.press("3")
-  for day in statements.work_out(sheet).days {
+  for day in calculations.work_out(sheet).days {
     meals = policies.Meal.all.sum(meal => day.allowance.meal_cuts.at(meal))
     user.expect_whole("London", [
       day.allowance.rate,
@@ -266,12 +266,12 @@ test "a day's meals can also be chosen in a form" {
 }
 
 fn User.daily_allowances(self) -> Text {
-  @app.statement.days.map(day => day.allowance.paid.text()).join(" ")
+  @app.calculation.days.map(day => day.allowance.paid.text()).join(" ")
 }
 
 // Expects the review page to have just these lines, each with its words and where Enter leads.
 fn User.expect_review(edit self, lines: [(Str, Target)]) {
-  expect @app.findings.size + @app.statement.reductions.size == lines.size
+  expect @app.findings.size + @app.calculation.reductions.size == lines.size
   _ = @press("17")
   for (words, target) in lines {
     expect has_line(ui.highlighted_text(@frame()), words)
@@ -344,7 +344,7 @@ test "a taxi on a personal day isn't allowed, but only while the legs cover that
   var user = User(week_in_london(weekend, [sample_on(6, :ground, 30)]))
   expect user.press("").contains("450.00 USD")
   expect user.press("2{down}\r\t{clear}2027-03-05\r").contains("280.00 USD")
-  expect user.app.statement.totals.allowances == 250 and user.app.findings.size == 2
+  expect user.app.calculation.totals.allowances == 250 and user.app.findings.size == 2
   expect user.press("7s").contains("The claim is saved.")
   expect user.press("2{down}\r\t{clear}2027-03-09\r").contains("450.00 USD")
   expect user.app.findings.is_empty()
@@ -624,9 +624,9 @@ test "a city's rate is removed and added" {
   var user = User(london_trip())
   expect user.press("6{down.repeat(14)}x").contains("Rate for London: remove it?")
   _ = user.press("y")
-  expect user.app.statement.totals.allowances == 180
+  expect user.app.calculation.totals.allowances == 180
   _ = user.press("alondon\t200\r")
-  expect user.app.statement.totals.allowances == 600
+  expect user.app.calculation.totals.allowances == 600
 }
 
 test "a city that's pasted with an invisible character earns its own rate, with no warning" {
@@ -726,10 +726,10 @@ test "each line of the review page shows its own amount, and opens its own field
     _ = user.press(down)
   }
 
-  statement = statements.work_out(sheet)
-  for reduction in statement.reductions {
+  calculation = calculations.work_out(sheet)
+  for reduction in calculation.reductions {
     explanation =
-      reductions.explain(reduction.cause, sheet, statement.days, statement.personal_days)
+      reductions.explain(reduction.cause, sheet, calculation.days, calculation.personal_days)
     selected = ui.highlighted_text(user.frame())
     expect selected.contains(explanation.title)
     expect selected.contains(" -{money.format(reduction.amount)}")
@@ -1362,6 +1362,6 @@ test "whatever is pressed, the totals and the draft match what's entered" (steps
     _ = user.press("")
   }
 
-  expect user.app.statement.totals == statements.work_out(user.app.sheet).totals
+  expect user.app.calculation.totals == calculations.work_out(user.app.sheet).totals
   expect claim_files.open("trip.json").1 == user.app.sheet
 }

@@ -39,7 +39,8 @@ pub fn Totals.due_to_traveler(self) -> Money {
   @employer_repays() - @traveler_owes()
 }
 
-pub data Statement {
+// All that's worked out from a sheet. The pages and the statement both draw on it.
+pub data Calculation {
   days: List<Day>,
   personal_days: PersonalDays,
   reductions: List<Reduction>,
@@ -71,7 +72,7 @@ pub spec fn taken_for(cause: Cause, sheet: Sheet, days: [Day], personal_days: Pe
   }
 }
 
-pub fn work_out(sheet: Sheet) -> Statement {
+pub fn work_out(sheet: Sheet) -> Calculation {
   claim result.days
     == allowances.for_trip(sheet.legs, sheet.meals, sheet.personal_marks, sheet.policy)
   claim result.personal_days == sheet.personal_days()
@@ -139,7 +140,7 @@ pub fn work_out(sheet: Sheet) -> Statement {
   cuts = reductions.of_days(days)
     + reductions.of_receipts(sheet.receipts, sheet.policy, personal_days)
     + reductions.of_drives(sheet.drives, sheet.policy, personal_days)
-  Statement { days, personal_days, reductions: cuts, totals }
+  Calculation { days, personal_days, reductions: cuts, totals }
 }
 
 // Wherever a company card's receipt is put in a sheet, the employer repays the same, and the
@@ -220,20 +221,20 @@ pub proof fn employer_bears_no_personal_day(sheet: Sheet, date: Date) {
   require sheet.personal_marks.has(date)
   require itinerary.minutes_away_on(sheet.legs, date.day_number()) > 0
 
-  claim if work_out(sheet) returns statement {
-    (every day in statement.days { day.travel.date != date or day.allowance.paid == 0 })
+  claim if work_out(sheet) returns calculation {
+    (every day in calculation.days { day.travel.date != date or day.allowance.paid == 0 })
       and (every drive in sheet.drives {
-        drive.date != date or drive.earns(sheet.policy, statement.personal_days) == 0
+        drive.date != date or drive.earns(sheet.policy, calculation.personal_days) == 0
       })
       and every receipt in sheet.receipts {
-        split = receipt.split(sheet.policy, statement.personal_days)
+        split = receipt.split(sheet.policy, calculation.personal_days)
         match receipt.category {
           :ground => receipt.date != date or split.allowed == 0
           // What's allowed is less than half a cent above the other nights' share of the bill.
           :lodging => receipt.first_night is some(first)
             and 2 * split.allowed.units * receipt.nights
               < 2 * (split.total.units - split.personal.units) * (
-                receipt.nights - statement.personal_days.among(first.day_number(), receipt.nights)
+                receipt.nights - calculation.personal_days.among(first.day_number(), receipt.nights)
               ) + receipt.nights
           else => true
         }
