@@ -28,18 +28,18 @@ pub fn DayLength.percent_paid(self, policy: Policy) -> Percent {
 pub type Allowance {
   pub readonly rate: Amount,
   pub readonly length: DayLength,
-  pub readonly is_personal: Bool,
+  pub readonly is_personal_day: Bool,
   pub readonly length_cut: Amount,
   pub readonly meal_cuts: PerMeal<Amount>,
   pub readonly paid: Amount,
 }
   claim @paid + @length_cut + @meal_cuts.breakfast + @meal_cuts.lunch + @meal_cuts.dinner
-    == @rate - @personal_cut()
+    == @rate - @personal_day_cut()
   claim 0 <= @paid <= @rate
 
 // A personal day loses its whole rate, which leaves nothing for its length or its meals to take.
-pub fn Allowance.personal_cut(self) -> Amount {
-  if @is_personal { @rate } else { 0 }
+pub fn Allowance.personal_day_cut(self) -> Amount {
+  if @is_personal_day { @rate } else { 0 }
 }
 
 // What's left of the rate, in cents, once the day's length is allowed for.
@@ -59,7 +59,7 @@ pub spec fn meal_worth(rate: Amount, percent: Percent, is_provided: Bool) -> Int
 // Meals come off in the order they're eaten, and none takes more than is left.
 pub spec fn has_right_cuts(allowance: Allowance, provided: Provided, policy: Policy) -> Bool {
   (rate, cuts, percents) = (allowance.rate, allowance.meal_cuts, policy.meal_percents)
-  if allowance.is_personal {
+  if allowance.is_personal_day {
     return allowance.paid == 0
       and allowance.length_cut == 0
       and cuts.breakfast == 0
@@ -80,7 +80,7 @@ pub spec fn has_right_cuts(allowance: Allowance, provided: Provided, policy: Pol
 
 fn Allowance.new(rate: Amount, length: DayLength, provided: Provided, policy: Policy) -> Allowance {
   claim never panics
-  claim result.rate == rate and result.length == length and not result.is_personal
+  claim result.rate == rate and result.length == length and not result.is_personal_day
   claim has_right_cuts(result, provided, policy)
 
   // The traveler loses nothing for a meal that they had to buy, whatever else was provided.
@@ -100,12 +100,12 @@ fn Allowance.new(rate: Amount, length: DayLength, provided: Provided, policy: Po
     dinner: take_off_meal(edit left, provided.dinner, money.share(rate, percents.dinner)),
   }
 
-  Allowance { rate, length, is_personal: false, length_cut, meal_cuts, paid: left }
+  Allowance { rate, length, is_personal_day: false, length_cut, meal_cuts, paid: left }
 }
 
-fn Allowance.personal(rate: Amount, length: DayLength) -> Allowance {
+fn Allowance.for_personal_day(rate: Amount, length: DayLength) -> Allowance {
   meal_cuts = PerMeal<Amount> { breakfast: 0, lunch: 0, dinner: 0 }
-  Allowance { rate, length, is_personal: true, length_cut: 0, meal_cuts, paid: 0 }
+  Allowance { rate, length, is_personal_day: true, length_cut: 0, meal_cuts, paid: 0 }
 }
 
 // Returns what was taken off. On a partial day, that may be less than the meal is worth.
@@ -166,7 +166,7 @@ pub fn for_trip(
   }
 
   claim every day in result {
-    day.allowance.is_personal == personal_marks.has(day.travel.date)
+    day.allowance.is_personal_day == personal_marks.has(day.travel.date)
   }
 
   // A day's rate is a single one of the policy's, and never a sum of them.
@@ -184,7 +184,7 @@ pub fn for_trip(
     provided = meals.get(travel.date) else no_meals
     length = day_length(travel.minutes_away, policy)
     allowance = if personal_marks.has(travel.date) {
-      Allowance.personal(rate, length)
+      Allowance.for_personal_day(rate, length)
     } else {
       Allowance(rate, length, provided, policy)
     }

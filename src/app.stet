@@ -331,9 +331,9 @@ pub fn App.toggle_meal(edit self, meal: Meal) {
 }
 
 // Marks the selected day as personal, or clears the mark.
-pub fn App.toggle_personal(edit self) {
+pub fn App.toggle_personal_mark(edit self) {
   day = @calculation.days[@row]
   var sheet = @sheet
-  sheet.set_personal(day.travel.date, not day.allowance.is_personal)
+  sheet.set_personal_mark(day.travel.date, not day.allowance.is_personal_day)
   @set_sheet(sheet)
 }

@@ -63,11 +63,11 @@ fn owed_for(receipt: Receipt, policy: Policy, personal_days: PersonalDays) -> Mo
 
 pub spec fn taken_for(cause: Cause, sheet: Sheet, days: [Day], personal_days: PersonalDays) -> Int {
   match cause {
-    :personal_day(_) | :partial_day(_) | :provided_meal(_, _) =>
+    :allowance_on_personal_day(_) | :partial_day(_) | :provided_meal(_, _) =>
       reductions.taken_from_days(cause, days)
-    :personal(_) | :on_personal_days(_) | :over_limit(_) =>
+    :personal_part(_) | :receipt_on_personal_days(_) | :over_limit(_) =>
       reductions.taken_from_receipts(cause, sheet.receipts, sheet.policy, personal_days)
-    :personal_drive(_) =>
+    :drive_on_personal_day(_) =>
       reductions.taken_from_drives(cause, sheet.drives, sheet.policy, personal_days)
   }
 }
@@ -233,7 +233,7 @@ pub proof fn employer_bears_no_personal_day(sheet: Sheet, date: Date) {
           // What's allowed is less than half a cent above the other nights' share of the bill.
           :lodging => receipt.first_night is some(first)
             and 2 * split.allowed.units * receipt.nights
-              < 2 * (split.total.units - split.personal.units) * (
+              < 2 * (split.total.units - split.personal_part.units) * (
                 receipt.nights - calculation.personal_days.among(first.day_number(), receipt.nights)
               ) + receipt.nights
           else => true

@@ -98,7 +98,7 @@ test "what a mark costs the traveler is never negative, and is what the lines ga
 ) {
   var sheet = trip.sheet()
   before = work_out(sheet)
-  sheet.set_personal(march(day), true)
+  sheet.set_personal_mark(march(day), true)
   after = work_out(sheet)
   cost = before.totals.due_to_traveler() - after.totals.due_to_traveler()
   expect cost >= 0

@@ -66,10 +66,10 @@ test "any number or date reads back from its form" (
 const fractional_fields: List<(Subject, Field, Int)> = [
   (:trip, :advance, 2),
   (:receipt(0), :amount, 3),
-  (:receipt(0), :personal, 3),
+  (:receipt(0), :personal_part, 3),
   (:receipt(0), :rate, 8),
   (:receipt(1), :amount, 2),
-  (:receipt(1), :personal, 2),
+  (:receipt(1), :personal_part, 2),
   (:drive(0), :distance, 1),
   (:policy, :daily_rate, 2),
   (:policy, :fare_limit, 2),

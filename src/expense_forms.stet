@@ -16,7 +16,7 @@ pub fn receipt(sheet: Sheet, at: Size) -> Form {
     :first_night,
     :payer,
     :amount,
-    :personal,
+    :personal_part,
     :currency,
     :rate,
   ])
@@ -38,7 +38,10 @@ pub fn receipt(sheet: Sheet, at: Size) -> Form {
   if current.first_night is some(first_night) { form.fill(:first_night, "{first_night}") }
   form.fill(:payer, current.payer.title)
   form.fill(:amount, money.short_text(current.amount))
-  if current.personal > 0 { form.fill(:personal, money.short_text(current.personal)) }
+  if current.personal > 0 {
+    form.fill(:personal_part, money.short_text(current.personal))
+  }
+
   form.fill(:currency, current.currency)
 
   // A stale rate is left out, so that it has to be entered again.
@@ -58,14 +61,19 @@ pub fn read_receipt(form: Form, rate_into: Currency) -> Receipt {
   first_night: Date? = if has_first_night { form.date(:first_night) } else { none }
   payer = Payer.all[form.choice(:payer)]
   amount = form.number<Thousandths>(:amount, money.max_printed)
-  personal: Thousandths = if form.is_blank(:personal) { 0 } else { form.number(:personal, amount) }
+  personal: Thousandths = if form.is_blank(:personal_part) {
+    0
+  } else {
+    form.number(:personal_part, amount)
+  }
+
   currency = form.currency(:currency)
 
   // In the policy's currency, 1.250 is more likely a slip than a fraction of a cent.
   if currency == rate_into {
     message = "An amount in {currency} has two decimal places at most."
     if form.decimal_places(:amount) > 2 { fail Invalid { field: :amount, message } }
-    if form.decimal_places(:personal) > 2 { fail Invalid { field: :personal, message } }
+    if form.decimal_places(:personal_part) > 2 { fail Invalid { field: :personal_part, message } }
   }
 
   rate = read_rate(form, currency, rate_into)

@@ -19,13 +19,13 @@ test "a receipt in the policy's currency has no rate, and no fraction of a cent"
   expect hotel_with(:currency, "USD") fails Invalid { field: :rate, .. }
 
   var taxi = receipt(london_trip(), 1)
-  taxi.fill(each(Field.amount, Field.personal), "1.255")
+  taxi.fill(each(Field.amount, Field.personal_part), "1.255")
   expect read_receipt(taxi, "USD") fails Invalid { .. }
 }
 
 test "the personal part is at most the whole" {
-  expect hotel_with(:personal, "360").personal == 360
-  expect hotel_with(:personal, "360.01") fails Invalid { field: :personal, .. }
+  expect hotel_with(:personal_part, "360").personal == 360
+  expect hotel_with(:personal_part, "360.01") fails Invalid { field: :personal_part, .. }
 }
 
 test "lodging needs its nights" {

@@ -35,7 +35,7 @@ pub table Field       | label: Str              | placeholder: Str | hint: Str {
   first_night         | "First night"           | "for lodging"    | "The date that you checked in, as YYYY-MM-DD."
   payer               | "Paid with"             | ""               | "Cash from an advance is your own money."
   amount              | "Amount"                | ""               | "The total, in the receipt's currency."
-  personal            | "Personal part"         | "none"           | "How much of that wasn't for business."
+  personal_part       | "Personal part"         | "none"           | "How much of that wasn't for business."
   currency            | "Currency"              | ""               | "A three-letter code, such as EUR."
   rate                | "Exchange rate"         | "if foreign"     | "What 1 of that currency is worth at home."
   route               | "Route"                 | ""               | "Where you drove your own car."

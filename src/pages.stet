@@ -150,7 +150,7 @@ pub fn days(edit app: App) {
       app.sheet.legs[day.travel.leg].to,
       words.duration(day.travel.minutes_away),
       money.format(day.allowance.rate),
-      if day.allowance.is_personal { "Personal" } else { cut_text(day.allowance.length_cut) },
+      if day.allowance.is_personal_day { "Personal" } else { cut_text(day.allowance.length_cut) },
       Meal.all.map(meal => meal_mark(meal, day.provided.at(meal))).join(" "),
       cut_text(Meal.all.sum(meal => day.allowance.meal_cuts.at(meal))),
       money.format(day.allowance.paid),
@@ -162,7 +162,7 @@ pub fn days(edit app: App) {
     if ui.is_pressed(:char(Char(meal.name[0])), help: meal.name) { app.toggle_meal(meal) }
   }
 
-  if ui.is_pressed(:char('p'), help: "personal") { app.toggle_personal() }
+  if ui.is_pressed(:char('p'), help: "personal") { app.toggle_personal_mark() }
   if ui.is_pressed(:enter, help: "edit") {
     app.open(Target(:day(app.calculation.days[app.row].travel.date), :breakfast))
   }

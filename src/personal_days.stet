@@ -56,16 +56,23 @@ spec fn PersonalDays.has_before(self, day_number: Int, count: Int) -> Bool {
     and every at, number in @day_numbers { (number < day_number) == (at < count) }
 }
 
-proof fn count_between(personal: PersonalDays, first_day: Int, days: Int, start: Int, end: Int) {
+proof fn count_between(
+  personal_days: PersonalDays,
+  first_day: Int,
+  days: Int,
+  start: Int,
+  end: Int,
+) {
   require days >= 0
-  require personal.has_before(first_day, start) and personal.has_before(first_day + days, end)
+  require personal_days.has_before(first_day, start)
+    and personal_days.has_before(first_day + days, end)
   decreases days
 
-  claim personal.among(first_day, days) == end - start
+  claim personal_days.among(first_day, days) == end - start
 
   if days > 0 {
-    is_last_personal = end > 0 and personal.day_numbers[end - 1] == first_day + days - 1
-    count_between(personal, first_day, days - 1, start, end - Int(is_last_personal))
+    is_last_personal = end > 0 and personal_days.day_numbers[end - 1] == first_day + days - 1
+    count_between(personal_days, first_day, days - 1, start, end - Int(is_last_personal))
   }
 }
 

@@ -19,6 +19,7 @@ pub data CityRate { city: Text, rate: Amount }
 
 pub type Hours = Int where 0 <= it <= 24
 
+// Claims' files have these names. `personal` is a receipt that's wholly personal spending.
 pub table Category | title: Str {
   fare             | "Fare"
   lodging          | "Lodging"

@@ -23,7 +23,7 @@ pub data Receipt {
   first_night: Date? = none,
   payer: Payer,
   amount: Printed,
-  // The part of `amount` that wasn't for business, such as a film on a hotel's bill.
+  // The personal part of `amount`, such as a film on a hotel's bill. Claims' files have this name.
   personal: Printed = 0,
   currency: Currency,
   rate: Rate,
@@ -38,16 +38,16 @@ pub data Receipt {
 pub type Split {
   pub readonly total: Amount,
   pub readonly allowed: Amount,
-  pub readonly personal: Amount,
+  pub readonly personal_part: Amount,
   pub readonly on_personal_days: Amount,
   pub readonly over_limit: Amount,
 }
-  claim @allowed + @personal + @on_personal_days + @over_limit == @total
+  claim @allowed + @personal_part + @on_personal_days + @over_limit == @total
 
 pub fn Split.disallowed(self) -> Money {
   claim @allowed + result == @total
 
-  @personal + @on_personal_days + @over_limit
+  @personal_part + @on_personal_days + @over_limit
 }
 
 pub fn Receipt.total(self) -> Amount {
@@ -86,7 +86,7 @@ pub fn Receipt.limit(self, policy: Policy, personal_days: PersonalDays) -> Money
 pub fn Receipt.split(self, policy: Policy, personal_days: PersonalDays) -> Split {
   claim never panics
   claim result.total.units == money.nearest_cents(@amount, @rate)
-  claim result.personal.units == money.nearest_cents(@personal, @rate)
+  claim result.personal_part.units == money.nearest_cents(@personal, @rate)
 
   // Personal days take their share of what's left of a stay, and all that's left of a taxi.
   spec rest_cents = money.nearest_cents(@amount, @rate) - money.nearest_cents(@personal, @rate)
@@ -113,8 +113,8 @@ pub fn Receipt.split(self, policy: Policy, personal_days: PersonalDays) -> Split
 
   // The business part is what's left over. If it were converted by itself, it could be a cent off.
   total = @total()
-  personal = money.convert(@personal, @rate) else panic("a part is no more than the total")
-  rest = total - personal
+  personal_part = money.convert(@personal, @rate) else panic("a part is no more than the total")
+  rest = total - personal_part
   on_personal_days: Amount = match @category {
     :lodging => rest.mul_div(@personal_nights(personal_days), @nights, :half_up) else never
     :ground if personal_days.has(@date) => rest
@@ -123,7 +123,7 @@ pub fn Receipt.split(self, policy: Policy, personal_days: PersonalDays) -> Split
 
   business = rest - on_personal_days
   allowed = min(business, @limit(policy, personal_days) else business)
-  Split { total, allowed, personal, on_personal_days, over_limit: business - allowed }
+  Split { total, allowed, personal_part, on_personal_days, over_limit: business - allowed }
 }
 
 pub proof fn personal_days_allow_no_more(

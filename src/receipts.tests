@@ -2,7 +2,7 @@ import ./samples { sample_receipt }
 
 fn parts(receipt: Receipt) -> Text {
   split = receipt.split(policies.example(), PersonalDays([], Set()))
-  "{split.total} = {split.allowed} + {split.personal} personal + {split.over_limit} over"
+  "{split.total} = {split.allowed} + {split.personal_part} personal + {split.over_limit} over"
 }
 
 test "spending is allowed up to its category's limit" {

@@ -10,15 +10,17 @@ import ./receipts { Receipt }
 import ./sheets { Sheet }
 import ./words
 
-// Each case holds the position of a day, a receipt or a drive.
 pub type Cause =
-  | personal_day(Size)
+  // These hold the position of a day.
+  | allowance_on_personal_day(Size)
   | partial_day(Size)
   | provided_meal(Size, Meal)
-  | personal(Size)
-  | on_personal_days(Size)
+  // These hold a receipt's.
+  | personal_part(Size)
+  | receipt_on_personal_days(Size)
   | over_limit(Size)
-  | personal_drive(Size)
+  // This holds a drive's.
+  | drive_on_personal_day(Size)
 
 pub data Reduction { cause: Cause, amount: Amount }
 
@@ -31,7 +33,7 @@ pub spec fn count_lines(found: [Reduction], cause: Cause) -> Int {
 // The cents that this cause took off one of the days.
 pub spec fn taken_from_days(cause: Cause, days: [Day]) -> Int {
   match cause {
-    :personal_day(at) if at < days.size and days[at].allowance.is_personal =>
+    :allowance_on_personal_day(at) if at < days.size and days[at].allowance.is_personal_day =>
       days[at].allowance.rate.units
     :partial_day(at) if at < days.size => days[at].allowance.length_cut.units
     :provided_meal(at, meal) if at < days.size => days[at].allowance.meal_cuts.at(meal).units
@@ -47,8 +49,9 @@ pub spec fn taken_from_receipts(
   personal_days: PersonalDays,
 ) -> Int {
   match cause {
-    :personal(at) if at < entered.size => entered[at].split(policy, personal_days).personal.units
-    :on_personal_days(at) if at < entered.size =>
+    :personal_part(at) if at < entered.size =>
+      entered[at].split(policy, personal_days).personal_part.units
+    :receipt_on_personal_days(at) if at < entered.size =>
       entered[at].split(policy, personal_days).on_personal_days.units
     :over_limit(at) if at < entered.size =>
       entered[at].split(policy, personal_days).over_limit.units
@@ -64,7 +67,7 @@ pub spec fn taken_from_drives(
   personal_days: PersonalDays,
 ) -> Int {
   match cause {
-    :personal_drive(at) if at < drives.size and personal_days.has(drives[at].date) =>
+    :drive_on_personal_day(at) if at < drives.size and personal_days.has(drives[at].date) =>
       drives[at].worth(policy).units
     else => 0
   }
@@ -83,7 +86,7 @@ pub fn of_days(days: [Day]) -> List<Reduction> {
 
   var found = List<Reduction>()
   for at, day in days {
-    note(edit found, :personal_day(at), day.allowance.personal_cut())
+    note(edit found, :allowance_on_personal_day(at), day.allowance.personal_day_cut())
     note(edit found, :partial_day(at), day.allowance.length_cut)
     note(edit found, :provided_meal(at, :breakfast), day.allowance.meal_cuts.breakfast)
     note(edit found, :provided_meal(at, :lunch), day.allowance.meal_cuts.lunch)
@@ -119,8 +122,8 @@ pub fn of_receipts(
     }
 
     split = receipt.split(policy, personal_days)
-    note(edit found, :personal(at), split.personal)
-    note(edit found, :on_personal_days(at), split.on_personal_days)
+    note(edit found, :personal_part(at), split.personal_part)
+    note(edit found, :receipt_on_personal_days(at), split.on_personal_days)
     note(edit found, :over_limit(at), split.over_limit)
   }
 
@@ -142,7 +145,11 @@ pub fn of_drives(drives: [Drive], policy: Policy, personal_days: PersonalDays) -
 
   var found = List<Reduction>()
   for at, drive in drives {
-    note(edit found, :personal_drive(at), drive.worth(policy) - drive.earns(policy, personal_days))
+    note(
+      edit found,
+      :drive_on_personal_day(at),
+      drive.worth(policy) - drive.earns(policy, personal_days),
+    )
   }
 
   found
@@ -168,7 +175,7 @@ pub data Explanation { title: Text, reason: Text, entry: Target, rule: Field? = 
 // drive.
 pub spec fn is_entry_for(target: Target, cause: Cause, sheet: Sheet, days: [Day]) -> Bool {
   match cause {
-    :personal_day(at) => at < days.size
+    :allowance_on_personal_day(at) => at < days.size
       and target.subject == :day(days[at].travel.date)
       and target.field == :personal_day
     :partial_day(at) => at < days.size and target.subject is :leg(leg) and match target.field {
@@ -179,8 +186,8 @@ pub spec fn is_entry_for(target: Target, cause: Cause, sheet: Sheet, days: [Day]
     :provided_meal(at, meal) => at < days.size
       and target.subject == :day(days[at].travel.date)
       and (meal, target.field) is (:breakfast, :breakfast) | (:lunch, :lunch) | (:dinner, :dinner)
-    :personal(at) => target.subject == :receipt(at) and target.field == :personal
-    :on_personal_days(at) => at < sheet.receipts.size
+    :personal_part(at) => target.subject == :receipt(at) and target.field == :personal_part
+    :receipt_on_personal_days(at) => at < sheet.receipts.size
       and target.subject == :receipt(at)
       and match sheet.receipts[at].category {
         :lodging => target.field == :first_night
@@ -192,7 +199,7 @@ pub spec fn is_entry_for(target: Target, cause: Cause, sheet: Sheet, days: [Day]
         :meal | :personal => target.field == :category
         else => target.field == :amount
       }
-    :personal_drive(at) => target.subject == :drive(at) and target.field == :date
+    :drive_on_personal_day(at) => target.subject == :drive(at) and target.field == :date
   }
 }
 
@@ -228,15 +235,15 @@ pub fn explain(
   claim result.rule == rule_for(cause, sheet, days)
 
   match cause {
-    :personal_day(at) => explain_personal_day(days[at], sheet.policy)
+    :allowance_on_personal_day(at) => explain_personal_day(days[at], sheet.policy)
     :partial_day(at) => explain_partial_day(days[at], sheet)
     :provided_meal(at, meal) => explain_meal(days[at], meal, sheet.policy)
-    :personal(at) => explain_personal(sheet.receipts[at], at)
-    :on_personal_days(at) if sheet.receipts[at].category == :lodging =>
+    :personal_part(at) => explain_personal_part(sheet.receipts[at], at)
+    :receipt_on_personal_days(at) if sheet.receipts[at].category == :lodging =>
       explain_personal_nights(sheet.receipts[at], at, sheet.policy, personal_days)
-    :on_personal_days(at) => explain_personal_taxi(sheet.receipts[at], at)
+    :receipt_on_personal_days(at) => explain_personal_taxi(sheet.receipts[at], at)
     :over_limit(at) => explain_limit(sheet.receipts[at], at, sheet.policy, personal_days)
-    :personal_drive(at) => explain_personal_drive(sheet.drives[at], at)
+    :drive_on_personal_day(at) => explain_personal_drive(sheet.drives[at], at)
   }
 }
 
@@ -297,7 +304,7 @@ fn explain_meal(day: Day, meal: Meal, policy: Policy) -> Explanation {
   }
 }
 
-fn explain_personal(receipt: Receipt, at: Size) -> Explanation {
+fn explain_personal_part(receipt: Receipt, at: Size) -> Explanation {
   var reason =
     "{money.short_text(receipt.personal).with_commas()} {receipt.currency} wasn't for business"
   if receipt.currency != receipt.rate_into {
@@ -307,7 +314,7 @@ fn explain_personal(receipt: Receipt, at: Size) -> Explanation {
   Explanation {
     title: "Receipt {at + 1}, {receipt.description}: personal part",
     reason: "{reason}. {consequence(receipt)}",
-    entry: Target(:receipt(at), :personal),
+    entry: Target(:receipt(at), :personal_part),
   }
 }
 
@@ -321,7 +328,7 @@ fn explain_personal_nights(
   count = receipt.personal_nights(personal_days).with_noun("personal night", "personal nights")
   Explanation {
     title: "Receipt {at + 1}, {receipt.description}: {count} of {receipt.nights.with_commas()}",
-    reason: "Lodging came to {format(split.total - split.personal)} for {receipt.nights.with_noun("night", "nights")}, "
+    reason: "Lodging came to {format(split.total - split.personal_part)} for {receipt.nights.with_noun("night", "nights")}, "
       + "and this is the share for {count}. {consequence(receipt)}",
     entry: Target(:receipt(at), :first_night),
   }

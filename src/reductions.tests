@@ -31,7 +31,7 @@ test "each reduction says why, and which fields are behind it" {
     That takes off 30% of the London rate of 100.00.
     Thu 4 Mar: partial day, arrived at 13:00 [arrival_time, partial_day_percent]
     Away 13h. Under 24 hours pays 75% of the London rate of 100.00.
-    Receipt 1, Lodging: personal part [personal, no rule]
+    Receipt 1, Lodging: personal part [personal_part, no rule]
     20.00 GBP wasn't for business, at a rate of 1.27. It was on the company card, so you owe this much.
     Receipt 1, Lodging: over the limit [amount, lodging_limit]
     Lodging came to 431.80, and the limit is 200.00 a night for 2 nights. It was on the company card, so you owe this much.
@@ -70,7 +70,7 @@ test "each thing that personal days take off says why" {
     That takes off all of the London rate of 100.00.
     Tue 9 Mar: personal day [personal_day, no rule]
     That takes off all of the London rate of 100.00.
-    Receipt 1, Hotel: personal part [personal, no rule]
+    Receipt 1, Hotel: personal part [personal_part, no rule]
     30.00 GBP wasn't for business, at a rate of 1.27. It was on the company card, so you owe this much.
     Receipt 1, Hotel: 2 personal nights of 5 [first_night, no rule]
     Lodging came to 1,104.90 for 5 nights, and this is the share for 2 personal nights. It was on the company card, so you owe this much.

@@ -203,7 +203,7 @@ pub data Trip {
 pub fn Trip.sheet(self) -> Sheet {
   var sheet = Sheet { traveler: "Ada Quill", legs: legs_of(@hops) }
   for at, provided in @meals { sheet.set_meals(march(at + 1), provided) }
-  for at, is_marked in @marks { sheet.set_personal(march(at + 1), is_marked) }
+  for at, is_marked in @marks { sheet.set_personal_mark(march(at + 1), is_marked) }
   for at, purchase in @purchases {
     amount = Thousandths.units((purchase.business + purchase.personal) * 10)
     is_lodging = purchase.category == :lodging

@@ -34,8 +34,8 @@ pub fn Sheet.set_meals(edit self, date: Date, provided: Provided) {
   }
 }
 
-pub fn Sheet.set_personal(edit self, date: Date, is_personal: Bool) {
-  if is_personal { @personal_marks.add(date) } else { @personal_marks.swap_remove(date) }
+pub fn Sheet.set_personal_mark(edit self, date: Date, is_marked: Bool) {
+  if is_marked { @personal_marks.add(date) } else { @personal_marks.swap_remove(date) }
 }
 
 pub fn Sheet.personal_days(self) -> PersonalDays { PersonalDays(@legs, @personal_marks) }

@@ -89,5 +89,5 @@ pub fn read_day(edit sheet: Sheet, date: Date, form: Form) {
   }
 
   sheet.set_meals(date, provided)
-  sheet.set_personal(date, form.text(:personal_day) == "Yes")
+  sheet.set_personal_mark(date, form.text(:personal_day) == "Yes")
 }

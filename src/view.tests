@@ -373,7 +373,7 @@ test "each kind of spending on a personal day has its own lines" {
       ("Receipt 3 is dated Sat 6 Mar, a personal day Check", Target(:receipt(2), :date)),
     ],
     [
-      ("Receipt 1, Taxi or parking: personal part -5.00", Target(:receipt(0), :personal)),
+      ("Receipt 1, Taxi or parking: personal part -5.00", Target(:receipt(0), :personal_part)),
       ("Receipt 1, Taxi or parking: on a personal day -90.00", Target(:receipt(0), :date)),
       ("Receipt 4, Own meal: not allowed -25.00", Target(:receipt(3), :category)),
       ("Drive 1, Tour: on a personal day -14.50", Target(:drive(0), :date)),
@@ -405,7 +405,7 @@ test "personal nights come off a bill after its personal part, and before its li
   user.expect_weekend_review(
     [],
     [
-      ("Receipt 1, Hotel: personal part -38.10", Target(:receipt(0), :personal)),
+      ("Receipt 1, Hotel: personal part -38.10", Target(:receipt(0), :personal_part)),
       ("Receipt 1, Hotel: 2 personal nights of 5 -441.96", Target(:receipt(0), :first_night)),
       ("Receipt 1, Hotel: over the limit -62.94", Target(:receipt(0), :amount)),
     ],
@@ -431,7 +431,7 @@ test "with a personal day, a blank first night stops a save, and one outside the
   first_night = Target(:receipt(0), :first_night)
   row = "1 9 Mar Hotel Own money 900.00 GBP 1,143.00 1,000.00 143.00"
   cuts: List<(Str, Target)> = [
-    ("Receipt 1, Hotel: personal part -38.10", Target(:receipt(0), :personal)),
+    ("Receipt 1, Hotel: personal part -38.10", Target(:receipt(0), :personal_part)),
     ("Receipt 1, Hotel: over the limit -104.90", Target(:receipt(0), :amount)),
   ]
   expect has_line(user.press("4"), row)
@@ -699,7 +699,7 @@ test "a claim that was saved with its days at home paid opens as a draft, and is
 test "the review page jumps to the field behind a reduction, and comes back" {
   var user = User(london_trip())
   expect user.press("7{down.repeat(4)}\r").contains("Personal part")
-  expect user.session.focused_name() == "personal"
+  expect user.session.focused_name() == "personal_part"
   expect not user.press("{clear}\r").contains("personal part")
   expect user.app.page == :review and user.app.row == 4
 }
