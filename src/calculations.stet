@@ -65,7 +65,7 @@ pub spec fn taken_for(cause: Cause, sheet: Sheet, days: [Day], personal_days: Pe
   match cause {
     :allowance_on_personal_day(_) | :partial_day(_) | :provided_meal(_, _) =>
       reductions.taken_from_days(cause, days)
-    :personal_part(_) | :receipt_on_personal_days(_) | :over_limit(_) =>
+    :personal_part(_) | :receipt_on_personal_days(_) | :over_limit(_) | :never_allowed(_) =>
       reductions.taken_from_receipts(cause, sheet.receipts, sheet.policy, personal_days)
     :drive_on_personal_day(_) =>
       reductions.taken_from_drives(cause, sheet.drives, sheet.policy, personal_days)

@@ -41,13 +41,14 @@ pub type Split {
   pub readonly personal_part: Amount,
   pub readonly on_personal_days: Amount,
   pub readonly over_limit: Amount,
+  pub readonly never_allowed: Amount,
 }
-  claim @allowed + @personal_part + @on_personal_days + @over_limit == @total
+  claim @allowed + @personal_part + @on_personal_days + @over_limit + @never_allowed == @total
 
 pub fn Split.disallowed(self) -> Money {
   claim @allowed + result == @total
 
-  @personal_part + @on_personal_days + @over_limit
+  @personal_part + @on_personal_days + @over_limit + @never_allowed
 }
 
 pub fn Receipt.total(self) -> Amount {
@@ -110,6 +111,7 @@ pub fn Receipt.split(self, policy: Policy, personal_days: PersonalDays) -> Split
 
   // The employer pays for no meal twice, and for nothing personal.
   claim if @category is :meal | :personal or @personal == @amount { result.allowed == 0 }
+  claim result.never_allowed.units == if @category is :meal | :personal { rest_cents } else { 0 }
 
   // The business part is what's left over. If it were converted by itself, it could be a cent off.
   total = @total()
@@ -121,9 +123,17 @@ pub fn Receipt.split(self, policy: Policy, personal_days: PersonalDays) -> Split
     else => 0
   }
 
-  business = rest - on_personal_days
+  never_allowed: Amount = if @category is :meal | :personal { rest } else { 0 }
+  business = rest - on_personal_days - never_allowed
   allowed = min(business, @limit(policy, personal_days) else business)
-  Split { total, allowed, personal_part, on_personal_days, over_limit: business - allowed }
+  Split {
+    total,
+    allowed,
+    personal_part,
+    on_personal_days,
+    over_limit: business - allowed,
+    never_allowed,
+  }
 }
 
 pub proof fn personal_days_allow_no_more(

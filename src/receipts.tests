@@ -1,7 +1,11 @@
 import ./samples { sample_receipt }
 
+fn split_of(receipt: Receipt) -> Split {
+  receipt.split(policies.example(), PersonalDays([], Set()))
+}
+
 fn parts(receipt: Receipt) -> Text {
-  split = receipt.split(policies.example(), PersonalDays([], Set()))
+  split = split_of(receipt)
   "{split.total} = {split.allowed} + {split.personal_part} personal + {split.over_limit} over"
 }
 
@@ -9,7 +13,13 @@ test "spending is allowed up to its category's limit" {
   expect parts(sample_receipt(:ground, 80)) == "80.00 = 80.00 + 0.00 personal + 0.00 over"
   expect parts(sample_receipt(:ground, 80.01)) == "80.01 = 80.00 + 0.00 personal + 0.01 over"
   expect parts(sample_receipt(:fare, 5000)) == "5000.00 = 5000.00 + 0.00 personal + 0.00 over"
-  expect parts(sample_receipt(:meal, 12)) == "12.00 = 0.00 + 0.00 personal + 12.00 over"
+}
+
+test "an own meal or personal spending is never allowed, which isn't being over a limit" {
+  receipt = sample_receipt(each(Category.meal, Category.personal), 12)
+  expect parts(receipt) == "12.00 = 0.00 + 0.00 personal + 0.00 over"
+  expect split_of(receipt).never_allowed == 12
+  expect split_of(Receipt { ..receipt, personal: 2 }).never_allowed == 10
 }
 
 test "a hotel's limit is for each night, and applies after the personal part comes off" {

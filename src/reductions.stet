@@ -19,6 +19,7 @@ pub type Cause =
   | personal_part(Size)
   | receipt_on_personal_days(Size)
   | over_limit(Size)
+  | never_allowed(Size)
   // This holds a drive's.
   | drive_on_personal_day(Size)
 
@@ -55,6 +56,8 @@ pub spec fn taken_from_receipts(
       entered[at].split(policy, personal_days).on_personal_days.units
     :over_limit(at) if at < entered.size =>
       entered[at].split(policy, personal_days).over_limit.units
+    :never_allowed(at) if at < entered.size =>
+      entered[at].split(policy, personal_days).never_allowed.units
     else => 0
   }
 }
@@ -125,6 +128,7 @@ pub fn of_receipts(
     note(edit found, :personal_part(at), split.personal_part)
     note(edit found, :receipt_on_personal_days(at), split.on_personal_days)
     note(edit found, :over_limit(at), split.over_limit)
+    note(edit found, :never_allowed(at), split.never_allowed)
   }
 
   found
@@ -193,12 +197,10 @@ pub spec fn is_entry_for(target: Target, cause: Cause, sheet: Sheet, days: [Day]
         :lodging => target.field == :first_night
         else => target.field == :date
       }
-    :over_limit(at) => at < sheet.receipts.size
-      and target.subject == :receipt(at)
-      and match sheet.receipts[at].category {
-        :meal | :personal => target.field == :category
-        else => target.field == :amount
-      }
+    :over_limit(at) =>
+      at < sheet.receipts.size and target.subject == :receipt(at) and target.field == :amount
+    :never_allowed(at) =>
+      at < sheet.receipts.size and target.subject == :receipt(at) and target.field == :category
     :drive_on_personal_day(at) => target.subject == :drive(at) and target.field == :date
   }
 }
@@ -243,6 +245,7 @@ pub fn explain(
       explain_personal_nights(sheet.receipts[at], at, sheet.policy, personal_days)
     :receipt_on_personal_days(at) => explain_personal_taxi(sheet.receipts[at], at)
     :over_limit(at) => explain_limit(sheet.receipts[at], at, sheet.policy, personal_days)
+    :never_allowed(at) => explain_never_allowed(sheet.receipts[at], at)
     :drive_on_personal_day(at) => explain_personal_drive(sheet.drives[at], at)
   }
 }
@@ -348,21 +351,6 @@ fn explain_limit(
   policy: Policy,
   personal_days: PersonalDays,
 ) -> Explanation {
-  name = "Receipt {at + 1}, {receipt.description}"
-  rule = fields.limit(receipt.category) else {
-    why = if receipt.category == :meal {
-      "The daily allowance pays for your own meals."
-    } else {
-      "It's personal spending."
-    }
-
-    return Explanation {
-      title: "{name}: not allowed",
-      reason: "{why} {consequence(receipt)}",
-      entry: Target(:receipt(at), :category),
-    }
-  }
-
   split = receipt.split(policy, personal_days)
   limit = policy.limit(receipt.category) else panic("a receipt that's over a limit has one")
   span = if receipt.category == :lodging {
@@ -374,11 +362,25 @@ fn explain_limit(
   }
 
   Explanation {
-    title: "{name}: over the limit",
+    title: "Receipt {at + 1}, {receipt.description}: over the limit",
     reason: "{receipt.category.title} came to {format(split.allowed + split.over_limit)}, and the limit is "
       + "{format(limit)} {span}. {consequence(receipt)}",
     entry: Target(:receipt(at), :amount),
-    rule,
+    rule: fields.limit(receipt.category),
+  }
+}
+
+fn explain_never_allowed(receipt: Receipt, at: Size) -> Explanation {
+  why = if receipt.category == :meal {
+    "The daily allowance pays for your own meals."
+  } else {
+    "It's personal spending."
+  }
+
+  Explanation {
+    title: "Receipt {at + 1}, {receipt.description}: not allowed",
+    reason: "{why} {consequence(receipt)}",
+    entry: Target(:receipt(at), :category),
   }
 }
 
