@@ -2,7 +2,7 @@
 import system { Setting }
 import ./calculations { Calculation }
 import ./checks { Finding }
-import ./claim_files { ClaimFile, Loss }
+import ./claim_files { ClaimFile, Status }
 import ./editing
 import ./fields { Field, Subject, Target }
 import ./forms { Form, Invalid }
@@ -37,9 +37,6 @@ pub data CannotStart { message: LogLine }
 pub type App {
   pub readonly file: ClaimFile,
   policy_path: Path,
-  pub readonly has_unwritten_changes: Bool = false,
-  // Whether the file has been found without the saved claim, since this window last saved it.
-  is_save_lost: Bool = false,
   pub readonly sheet: Sheet,
   // These two are shared, since the App is copied for each key.
   pub readonly calculation: Frozen<Calculation>,
@@ -71,7 +68,7 @@ pub fn App.start(claim_name: Setting, policy_path: Path) -> App {
   // The traveler is told just if the figures that would be paid are wrong.
   claim if succeeds {
     (result.notice is some(notice) and notice.is_error)
-      == (result.file.saved is some(saved) and not claim_files.adds_up(saved))
+      == (result.file.last_saved is some(saved) and not claim_files.adds_up(saved))
   }
 
   (file, entered) = claim_files.open(claim_name) catch e {
@@ -84,7 +81,7 @@ pub fn App.start(claim_name: Setting, policy_path: Path) -> App {
 
   sheet = entered else Sheet { policy: company_policy else policies.example() }
   var app = App.new(file, sheet, policy_path)
-  if app.file.saved is some(saved) and not saved.has_right_figures() {
+  if app.file.last_saved is some(saved) and not saved.has_right_figures() {
     app.report_error(
       "The saved figures don't match the claim that was saved. Save it again on page {Page.review.key}."
     )
@@ -101,33 +98,31 @@ pub fn App.start(claim_name: Setting, policy_path: Path) -> App {
 
 // Every change goes through here, so that neither the screen nor the draft is stale.
 fn App.set_sheet(edit self, take sheet: Sheet) {
-  claim identical(@sheet, old sheet) and identical(@file.saved, old @file.saved)
-  claim @has_unwritten_changes
+  claim identical(@sheet, old sheet) and identical(@file.last_saved, old @file.last_saved)
+  claim @status() == :not_on_disk
     or any ClaimFile.keep_draft(_, kept) returned _ { identical(kept, @sheet) }
 
   @calculation = Frozen.of(calculations.work_out(sheet))
   @findings = Frozen.of(checks.findings(sheet))
   @sheet = sheet
-  @has_unwritten_changes = true
-  @write_draft() catch e { @report_error("Your changes aren't on disk: {e}.") }
+  @file.keep_draft(@sheet) catch e { @report_error("Your changes aren't on disk: {e}.") }
 }
 
-pub fn App.write_draft(edit self) {
-  if not @has_unwritten_changes { return }
-  @file.keep_draft(@sheet)
-  @has_unwritten_changes = false
+pub fn App.retry_draft(edit self) {
+  if @status() == :not_on_disk { @file.keep_draft(@sheet) }
 }
 
 fn App.report(edit self, text: Str) { @notice = Notice { text } }
 
-// If one key causes two errors, both are shown.
+// This replaces good news, but if one key causes two errors, both are shown.
 fn App.report_error(edit self, text: Str) {
-  all: Text = if @notice is some(earlier) and earlier.is_error {
-    "{earlier.text} {text}"
-  } else {
-    text
-  }
+  if @notice is some(earlier) and not earlier.is_error { @notice = none }
+  @add_error(text)
+}
 
+// Shows this after whatever has been reported already.
+fn App.add_error(edit self, text: Str) {
+  all: Text = if @notice is some(earlier) { "{earlier.text} {text}" } else { text }
   @notice = Notice { text: all, is_error: true }
 }
 
@@ -154,33 +149,10 @@ fn unconverted_notice(sheet: Sheet, was: Policy) -> Text? {
   "{changes}Nothing was converted, so check what you entered."
 }
 
-// Whether the screen and the statement say Saved. The file's figures may have been edited by hand,
-// or worked out by an earlier version.
-pub fn App.is_saved(self) -> Bool {
-  spec totals = calculations.work_out(@sheet).totals
-  claim result
-    == (not @has_unwritten_changes
-      and not @is_save_lost
-      and @file.saved is some(saved)
-      and saved.sheet == @sheet
-      and saved.totals == totals
-      and saved.employer_repays == totals.employer_repays()
-      and saved.traveler_owes == totals.traveler_owes()
-      and saved.due_to_traveler == totals.due_to_traveler())
+pub fn App.status(self) -> Status {
+  claim result == @file.status(@sheet, calculations.work_out(@sheet).totals)
 
-  not @has_unwritten_changes
-    and not @is_save_lost
-    and @file.has_saved(@sheet)
-    and @file.saved is some(saved)
-    and saved.has_figures(@calculation.totals)
-}
-
-// If the screen says Saved and the file doesn't bear that out, stops it and returns the reason.
-fn App.recheck_saved(edit self) -> Loss? {
-  if not @is_saved() { return none }
-  loss = @file.find_loss()
-  @is_save_lost = loss is not none
-  loss
+  @file.status(@sheet, @calculation.totals)
 }
 
 pub fn App.save(edit self) {
@@ -189,20 +161,21 @@ pub fn App.save(edit self) {
 
   claim before ClaimFile.save(_, sheet) { identical(sheet, old @sheet) }
   claim ClaimFile.save called
-  claim ClaimFile.save returned _ or @has_unwritten_changes == old @has_unwritten_changes
+  claim ClaimFile.save returned _
+    or (@status() == :not_on_disk) == ((old self).status() == :not_on_disk)
 
   // After a save that failed, the screen only goes on saying Saved if the file bears that out.
   claim ClaimFile.save returned _
-    or @is_saved() == ((old self).is_saved() and ClaimFile.find_loss returned none)
+    or (@status() == :saved)
+      == ((old self).status() == :saved
+        and claim_files.was_found_saved(@file.name, @sheet, @calculation.totals))
 
   @file.save(@sheet) catch e {
     if e is claim_files.SaveRefused(:has_mistakes) { @row = 0 }  // They're listed first.
-    _ = @recheck_saved()
+    _ = @file.recheck(@sheet, @calculation.totals)
     return @report_error("The claim isn't saved: {e}.")
   }
 
-  @has_unwritten_changes = false
-  @is_save_lost = false
   @report("The claim is saved.")
 }
 
@@ -216,23 +189,16 @@ pub fn App.write_statement(edit self) {
       and findings == checks.findings(sheet)
   }
 
-  // It has the screen's status unless the file belies that, and then the screen follows it.
-  claim before statement_text.compose(_, _, _, is_saved) {
-    is_saved == ((old self).is_saved() and not ClaimFile.find_loss returned some(_))
+  // It says Saved just if the screen did, and the file, when it's read again, bears that out.
+  claim before statement_text.compose(sheet, calculation, _, status) {
+    ClaimFile.recheck called
+      and (status == :saved)
+        == ((old self).status() == :saved
+          and claim_files.was_found_saved(old @file.name, sheet, calculation.totals))
   }
 
-  claim every statement_text.compose(_, _, _, is_saved) returned _ { is_saved == @is_saved() }
-
-  // It only says Saved if the file has just been read, and has this sheet saved with these figures.
-  claim before statement_text.compose(sheet, calculation, _, is_saved) {
-    if is_saved {
-      last claim_files.open(name) returned (found, _)
-        and identical(name, old @file.name)
-        and found.saved is some(saved)
-        and saved.sheet == sheet
-        and saved.has_figures(calculation.totals)
-    }
-  }
+  // The screen then agrees with it.
+  claim every statement_text.compose(_, _, _, status) returned _ { status == @status() }
 
   claim before statement_files.save(_, _, text) {
     last statement_text.compose returned composed and text == composed
@@ -242,18 +208,19 @@ pub fn App.write_statement(edit self) {
 
   // It doesn't save the claim, or change it.
   claim never uses ClaimFile.write
-  claim identical(self, App { ..old self, notice: @notice, is_save_lost: @is_save_lost })
+  claim identical(self, App { ..old self, notice: @notice, file: @file })
+  claim claim_files.differ_only_in_loss(@file, old @file)
 
-  warning = if @recheck_saved() is some(loss) { " {loss}, so this is now a draft." } else { "" }
-  text = statement_text.compose(@sheet, @calculation, @findings, @is_saved())
-  path = statement_files.save(@file.name, @policy_path, text) catch e {
-    return @report_error("Can't write the statement: {e}.{warning}")
+  loss = @file.recheck(@sheet, @calculation.totals)
+  text = statement_text.compose(@sheet, @calculation, @findings, @status())
+  {
+    path = statement_files.save(@file.name, @policy_path, text)
+    @report("The statement is in {path}.")
+  } catch e {
+    @report_error("Can't write the statement: {e}.")
   }
 
-  @notice = Notice {
-    text: "The statement is in {path}.{warning}",
-    is_error: not warning.is_empty(),
-  }
+  if loss is some(reason) { @add_error("{reason}, so this is now a draft.") }
 }
 
 pub fn App.turn_to(edit self, page: Page) {
@@ -290,7 +257,7 @@ pub fn App.answer_yes(edit self) {
   question = @question.take() else return
   match question {
     :remove(subject) => @set_sheet(editing.remove(@sheet, subject))
-    :revert => @set_sheet(@file.saved?.sheet else panic("it's only asked once there's a save"))
+    :revert => @set_sheet(@file.last_saved?.sheet else panic("it's only asked once there's a save"))
     :load_policy => @load_policy() catch e {
       @report_error("Can't read the company's policy: {e}.")
     }

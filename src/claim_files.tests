@@ -14,7 +14,7 @@ fn changed_trip() -> Sheet { Sheet { ..london_trip(), advance: 5 } }
 test "any draft reads back" (sheet: Sheet) {
   var claim_file = file()
   claim_file.keep_draft(sheet)
-  expect reopened_sheet() == sheet and file().saved is none
+  expect reopened_sheet() == sheet and file().last_saved is none
 }
 
 test "a draft leaves the saved claim as it was" {
@@ -22,8 +22,8 @@ test "a draft leaves the saved claim as it was" {
   claim_file.save(london_trip())
   claim_file.keep_draft(changed_trip())
   expect reopened_sheet() == changed_trip()
-  expect file().saved?.sheet == london_trip()
-  expect file().saved is some(saved)
+  expect file().last_saved?.sheet == london_trip()
+  expect file().last_saved is some(saved)
     and saved.employer_repays == 406.83
     and saved.traveler_owes == 257.20
     and saved.due_to_traveler == 149.63
@@ -38,7 +38,7 @@ test "any claim is saved with its own figures, which a later draft leaves alone"
   sheet = trip.sheet()
   if sheet.legs.is_empty() {
     expect claim_file.save(sheet) fails SaveRefused.has_mistakes
-    expect file().saved?.sheet == london_trip()
+    expect file().last_saved?.sheet == london_trip()
     return
   }
 
@@ -47,7 +47,7 @@ test "any claim is saved with its own figures, which a later draft leaves alone"
   totals = calculations.work_out(sheet).totals
   repays = totals.allowances + totals.mileage + totals.own_receipts_allowed
   owes = totals.advance + totals.card_receipts_disallowed
-  expect file().saved == SavedClaim {
+  expect file().last_saved == SavedClaim {
     employer_repays: repays,
     traveler_owes: owes,
     due_to_traveler: repays - owes,
@@ -64,7 +64,7 @@ test "a save that failed isn't slipped in with the next draft" {
   expect claim_file.save(london_trip()) fails io.Error { reason: :full, .. }
   Fs.free_bytes = 1_000_000
   claim_file.keep_draft(changed_trip())
-  expect file().saved is none
+  expect file().last_saved is none
 }
 
 test "of two windows that save at once, one is told that it lost" {
@@ -80,7 +80,7 @@ test "of two windows that save at once, one is told that it lost" {
 
   expect results != [true, true]
   for at, was_saved in results {
-    if was_saved { expect file().saved?.sheet == windows[at].1 }
+    if was_saved { expect file().last_saved?.sheet == windows[at].1 }
   }
 }
 
@@ -104,7 +104,7 @@ test "a window whose save was refused can't erase the same claim once another ha
   expect second.save(london_trip()) fails SaveRefused.changed_elsewhere
   first.save(london_trip())
   expect second.keep_draft(changed_trip()) fails SaveRefused.changed_elsewhere
-  expect file().saved?.sheet == london_trip()
+  expect file().last_saved?.sheet == london_trip()
 }
 
 type Action = reopen | draft | save
@@ -114,7 +114,7 @@ data Step { is_second_window: Bool, action: Action, is_changed_trip: Bool }
 type Steps = List<Step> where it.size <= 40
 
 // The saved sheet, and the one to carry on with.
-fn on_disk() -> (Sheet?, Sheet?) { (file().saved?.sheet, reopened_sheet()) }
+fn on_disk() -> (Sheet?, Sheet?) { (file().last_saved?.sheet, reopened_sheet()) }
 
 test "a window only replaces what it last read or wrote" (steps: Steps) {
   var windows = [file(), file()], seen = [on_disk(), on_disk()]
@@ -157,7 +157,7 @@ test "whatever fails during a save, the draft survives, and a save that succeede
 
   Disk.restart(Sim.below(9))
   expect reopened_sheet() == changed_trip()
-  saved = file().saved else panic("the saved claim is gone")
+  saved = file().last_saved else panic("the saved claim is gone")
   is_new = saved.sheet == changed_trip() and saved.traveler_owes == 62.20
   is_old = saved.sheet == london_trip() and saved.traveler_owes == 257.20
   expect is_new or (is_old and not was_saved)
@@ -168,7 +168,7 @@ test "whatever fails while a draft is written, the saved claim survives, and the
   claim_file.save(london_trip())
   simulate(() => claim_file.keep_draft(changed_trip()) catch _ {})
   Disk.restart(Sim.below(9))
-  expect file().saved?.sheet == london_trip()
+  expect file().last_saved?.sheet == london_trip()
   expect reopened_sheet() == london_trip() or reopened_sheet() == changed_trip()
 
   claim_file.keep_draft(Sheet {})

@@ -58,7 +58,7 @@ pub fn main() -> u8 {
   }
 
   // Each change was written as it was made, so this only has work to do if that failed.
-  app.write_draft() catch e {
+  app.retry_draft() catch e {
     Console.print(app.file.text_with_draft(app.sheet))
     return io.report(1, "tripclaim: can't write the claim, so it's printed above: {e}")
   }

@@ -28,8 +28,9 @@ pub fn show(edit app: App) {
 
   if ui.is_pressed(:char('s'), help: "save") { app.save() }
   if ui.is_pressed(:char('t'), help: "statement") { app.write_statement() }
-  can_revert = app.file.saved is not none and not app.file.has_saved(app.sheet)
-  if can_revert and ui.is_pressed(:char('r'), help: "revert") { app.question = :revert }
+  if app.file.can_revert(app.sheet) and ui.is_pressed(:char('r'), help: "revert") {
+    app.question = :revert
+  }
 }
 
 fn breakdown(totals: Totals) {

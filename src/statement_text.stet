@@ -5,6 +5,7 @@
 import ./allowances { Day }
 import ./calculations { Calculation, Totals }
 import ./checks { Finding }
+import ./claim_files { Status }
 import ./mileage { Drive }
 import ./money { Money, format }
 import ./review { Figure }
@@ -14,13 +15,13 @@ pub fn compose(
   sheet: Sheet,
   calculation: Calculation,
   findings: [Finding],
-  is_saved: Bool,
+  status: Status,
 ) -> Text {
-  claim result.bytes == lines(sheet, calculation, findings, is_saved)
+  claim result.bytes == lines(sheet, calculation, findings, status)
     .flat_map(line => on_one_line(line).bytes + ['\n'])
 
   var text = ""
-  for line in lines(sheet, calculation, findings, is_saved) { text.add("{on_one_line(line)}\n") }
+  for line in lines(sheet, calculation, findings, status) { text.add("{on_one_line(line)}\n") }
   text
 }
 
@@ -49,10 +50,10 @@ fn lines(
   sheet: Sheet,
   calculation: Calculation,
   findings: [Finding],
-  is_saved: Bool,
+  status: Status,
 ) -> List<Text> {
   // The status and the totals come before any list, so each has a fixed line.
-  claim result[3] == if is_saved { "Status: Saved" } else { "Status: Draft" }
+  claim result[3] == if status == :saved { "Status: Saved" } else { "Status: Draft" }
 
   spec totals = calculation.totals
   claim result[6] == stated("Meal allowances", totals.allowances, sheet)
@@ -91,7 +92,7 @@ fn lines(
     )
   }
 
-  heading(sheet, is_saved)
+  heading(sheet, status)
     + figures(calculation.totals, sheet.policy.currency)
     + section("DAILY ALLOWANCES", calculation.days.map(day => day_line(day, sheet)))
     + section("RECEIPTS", receipt_lines(sheet, calculation))
@@ -99,12 +100,12 @@ fn lines(
     + section("MISTAKES, WARNINGS AND REDUCTIONS", review_lines(sheet, calculation, findings))
 }
 
-fn heading(sheet: Sheet, is_saved: Bool) -> List<Text> {
+fn heading(sheet: Sheet, status: Status) -> List<Text> {
   [
     "TRAVEL EXPENSE CLAIM",
     "Traveler: {sheet.traveler}",
     "Purpose: {sheet.purpose}",
-    if is_saved { "Status: Saved" } else { "Status: Draft" },
+    if status == :saved { "Status: Saved" } else { "Status: Draft" },
   ]
 }
 

@@ -1,11 +1,11 @@
 import ./samples { client_visit }
 
-fn text_of(sheet: Sheet, is_saved: Bool = false) -> Text {
-  compose(sheet, calculations.work_out(sheet), checks.findings(sheet), is_saved)
+fn text_of(sheet: Sheet, status: Status = :draft) -> Text {
+  compose(sheet, calculations.work_out(sheet), checks.findings(sheet), status)
 }
 
 test "a statement has all of its parts, in order" {
-  expect text_of(client_visit(), is_saved: true) == """
+  expect text_of(client_visit(), :saved) == """
     TRAVEL EXPENSE CLAIM
     Traveler: Ada
     Purpose: Client visit

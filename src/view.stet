@@ -2,6 +2,7 @@
 import extra/term_ui as ui
 import extra/tui { Style }
 import ./app { App, Page }
+import ./claim_files { Status }
 import ./dialogs
 import ./money { Money }
 import ./pages
@@ -18,7 +19,8 @@ pub fn show(edit app: App) {
   ui.row(() => {
     for page in Page.all { page_tab(edit app, page) }
     ui.spacer()
-    file_status(app)
+    status = app.status()
+    ui.label("{status.title} ", style: status_style(status))
   })
 
   ui.separator()
@@ -58,14 +60,10 @@ fn page_tab(edit app: App, page: Page) {
   })
 }
 
-fn file_status(app: App) {
-  if app.has_unwritten_changes {
-    ui.label("Not on disk ", style: styles.bad)
-  } else if app.is_saved() {
-    ui.label("Saved ", style: styles.good)
-  } else {
-    ui.label("Draft ", style: styles.caution)
-  }
+table status_style(status: Status) -> Style {
+  :not_on_disk => styles.bad
+  :draft       => styles.caution
+  :saved       => styles.good
 }
 
 fn totals_bar(app: App) {

@@ -461,7 +461,7 @@ test "a bill for more nights than the trip has gets a warning, and can still be 
   expect has_line(user.press("7"), "Lodging is claimed for 20 nights on a trip of 1 Check")
   user.expect_jump("\r", Target(:receipt(0), :nights))
   expect user.press("s").contains("The claim is saved.")
-  expect claim_files.open("trip.json").0.saved?.employer_repays == 3090
+  expect claim_files.open("trip.json").0.last_saved?.employer_repays == 3090
 
   _ = user.press("\r{clear}1\t\t\t{clear}150\r")
   expect user.app.sheet.receipts == [sample_lodging(150, 1)] and user.app.findings.is_empty()
@@ -692,7 +692,7 @@ test "a claim that was saved with its days at home paid opens as a draft, and is
 
   var user = open_window()
   screen = user.press("")
-  expect user.app.file.saved?.employer_repays == 1425
+  expect user.app.file.last_saved?.employer_repays == 1425
   expect ["Draft", "270.00 USD", "The saved figures don't match"].all(text => screen.contains(text))
 }
 
@@ -751,7 +751,7 @@ test "the review of an empty claim leads to its first leg" {
   expect user.press("7{down}\r").contains("Leg 1")
 }
 
-fn saved_sheet() -> Sheet? { claim_files.open("trip.json").0.saved?.sheet }
+fn saved_sheet() -> Sheet? { claim_files.open("trip.json").0.last_saved?.sheet }
 
 test "a claim is only saved from the review page" {
   var user = User(london_trip())
@@ -780,7 +780,7 @@ test "marking a meal and taking that back leaves a claim saved" {
 test "a claim whose saved figures are wrong isn't shown as saved" {
   var user = User(london_trip())
   _ = user.press("7s")
-  expect App.start("trip.json", "policy.json").is_saved()
+  expect App.start("trip.json", "policy.json").status() == :saved
 
   // Three figures, a part of one, and the sheet's distance.
   number = each("406.83", "257.20", "149.63", "26.83", "37.0")
@@ -790,7 +790,8 @@ test "a claim whose saved figures are wrong isn't shown as saved" {
   screen = user.press("")
   expect screen.contains("Draft") and screen.contains("Save it again")
   expect not user.press("7").contains("revert") and io.read_text("trip.json") == edited
-  expect user.press("s").contains("Saved") and App.start("trip.json", "policy.json").is_saved()
+  expect user.press("s").contains("Saved")
+    and App.start("trip.json", "policy.json").status() == :saved
 }
 
 test "wrong saved figures are reported even if there's a later draft" {
@@ -830,9 +831,9 @@ test "a claim that was saved under earlier rules keeps its figures until it's sa
   expect io.read_text("trip.json") == earlier_claim
 
   expect user.press("3bb").contains("Draft")
-  expect claim_files.open("trip.json").0.saved?.employer_repays == 340
+  expect claim_files.open("trip.json").0.last_saved?.employer_repays == 340
   expect user.press("7s").contains("Saved")
-  expect claim_files.open("trip.json").0.saved?.employer_repays == 380
+  expect claim_files.open("trip.json").0.last_saved?.employer_repays == 380
 }
 
 // As it was saved before there were personal days, apart from its layout.
@@ -870,9 +871,9 @@ test "a claim from before personal days opens as saved, and marks on it are a dr
   reopened = user.press("")
   expect reopened.contains("Draft") and reopened.contains("1,050.00 USD")
   expect user.app.sheet == week_in_london(weekend, [hotel_bill(4)])
-  expect claim_files.open("trip.json").0.saved?.employer_repays == 1650
+  expect claim_files.open("trip.json").0.last_saved?.employer_repays == 1650
   expect user.press("7s").contains("Saved")
-  expect claim_files.open("trip.json").0.saved?.employer_repays == 1050
+  expect claim_files.open("trip.json").0.last_saved?.employer_repays == 1050
 }
 
 test "a full disk is never shown as a save" {
@@ -1223,7 +1224,7 @@ fn claim_text() -> Text? {
 // Whether someone who paid from the file would be paying for this sheet.
 fn is_saved_on_disk(sheet: Sheet) -> Bool {
   (file, _) = claim_files.open("trip.json") catch _ { return false }
-  file.saved is some(saved) and saved.sheet == sheet and saved.has_right_figures()
+  file.last_saved is some(saved) and saved.sheet == sheet and saved.has_right_figures()
 }
 
 // `was_found_unsaved` is whether a t or an s has done so since this window's last save.
