@@ -138,7 +138,7 @@ test "a single leg from home to home shows home, and earns its rate with no warn
 
 // Whether the screen has a line with just these words, however they're spaced.
 fn has_line(screen: Str, words: Str) -> Bool {
-  screen.lines().any(line => line.words().list().join(" ") == words)
+  screen.lines().any(line => single_spaced(line) == words)
 }
 
 test "each figure is shown under its own heading" {
@@ -187,7 +187,7 @@ test "a very long description leaves room for the table" {
 
 // Expects the page to show these, apart from the totals below it, and then selects the next line.
 fn User.expect_whole(edit self, name: Str, figures: [money.Money]) {
-  page = @press("").cut_text("Employer repays").0.words().list().join(" ")
+  page = single_spaced(@press("").cut_text("Employer repays").0)
   expect page.contains(name)
   for figure in figures { expect figure == 0 or page.contains(money.format(figure)) }
   _ = @press(down)
@@ -461,7 +461,7 @@ test "a bill for more nights than the trip has gets a warning, and can still be 
   expect has_line(user.press("7"), "Lodging is claimed for 20 nights on a trip of 1 Check")
   user.expect_jump("\r", Target(:receipt(0), :nights))
   expect user.press("s").contains("The claim is saved.")
-  expect claim_files.open("trip.json").0.last_saved?.employer_repays == 3090
+  expect saved_claim()?.employer_repays == 3090
 
   _ = user.press("\r{clear}1\t\t\t{clear}150\r")
   expect user.app.sheet.receipts == [sample_lodging(150, 1)] and user.app.findings.is_empty()
@@ -751,7 +751,9 @@ test "the review of an empty claim leads to its first leg" {
   expect user.press("7{down}\r").contains("Leg 1")
 }
 
-fn saved_sheet() -> Sheet? { claim_files.open("trip.json").0.last_saved?.sheet }
+fn saved_claim() -> claim_files.SavedClaim? { claim_files.open("trip.json").0.last_saved }
+
+fn saved_sheet() -> Sheet? { saved_claim()?.sheet }
 
 test "a claim is only saved from the review page" {
   var user = User(london_trip())
@@ -786,7 +788,7 @@ test "a claim whose saved figures are wrong isn't shown as saved" {
   number = each("406.83", "257.20", "149.63", "26.83", "37.0")
   edited = io.read_text("trip.json").replace(": {number}", ": 1")
   io.save("trip.json", edited)
-  user = User { app: App.start("trip.json", "policy.json"), session: ui.Session.new((80, 24)) }
+  user = open_window()
   screen = user.press("")
   expect screen.contains("Draft") and screen.contains("Save it again")
   expect not user.press("7").contains("revert") and io.read_text("trip.json") == edited
@@ -802,6 +804,14 @@ test "wrong saved figures are reported even if there's a later draft" {
     and notice.text.contains("Save it again")
 }
 
+// The example policy, as it was written in both of these claims.
+const earlier_policy = `{"currency": "USD", "daily_rate": 60.00, "city_rates": [`
+  + `{"city": "London", "rate": 100.00}, {"city": "New York", "rate": 90.00}],`
+  + `"partial_day_percent": 75, "short_day_hours": 6, "short_day_percent": 25,`
+  + `"meal_percents": {"breakfast": 20, "lunch": 30, "dinner": 50},`
+  + `"limits": {"lodging": 200.00, "ground": 80.00}, "distance_unit": "mi",`
+  + `"mileage_rate": 0.725}`
+
 // As it was saved when a day's rate went by the clock at home, apart from its layout.
 const earlier_claim = `{"saved": {"employer_repays": 340.00, "traveler_owes": 0.00,`
   + `"due_to_traveler": 340.00, "totals": {"allowances": 340.00, "mileage": 0.00,`
@@ -816,24 +826,21 @@ const earlier_claim = `{"saved": {"employer_repays": 340.00, "traveler_owes": 0.
   + `{"from": "Paris", "departs": {"date": "2027-03-05", "hour": 10, "minute": 0},`
   + `"to": "Chicago", "arrives": {"date": "2027-03-05", "hour": 12, "minute": 30},`
   + `"clock_change": -420}], "meals": {}, "receipts": [], "drives": [],`
-  + `"policy": {"currency": "USD", "daily_rate": 60.00, "city_rates": [`
-  + `{"city": "London", "rate": 100.00}, {"city": "New York", "rate": 90.00}],`
-  + `"partial_day_percent": 75, "short_day_hours": 6, "short_day_percent": 25,`
-  + `"meal_percents": {"breakfast": 20, "lunch": 30, "dinner": 50},`
-  + `"limits": {"lodging": 200.00, "ground": 80.00}, "distance_unit": "mi",`
-  + `"mileage_rate": 0.725}}}}`
+  + `"policy": `
+  + earlier_policy
+  + `}}}`
 
 test "a claim that was saved under earlier rules keeps its figures until it's saved again" {
   io.save("trip.json", earlier_claim)
-  var user = User { app: App.start("trip.json", "policy.json"), session: ui.Session.new((80, 24)) }
+  var user = open_window()
   screen = user.press("")
   expect ["Draft", "380.00 USD", "The saved figures don't match"].all(text => screen.contains(text))
   expect io.read_text("trip.json") == earlier_claim
 
   expect user.press("3bb").contains("Draft")
-  expect claim_files.open("trip.json").0.last_saved?.employer_repays == 340
+  expect saved_claim()?.employer_repays == 340
   expect user.press("7s").contains("Saved")
-  expect claim_files.open("trip.json").0.last_saved?.employer_repays == 380
+  expect saved_claim()?.employer_repays == 380
 }
 
 // As it was saved before there were personal days, apart from its layout.
@@ -850,16 +857,13 @@ const claim_without_marks = `{"saved": {"employer_repays": 1650.00, "traveler_ow
   + `{"date": "2027-03-09", "description": "Hotel", "category": "lodging", "nights": 5,`
   + `"payer": "traveler", "amount": 900.000, "personal": 30.000, "currency": "GBP",`
   + `"rate": 1.27000000, "rate_into": "USD"}], "drives": [],`
-  + `"policy": {"currency": "USD", "daily_rate": 60.00, "city_rates": [`
-  + `{"city": "London", "rate": 100.00}, {"city": "New York", "rate": 90.00}],`
-  + `"partial_day_percent": 75, "short_day_hours": 6, "short_day_percent": 25,`
-  + `"meal_percents": {"breakfast": 20, "lunch": 30, "dinner": 50},`
-  + `"limits": {"lodging": 200.00, "ground": 80.00}, "distance_unit": "mi",`
-  + `"mileage_rate": 0.725}}}}`
+  + `"policy": `
+  + earlier_policy
+  + `}}}`
 
 test "a claim from before personal days opens as saved, and marks on it are a draft until a save" {
   io.save("trip.json", claim_without_marks)
-  var user = User { app: App.start("trip.json", "policy.json"), session: ui.Session.new((80, 24)) }
+  var user = open_window()
   screen = user.press("")
   expect screen.contains("Saved") and screen.contains("1,650.00 USD")
   expect user.app.sheet == week_in_london([], [hotel_bill(none)])
@@ -867,13 +871,13 @@ test "a claim from before personal days opens as saved, and marks on it are a dr
 
   _ = user.press("3{down.repeat(3)}p{down}p7\r2027-03-04\rq")
   expect user.session.has_quit()
-  user = User { app: App.start("trip.json", "policy.json"), session: ui.Session.new((80, 24)) }
+  user = open_window()
   reopened = user.press("")
   expect reopened.contains("Draft") and reopened.contains("1,050.00 USD")
   expect user.app.sheet == week_in_london(weekend, [hotel_bill(4)])
-  expect claim_files.open("trip.json").0.last_saved?.employer_repays == 1650
+  expect saved_claim()?.employer_repays == 1650
   expect user.press("7s").contains("Saved")
-  expect claim_files.open("trip.json").0.last_saved?.employer_repays == 1050
+  expect saved_claim()?.employer_repays == 1050
 }
 
 test "a full disk is never shown as a save" {
@@ -1022,7 +1026,7 @@ test "a statement that can't be written is reported, and the claim can still be 
 }
 
 test "a claim that's named like its statement is told so, and isn't replaced" {
-  var user = User { app: App.start("trip.txt", "policy.json"), session: ui.Session.new((80, 24)) }
+  var user = open_window("trip.txt")
   expect user.press("7t").contains("Can't write the statement: trip.txt is a claim")
   _ = user.press("1\rAda\r7t")
   expect claim_files.open("trip.txt").1?.traveler == "Ada"
@@ -1089,13 +1093,14 @@ test "a statement says Draft when the screen says Not on disk, or the saved figu
   expect_in_statement(["Status: Draft"])
 
   io.save("trip.json", earlier_claim)
-  user = User { app: App.start("trip.json", "policy.json"), session: ui.Session.new((80, 24)) }
+  user = open_window()
   _ = user.press("7t")
   expect_in_statement(["Status: Draft", "Employer repays: 380.00 USD"])
 }
 
-fn open_window() -> User {
-  User { app: App.start("trip.json", "policy.json"), session: ui.Session.new((80, 24)) }
+// Starts as the program does, from what's on disk.
+fn open_window(claim_name: system.Setting = "trip.json") -> User {
+  User { app: App.start(claim_name, "policy.json"), session: ui.Session.new((80, 24)) }
 }
 
 // What the top line says after the last page's name.
