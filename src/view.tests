@@ -16,41 +16,12 @@ import ./samples {
   sample_drive, sample_leg, sample_lodging, sample_on, week_in_london, weekend,
 }
 import ./sheets { Sheet }
+import ./view/helpers {
+  User, clear, delete, down, escape, expect_in_statement, has_line, left, open_window, right,
+  saved_claim, saved_sheet, saved_week, single_spaced, stated_under, statement,
+}
 
 with Fs, Disk, FileInfo, FileControl = FakeDisk.new()
-
-const down = "\x1b[B"
-const left = "\x1b[D"
-const right = "\x1b[C"
-const delete = "\x1b[3~"
-const escape = "\x1b"
-const clear = "\x15"
-
-type User { app: App, session: ui.Session }
-
-fn User.new(take sheet: Sheet = Sheet {}) -> User {
-  User {
-    app: App.new(claim_files.open("trip.json").0, sheet, "policy.json"),
-    session: ui.Session.new((80, 24)),
-  }
-}
-
-fn User.frame(edit self) -> tui.Frame {
-  @session.render((edit provider) => with ui.View = edit provider { show(edit @app) })
-}
-
-// Returns the text on the screen after these keys are typed.
-fn User.press(edit self, keys: Str) -> Text {
-  @session.send_keys(keys)
-  @frame().text()
-}
-
-// Expects the key to open a form with the cursor in this field, and then closes it.
-fn User.expect_jump(edit self, key: Str, target: Target) {
-  _ = @press(key)
-  expect @app.editor?.subject == target.subject and @session.focused_name() == target.field.name
-  _ = @press(escape)
-}
 
 test "the trip's details are entered in a form" {
   var user = User()
@@ -134,11 +105,6 @@ test "a single leg from home to home shows home, and earns its rate with no warn
   var user = User(Sheet { traveler: "Ada", legs: [leg] })
   expect has_line(user.press("3"), "Mon 1 Mar New York 10h 90.00 -22.50 · · · 67.50")
   expect user.app.findings.is_empty()
-}
-
-// Whether the screen has a line with just these words, however they're spaced.
-fn has_line(screen: Str, words: Str) -> Bool {
-  screen.lines().any(line => single_spaced(line) == words)
 }
 
 test "each figure is shown under its own heading" {
@@ -263,21 +229,6 @@ test "one key marks a meal as provided, and the same key takes that back" {
 test "a day's meals can also be chosen in a form" {
   var user = User(london_trip())
   expect user.press("3\r{down} \r").contains("· L ·")
-}
-
-fn User.daily_allowances(self) -> Text {
-  @app.calculation.days.map(day => day.allowance.paid.text()).join(" ")
-}
-
-// Expects the review page to have just these lines, each with its words and where Enter leads.
-fn User.expect_review(edit self, lines: [(Str, Target)]) {
-  expect @app.findings.size + @app.calculation.reductions.size == lines.size
-  _ = @press("17")
-  for (words, target) in lines {
-    expect has_line(ui.highlighted_text(@frame()), words)
-    @expect_jump("\r", target)
-    _ = @press(down)
-  }
 }
 
 test "a personal day earns nothing, and its line leads to its mark" {
@@ -751,10 +702,6 @@ test "the review of an empty claim leads to its first leg" {
   expect user.press("7{down}\r").contains("Leg 1")
 }
 
-fn saved_claim() -> claim_files.SavedClaim? { claim_files.open("trip.json").0.last_saved }
-
-fn saved_sheet() -> Sheet? { saved_claim()?.sheet }
-
 test "a claim is only saved from the review page" {
   var user = User(london_trip())
   expect user.press("1s2s3s4s5s6s").contains("Draft") and saved_sheet() is none
@@ -947,13 +894,6 @@ test "a file that isn't a policy is neither used nor replaced" {
   expect App.start("trip.json", "policy.json") fails app.CannotStart { .. }
 }
 
-fn statement() -> Text { io.read_text("trip.txt") }
-
-fn expect_in_statement(lines: [Str]) {
-  written = statement().lines().map(line => copy line)
-  for line in lines { expect written.has(line) }
-}
-
 // The amounts of the statement's reductions, in order.
 fn stated_reductions() -> List<Text> {
   statement().lines().filter_map(line => copy try (try line.cut_text(" (-").1).strip_suffix(")"))
@@ -1096,23 +1036,6 @@ test "a statement says Draft when the screen says Not on disk, or the saved figu
   user = open_window()
   _ = user.press("7t")
   expect_in_statement(["Status: Draft", "Employer repays: 380.00 USD"])
-}
-
-// Starts as the program does, from what's on disk.
-fn open_window(claim_name: system.Setting = "trip.json") -> User {
-  User { app: App.start(claim_name, "policy.json"), session: ui.Session.new((80, 24)) }
-}
-
-// What the top line says after the last page's name.
-fn User.status(edit self) -> Text {
-  screen = @press("")
-  (screen.lines()[0].cut_text("Review").1 else panic("each page has a tab")).trim()
-}
-
-fn saved_week() -> User {
-  var user = User(week_in_london([]))
-  expect user.press("7s").contains("The claim is saved.")
-  user
 }
 
 test "once another window has saved other figures, neither t nor s leaves this one saying Saved" {
@@ -1271,15 +1194,6 @@ test "whatever happens to the file, a statement only says Saved of the claim tha
       :outside(mishap) => mishap.happen(original)
     }
   }
-}
-
-fn single_spaced(text: Str) -> Text { text.words().list().join(" ") }
-
-// The statement's lines from this heading up to the next one.
-fn stated_under(heading: Str) -> List<Text> {
-  text = statement()
-  rest = text.cut_text("\n{heading}\n").1 else panic("it has each heading")
-  rest.cut_text("\n\n").0.lines().filter(line => line != "None").map(line => single_spaced(line))
 }
 
 // The word that's `back` words from the end of the line, where the last is 1.
