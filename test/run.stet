@@ -1,6 +1,6 @@
 // Types into the built program, PROGRAM, on a terminal of its own, and checks what it draws.
 //
-// It covers real files and the largest claim. src/view.tests covers the screens.
+// It covers real files and the largest claim. The tests in src/view/ cover the screens.
 import exec
 import file_details
 import io
