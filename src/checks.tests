@@ -1,10 +1,19 @@
 import ./samples {
-  Hop, hotel_bill, legs_of, london_trip, march, march_at, sample_leg, sample_lodging,
-  sample_receipt, week_in_london, weekend,
+  EarlyMarch, FewNights, Hop, hotel_bill, legs_of, london_trip, march, march_at, sample_leg,
+  sample_lodging, sample_receipt, week_in_london, weekend,
 }
 
+fn described(finding: Finding) -> Text { "{finding.severity.name}: {finding.title}" }
+
 fn titles(sheet: Sheet) -> Text {
-  findings(sheet).map(finding => "{finding.severity.name}: {finding.title}").join("; ")
+  findings(sheet).map(finding => described(finding)).join("; ")
+}
+
+// Each finding that leads to this field, with the form that it opens.
+fn findings_on(field: Field, sheet: Sheet) -> List<(Subject, Text)> {
+  findings(sheet)
+    .filter(finding => finding.target.field == field)
+    .map(finding => (finding.target.subject, described(finding)))
 }
 
 expect titles(london_trip()) == ""
@@ -84,48 +93,49 @@ test "a stay gets a warning from 28 days" {
   expect titles(sheet) == "warning: Leg 2 leaves 28 days after leg 1 arrives"
 }
 
-fn warnings_of_nights(sheet: Sheet) -> List<(Subject, Text)> {
-  findings(sheet)
-    .filter(finding => finding.target.field == :nights)
-    .map(finding => (finding.target.subject, finding.title))
-}
-
 test "a midnight isn't a night away if the traveler leaves or comes back just then" {
   (departs, arrives, nights) =
     each(((2, 0), (3, 0), 0), ((1, 2359), (3, 0), 1), ((2, 0), (3, 1), 1), ((1, 2359), (3, 1), 2))
   legs: List<Leg> = [sample_leg("Chicago", departs, "Chicago", arrives)]
-  expect warnings_of_nights(Sheet { legs, receipts: [sample_lodging(90, 3)] })
-    == [(:receipt(0), "Lodging is claimed for 3 nights on a trip of {nights}")]
+  expect findings_on(:nights, Sheet { legs, receipts: [sample_lodging(90, 3)] })
+    == [(:receipt(0), "warning: Lodging is claimed for 3 nights on a trip of {nights}")]
 }
 
 test "a night that two trips share counts once" {
   sheet = Sheet { legs: london_trip().legs + london_trip().legs, receipts: [sample_lodging(90, 4)] }
-  expect warnings_of_nights(sheet)
-    == [(:receipt(0), "Lodging is claimed for 4 nights on a trip of 3")]
+  expect findings_on(:nights, sheet)
+    == [(:receipt(0), "warning: Lodging is claimed for 4 nights on a trip of 3")]
 }
 
-expect warnings_of_nights(Sheet { receipts: [sample_lodging(3000, 20)] }).is_empty()
-
-type FewNights = Int where 1 <= it <= 4
+expect findings_on(:nights, Sheet { receipts: [sample_lodging(3000, 20)] }).is_empty()
 
 // Only a file that's edited by hand gives nights to a receipt that isn't for lodging.
 data Bill { is_lodging: Bool, nights: FewNights, payer: receipts.Payer }
+
+// The trip's nights, each by the day on which it begins, where 1 is the first of March.
+fn nights_by_hand(hops: [Hop]) -> Set<Int> {
+  // Time is in quarter hours at home, and the midnights are noted as they pass.
+  var now = 0, left = 0, nights = Set<Int>()
+  for at, hop in hops {
+    if at == 0 or hops[at - 1].to == :chicago { left = now + hop.wait }
+    now += hop.wait + hop.length
+    if hop.to == :chicago or at == hops.size - 1 {
+      for moment in left + 1..now {
+        if moment % 96 == 0 { nights.add(moment / 96) }
+      }
+    }
+  }
+
+  nights
+}
 
 test "the bill that first pays for a night that wasn't spent away gets the only warning" (
   first: Hop,
   rest: List<Hop>,
   bills: List<Bill>,
 ) {
-  // Time is in quarter hours at home, and the midnights are counted as they pass.
   hops = [first] + rest
-  var now = 0, left = 0, nights = 0
-  for at, hop in hops {
-    if at == 0 or hops[at - 1].to == :chicago { left = now + hop.wait }
-    now += hop.wait + hop.length
-    if hop.to == :chicago or at == hops.size - 1 {
-      for moment in left + 1..now { nights += Int(moment % 96 == 0) }
-    }
-  }
+  nights = nights_by_hand(hops).size
 
   // Each entry is one night that's paid for, and holds its bill's position.
   var sheet = Sheet { legs: legs_of(hops) }, paid_for = List<Size>()
@@ -137,10 +147,14 @@ test "the bill that first pays for a night that wasn't spent away gets the only 
 
   if paid_for.get(nights) is some(at) {
     claimed = paid_for.size.with_noun("night", "nights")
-    expect warnings_of_nights(sheet)
-      == [(:receipt(at), "Lodging is claimed for {claimed} on a trip of {nights.with_commas()}")]
+    expect findings_on(:nights, sheet) == [
+      (
+        :receipt(at),
+        "warning: Lodging is claimed for {claimed} on a trip of {nights.with_commas()}",
+      ),
+    ]
   } else {
-    expect warnings_of_nights(sheet).is_empty()
+    expect findings_on(:nights, sheet).is_empty()
   }
 }
 
@@ -159,16 +173,7 @@ test "personal nights count on both sides of the warning about too many nights" 
       + "warning: Receipt 1 has a night that isn't one of the trip's"
 }
 
-fn warnings_of_stray_nights(sheet: Sheet) -> List<Subject> {
-  findings(sheet)
-    .filter(
-      finding => finding.target.field == :first_night
-        and not finding.title.contains("shares a night")
-    )
-    .map(finding => finding.target.subject)
-}
-
-expect warnings_of_stray_nights(Sheet { receipts: [hotel_bill(4)] }).is_empty()
+expect findings_on(:first_night, Sheet { receipts: [hotel_bill(4)] }).is_empty()
 
 test "a stay may run past the end of the calendar" {
   last_date = Date { year: 9999, month: 12, day: 31 }
@@ -176,34 +181,49 @@ test "a stay may run past the end of the calendar" {
     Receipt { ..hotel_bill(none), first_night: last_date, nights: 99_999 },
   ])
   sheet.legs[1].arrives.date = last_date
-  expect warnings_of_stray_nights(sheet) == [:receipt(0)]
+  expect findings_on(:first_night, sheet)
+    == [(:receipt(0), "warning: Receipt 1 has a night that isn't one of the trip's")]
+}
+
+// The warnings about these stays' first nights, on a trip with no personal day.
+fn first_night_warnings_by_hand(entered: [Receipt], hops: [Hop]) -> List<(Subject, Text)> {
+  // Each night is written in a calendar, with the first receipt that paid for it.
+  var calendar = Map<Int, Size>()
+  var repeated = List<(Subject, Text)>()
+  var stray = List<(Subject, Text)>()
+  nights_away = nights_by_hand(hops)
+  for at, receipt in entered {
+    if receipt.category != :lodging { continue }
+    day: Int = receipt.first_night?.day else continue
+    var first = at, is_inside = true
+    for night in day..day + receipt.nights {
+      first = min(first, calendar.get_or_insert(night, at))
+      is_inside = is_inside and nights_away.has(night)
+    }
+
+    name = "warning: Receipt {at + 1}"
+    if first < at {
+      repeated.push((:receipt(at), "{name} shares a night with receipt {first + 1}"))
+    }
+
+    if not is_inside and not hops.is_empty() {
+      stray.push((:receipt(at), "{name} has a night that isn't one of the trip's"))
+    }
+  }
+
+  repeated + stray
 }
 
 test "a bill gets one warning just if one of its midnights wasn't spent away" (
   first: Hop,
   rest: List<Hop>,
-  stays: List<(samples.EarlyMarch, FewNights)>,
+  stays: List<(EarlyMarch, FewNights)>,
 ) {
-  // Time is in quarter hours at home, so the night that begins on the nth of March has 96 n in it.
   hops = [first] + rest
-  var now = 0, left = 0, moments_away = Set<Int>()
-  for at, hop in hops {
-    if at == 0 or hops[at - 1].to == :chicago { left = now + hop.wait }
-    now += hop.wait + hop.length
-    if hop.to == :chicago or at == hops.size - 1 {
-      for moment in left + 1..now { moments_away.add(moment) }
-    }
-  }
-
-  var sheet = Sheet { legs: legs_of(hops) }, expected = List<Subject>()
-  for at, (day, nights) in stays {
-    sheet.receipts.push(Receipt { ..sample_lodging(90, nights), first_night: march(day) })
-    var is_inside = true
-    for night in day..day + nights { is_inside = is_inside and moments_away.has(night * 96) }
-    if not is_inside { expected.push(:receipt(at)) }
-  }
-
-  expect warnings_of_stray_nights(sheet) == expected
+  bills =
+    stays.map(((day, nights)) => Receipt { ..sample_lodging(90, nights), first_night: march(day) })
+  expect findings_on(:first_night, Sheet { legs: legs_of(hops), receipts: bills })
+    == first_night_warnings_by_hand(bills, hops)
 }
 
 // Some of these match as printed, some as converted, and some both ways or only in their number.
@@ -217,7 +237,7 @@ table Price     | amount: money.Printed | currency: Str | rate: money.Rate | cen
   a_cent_more   | 115.46                | "EUR"         | 1.1              | 12_701
 }
 
-data Payment { is_next_day: Bool, price: Price, bill: Bill, first_night: samples.EarlyMarch? }
+data Payment { is_next_day: Bool, price: Price, bill: Bill, first_night: EarlyMarch? }
 
 fn Payment.receipt(self) -> Receipt {
   Receipt {
@@ -230,16 +250,10 @@ fn Payment.receipt(self) -> Receipt {
   }
 }
 
-fn warnings_that_say(words_in_title: Str, sheet: Sheet) -> List<(Target, Text)> {
-  findings(sheet)
-    .filter(finding => finding.severity == :warning and finding.title.contains(words_in_title))
-    .map(finding => (finding.target, finding.title))
-}
-
 test "a receipt gets one warning, of the first that matches it either way" (
   payments: List<Payment>,
 ) {
-  var expected = List<(Target, Text)>()
+  var expected = List<(Subject, Text)>()
   for at, payment in payments {
     price = payment.price
     first = payments[..at].find_where(
@@ -247,32 +261,18 @@ test "a receipt gets one warning, of the first that matches it either way" (
         and (earlier.price.cents == price.cents
           or (earlier.price.amount == price.amount and earlier.price.currency == price.currency))
     ) else continue
-    title = "Receipt {at + 1} has the same date and amount as receipt {first + 1}"
-    expected.push((Target(:receipt(at), :amount), title))
+    title = "warning: Receipt {at + 1} has the same date and amount as receipt {first + 1}"
+    expected.push((:receipt(at), title))
   }
 
   sheet = week_in_london([], payments.map(payment => payment.receipt()))
-  expect warnings_that_say("same date and amount", sheet) == expected
+  expect findings_on(:amount, sheet) == expected
 }
 
 test "a stay gets one warning, of the first that paid for any of its nights" (
   payments: List<Payment>,
   hops: List<Hop>,
 ) {
-  // Each night is written in a calendar, with the first receipt that paid for it.
-  var calendar = Map<Int, Size>(), expected = List<(Target, Text)>()
-  for at, payment in payments {
-    if not payment.bill.is_lodging { continue }
-    day = payment.first_night else continue
-    var first = at
-    for night in day..day + payment.bill.nights {
-      first = min(first, calendar.get_or_insert(night, at))
-    }
-
-    title = "Receipt {at + 1} shares a night with receipt {first + 1}"
-    if first < at { expected.push((Target(:receipt(at), :first_night), title)) }
-  }
-
   sheet = Sheet { legs: legs_of(hops), receipts: payments.map(payment => payment.receipt()) }
-  expect warnings_that_say("shares a night", sheet) == expected
+  expect findings_on(:first_night, sheet) == first_night_warnings_by_hand(sheet.receipts, hops)
 }

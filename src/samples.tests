@@ -169,8 +169,7 @@ pub fn legs_of(hops: [Hop]) -> List<Leg> {
 }
 
 type Cents = Int where 0 <= it <= 50_000
-
-type FewNights = Int where 1 <= it <= 7
+pub type FewNights = Int where 1 <= it <= 7
 type Miles = Int where 0 <= it <= 500
 pub type EarlyMarch = Int where 1 <= it <= 8
 
