@@ -105,7 +105,7 @@ The limits on amounts, rates and dates are checked at run time, as a form or a f
 ## The code
 | In src/ | What they have |
 |-|-|
-| money, policies, itinerary, allowances, personal_days, receipts, mileage, sheets, calculations | What's entered, and the arithmetic |
+| money, cities, policies, itinerary, allowances, personal_days, receipts, mileage, sheets, calculations | What's entered, and the arithmetic |
 | proofs/ | The lemmas for itinerary and checks |
 | reductions, checks, checks/, review | What the review page says |
 | statement_text | The statement for the approver |

@@ -6,6 +6,7 @@ part checks/trip, checks/days, checks/spending, checks/lodging, proofs/checks
 
 import time { Date }
 import ./allowances
+import ./cities
 import ./fields { Field, Subject, Target }
 import ./itinerary { Leg, TimeAway }
 import ./money

@@ -2,7 +2,7 @@
 part proofs/itinerary
 
 import time { Date }
-import unicode
+import ./cities { city_key, is_same_city }
 import ./words
 
 pub const minutes_per_day = 24 * 60
@@ -43,27 +43,6 @@ pub spec fn differ_only_in_clock_changes(legs: [Leg], others: [Leg]) -> Bool {
 }
 
 pub fn Leg.minutes_taken(self) -> Int { @arrives.minutes() - @departs.minutes() - @clock_change }
-
-// Two spellings of a city have the same key if they differ only in case, in the spaces around their
-// words, or in characters that aren't drawn.
-pub fn city_key(city: Str) -> Text {
-  // ASCII has no such character, and a long trip compares its cities very often.
-  if city.is_ascii() { return key_of_words(city) }
-
-  // These go first, since one may be between two spaces, or between a letter and its accent.
-  var visible = ""
-  for char in city.chars {
-    if not unicode.is_default_ignorable(char) { visible.push_char(char) }
-  }
-
-  key_of_words(visible)
-}
-
-fn key_of_words(text: Str) -> Text { unicode.name_key(unicode.words(text).join(" ")) }
-
-pub spec fn is_same_city(one: Str, other: Str) -> Bool {
-  city_key(one) returns _ and city_key(other) returns _ and city_key(one) == city_key(other)
-}
 
 // Home is where the first leg starts.
 pub spec fn comes_home(legs: [Leg], at: Int) -> Bool {

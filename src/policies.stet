@@ -1,6 +1,6 @@
 // What the company pays for. All of a policy's amounts are in its own currency.
 import json { Json }
-import ./itinerary
+import ./cities { city_key, is_same_city }
 import ./money { Amount, Currency, Percent, Thousandths }
 
 pub type Meal = breakfast | lunch | dinner
@@ -77,16 +77,15 @@ pub spec fn is_entry_for(policy: Policy, found: Size?, city: Str) -> Bool {
   rates = policy.city_rates
   passed = found else rates.size
   passed <= rates.size
-    and (every at in 0..passed { not itinerary.is_same_city(rates[at].city, city) })
-    and (found is none
-      or (passed < rates.size and itinerary.is_same_city(rates[passed].city, city)))
+    and (every at in 0..passed { not is_same_city(rates[at].city, city) })
+    and (found is none or (passed < rates.size and is_same_city(rates[passed].city, city)))
 }
 
 pub fn Policy.find_city(self, city: Str) -> Size? {
   claim is_entry_for(self, result, city)
 
-  key = itinerary.city_key(city)
-  @city_rates.find_where(entry => itinerary.city_key(entry.city) == key)
+  key = city_key(city)
+  @city_rates.find_where(entry => city_key(entry.city) == key)
 }
 
 pub fn Policy.limit(self, category: Category) -> Amount? {

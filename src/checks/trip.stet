@@ -58,7 +58,7 @@ fn doubtful_legs(legs: [Leg]) -> List<Finding> {
   for at, leg in legs {
     if at > 0 {
       previous = legs[at - 1]
-      if itinerary.city_key(leg.from) != itinerary.city_key(previous.to) {
+      if cities.city_key(leg.from) != cities.city_key(previous.to) {
         title = "Leg {at + 1} doesn't start in {previous.to}, where leg {at} ended"
         found.push(warning(Target(:leg(at), :origin), title, "A leg may be missing."))
       }
