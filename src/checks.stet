@@ -8,7 +8,7 @@ import time { Date }
 import ./allowances
 import ./cities
 import ./fields { Field, Subject, Target }
-import ./itinerary { Leg, TimeAway }
+import ./itinerary { Leg, Timeline }
 import ./money
 import ./personal_days { PersonalDays }
 import ./policies { Meal }

@@ -72,7 +72,7 @@ pub spec fn left_home_on(legs: [Leg], at: Int) -> Int {
 }
 
 // Whether the traveler comes home on this leg, or else goes no further.
-pub spec fn ends_absence(legs: [Leg], at: Int) -> Bool {
+pub spec fn ends_time_away(legs: [Leg], at: Int) -> Bool {
   0 <= at < legs.size and (comes_home(legs, at) or at == legs.size - 1)
 }
 
@@ -89,7 +89,7 @@ pub spec fn is_away(legs: [Leg], minute: Int) -> Bool {
   opaque
 
   any last in 0..legs.size {
-    ends_absence(legs, last)
+    ends_time_away(legs, last)
       and departure_at_home(legs, left_home_on(legs, last)) <= minute < arrival_at_home(legs, last)
   }
 }
@@ -104,7 +104,7 @@ pub spec fn is_night_away(legs: [Leg], day_number: Int) -> Bool {
 
   midnight = (day_number + 1) * 1440
   any last in 0..legs.size {
-    ends_absence(legs, last)
+    ends_time_away(legs, last)
       and departure_at_home(legs, left_home_on(legs, last)) < midnight < arrival_at_home(legs, last)
   }
 }
@@ -136,24 +136,24 @@ pub fn home_times(legs: [Leg]) -> List<HomeTimes> {
 }
 
 // A stretch between leaving home and coming back, in minutes on the clock at home.
-data Absence { start: Int, end: Int, first_leg: Size, last_leg: Size }
+data TimeAway { start: Int, end: Int, first_leg: Size, last_leg: Size }
 
-// If the last leg doesn't lead home, the last absence ends when it arrives.
-fn absences(legs: [Leg]) -> List<Absence> {
-  claim has_each_absence(legs, result)
+// If the last leg doesn't lead home, the last time away ends when it arrives.
+fn find_times_away(legs: [Leg]) -> List<TimeAway> {
+  claim has_each_time_away(legs, result)
 
   times = home_times(legs)
-  var found = List<Absence>(), first = 0
+  var found = List<TimeAway>(), first = 0
   for at in 0..legs.size {
     invariant at == legs.size or first == left_home_on(legs, at)
     invariant every last in 0..at {
-      if ends_absence(legs, last) {
-        any absence in found { absence.last_leg == last }
+      if ends_time_away(legs, last) {
+        any away in found { away.last_leg == last }
       }
     }
 
     if ends_at_home(legs, at) or at == legs.size - 1 {
-      found.push(Absence {
+      found.push(TimeAway {
         start: times[first].departs,
         end: times[at].arrives,
         first_leg: first,
@@ -167,57 +167,57 @@ fn absences(legs: [Leg]) -> List<Absence> {
   found
 }
 
-fn Absence.minutes_on(self, day_number: Int) -> Int {
+fn TimeAway.minutes_on(self, day_number: Int) -> Int {
   midnight = day_number * minutes_per_day
   max(min(@end, midnight + minutes_per_day) - max(@start, midnight), 0)
 }
 
-// Absences overlap if a time or a clock change is mistyped, but no minute counts twice.
-fn minutes_covered(away: [Absence], from: Int, to: Int) -> Int {
+// Times away overlap if a time or a clock change is mistyped, but no minute counts twice.
+fn minutes_covered(times_away: [TimeAway], from: Int, to: Int) -> Int {
   proved require from <= to <= from + 1440
-  proved require every later in 0..away.size {
-    every earlier in 0..later { away[earlier].start <= away[later].start }
+  proved require every later in 0..times_away.size {
+    every earlier in 0..later { times_away[earlier].start <= times_away[later].start }
   }
 
   claim never panics
-  claim result == count_covered(away, from, to) and result <= to - from
+  claim result == count_covered(times_away, from, to) and result <= to - from
 
   var total = 0, counted_to = from
-  for at, absence in away {
-    invariant total == count_covered(away, from, counted_to) and total <= counted_to - from
-    invariant every minute in counted_to..to { not covers(away[..at], minute) }
+  for at, away in times_away {
+    invariant total == count_covered(times_away, from, counted_to) and total <= counted_to - from
+    invariant every minute in counted_to..to { not covers(times_away[..at], minute) }
 
-    (start, end) = (max(absence.start, counted_to), min(absence.end, to))
+    (start, end) = (max(away.start, counted_to), min(away.end, to))
     if start < end {
-      proof count_one_more(away, from, counted_to, start, end)
+      proof count_one_more(times_away, from, counted_to, start, end)
       (total, counted_to) = (total + (end - start), end)
     }
   }
 
-  proof count_one_more(away, from, counted_to, to, to)
+  proof count_one_more(times_away, from, counted_to, to, to)
   total
 }
 
-// A trip's absences, which are found once so that many dates can be looked up.
-pub type TimeAway { pub readonly legs: [Leg], away: List<Absence> }
-  claim has_each_absence(@legs, @away)
-  claim every later in 0..@away.size {
-    every earlier in 0..later { @away[earlier].start <= @away[later].start }
+// A trip's times away, which are found once so that many dates can be looked up.
+pub type Timeline { pub readonly legs: [Leg], times_away: List<TimeAway> }
+  claim has_each_time_away(@legs, @times_away)
+  claim every later in 0..@times_away.size {
+    every earlier in 0..later { @times_away[earlier].start <= @times_away[later].start }
   }
 
-pub fn TimeAway.new(legs: [Leg]) -> TimeAway {
+pub fn Timeline.new(legs: [Leg]) -> Timeline {
   claim identical(result.legs, legs)
 
-  TimeAway { legs, away: absences(legs).sorted_by(absence => absence.start) }
+  Timeline { legs, times_away: find_times_away(legs).sorted_by(away => away.start) }
 }
 
 // Whether any of this date, on the clock at home, was spent away.
-pub fn TimeAway.has_day(self, date: Date) -> Bool {
+pub fn Timeline.has_day(self, date: Date) -> Bool {
   claim result == (minutes_away_on(@legs, date.day_number()) > 0)
 
   midnight = date.day_number() * minutes_per_day
-  proof count_is_time_away(@legs, @away, date.day_number())
-  minutes_covered(@away, midnight, midnight + minutes_per_day) > 0
+  proof count_is_time_away(@legs, @times_away, date.day_number())
+  minutes_covered(@times_away, midnight, midnight + minutes_per_day) > 0
 }
 
 // Whether each of these nights in a row is one of the trip's.
@@ -226,39 +226,39 @@ pub spec fn are_nights_away(legs: [Leg], first_day: Int, nights: Int) -> Bool {
     and every number in first_day..first_day + nights { is_night_away(legs, number) }
 }
 
-pub fn TimeAway.has_nights(self, first: Date, nights: Size) -> Bool {
+pub fn Timeline.has_nights(self, first: Date, nights: Size) -> Bool {
   claim result == are_nights_away(@legs, first.day_number(), nights)
 
-  // `next` is the day that begins the first night that hasn't been found in an absence.
+  // `next` is the day that begins the first night that hasn't been found in a time away.
   var next: Int = first.day_number()
-  for at, absence in @away {
+  for at, away in @times_away {
     invariant next >= first.day_number()
     invariant every number in first.day_number()..next { is_night_away(@legs, number) }
-    invariant every seen in @away[..at] { not seen.start < (next + 1) * 1440 < seen.end }
+    invariant every seen in @times_away[..at] { not seen.start < (next + 1) * 1440 < seen.end }
 
-    if absence.start < (next + 1) * minutes_per_day < absence.end {
-      next = absence.end.ceil_div(minutes_per_day) - 1
+    if away.start < (next + 1) * minutes_per_day < away.end {
+      next = away.end.ceil_div(minutes_per_day) - 1
     }
   }
 
-  // The absences are in order of their starts, so none that was passed can hold that night.
+  // The times away are in order of their starts, so none that was passed can hold that night.
   prove not is_night_away(@legs, next)
   first.day_number() + nights <= min(next, calendar_end)
 }
 
-// This walks the calendar, so a night counts once even if absences overlap.
+// This walks the calendar, so a night counts once even if times away overlap.
 pub fn count_nights(legs: [Leg]) -> Int {
   claim result == nights_away(legs)
 
-  away = absences(legs)
-  start = away.map(absence => absence.start).min() else return 0
-  end = away.map(absence => absence.end).max() else return 0
+  times_away = find_times_away(legs)
+  start = times_away.map(away => away.start).min() else return 0
+  end = times_away.map(away => away.end).max() else return 0
   first_day = start.floor_div(minutes_per_day)
   end_day = min(end.floor_div(minutes_per_day), calendar_end)
 
   // No night away is outside the loop.
-  prove every absence in away {
-    clocks_ahead(legs, absence.first_leg) == 0 and absence.start >= calendar_start * 1440
+  prove every away in times_away {
+    clocks_ahead(legs, away.first_leg) == 0 and away.start >= calendar_start * 1440
   }
 
   prove every number in calendar_start..calendar_end {
@@ -276,7 +276,7 @@ pub fn count_nights(legs: [Leg]) -> Int {
     invariant nights == nights_between(legs, first_day, day_number)
 
     midnight = (day_number + 1) * minutes_per_day
-    if away.any(absence => absence.start < midnight < absence.end) { nights += 1 }
+    if times_away.any(away => away.start < midnight < away.end) { nights += 1 }
   }
 
   nights
@@ -293,7 +293,7 @@ pub spec fn cuts_short(legs: [Leg], boundary: Boundary, date: Date) -> Bool {
       and leaves_home(legs, at)
       and midnight < departure_at_home(legs, at) < midnight + 1440
     :arrival(at) =>
-      ends_absence(legs, at) and midnight < arrival_at_home(legs, at) < midnight + 1440
+      ends_time_away(legs, at) and midnight < arrival_at_home(legs, at) < midnight + 1440
   }
 }
 
@@ -303,17 +303,17 @@ pub fn first_boundary(legs: [Leg], date: Date) -> Boundary? {
   claim if 0 < minutes_away_on(legs, date.day_number()) < 1440 { result is not none }
 
   midnight = date.day_number() * minutes_per_day
-  away = absences(legs)
-  proof count_is_time_away(legs, away, date.day_number())
-  for at, absence in away {
-    invariant every seen in away[..at] {
+  times_away = find_times_away(legs)
+  proof count_is_time_away(legs, times_away, date.day_number())
+  for at, away in times_away {
+    invariant every seen in times_away[..at] {
       seen.minutes_on(date.day_number()) == 0
         or (seen.start <= midnight and midnight + 1440 <= seen.end)
     }
 
-    if absence.minutes_on(date.day_number()) == 0 { continue }
-    if absence.start > midnight { return :departure(absence.first_leg) }
-    if absence.end < midnight + minutes_per_day { return :arrival(absence.last_leg) }
+    if away.minutes_on(date.day_number()) == 0 { continue }
+    if away.start > midnight { return :departure(away.first_leg) }
+    if away.end < midnight + minutes_per_day { return :arrival(away.last_leg) }
   }
 
   none
@@ -462,9 +462,9 @@ pub fn travel_days(legs: [Leg]) -> List<TravelDay> {
 
   claim never panics
 
-  away = absences(legs).sorted_by(absence => absence.start)
-  start = away.map(absence => absence.start).min() else return []
-  end = away.map(absence => absence.end).max() else return []
+  times_away = find_times_away(legs).sorted_by(away => away.start)
+  start = times_away.map(away => away.start).min() else return []
+  end = times_away.map(away => away.end).max() else return []
   first_day = start.floor_div(minutes_per_day)
   end_day = min(end.ceil_div(minutes_per_day), calendar_end)
 
@@ -472,12 +472,12 @@ pub fn travel_days(legs: [Leg]) -> List<TravelDay> {
   prove every number: time.DayNumber {
     if minutes_away_on(legs, number) > 0 { first_day <= number < end_day }
   } by {
-    count_is_time_away(legs, away, number)
+    count_is_time_away(legs, times_away, number)
   }
 
-  // An absence starts at home, so it can't start before the first Date.
-  prove every absence in away {
-    clocks_ahead(legs, absence.first_leg) == 0 and absence.start >= calendar_start * 1440
+  // A time away starts at home, so it can't start before the first Date.
+  prove every away in times_away {
+    clocks_ahead(legs, away.first_leg) == 0 and away.start >= calendar_start * 1440
   }
 
   outward = outward_legs(legs)
@@ -497,16 +497,16 @@ pub fn travel_days(legs: [Leg]) -> List<TravelDay> {
     }
 
     midnight = day_number * minutes_per_day
-    minutes_away = minutes_covered(away, midnight, midnight + minutes_per_day)
-    proof count_is_time_away(legs, away, day_number)
+    minutes_away = minutes_covered(times_away, midnight, midnight + minutes_per_day)
+    proof count_is_time_away(legs, times_away, day_number)
     if minutes_away <= 0 { continue }
     date = Date.from_day_number(day_number)
 
-    // Some absence has begun by this date, and each begins with an outward leg.
-    prove every absence in away {
-      outward.has(absence.first_leg) and rate_days[absence.first_leg] * 1440 <= absence.start
+    // Some time away has begun by this date, and each begins with an outward leg.
+    prove every away in times_away {
+      outward.has(away.first_leg) and rate_days[away.first_leg] * 1440 <= away.start
     } by {
-      first_leg_sets_a_rate(legs, absence)
+      first_leg_sets_a_rate(legs, away)
     }
 
     leg = outward.last_where(at => rate_days[at] <= day_number)

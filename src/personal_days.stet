@@ -1,6 +1,6 @@
 // The days of a trip that the traveler took for themselves.
 import time { Date, DayNumber }
-import ./itinerary { Leg, TimeAway }
+import ./itinerary { Leg, Timeline }
 
 // A mark on a date outside the trip never gets in here, so it can't affect a figure.
 pub type PersonalDays { pub readonly day_numbers: List<DayNumber> }
@@ -14,7 +14,7 @@ pub fn PersonalDays.new(legs: [Leg], marks: Set<Date>) -> PersonalDays {
       == (marks.has(date) and itinerary.minutes_away_on(legs, date.day_number()) > 0)
   }
 
-  away = TimeAway(legs)
+  timeline = Timeline(legs)
   dates = marks.keys()
   var day_numbers = List<DayNumber>()
   for at, marked in dates {
@@ -23,7 +23,7 @@ pub fn PersonalDays.new(legs: [Leg], marks: Set<Date>) -> PersonalDays {
         == (dates[..at].has(date) and itinerary.minutes_away_on(legs, date.day_number()) > 0)
     }
 
-    if away.has_day(marked) { day_numbers.push(marked.day_number()) }
+    if timeline.has_day(marked) { day_numbers.push(marked.day_number()) }
   }
 
   day_numbers.sort()

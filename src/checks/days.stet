@@ -17,7 +17,7 @@ fn stray_meals(sheet: Sheet) -> List<Finding> {
   claim are_all_on(result, :warning, [:breakfast, :lunch, :dinner])
   claim every date: Date { accounts_for_meals(sheet, date, result) }
 
-  away = TimeAway(sheet.legs)
+  timeline = Timeline(sheet.legs)
   dates = sheet.meals.keys()
   var found = List<Finding>()
   for at, date in dates {
@@ -25,7 +25,7 @@ fn stray_meals(sheet: Sheet) -> List<Finding> {
 
     provided = sheet.meals_on(date)
     meal = Meal.all.first_where(meal => provided.at(meal)) else continue
-    if not away.has_day(date) {
+    if not timeline.has_day(date) {
       title = "Meals are marked on {date}, which isn't a day of the trip"
       advice = "They take nothing off. Mark them on the right day, and clear them here."
       found.push(warning(Target(:day(date), fields.provided(meal)), title, advice))
@@ -45,7 +45,7 @@ fn stray_marks(sheet: Sheet) -> List<Finding> {
     lines_on(result, :day(date), :personal_day) == Int(is_stray_mark(sheet, date))
   }
 
-  away = TimeAway(sheet.legs)
+  timeline = Timeline(sheet.legs)
   dates = sheet.personal_marks.keys()
   var found = List<Finding>()
   for at, date in dates {
@@ -54,7 +54,7 @@ fn stray_marks(sheet: Sheet) -> List<Finding> {
         == Int(dates[..at].has(other) and is_stray_mark(sheet, other))
     }
 
-    if not away.has_day(date) {
+    if not timeline.has_day(date) {
       title = "{date} is marked personal, but isn't a day of the trip"
       advice = "It takes nothing off. Mark the right day, and clear this one here."
       found.push(warning(Target(:day(date), :personal_day), title, advice))

@@ -51,7 +51,7 @@ fn stray_nights(sheet: Sheet) -> List<Finding> {
   }
 
   if sheet.legs.is_empty() { return [] }
-  away = TimeAway(sheet.legs)
+  timeline = Timeline(sheet.legs)
   var found = List<Finding>()
   for at, receipt in sheet.receipts {
     invariant every other, seen in sheet.receipts {
@@ -60,7 +60,7 @@ fn stray_nights(sheet: Sheet) -> List<Finding> {
     }
 
     first = receipt.first_night else continue
-    if receipt.category == :lodging and not away.has_nights(first, receipt.nights) {
+    if receipt.category == :lodging and not timeline.has_nights(first, receipt.nights) {
       title = "Receipt {at + 1} has a night that isn't one of the trip's"
       advice = "It's for {receipt.nights.with_noun("night", "nights")} from {first}. Check that, and the legs' dates."
       found.push(warning(Target(:receipt(at), :first_night), title, advice))

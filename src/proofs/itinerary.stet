@@ -1,55 +1,55 @@
-// Ties the list of absences, which the code counts from, to the minutes spent away.
+// Ties the list of times away, which the code counts from, to the minutes spent away.
 part of itinerary
 
-spec fn is_absence(legs: [Leg], absence: Absence) -> Bool {
-  ends_absence(legs, absence.last_leg)
-    and absence.first_leg == left_home_on(legs, absence.last_leg)
-    and absence.start == departure_at_home(legs, absence.first_leg)
-    and absence.end == arrival_at_home(legs, absence.last_leg)
+spec fn is_time_away(legs: [Leg], away: TimeAway) -> Bool {
+  ends_time_away(legs, away.last_leg)
+    and away.first_leg == left_home_on(legs, away.last_leg)
+    and away.start == departure_at_home(legs, away.first_leg)
+    and away.end == arrival_at_home(legs, away.last_leg)
 }
 
-spec fn has_each_absence(legs: [Leg], away: [Absence]) -> Bool {
-  (every absence in away { is_absence(legs, absence) }) and every last in 0..legs.size {
-    if ends_absence(legs, last) {
-      any absence in away { absence.last_leg == last }
+spec fn has_each_time_away(legs: [Leg], times_away: [TimeAway]) -> Bool {
+  (every away in times_away { is_time_away(legs, away) }) and every last in 0..legs.size {
+    if ends_time_away(legs, last) {
+      any away in times_away { away.last_leg == last }
     }
   }
 }
 
-proof fn first_leg_sets_a_rate(legs: [Leg], absence: Absence) {
-  require is_absence(legs, absence)
+proof fn first_leg_sets_a_rate(legs: [Leg], away: TimeAway) {
+  require is_time_away(legs, away)
 
-  claim is_outward(legs, absence.first_leg)
-  claim first_rate_day(legs, absence.first_leg) * 1440 <= absence.start
+  claim is_outward(legs, away.first_leg)
+  claim first_rate_day(legs, away.first_leg) * 1440 <= away.start
 }
 
-spec fn covers(away: [Absence], minute: Int) -> Bool {
-  any absence in away { absence.start <= minute < absence.end }
+spec fn covers(times_away: [TimeAway], minute: Int) -> Bool {
+  any away in times_away { away.start <= minute < away.end }
 }
 
-spec fn count_covered(away: [Absence], from: Int, to: Int) -> Int {
-  range_list(from, to).count(minute => covers(away, minute))
+spec fn count_covered(times_away: [TimeAway], from: Int, to: Int) -> Int {
+  range_list(from, to).count(minute => covers(times_away, minute))
 }
 
 // Skips the minutes from `gap` to `start`, and counts those from there to `end`.
-proof fn count_one_more(away: [Absence], from: Int, gap: Int, start: Int, end: Int) {
+proof fn count_one_more(times_away: [TimeAway], from: Int, gap: Int, start: Int, end: Int) {
   require from <= gap <= start <= end
-  require every minute in gap..start { not covers(away, minute) }
-  require every minute in start..end { covers(away, minute) }
+  require every minute in gap..start { not covers(times_away, minute) }
+  require every minute in start..end { covers(times_away, minute) }
 
-  claim count_covered(away, from, end) == count_covered(away, from, gap) + end - start
+  claim count_covered(times_away, from, end) == count_covered(times_away, from, gap) + end - start
 
-  prove count_covered(away, gap, start) == 0
+  prove count_covered(times_away, gap, start) == 0
 }
 
-proof fn count_is_time_away(legs: [Leg], away: [Absence], day_number: Int) {
-  require has_each_absence(legs, away)
+proof fn count_is_time_away(legs: [Leg], times_away: [TimeAway], day_number: Int) {
+  require has_each_time_away(legs, times_away)
 
   claim minutes_away_on(legs, day_number)
-    == count_covered(away, day_number * 1440, (day_number + 1) * 1440)
+    == count_covered(times_away, day_number * 1440, (day_number + 1) * 1440)
 
   prove every minute in day_number * 1440..(day_number + 1) * 1440 {
-    covers(away, minute) == is_away(legs, minute)
+    covers(times_away, minute) == is_away(legs, minute)
   }
 }
 
@@ -90,7 +90,7 @@ proof fn same_legs_after(legs: [Leg], others: [Leg], at: Int) {
   if at < legs.size { same_legs_after(legs, others, at + 1) }
 }
 
-// Each absence then starts and ends with a time that was entered at home.
+// Each time away then starts and ends with a time that was entered at home.
 pub proof fn clock_changes_move_no_day(legs: [Leg], others: [Leg], date: Date) {
   require differ_only_in_clock_changes(legs, others) and comes_home(legs, legs.size - 1)
 
@@ -103,8 +103,8 @@ pub proof fn clock_changes_move_no_day(legs: [Leg], others: [Leg], date: Date) {
   }
 
   prove every last in 0..legs.size {
-    ends_absence(legs, last) == ends_absence(others, last)
-      and if ends_absence(legs, last) {
+    ends_time_away(legs, last) == ends_time_away(others, last)
+      and if ends_time_away(legs, last) {
         arrival_at_home(legs, last) == arrival_at_home(others, last)
           and departure_at_home(legs, left_home_on(legs, last))
             == departure_at_home(others, left_home_on(others, last))
