@@ -1,6 +1,6 @@
 // Works out the meal allowance for each day of a trip.
 import time { Date }
-import ./itinerary { Leg, TravelDay }
+import ./itinerary { Leg, Timeline, TravelDay }
 import ./money { Amount, Percent }
 import ./policies { Meal, PerMeal, Policy }
 
@@ -135,11 +135,12 @@ pub spec fn has_right_length(day: Day, policy: Policy) -> Bool {
 }
 
 pub fn for_trip(
-  legs: [Leg],
+  timeline: Timeline,
   meals: Map<Date, Provided>,
   personal_marks: Set<Date>,
   policy: Policy,
 ) -> List<Day> {
+  spec legs = timeline.legs
   claim has_each_date_once(result)
 
   // Each date that's spent away has an allowance, and no other date does.
@@ -177,8 +178,8 @@ pub fn for_trip(
     }
   }
 
-  city_rates = legs.map(leg => policy.find_city(leg.to))
-  itinerary.travel_days(legs).map(travel => {
+  city_rates = timeline.legs.map(leg => policy.find_city(leg.to))
+  timeline.travel_days().map(travel => {
     city_rate = city_rates[travel.leg]
     rate = if city_rate is some(at) { policy.city_rates[at].rate } else { policy.daily_rate }
     provided = meals.get(travel.date) else no_meals
@@ -204,8 +205,8 @@ pub proof fn clock_changes_change_no_allowance(
   require itinerary.differ_only_in_clock_changes(legs, others)
   require itinerary.comes_home(legs, legs.size - 1)
 
-  claim if for_trip(legs, meals, personal_marks, policy) returns days {
-    if for_trip(others, meals, personal_marks, policy) returns other_days {
+  claim if for_trip(Timeline(legs), meals, personal_marks, policy) returns days {
+    if for_trip(Timeline(others), meals, personal_marks, policy) returns other_days {
       every day in days {
         any other in other_days {
           other.travel.date == day.travel.date and other.allowance == day.allowance
@@ -226,7 +227,7 @@ pub proof fn clock_changes_change_no_allowance(
 }
 
 pub proof fn marks_raise_no_allowance(
-  legs: [Leg],
+  timeline: Timeline,
   meals: Map<Date, Provided>,
   fewer: Set<Date>,
   more: Set<Date>,
@@ -236,14 +237,14 @@ pub proof fn marks_raise_no_allowance(
     if fewer.has(date) { more.has(date) }
   }
 
-  claim if for_trip(legs, meals, fewer, policy) returns before {
-    if for_trip(legs, meals, more, policy) returns after {
+  claim if for_trip(timeline, meals, fewer, policy) returns before {
+    if for_trip(timeline, meals, more, policy) returns after {
       after.sum(day => day.allowance.paid.units) <= before.sum(day => day.allowance.paid.units)
     }
   }
 
-  if for_trip(legs, meals, fewer, policy) returns before
-      and for_trip(legs, meals, more, policy) returns after {
+  if for_trip(timeline, meals, fewer, policy) returns before
+      and for_trip(timeline, meals, more, policy) returns after {
     prove after.size == before.size
     prove every at in 0..before.size { after[at].allowance.paid <= before[at].allowance.paid }
   }

@@ -1,7 +1,11 @@
 import ./samples { Hop, boston_and_back, legs_of, london_and_paris, march, march_at, sample_leg }
 
+fn days_of(legs: [Leg], meals: Map<Date, Provided> = Map()) -> List<Day> {
+  for_trip(Timeline(legs), meals, Set(), policies.example())
+}
+
 fn paid(legs: [Leg], meals: Map<Date, Provided> = Map()) -> Text {
-  for_trip(legs, meals, Set(), policies.example()).map(day => day.allowance.paid.text()).join(" ")
+  days_of(legs, meals).map(day => day.allowance.paid.text()).join(" ")
 }
 
 fn london_and_denver() -> List<Leg> {
@@ -74,12 +78,11 @@ test "on a trip that ends at home, leaving out any of the clock changes changes 
     if is_left_out { others[at].clock_change = 0 }
   }
 
-  expect for_trip(others, Map(), Set(), policies.example())
-    == for_trip(legs, Map(), Set(), policies.example())
+  expect days_of(others) == days_of(legs)
 }
 
 fn cities(legs: [Leg]) -> Text {
-  itinerary.travel_days(legs).map(day => legs[day.leg].to).join(", ")
+  Timeline(legs).travel_days().map(day => legs[day.leg].to).join(", ")
 }
 
 test "the next day's flights across the date line leave a day its own rate" {
@@ -92,7 +95,7 @@ test "the next day's flights across the date line leave a day its own rate" {
     sample_leg("Honolulu", (1, 2200), "Hilo", (1, 2300)),
     sample_leg("Hilo", (4, 900), "Auckland", (5, 1800), 23 * 60),
   ]
-  days = for_trip(legs, Map(), Set(), policy)
+  days = for_trip(Timeline(legs), Map(), Set(), policy)
   expect cities(legs) == "Wellington, Hilo, Hilo, Hilo, Hilo"
   expect days.map(day => day.allowance.paid.text()).join(" ") == "75.00 45.00 60.00 60.00 45.00"
 }
@@ -108,8 +111,8 @@ test "adding later trips changes no day before they begin" (
   legs = legs_of(first + second)
   begins = legs.get(first.size)?.departs.date else return
 
-  alone = for_trip(legs[..first.size], Map(), Set(), policies.example())
-  together = for_trip(legs, Map(), Set(), policies.example())
+  alone = days_of(legs[..first.size])
+  together = days_of(legs)
   expect together.filter(day => day.travel.date < begins)
     == alone.filter(day => day.travel.date < begins)
 }

@@ -2,7 +2,7 @@
 import time { Date }
 import ./allowances { Day }
 import ./checks
-import ./itinerary
+import ./itinerary { Timeline }
 import ./money { Money }
 import ./personal_days { PersonalDays }
 import ./policies { Policy }
@@ -41,6 +41,7 @@ pub fn Totals.due_to_traveler(self) -> Money {
 
 // All that's worked out from a sheet. The pages and the statement both draw on it.
 pub data Calculation {
+  timeline: Timeline,
   days: List<Day>,
   personal_days: PersonalDays,
   reductions: List<Reduction>,
@@ -73,8 +74,9 @@ pub spec fn taken_for(cause: Cause, sheet: Sheet, days: [Day], personal_days: Pe
 }
 
 pub fn work_out(sheet: Sheet) -> Calculation {
+  claim identical(result.timeline.legs, sheet.legs)
   claim result.days
-    == allowances.for_trip(sheet.legs, sheet.meals, sheet.personal_marks, sheet.policy)
+    == allowances.for_trip(Timeline(sheet.legs), sheet.meals, sheet.personal_marks, sheet.policy)
   claim result.personal_days == sheet.personal_days()
   claim allowances.has_each_date_once(result.days)
   claim result.totals.allowances == result.days.sum(day => day.allowance.paid)
@@ -123,8 +125,9 @@ pub fn work_out(sheet: Sheet) -> Calculation {
       == Int(taken_for(cause, sheet, result.days, result.personal_days) > 0)
   }
 
-  days = allowances.for_trip(sheet.legs, sheet.meals, sheet.personal_marks, sheet.policy)
-  personal_days = sheet.personal_days()
+  timeline = Timeline(sheet.legs)
+  days = allowances.for_trip(timeline, sheet.meals, sheet.personal_marks, sheet.policy)
+  personal_days = PersonalDays(timeline, sheet.personal_marks)
   totals = Totals {
     allowances: days.sum(day => day.allowance.paid),
     mileage: sheet.drives.sum(drive => drive.earns(sheet.policy, personal_days)),
@@ -140,7 +143,7 @@ pub fn work_out(sheet: Sheet) -> Calculation {
   cuts = reductions.of_days(days)
     + reductions.of_receipts(sheet.receipts, sheet.policy, personal_days)
     + reductions.of_drives(sheet.drives, sheet.policy, personal_days)
-  Calculation { days, personal_days, reductions: cuts, totals }
+  Calculation { timeline, days, personal_days, reductions: cuts, totals }
 }
 
 // Wherever a company card's receipt is put in a sheet, the employer repays the same, and the
@@ -191,7 +194,11 @@ pub proof fn marking_a_day_never_pays(sheet: Sheet, marked: Sheet) {
     }
 
     allowances.marks_raise_no_allowance(
-      sheet.legs, sheet.meals, sheet.personal_marks, marked.personal_marks, policy,
+      Timeline(sheet.legs),
+      sheet.meals,
+      sheet.personal_marks,
+      marked.personal_marks,
+      policy,
     )
     prove after.totals.allowances <= before.totals.allowances
     sum_le(

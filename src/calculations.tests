@@ -123,7 +123,9 @@ test "invisible characters in any of the cities change no figure and no warning"
 
   for edit entry in pasted.policy.city_rates { entry.city = as_pasted(entry.city) }
 
-  expect work_out(pasted) == work_out(typed)
+  // The timeline has the legs as they were entered.
+  expected = work_out(typed)
+  expect Calculation { ..work_out(pasted), timeline: expected.timeline } == expected
   expect checks.findings(pasted).map(finding => finding.target)
     == checks.findings(typed).map(finding => finding.target)
 }

@@ -89,22 +89,32 @@ pub fn findings(sheet: Sheet) -> List<Finding> {
     lines_on(result, subject, :nights) == Int(is_first_to_outlast(sheet, subject))
   }
 
-  must_fix = mistakes(sheet)
+  timeline = Timeline(sheet.legs)
+  personal_days = PersonalDays(timeline, sheet.personal_marks)
+  must_fix = mistakes(sheet, personal_days)
   to_check = doubtful_legs(sheet.legs)
     + unfinished_trip(sheet.legs)
-    + stray_meals(sheet)
-    + too_many_nights(sheet)
+    + stray_meals(sheet, timeline)
+    + too_many_nights(sheet, timeline)
     + duplicates(sheet.receipts)
     + shared_nights(sheet.receipts)
-    + stray_marks(sheet)
-    + doubtful_spending(sheet.receipts, sheet.personal_days())
-    + stray_nights(sheet)
+    + stray_marks(sheet, timeline)
+    + doubtful_spending(sheet.receipts, personal_days)
+    + stray_nights(sheet, timeline)
   prove are_all(to_check, :warning)
   prove every date: Date { accounts_for_meals(sheet, date, to_check) }
   must_fix + to_check
 }
 
-pub fn mistakes(sheet: Sheet) -> List<Finding> {
+pub fn has_mistakes(sheet: Sheet) -> Bool {
+  claim result != is_fit_to_save(sheet)
+
+  not mistakes(sheet, sheet.personal_days()).is_empty()
+}
+
+fn mistakes(sheet: Sheet, personal_days: PersonalDays) -> List<Finding> {
+  proved require personal_days == sheet.personal_days()
+
   claim result.is_empty() == is_fit_to_save(sheet)
   claim are_all_on(result, :mistake, [
     :traveler,
@@ -123,5 +133,5 @@ pub fn mistakes(sheet: Sheet) -> List<Finding> {
     + missing_legs(sheet.legs)
     + legs_out_of_order(sheet.legs)
     + stale_rates(sheet)
-    + blank_first_nights(sheet.receipts, sheet.personal_days())
+    + blank_first_nights(sheet.receipts, personal_days)
 }

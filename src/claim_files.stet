@@ -201,7 +201,7 @@ pub fn ClaimFile.save(edit self, sheet: Sheet) {
       and @has_unwritten_changes == old @has_unwritten_changes
   }
 
-  if not checks.mistakes(sheet).is_empty() { fail SaveRefused.has_mistakes }
+  if checks.has_mistakes(sheet) { fail SaveRefused.has_mistakes }
   totals = calculations.work_out(sheet).totals
   saved = SavedClaim {
     employer_repays: totals.employer_repays(),

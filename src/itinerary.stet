@@ -198,15 +198,17 @@ fn minutes_covered(times_away: [TimeAway], from: Int, to: Int) -> Int {
   total
 }
 
-// A trip's times away, which are found once so that many dates can be looked up.
-pub type Timeline { pub readonly legs: [Leg], times_away: List<TimeAway> }
+// A trip's legs and its times away, in order of their starts. Finding those compares every leg's
+// city, so make one Timeline and ask it about each date.
+pub type Timeline { pub readonly legs: List<Leg>, times_away: List<TimeAway> }
   claim has_each_time_away(@legs, @times_away)
   claim every later in 0..@times_away.size {
     every earlier in 0..later { @times_away[earlier].start <= @times_away[later].start }
   }
 
 pub fn Timeline.new(legs: [Leg]) -> Timeline {
-  claim identical(result.legs, legs)
+  claim identical(result.legs[..], legs)
+  claim never panics
 
   Timeline { legs, times_away: find_times_away(legs).sorted_by(away => away.start) }
 }
@@ -247,76 +249,72 @@ pub fn Timeline.has_nights(self, first: Date, nights: Size) -> Bool {
 }
 
 // This walks the calendar, so a night counts once even if times away overlap.
-pub fn count_nights(legs: [Leg]) -> Int {
-  claim result == nights_away(legs)
+pub fn Timeline.count_nights(self) -> Int {
+  claim result == nights_away(@legs)
 
-  times_away = find_times_away(legs)
-  start = times_away.map(away => away.start).min() else return 0
-  end = times_away.map(away => away.end).max() else return 0
+  start = @times_away.map(away => away.start).min() else return 0
+  end = @times_away.map(away => away.end).max() else return 0
   first_day = start.floor_div(minutes_per_day)
   end_day = min(end.floor_div(minutes_per_day), calendar_end)
 
   // No night away is outside the loop.
-  prove every away in times_away {
-    clocks_ahead(legs, away.first_leg) == 0 and away.start >= calendar_start * 1440
+  prove every away in @times_away {
+    clocks_ahead(@legs, away.first_leg) == 0 and away.start >= calendar_start * 1440
   }
 
   prove every number in calendar_start..calendar_end {
-    if is_night_away(legs, number) { first_day <= number < end_day }
+    if is_night_away(@legs, number) { first_day <= number < end_day }
   }
 
   proof count_only_between(
     first_day,
     max(first_day, end_day),
-    number => is_night_away(legs, number),
+    number => is_night_away(@legs, number),
   )
 
   var nights = 0
   for day_number in first_day..end_day {
-    invariant nights == nights_between(legs, first_day, day_number)
+    invariant nights == nights_between(@legs, first_day, day_number)
 
     midnight = (day_number + 1) * minutes_per_day
-    if times_away.any(away => away.start < midnight < away.end) { nights += 1 }
+    if @times_away.any(away => away.start < midnight < away.end) { nights += 1 }
   }
 
   nights
 }
 
-// One end of the leg at a position.
-pub type Boundary = departure(Size) | arrival(Size)
+// One end of a time away, with the position of its leg. An arrival also has its time, in minutes on
+// the clock at home.
+pub type Boundary = departure(Size) | arrival(Size, Int)
 
-// Whether the traveler leaves home there, or stops being away, during this date at home.
-pub spec fn cuts_short(legs: [Leg], boundary: Boundary, date: Date) -> Bool {
+// Whether the traveler leaves home on this leg, partway through this date at home.
+pub spec fn starts_during(legs: [Leg], at: Int, date: Date) -> Bool {
   midnight = date.day_number() * 1440
-  match boundary {
-    :departure(at) => at < legs.size
-      and leaves_home(legs, at)
-      and midnight < departure_at_home(legs, at) < midnight + 1440
-    :arrival(at) =>
-      ends_time_away(legs, at) and midnight < arrival_at_home(legs, at) < midnight + 1440
-  }
+  at < legs.size
+    and leaves_home(legs, at)
+    and midnight < departure_at_home(legs, at) < midnight + 1440
 }
 
-// Returns the first departure or arrival that cuts this day short.
-pub fn first_boundary(legs: [Leg], date: Date) -> Boundary? {
-  claim if result is some(boundary) { cuts_short(legs, boundary, date) }
-  claim if 0 < minutes_away_on(legs, date.day_number()) < 1440 { result is not none }
+// Whether the traveler stops being away on this leg, partway through this date at home.
+pub spec fn ends_during(legs: [Leg], at: Int, date: Date) -> Bool {
+  midnight = date.day_number() * 1440
+  ends_time_away(legs, at) and midnight < arrival_at_home(legs, at) < midnight + 1440
+}
 
-  midnight = date.day_number() * minutes_per_day
-  times_away = find_times_away(legs)
-  proof count_is_time_away(legs, times_away, date.day_number())
-  for at, away in times_away {
-    invariant every seen in times_away[..at] {
-      seen.minutes_on(date.day_number()) == 0
-        or (seen.start <= midnight and midnight + 1440 <= seen.end)
-    }
-
-    if away.minutes_on(date.day_number()) == 0 { continue }
-    if away.start > midnight { return :departure(away.first_leg) }
-    if away.end < midnight + minutes_per_day { return :arrival(away.last_leg) }
+// Returns the first departure or arrival, in the order entered, that cuts this day short.
+pub fn Timeline.first_boundary(self, date: Date) -> Boundary? {
+  claim match result {
+    some(:departure(at)) => starts_during(@legs, at, date)
+    some(:arrival(at, minutes)) =>
+      ends_during(@legs, at, date) and minutes == arrival_at_home(@legs, at)
+    none => not 0 < minutes_away_on(@legs, date.day_number()) < 1440
   }
 
-  none
+  proof count_is_time_away(@legs, @times_away, date.day_number())
+  partial = @times_away.filter(away => 0 < away.minutes_on(date.day_number()) < minutes_per_day)
+  first = try partial.min_by(away => away.first_leg)
+  if first.start > date.day_number() * minutes_per_day { return :departure(first.first_leg) }
+  :arrival(first.last_leg, first.end)
 }
 
 // Whether this leg leaves after a stop of 4 hours or more away from home.
@@ -434,7 +432,7 @@ pub data TravelDay { date: Date, minutes_away: Int, leg: Size }
 
 // This walks the calendar and not the legs, so a date comes up once however many legs touch it, and
 // even if they overlap.
-pub fn travel_days(legs: [Leg]) -> List<TravelDay> {
+pub fn Timeline.travel_days(self) -> List<TravelDay> {
   claim every later in 0..result.size {
     every earlier in 0..later {
       result[earlier].date.day_number() < result[later].date.day_number()
@@ -444,74 +442,73 @@ pub fn travel_days(legs: [Leg]) -> List<TravelDay> {
   // A date is listed just if some of it was spent away, and with exactly that much time.
   claim every day in result {
     0 < day.minutes_away <= 1440
-      and day.minutes_away == minutes_away_on(legs, day.date.day_number())
+      and day.minutes_away == minutes_away_on(@legs, day.date.day_number())
   }
 
   claim every date: Date {
-    if minutes_away_on(legs, date.day_number()) > 0 {
+    if minutes_away_on(@legs, date.day_number()) > 0 {
       any day in result { day.date == date }
     }
   }
 
-  claim every day in result { sets_rate(legs, day.leg, day.date) }
+  claim every day in result { sets_rate(@legs, day.leg, day.date) }
 
   // No day gets its rate from a time away that hadn't begun by that date.
   claim every day in result {
-    legs[left_home_on(legs, day.leg)].departs.date.day_number() <= day.date.day_number()
+    @legs[left_home_on(@legs, day.leg)].departs.date.day_number() <= day.date.day_number()
   }
 
   claim never panics
 
-  times_away = find_times_away(legs).sorted_by(away => away.start)
-  start = times_away.map(away => away.start).min() else return []
-  end = times_away.map(away => away.end).max() else return []
+  start = @times_away.map(away => away.start).min() else return []
+  end = @times_away.map(away => away.end).max() else return []
   first_day = start.floor_div(minutes_per_day)
   end_day = min(end.ceil_div(minutes_per_day), calendar_end)
 
   // No day away is outside the loop.
   prove every number: time.DayNumber {
-    if minutes_away_on(legs, number) > 0 { first_day <= number < end_day }
+    if minutes_away_on(@legs, number) > 0 { first_day <= number < end_day }
   } by {
-    count_is_time_away(legs, times_away, number)
+    count_is_time_away(@legs, @times_away, number)
   }
 
   // A time away starts at home, so it can't start before the first Date.
-  prove every away in times_away {
-    clocks_ahead(legs, away.first_leg) == 0 and away.start >= calendar_start * 1440
+  prove every away in @times_away {
+    clocks_ahead(@legs, away.first_leg) == 0 and away.start >= calendar_start * 1440
   }
 
-  outward = outward_legs(legs)
-  rate_days = first_rate_days(legs)
+  outward = outward_legs(@legs)
+  rate_days = first_rate_days(@legs)
   var days = List<TravelDay>()
   for day_number in first_day..end_day {
     invariant every day in days { day.date.day_number() < day_number }
-    invariant every day in days { sets_rate(legs, day.leg, day.date) }
+    invariant every day in days { sets_rate(@legs, day.leg, day.date) }
     invariant every day in days {
-      legs[left_home_on(legs, day.leg)].departs.date.day_number() <= day.date.day_number()
+      @legs[left_home_on(@legs, day.leg)].departs.date.day_number() <= day.date.day_number()
     }
 
     invariant every earlier in first_day..day_number {
-      if minutes_away_on(legs, earlier) > 0 {
+      if minutes_away_on(@legs, earlier) > 0 {
         any day in days { day.date.day_number() == earlier }
       }
     }
 
     midnight = day_number * minutes_per_day
-    minutes_away = minutes_covered(times_away, midnight, midnight + minutes_per_day)
-    proof count_is_time_away(legs, times_away, day_number)
+    minutes_away = minutes_covered(@times_away, midnight, midnight + minutes_per_day)
+    proof count_is_time_away(@legs, @times_away, day_number)
     if minutes_away <= 0 { continue }
     date = Date.from_day_number(day_number)
 
     // Some time away has begun by this date, and each begins with an outward leg.
-    prove every away in times_away {
+    prove every away in @times_away {
       outward.has(away.first_leg) and rate_days[away.first_leg] * 1440 <= away.start
     } by {
-      first_leg_sets_a_rate(legs, away)
+      first_leg_sets_a_rate(@legs, away)
     }
 
     leg = outward.last_where(at => rate_days[at] <= day_number)
       else panic("a day away follows a departure")
-    prove legs[left_home_on(legs, leg)].departs.date.day_number() <= day_number
+    prove @legs[left_home_on(@legs, leg)].departs.date.day_number() <= day_number
     days.push(TravelDay { date, minutes_away, leg })
   }
 

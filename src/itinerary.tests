@@ -2,10 +2,10 @@ import ./samples { Hop, legs_of, march, sample_leg }
 
 // Returns each day's number in the month, its minutes away and its city.
 fn summary(legs: [Leg]) -> List<(Int, Int, Text)> {
-  travel_days(legs).map(day => (Int(day.date.day), day.minutes_away, legs[day.leg].to))
+  Timeline(legs).travel_days().map(day => (Int(day.date.day), day.minutes_away, legs[day.leg].to))
 }
 
-expect travel_days([]).is_empty()
+expect Timeline([]).travel_days().is_empty()
 
 test "the first and last days are partial, and the way home keeps the last city" {
   legs = [
@@ -121,13 +121,14 @@ test "the days match a diary that's kept by the quarter hour" (drawn: List<(Hop,
     expected.push((date, minutes, ticket.to))
   }
 
-  expect travel_days(legs).map(day => (day.date, day.minutes_away, legs[day.leg].to)) == expected
+  expect Timeline(legs).travel_days().map(day => (day.date, day.minutes_away, legs[day.leg].to))
+    == expected
 }
 
 test "legs that overlap or are out of order still give each date once" (
   first: List<Hop>,
   second: List<Hop>,
 ) {
-  dates = travel_days(legs_of(first).reversed() + legs_of(second)).map(day => day.date)
+  dates = Timeline(legs_of(first).reversed() + legs_of(second)).travel_days().map(day => day.date)
   expect Set.of(dates).size == dates.size
 }

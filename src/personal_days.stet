@@ -1,6 +1,6 @@
 // The days of a trip that the traveler took for themselves.
 import time { Date, DayNumber }
-import ./itinerary { Leg, Timeline }
+import ./itinerary { Timeline }
 
 // A mark on a date outside the trip never gets in here, so it can't affect a figure.
 pub type PersonalDays { pub readonly day_numbers: List<DayNumber> }
@@ -8,19 +8,19 @@ pub type PersonalDays { pub readonly day_numbers: List<DayNumber> }
     every earlier in 0..later { @day_numbers[earlier] < @day_numbers[later] }
   }
 
-pub fn PersonalDays.new(legs: [Leg], marks: Set<Date>) -> PersonalDays {
+pub fn PersonalDays.new(timeline: Timeline, marks: Set<Date>) -> PersonalDays {
   claim every date: Date {
     result.day_numbers.has(date.day_number())
-      == (marks.has(date) and itinerary.minutes_away_on(legs, date.day_number()) > 0)
+      == (marks.has(date) and itinerary.minutes_away_on(timeline.legs, date.day_number()) > 0)
   }
 
-  timeline = Timeline(legs)
   dates = marks.keys()
   var day_numbers = List<DayNumber>()
   for at, marked in dates {
     invariant every date: Date {
       day_numbers.has(date.day_number())
-        == (dates[..at].has(date) and itinerary.minutes_away_on(legs, date.day_number()) > 0)
+        == (dates[..at].has(date)
+          and itinerary.minutes_away_on(timeline.legs, date.day_number()) > 0)
     }
 
     if timeline.has_day(marked) { day_numbers.push(marked.day_number()) }

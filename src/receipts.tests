@@ -1,7 +1,8 @@
+import ./itinerary { Timeline }
 import ./samples { sample_receipt }
 
 fn split_of(receipt: Receipt) -> Split {
-  receipt.split(policies.example(), PersonalDays([], Set()))
+  receipt.split(policies.example(), PersonalDays(Timeline([]), Set()))
 }
 
 fn parts(receipt: Receipt) -> Text {

@@ -1,7 +1,7 @@
 // Lists everything that was taken off a claim, and explains it.
 import ./allowances { Day }
 import ./fields { Field, Target }
-import ./itinerary { Leg }
+import ./itinerary { Leg, LocalTime, Timeline }
 import ./mileage { Drive }
 import ./money { Amount, format }
 import ./personal_days { PersonalDays }
@@ -177,14 +177,20 @@ pub data Explanation { title: Text, reason: Text, entry: Target, rule: Field? = 
 
 // Whether this is the field that caused the reduction, on the form of its own leg, day, receipt or
 // drive.
-pub spec fn is_entry_for(target: Target, cause: Cause, sheet: Sheet, days: [Day]) -> Bool {
+pub spec fn is_entry_for(
+  target: Target,
+  cause: Cause,
+  sheet: Sheet,
+  legs: [Leg],
+  days: [Day],
+) -> Bool {
   match cause {
     :allowance_on_personal_day(at) => at < days.size
       and target.subject == :day(days[at].travel.date)
       and target.field == :personal_day
     :partial_day(at) => at < days.size and target.subject is :leg(leg) and match target.field {
-      :departure_time => itinerary.cuts_short(sheet.legs, :departure(leg), days[at].travel.date)
-      :arrival_time => itinerary.cuts_short(sheet.legs, :arrival(leg), days[at].travel.date)
+      :departure_time => itinerary.starts_during(legs, leg, days[at].travel.date)
+      :arrival_time => itinerary.ends_during(legs, leg, days[at].travel.date)
       else => false
     }
     :provided_meal(at, meal) => at < days.size
@@ -230,15 +236,16 @@ pub spec fn rule_for(cause: Cause, sheet: Sheet, days: [Day]) -> Field? {
 pub fn explain(
   cause: Cause,
   sheet: Sheet,
+  timeline: Timeline,
   days: [Day],
   personal_days: PersonalDays,
 ) -> Explanation {
-  claim is_entry_for(result.entry, cause, sheet, days)
+  claim is_entry_for(result.entry, cause, sheet, timeline.legs, days)
   claim result.rule == rule_for(cause, sheet, days)
 
   match cause {
     :allowance_on_personal_day(at) => explain_personal_day(days[at], sheet.policy)
-    :partial_day(at) => explain_partial_day(days[at], sheet)
+    :partial_day(at) => explain_partial_day(days[at], timeline, sheet.policy)
     :provided_meal(at, meal) => explain_meal(days[at], meal, sheet.policy)
     :personal_part(at) => explain_personal_part(sheet.receipts[at], at)
     :receipt_on_personal_days(at) if sheet.receipts[at].category == :lodging =>
@@ -264,28 +271,29 @@ fn explain_personal_day(day: Day, policy: Policy) -> Explanation {
 }
 
 // The day ends by the clock at home, which a trip that stops abroad doesn't otherwise show.
-fn arrival_text(legs: [Leg], at: Size) -> Text {
-  local = legs[at].arrives
-  at_home = itinerary.home_times(legs)[at].arrives
+fn arrival_text(local: LocalTime, at_home: Int) -> Text {
   if at_home == local.minutes() { return local.clock() }
   "{local.clock()} ({words.clock(at_home.floor_mod(itinerary.minutes_per_day))} at home)"
 }
 
-fn explain_partial_day(day: Day, sheet: Sheet) -> Explanation {
-  boundary = itinerary.first_boundary(sheet.legs, day.travel.date)
+fn explain_partial_day(day: Day, timeline: Timeline, policy: Policy) -> Explanation {
+  boundary = timeline.first_boundary(day.travel.date)
     else panic("a partial day has a departure or an arrival in it")
   (event, entry) = match boundary {
     :departure(at) =>
-      ("left at {sheet.legs[at].departs.clock()}", Target(:leg(at), :departure_time))
-    :arrival(at) => ("arrived at {arrival_text(sheet.legs, at)}", Target(:leg(at), :arrival_time))
+      ("left at {timeline.legs[at].departs.clock()}", Target(:leg(at), :departure_time))
+    :arrival(at, at_home) => (
+      "arrived at {arrival_text(timeline.legs[at].arrives, at_home)}",
+      Target(:leg(at), :arrival_time),
+    )
   }
 
   length = day.allowance.length
-  hours = if length == :short { sheet.policy.short_day_hours } else { 24 }
+  hours = if length == :short { policy.short_day_hours } else { 24 }
   Explanation {
     title: "{words.day(day.travel.date)}: {length.name} day, {event}",
     reason: "Away {words.duration(day.travel.minutes_away)}. Under {hours} hours pays "
-      + "{length.percent_paid(sheet.policy)}% of {rate_text(day, sheet.policy)}.",
+      + "{length.percent_paid(policy)}% of {rate_text(day, policy)}.",
     entry,
     rule: if length == :short { :short_day_percent } else { :partial_day_percent },
   }

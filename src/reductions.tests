@@ -9,7 +9,9 @@ import ./samples {
 fn explanations(sheet: Sheet) -> List<Explanation> {
   calculation = calculations.work_out(sheet)
   calculation.reductions.map(
-    reduction => explain(reduction.cause, sheet, calculation.days, calculation.personal_days)
+    reduction => explain(
+      reduction.cause, sheet, calculation.timeline, calculation.days, calculation.personal_days,
+    )
   )
 }
 

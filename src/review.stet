@@ -59,7 +59,7 @@ pub fn item_at(sheet: Sheet, calculation: Calculation, findings: [Finding], at: 
   reduction = calculation.reductions[at - findings.size]
   Item {
     explanation: reductions.explain(
-      reduction.cause, sheet, calculation.days, calculation.personal_days,
+      reduction.cause, sheet, calculation.timeline, calculation.days, calculation.personal_days,
     ),
     tag: money.format(-reduction.amount),
   }

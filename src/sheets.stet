@@ -1,7 +1,7 @@
 // A sheet is all that has been entered for one claim. Nothing that's worked out is kept in it.
 import time { Date }
 import ./allowances { Provided }
-import ./itinerary { Leg }
+import ./itinerary { Leg, Timeline }
 import ./mileage { Drive }
 import ./money { Amount }
 import ./personal_days { PersonalDays }
@@ -38,4 +38,5 @@ pub fn Sheet.set_personal_mark(edit self, date: Date, is_marked: Bool) {
   if is_marked { @personal_marks.add(date) } else { @personal_marks.swap_remove(date) }
 }
 
-pub fn Sheet.personal_days(self) -> PersonalDays { PersonalDays(@legs, @personal_marks) }
+// This makes a Timeline, so code that has one gives that to PersonalDays itself.
+pub fn Sheet.personal_days(self) -> PersonalDays { PersonalDays(Timeline(@legs), @personal_marks) }

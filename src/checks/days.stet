@@ -13,11 +13,12 @@ pub spec fn accounts_for_meals(sheet: Sheet, date: Date, found: [Finding]) -> Bo
 }
 
 // Correcting a leg's date can leave a day's meals behind, where no other page shows them.
-fn stray_meals(sheet: Sheet) -> List<Finding> {
+fn stray_meals(sheet: Sheet, timeline: Timeline) -> List<Finding> {
+  proved require identical(timeline.legs, sheet.legs)
+
   claim are_all_on(result, :warning, [:breakfast, :lunch, :dinner])
   claim every date: Date { accounts_for_meals(sheet, date, result) }
 
-  timeline = Timeline(sheet.legs)
   dates = sheet.meals.keys()
   var found = List<Finding>()
   for at, date in dates {
@@ -39,13 +40,14 @@ pub spec fn is_stray_mark(sheet: Sheet, date: Date) -> Bool {
   sheet.personal_marks.has(date) and itinerary.minutes_away_on(sheet.legs, date.day_number()) == 0
 }
 
-fn stray_marks(sheet: Sheet) -> List<Finding> {
+fn stray_marks(sheet: Sheet, timeline: Timeline) -> List<Finding> {
+  proved require identical(timeline.legs, sheet.legs)
+
   claim are_all_on(result, :warning, [:personal_day])
   claim every date: Date {
     lines_on(result, :day(date), :personal_day) == Int(is_stray_mark(sheet, date))
   }
 
-  timeline = Timeline(sheet.legs)
   dates = sheet.personal_marks.keys()
   var found = List<Finding>()
   for at, date in dates {

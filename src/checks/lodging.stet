@@ -44,14 +44,15 @@ pub spec fn has_stray_night(receipt: Receipt, legs: [Leg]) -> Bool {
 }
 
 // A first night that's mistyped could keep a bill clear of the personal days.
-fn stray_nights(sheet: Sheet) -> List<Finding> {
+fn stray_nights(sheet: Sheet, timeline: Timeline) -> List<Finding> {
+  proved require identical(timeline.legs, sheet.legs)
+
   claim are_all_on(result, :warning, [:first_night])
   claim every at, receipt in sheet.receipts {
     lines_on(result, :receipt(at), :first_night) == Int(has_stray_night(receipt, sheet.legs))
   }
 
   if sheet.legs.is_empty() { return [] }
-  timeline = Timeline(sheet.legs)
   var found = List<Finding>()
   for at, receipt in sheet.receipts {
     invariant every other, seen in sheet.receipts {
@@ -87,7 +88,9 @@ pub spec fn is_first_to_outlast(sheet: Sheet, subject: Subject) -> Bool {
 
 // The limit on lodging is for each night, so extra nights would get round it. But a room may be
 // booked for the night before an early arrival, so this is only a warning.
-fn too_many_nights(sheet: Sheet) -> List<Finding> {
+fn too_many_nights(sheet: Sheet, timeline: Timeline) -> List<Finding> {
+  proved require identical(timeline.legs, sheet.legs)
+
   claim are_all_on(result, :warning, [:nights])
   claim every subject: Subject {
     lines_on(result, subject, :nights) == Int(is_first_to_outlast(sheet, subject))
@@ -104,7 +107,7 @@ fn too_many_nights(sheet: Sheet) -> List<Finding> {
   claimed = sheet.receipts.sum(receipt => nights_billed(receipt))
   if sheet.legs.is_empty() or claimed == 0 { return [] }
 
-  trip_nights = itinerary.count_nights(sheet.legs)
+  trip_nights = timeline.count_nights()
   var so_far = 0
   for at, receipt in sheet.receipts {
     invariant so_far == sheet.receipts[..at].sum(seen => nights_billed(seen))

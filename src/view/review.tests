@@ -185,8 +185,9 @@ test "each line of the review page shows its own amount, and opens its own field
 
   calculation = calculations.work_out(sheet)
   for reduction in calculation.reductions {
-    explanation =
-      reductions.explain(reduction.cause, sheet, calculation.days, calculation.personal_days)
+    explanation = reductions.explain(
+      reduction.cause, sheet, calculation.timeline, calculation.days, calculation.personal_days,
+    )
     selected = ui.highlighted_text(user.frame())
     expect selected.contains(explanation.title)
     expect selected.contains(" -{money.format(reduction.amount)}")
