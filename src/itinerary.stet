@@ -113,54 +113,34 @@ pub spec fn nights_away(legs: [Leg]) -> Int {
   range_list(calendar_start, calendar_end).count(day_number => is_night_away(legs, day_number))
 }
 
-// When a leg leaves and arrives, in minutes on the clock at home.
-pub data HomeTimes { departs: Int, arrives: Int }
+// One stretch from leaving home to coming back, or to the last arrival if the trip doesn't come
+// home. `start` and `end` are in minutes on the clock at home.
+data TimeAway { first_leg: Size, last_leg: Size, start: Int, end: Int }
 
-// An arrival at home is already on that clock, so it's right even if a clock change was left out.
-pub fn home_times(legs: [Leg]) -> List<HomeTimes> {
-  claim result.size == legs.size
-  claim every at, times in result {
-    times.departs == departure_at_home(legs, at) and times.arrives == arrival_at_home(legs, at)
-  }
-
-  var times = List<HomeTimes>(), ahead = 0
-  for at, leg in legs {
-    invariant ahead == clocks_ahead(legs, at)
-
-    departs = leg.departs.minutes() - ahead
-    ahead = if ends_at_home(legs, at) { 0 } else { ahead + leg.clock_change }
-    times.push(HomeTimes { departs, arrives: leg.arrives.minutes() - ahead })
-  }
-
-  times
-}
-
-// A stretch between leaving home and coming back, in minutes on the clock at home.
-data TimeAway { start: Int, end: Int, first_leg: Size, last_leg: Size }
-
-// If the last leg doesn't lead home, the last time away ends when it arrives.
+// This is the only code that follows the traveler out of home and back.
 fn find_times_away(legs: [Leg]) -> List<TimeAway> {
   claim has_each_time_away(legs, result)
+  claim divide_legs(result, legs.size)
 
-  times = home_times(legs)
-  var found = List<TimeAway>(), first = 0
-  for at in 0..legs.size {
-    invariant at == legs.size or first == left_home_on(legs, at)
+  // `ahead` is how far the clocks are ahead of those at home. An arrival at home is already on that
+  // clock, so it's right even if a clock change was left out.
+  var found = List<TimeAway>(), first_leg = 0, ahead = 0
+  for at, leg in legs {
+    invariant ahead == clocks_ahead(legs, at)
+    invariant first_leg == if at == legs.size { at } else { left_home_on(legs, at) }
+    invariant divide_legs(found, first_leg)
     invariant every last in 0..at {
       if ends_time_away(legs, last) {
         any away in found { away.last_leg == last }
       }
     }
 
-    if ends_at_home(legs, at) or at == legs.size - 1 {
-      found.push(TimeAway {
-        start: times[first].departs,
-        end: times[at].arrives,
-        first_leg: first,
-        last_leg: at,
-      })
-
-      first = at + 1
+    is_home = ends_at_home(legs, at)
+    ahead = if is_home { 0 } else { ahead + leg.clock_change }
+    if is_home or at == legs.size - 1 {
+      (start, end) = (legs[first_leg].departs.minutes(), leg.arrives.minutes() - ahead)
+      found.push(TimeAway { first_leg, last_leg: at, start, end })
+      first_leg = at + 1
     }
   }
 
@@ -198,9 +178,14 @@ fn minutes_covered(times_away: [TimeAway], from: Int, to: Int) -> Int {
   total
 }
 
-// A trip's legs and its times away, in order of their starts. Finding those compares every leg's
+// A trip's legs, and its times away in order of their starts. Finding those compares every leg's
 // city, so make one Timeline and ask it about each date.
-pub type Timeline { pub readonly legs: List<Leg>, times_away: List<TimeAway> }
+pub type Timeline {
+  pub readonly legs: List<Leg>,
+  times_away: List<TimeAway>,
+  outward: List<OutwardLeg>,
+}
+  claim are_outward_legs(@legs, @outward, @legs.size)
   claim has_each_time_away(@legs, @times_away)
   claim every later in 0..@times_away.size {
     every earlier in 0..later { @times_away[earlier].start <= @times_away[later].start }
@@ -210,7 +195,12 @@ pub fn Timeline.new(legs: [Leg]) -> Timeline {
   claim identical(result.legs[..], legs)
   claim never panics
 
-  Timeline { legs, times_away: find_times_away(legs).sorted_by(away => away.start) }
+  times_away = find_times_away(legs)
+  Timeline {
+    legs,
+    outward: outward_legs(legs, times_away),
+    times_away: times_away.sorted_by(away => away.start),
+  }
 }
 
 // Whether any of this date, on the clock at home, was spent away.
@@ -367,60 +357,54 @@ pub spec fn sets_rate(legs: [Leg], at: Int, date: Date) -> Bool {
     }
 }
 
-fn first_rate_days(legs: [Leg]) -> List<Int> {
-  claim result.size == legs.size
-  claim every at, day_number in result { day_number == first_rate_day(legs, at) }
+// The position of the first leg of the way home, or of the leg after the last if there's none.
+fn TimeAway.way_home(self, legs: [Leg]) -> Size {
+  proved require is_time_away(legs, self)
 
-  var days = List<Int>(), first = 0
-  for at, leg in legs {
-    invariant first == left_home_on(legs, at)
+  claim @first_leg < result <= @last_leg + 1
+  claim every at in @first_leg..@last_leg + 1 { is_outward(legs, at) == (at < result) }
 
-    days.push(max(leg.departs.date.day_number(), legs[first].departs.date.day_number()))
-    if ends_at_home(legs, at) { first = at + 1 }
+  prove every at in @first_leg..@last_leg + 1 {
+    leaves_home(legs, at) == (at == @first_leg)
+      and comes_home(legs, at) == (at == @last_leg and comes_home(legs, @last_leg))
+      and has_made_long_stop(legs, at) == has_long_stop(legs, @first_leg, at)
+      and goes_straight_home(legs, at)
+        == (comes_home(legs, @last_leg) and not has_long_stop(legs, at, @last_leg))
+  } by {
+    stays_away(legs, @last_leg, at)
+    stays_away(legs, @last_leg, min(at + 1, @last_leg))
+    stops_so_far(legs, self, at)
+    stops_to_come(legs, self, at)
   }
 
-  days
+  if @first_leg == @last_leg or not ends_at_home(legs, @last_leg) { return @last_leg + 1 }
+  for at in reverse @first_leg + 1..@last_leg + 1 {
+    invariant not has_long_stop(legs, at - 1, @last_leg)
+
+    if legs[at].departs.minutes() - legs[at - 1].arrives.minutes() >= long_stop { return at }
+  }
+
+  @last_leg
 }
 
-fn outward_legs(legs: [Leg]) -> List<Size> {
-  claim every at in result { is_outward(legs, at) }
-  claim every at in 0..legs.size {
-    if is_outward(legs, at) { result.has(at) }
-  }
+// A leg that isn't on the way home, by its position, and the first day whose rate it may set.
+data OutwardLeg { at: Size, first_day: Int }
 
-  claim every later in 0..result.size {
-    every earlier in 0..later { result[earlier] < result[later] }
-  }
+fn outward_legs(legs: [Leg], times_away: [TimeAway]) -> List<OutwardLeg> {
+  proved require has_each_time_away(legs, times_away) and divide_legs(times_away, legs.size)
 
-  // `after_stop` is the leg that followed the latest long stop, if there's been one since leaving
-  // home. The legs from there on are listed until it turns out that they lead home.
-  var found = List<Size>(), after_stop: Size? = none
-  for at, leg in legs {
-    invariant (after_stop is not none)
-      == (not leaves_home(legs, at) and has_made_long_stop(legs, at - 1))
-    invariant (after_stop else at) <= at
-    invariant every earlier in found {
-      earlier < at and (is_outward(legs, earlier) or earlier >= (after_stop else at))
-    }
+  claim are_outward_legs(legs, result, legs.size)
 
-    invariant every earlier in 0..at {
-      if is_outward(legs, earlier) { found.has(earlier) }
-    }
+  var found = List<OutwardLeg>()
+  for index, away in times_away {
+    invariant are_outward_legs(legs, found, legs_before(times_away, index))
 
-    invariant every earlier in (after_stop else at)..at {
-      is_way_home(legs, earlier)
-        == (not follows_long_stop(legs, at) and goes_straight_home(legs, at))
-    }
+    began = legs[away.first_leg].departs.date.day_number()
+    for at in away.first_leg..away.way_home(legs) {
+      invariant are_outward_legs(legs, found, at)
 
-    is_leaving_home = at == 0 or ends_at_home(legs, at - 1)
-    if not is_leaving_home and leg.departs.minutes() - legs[at - 1].arrives.minutes() >= long_stop {
-      after_stop = at
-    }
-
-    if is_leaving_home or not ends_at_home(legs, at) {
-      found.push(at)
-    } else if after_stop.take() is some(way_home) {
-      found.retain(earlier => earlier < way_home)
+      proof stays_away(legs, away.last_leg, at)
+      found.push(OutwardLeg { at, first_day: max(legs[at].departs.date.day_number(), began) })
     }
   }
 
@@ -477,8 +461,6 @@ pub fn Timeline.travel_days(self) -> List<TravelDay> {
     clocks_ahead(@legs, away.first_leg) == 0 and away.start >= calendar_start * 1440
   }
 
-  outward = outward_legs(@legs)
-  rate_days = first_rate_days(@legs)
   var days = List<TravelDay>()
   for day_number in first_day..end_day {
     invariant every day in days { day.date.day_number() < day_number }
@@ -501,12 +483,14 @@ pub fn Timeline.travel_days(self) -> List<TravelDay> {
 
     // Some time away has begun by this date, and each begins with an outward leg.
     prove every away in @times_away {
-      outward.has(away.first_leg) and rate_days[away.first_leg] * 1440 <= away.start
+      any leg in @outward {
+        leg.at == away.first_leg and leg.first_day * 1440 <= away.start
+      }
     } by {
       first_leg_sets_a_rate(@legs, away)
     }
 
-    leg = outward.last_where(at => rate_days[at] <= day_number)
+    leg = @outward.last_where(outward => outward.first_day <= day_number)?.at
       else panic("a day away follows a departure")
     prove @legs[left_home_on(@legs, leg)].departs.date.day_number() <= day_number
     days.push(TravelDay { date, minutes_away, leg })

@@ -1,4 +1,5 @@
-// Ties the list of times away, which the code counts from, to the minutes spent away.
+// Ties the list of times away, which the code works from, to the minutes spent away and the way
+// home.
 part of itinerary
 
 spec fn is_time_away(legs: [Leg], away: TimeAway) -> Bool {
@@ -13,6 +14,69 @@ spec fn has_each_time_away(legs: [Leg], times_away: [TimeAway]) -> Bool {
     if ends_time_away(legs, last) {
       any away in times_away { away.last_leg == last }
     }
+  }
+}
+
+// How many legs come before the time away at this position.
+spec fn legs_before(times_away: [TimeAway], index: Int) -> Int {
+  if 0 < index <= times_away.size { times_away[index - 1].last_leg + 1 } else { 0 }
+}
+
+// Whether these follow one another with no gap, and take up the first `count` legs.
+spec fn divide_legs(times_away: [TimeAway], count: Int) -> Bool {
+  legs_before(times_away, times_away.size) == count
+    and every index, away in times_away { away.first_leg == legs_before(times_away, index) }
+}
+
+// Whether these are just the outward ones among the first `count` legs, in order.
+spec fn are_outward_legs(legs: [Leg], found: [OutwardLeg], count: Int) -> Bool {
+  (every leg in found {
+    leg.at < count and is_outward(legs, leg.at) and leg.first_day == first_rate_day(legs, leg.at)
+  })
+    and (every at in 0..count {
+      if is_outward(legs, at) {
+        any leg in found { leg.at == at }
+      }
+    })
+    and every later in 0..found.size {
+      every earlier in 0..later { found[earlier].at < found[later].at }
+    }
+}
+
+// Whether there's a long stop between these two legs.
+spec fn has_long_stop(legs: [Leg], first: Int, last: Int) -> Bool {
+  any at in first + 1..last + 1 { follows_long_stop(legs, at) }
+}
+
+// Each leg since leaving home belongs to the same time away.
+proof fn stays_away(legs: [Leg], last: Int, at: Int) {
+  require 0 <= last and left_home_on(legs, last) <= at <= last
+
+  claim left_home_on(legs, at) == left_home_on(legs, last)
+  claim leaves_home(legs, at) == (at == left_home_on(legs, last))
+
+  if at < last { stays_away(legs, last - 1, at) }
+}
+
+proof fn stops_so_far(legs: [Leg], away: TimeAway, at: Int) {
+  require is_time_away(legs, away) and away.first_leg <= at <= away.last_leg
+
+  claim has_made_long_stop(legs, at) == has_long_stop(legs, away.first_leg, at)
+
+  stays_away(legs, away.last_leg, at)
+  if at > away.first_leg { stops_so_far(legs, away, at - 1) }
+}
+
+proof fn stops_to_come(legs: [Leg], away: TimeAway, at: Int) {
+  require is_time_away(legs, away) and away.first_leg <= at <= away.last_leg
+  decreases away.last_leg - at
+
+  claim goes_straight_home(legs, at)
+    == (comes_home(legs, away.last_leg) and not has_long_stop(legs, at, away.last_leg))
+
+  if at < away.last_leg {
+    stays_away(legs, away.last_leg, at + 1)
+    stops_to_come(legs, away, at + 1)
   }
 }
 
