@@ -111,7 +111,24 @@ fn write_statements() {
   expect_in("pipe.txt", "Status: Draft")
 }
 
+// These are the keys and the figures of README.md's first claim.
+fn play_readme_example() {
+  play([
+    ("\rAda\tTrade fair\t200\r", "200.00 USD"),
+    ("2aChicago\t2027-03-03\t17:30\tLondon\t2027-03-04\t07:20\t+6\r", "7h 50m"),
+    ("a\t\x152027-03-09\t10:00\tChicago\t2027-03-09\t12:30\t-6\r", "650.00 USD"),
+    ("3\x1b[Bl", "620.00 USD"),
+    ("4a\tTaxi\t   \t\t\t \t95\r", "500.00 USD"),
+    ("7st", "The statement is in trip.txt."),
+  ])
+  expect_in("trip.txt", "Status: Saved")
+  expect_in("trip.txt", "Employer repays: 700.00 USD\nTraveler owes: 200.00 USD\n")
+  io.remove("trip.json")
+  io.remove("trip.txt")
+}
+
 fn main() {
+  play_readme_example()
   play([
     ("\rAda\t\t20\r", "20.00 USD"),
     ("2aChicago\t2027-03-01\t7:00\tNew York\t\t10:00\t+1\r", "2h"),
