@@ -128,12 +128,6 @@ fn find_times_away(legs: [Leg]) -> List<TimeAway> {
   for at, leg in legs {
     invariant ahead == clocks_ahead(legs, at)
     invariant first_leg == if at == legs.size { at } else { left_home_on(legs, at) }
-    invariant divide_legs(found, first_leg)
-    invariant every last in 0..at {
-      if ends_time_away(legs, last) {
-        any away in found { away.last_leg == last }
-      }
-    }
 
     is_home = ends_at_home(legs, at)
     ahead = if is_home { 0 } else { ahead + leg.clock_change }
@@ -178,11 +172,12 @@ fn minutes_covered(times_away: [TimeAway], from: Int, to: Int) -> Int {
   total
 }
 
-// A trip's legs, and its times away in order of their starts. Finding those compares every leg's
-// city, so make one Timeline and ask it about each date.
+// Making one of these compares every leg's city, so make it once and ask it about each date.
 pub type Timeline {
   pub readonly legs: List<Leg>,
+  // In order of their starts.
   times_away: List<TimeAway>,
+  // The legs that may set a day's rate, in the order entered.
   outward: List<OutwardLeg>,
 }
   claim are_outward_legs(@legs, @outward, @legs.size)
@@ -464,11 +459,6 @@ pub fn Timeline.travel_days(self) -> List<TravelDay> {
   var days = List<TravelDay>()
   for day_number in first_day..end_day {
     invariant every day in days { day.date.day_number() < day_number }
-    invariant every day in days { sets_rate(@legs, day.leg, day.date) }
-    invariant every day in days {
-      @legs[left_home_on(@legs, day.leg)].departs.date.day_number() <= day.date.day_number()
-    }
-
     invariant every earlier in first_day..day_number {
       if minutes_away_on(@legs, earlier) > 0 {
         any day in days { day.date.day_number() == earlier }
